@@ -1,0 +1,101 @@
+// Fits planes to points by least squares.
+
+import vectors { vec3 }
+import ./planes { Plane, Point }
+
+// Points whose variance across a line is under this share of their variance along it are taken to
+// be on the line, since rounding would decide which way their plane faced.
+const least_variance_ratio = 1e-12
+
+// Jacobi's method converges quadratically, and a 3 by 3 matrix needs about five sweeps.
+const max_sweeps = 20
+
+// All that a fit needs to know about some points. The sums are of offsets from the mean, so they
+// lose nothing when the points are far from (0, 0, 0).
+pub type Moments {
+  pub readonly count: F64,
+  mean: Point,
+  squares: Point,   // The sums of xx, yy and zz.
+  products: Point,  // The sums of yz, zx and xy.
+}
+
+// `thickness` and `width` are standard deviations: along the normal, and in the direction of the
+// plane in which the points spread least.
+pub data Fit { plane: Plane, thickness: F64, width: F64 }
+
+pub fn Moments.of<T: Any>(items: [T], position: fn(T) -> Point) -> Moments {
+  var offsets = Point.zero(), squares = Point.zero(), products = Point.zero()
+  if items.is_empty() {
+    return Moments { count: 0.0, mean: Point.zero(), squares, products }
+  }
+
+  first = position(items[0])
+  for item in items { offsets += position(item) - first }
+  count = F64(items.size)
+  mean = first + offsets / count
+
+  for item in items {
+    offset = position(item) - mean
+    squares += offset * offset
+    products += mixed_products(offset)
+  }
+
+  Moments { count, mean, squares, products }
+}
+
+fn mixed_products(v: Point) -> Point { vec3(v.y * v.z, v.z * v.x, v.x * v.y) }
+
+// Returns the plane with the least sum of squared distances to the points, or none if they're all
+// on one line. Points don't say which side is outside, so the normal's largest component is
+// positive.
+pub fn Moments.fit(self) -> Fit? {
+  if @count < 3.0 { return none }
+
+  [least, middle, most] = principal_axes(@squares / @count, @products / @count)
+  if middle.variance <= most.variance * least_variance_ratio { return none }
+
+  direction = least.direction
+  normal = direction * direction.component(direction.dominant_axis()).sign()
+
+  // Rounding can make a variance of 0 slightly negative.
+  thickness = max(least.variance, 0.0).sqrt()
+  Fit { plane: Plane { origin: @mean, normal }, thickness, width: middle.variance.sqrt() }
+}
+
+data Axis { variance: F64, direction: Point }
+
+// Returns the eigenvectors of a covariance matrix by Jacobi's method, with the least variance
+// first.
+fn principal_axes(diagonal: Point, off_diagonal: Point) -> [Axis; 3] {
+  var x = Axis { variance: diagonal.x, direction: vec3(1.0, 0.0, 0.0) }
+  var y = Axis { variance: diagonal.y, direction: vec3(0.0, 1.0, 0.0) }
+  var z = Axis { variance: diagonal.z, direction: vec3(0.0, 0.0, 1.0) }
+  var yz = off_diagonal.x, zx = off_diagonal.y, xy = off_diagonal.z
+  negligible = (diagonal.x + diagonal.y + diagonal.z) * 1e-18
+  for _ in 0..max_sweeps {
+    if yz.abs() <= negligible and zx.abs() <= negligible and xy.abs() <= negligible { break }
+    if xy.abs() > negligible { rotate(edit x, edit y, edit xy, edit zx, edit yz) }
+    if yz.abs() > negligible { rotate(edit y, edit z, edit yz, edit xy, edit zx) }
+    if zx.abs() > negligible { rotate(edit z, edit x, edit zx, edit yz, edit xy) }
+  }
+
+  if y.variance < x.variance { swap(edit x, edit y) }
+  if z.variance < y.variance { swap(edit y, edit z) }
+  if y.variance < x.variance { swap(edit x, edit y) }
+  [x, y, z]
+}
+
+// Turns axes a and b about the third axis, c, so that their covariance, ab, becomes 0.
+inline fn rotate(edit a: Axis, edit b: Axis, edit ab: F64, edit ac: F64, edit bc: F64) {
+  ratio = (b.variance - a.variance) / (2.0 * ab)
+  tan = 1.0 / (ratio + (ratio * ratio + 1.0).sqrt().copysign(ratio))
+  cos = 1.0 / (tan * tan + 1.0).sqrt()
+  sin = tan * cos
+
+  a.variance -= tan * ab
+  b.variance += tan * ab
+  ab = 0.0
+  (ac, bc) = (ac * cos - bc * sin, ac * sin + bc * cos)
+  (a.direction, b.direction) =
+    (a.direction * cos - b.direction * sin, a.direction * sin + b.direction * cos)
+}

@@ -1,0 +1,47 @@
+import random
+
+fn fit_of(points: [Point]) -> Fit? { Moments.of(points, point => point).fit() }
+
+fn random_point(edit rng: random.Rng) -> Point { vec3(rng.normal(), rng.normal(), rng.normal()) }
+
+test "level points get an exactly level plane through their middle" {
+  points = [vec3(0.0, 0.0, 0.1), vec3(4.0, 0.0, 0.1), vec3(0.0, 2.0, 0.1), vec3(4.0, 2.0, 0.1)]
+  plane = Plane { origin: vec3(2.0, 1.0, 0.1), normal: vec3(0.0, 0.0, 1.0) }
+  expect fit_of(points) == Fit { plane, thickness: 0.0, width: 1.0 }
+  expect plane.distance_to(vec3(9.0, 9.0, -0.9)) == 1.0
+  expect plane.project(vec3(9.0, 8.0, 0.2)) == vec3(9.0, 8.0, 0.1)
+}
+
+test "points on one line have no plane" (count: u8) {
+  expect fit_of(List.filled_by(count, i => vec3(0.1, 0.7, -0.3) * F64(i) + 5.0)) is none
+  expect fit_of(List.filled(count, vec3(0.1, 0.2, 0.3))) is none
+}
+
+test "a tilted plane is recovered, however far it is from zero" (seed: u32) {
+  var rng = random.new(seed)
+  normal = random_point(edit rng).normalize_or_zero()
+  truth = Plane { origin: random_point(edit rng) * each(0.0, 1e6), normal }
+  points = List.filled_by(20, _ => truth.project(truth.origin + random_point(edit rng)))
+
+  fit = fit_of(points) else panic("no plane")
+  expect fit.plane.normal.cross(normal).length() < 1e-8
+  expect fit.plane.normal.length().is_near(1.0, 1e-14)
+  expect fit.plane.normal.component(fit.plane.normal.dominant_axis()) > 0.0
+  expect points.all(point => fit.plane.distance_to(point) < 1e-8)
+}
+
+test "no other plane is closer to the points" (seed: u32) {
+  var rng = random.new(seed)
+  points = List.filled_by(12, _ => random_point(edit rng))
+  fit = fit_of(points) else panic("no plane")
+  least = points.sum(point => fit.plane.distance_to(point).powi(2))
+  expect (least / 12.0).sqrt().is_near(fit.thickness, 1e-12)
+
+  nudge = each(1e-3, 1.0)
+  other = Plane {
+    origin: fit.plane.origin + random_point(edit rng) * nudge,
+    normal: (fit.plane.normal + random_point(edit rng) * nudge).normalize_or_zero(),
+  }
+
+  expect points.sum(point => other.distance_to(point).powi(2)) >= least
+}
