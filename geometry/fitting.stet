@@ -43,6 +43,21 @@ pub fn Moments.of<T: Any>(items: [T], position: fn(T) -> Point) -> Moments {
   Moments { count, mean, squares, products }
 }
 
+// Returns the moments of both sets of points together.
+pub fn Moments.joined(self, other: Moments) -> Moments {
+  if @count == 0.0 { return other }
+
+  count = @count + other.count
+  shift = other.mean - @mean
+  weight = @count * other.count / count
+  Moments {
+    count,
+    mean: @mean + shift * (other.count / count),
+    squares: @squares + other.squares + shift * shift * weight,
+    products: @products + other.products + mixed_products(shift) * weight,
+  }
+}
+
 fn mixed_products(v: Point) -> Point { vec3(v.y * v.z, v.z * v.x, v.x * v.y) }
 
 // Returns the plane with the least sum of squared distances to the points, or none if they're all

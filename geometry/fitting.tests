@@ -45,3 +45,14 @@ test "no other plane is closer to the points" (seed: u32) {
 
   expect points.sum(point => other.distance_to(point).powi(2)) >= least
 }
+
+test "joining moments is the same as measuring all the points" (seed: u32) {
+  var rng = random.new(seed)
+  points = List.filled_by(9, _ => random_point(edit rng))
+  at = each(0, 1, 4, 9)
+  joined = Moments.of(points[..at], point => point).joined(Moments.of(points[at..], point => point))
+  whole = Moments.of(points, point => point)
+  expect joined.count == 9.0 and (joined.mean - whole.mean).length() < 1e-12
+  expect (joined.squares - whole.squares).length() < 1e-12
+  expect (joined.products - whole.products).length() < 1e-12
+}

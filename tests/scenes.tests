@@ -1,0 +1,37 @@
+// Builds the point clouds that the tests use.
+
+import random
+import vectors { vec3 }
+import extra/space { Quat }
+import ../geometry/planes { Point }
+
+pub const east: Point = vec3(1.0, 0.0, 0.0)
+pub const north: Point = vec3(0.0, 1.0, 0.0)
+pub const up: Point = vec3(0.0, 0.0, 1.0)
+
+// Returns a point in the middle of each cell of a grid, whose cells have the sides u and v.
+pub fn grid(corner: Point, u: Point, columns: Size, v: Point, rows: Size) -> List<Point> {
+  List.filled_by(
+    columns * rows,
+    i => corner + u * (F64(i % columns) + 0.5) + v * (F64(i / columns) + 0.5),
+  )
+}
+
+// Returns a level square of points that are 1 apart.
+pub fn square(corner: Point, side: Size) -> List<Point> { grid(corner, east, side, north, side) }
+
+// Returns points at random in a cube that has a corner at zero.
+pub fn dust(edit rng: random.Rng, count: Size, side: F64) -> List<Point> {
+  List.filled_by(count, _ => vec3(rng.float(), rng.float(), rng.float()) * side)
+}
+
+// Moves each point by up to `noise` along each axis.
+pub fn shaken(edit rng: random.Rng, points: [Point], noise: F64) -> List<Point> {
+  points.map(point => point + (vec3(rng.float(), rng.float(), rng.float()) - 0.5) * (2.0 * noise))
+}
+
+// Turns all the points by one random rotation.
+pub fn turned(edit rng: random.Rng, points: [Point]) -> List<Point> {
+  rotation = Quat.from_rotation_vector(vec3(rng.normal(), rng.normal(), rng.normal()))
+  points.map(point => rotation.rotate(point))
+}
