@@ -1,0 +1,80 @@
+// Grows regions from the flattest seeds.
+
+import parallel
+import ../geometry/planes { Plane }
+import ./clouds { Cloud, Site }
+import ./regions { Label, Regions, Tolerance, moments_of }
+
+// Returns regions of any size. Small ones keep their sites, so that no site is grown over twice.
+pub fn grow_regions(cloud: Cloud, tolerance: Tolerance) -> Regions {
+  var regions = Regions { labels: List<Label?>.filled(cloud.size(), none), planes: [] }
+  for seed in seeds(cloud, tolerance) {
+    if regions.labels[seed.site] is not none { continue }
+    plane = grow(cloud, tolerance, seed.site, Label(regions.planes.size), edit regions.labels)
+    regions.planes.push(plane)
+  }
+
+  regions
+}
+
+// Roughness is thickness over width, so that a neighborhood that's nearly a line isn't called flat.
+data Seed { site: Site, roughness: F64 }
+
+// Returns the sites whose neighborhoods are flat to within the tolerance, flattest first.
+fn seeds(cloud: Cloud, tolerance: Tolerance) -> List<Seed> {
+  var found = List<Seed>()
+  for site, surface in cloud.surfaces {
+    if surface is some(known) and known.thickness <= tolerance.distance {
+      found.push(Seed { site: Site(site), roughness: known.thickness / known.width })
+    }
+  }
+
+  parallel.sort_with(edit found, (a, b) => a.roughness < b.roughness)
+  found
+}
+
+// Labels the free sites that can be reached from a seed, and returns their plane.
+//
+// The region takes any linked site that's near its plane, but only spreads from those that are also
+// aligned with it. So it gets its rim, where neighborhoods straddle an edge and their normals are a
+// blend, before those sites can form a false bevel of their own.
+fn grow(
+  cloud: Cloud,
+  tolerance: Tolerance,
+  seed: Site,
+  label: Label,
+  edit labels: [Label?],
+) -> Plane {
+  surface = cloud.surfaces[seed] else panic("a seed has a surface")
+  var plane = Plane { origin: cloud.positions[seed], normal: surface.normal }
+  var members: List<Site> = [seed]
+  labels[seed] = label
+
+  // Each pass starts again from the seed, since a better plane may suit sites that were refused.
+  // The region grows by a fixed share in every pass but the last, so the total work is linear.
+  loop {
+    size_before = members.size
+    var core = List<Site>(), at = 0
+    while at < members.size and (at < size_before or members.size < 4 * size_before) {
+      site = members[at]
+      at += 1
+      if not tolerance.is_near(plane, cloud.positions[site]) { continue }
+      if site != seed and not tolerance.is_aligned(plane, cloud.surfaces[site]) { continue }
+
+      core.push(site)
+      for other in cloud.linked_to(site) {
+        if labels[other] is none and tolerance.is_near(plane, cloud.positions[other]) {
+          labels[other] = label
+          members.push(other)
+        }
+      }
+    }
+
+    // Until the core outgrows the seed's neighborhood, the seed's normal is the better estimate.
+    if core.size > cloud.linked_to(seed).size and moments_of(cloud, core).fit() is some(fit) {
+      plane = fit.plane
+    }
+
+    if members.size - size_before <= size_before / 16 { return plane }
+  }
+}

@@ -1,0 +1,36 @@
+// Regions are patches in the making. They hold sites, and may still break the rules for a patch.
+
+import ../geometry/fitting { Moments }
+import ../geometry/planes { Plane, Point }
+import ./clouds { Cloud, Site, Surface }
+
+pub type Tolerance { pub readonly distance: F64, sine_squared: F64 }
+
+pub fn Tolerance.new(distance: F64, angle_degrees: F64) -> Tolerance {
+  Tolerance { distance, sine_squared: angle_degrees.to_radians().sin().powi(2) }
+}
+
+// Whether two unit normals are within the angle of each other, ignoring which side they point to.
+pub fn Tolerance.agree(self, a: Point, b: Point) -> Bool {
+  a.cross(b).length_squared() <= @sine_squared
+}
+
+pub fn Tolerance.is_near(self, plane: Plane, point: Point) -> Bool {
+  plane.distance_to(point) <= @distance
+}
+
+// Whether the surface at a site faces the same way as a plane. A region only spreads from sites
+// where it does, which is what stops it at an edge.
+pub fn Tolerance.is_aligned(self, plane: Plane, surface: Surface?) -> Bool {
+  surface is some(known) and @agree(plane.normal, known.normal)
+}
+
+// An index into a Regions' planes.
+pub type Label = u32
+
+// `labels` says which region each site is in, if any.
+pub data Regions { labels: List<Label?>, planes: List<Plane> }
+
+pub fn moments_of(cloud: Cloud, sites: [Site]) -> Moments {
+  Moments.of(sites, site => cloud.positions[site])
+}
