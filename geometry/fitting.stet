@@ -23,6 +23,9 @@ pub type Moments {
 // plane in which the points spread least.
 pub data Fit { plane: Plane, thickness: F64, width: F64 }
 
+// Whether the points are clearly a sheet. Any plane along a cable fits it about as well as another.
+pub fn Fit.is_flat(self) -> Bool { @width > 3.0 * @thickness }
+
 pub fn Moments.of<T: Any>(items: [T], position: fn(T) -> Point) -> Moments {
   var offsets = Point.zero(), squares = Point.zero(), products = Point.zero()
   if items.is_empty() {

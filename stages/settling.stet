@@ -1,0 +1,145 @@
+// Turns regions into patches that keep the rules. Whatever the earlier stages propose, the rules
+// are enforced here, on the caller's own points.
+
+import ../geometry/fitting { Moments }
+import ../geometry/planes { Plane, Point }
+import ./clouds { Cloud, Site }
+import ./regions { Regions }
+
+// Members and leftovers are indexes into the caller's points.
+pub data Flat { plane: Plane, members: List<Int> }
+pub data Settled { flats: List<Flat>, leftovers: List<Int> }
+
+// Trims and splits each region until it's one piece and all near its own plane, or is too small.
+// Dropping a point moves the plane and may cut a link, so whatever changes is examined again.
+pub fn settle(
+  points: [Point],
+  cloud: Cloud,
+  regions: Regions,
+  distance: F64,
+  min_size: Int,
+) -> Settled {
+  claim every index: Int {
+    result.flats.sum(flat => times(flat.members, index)) + times(result.leftovers, index)
+      == Int(0 <= index < points.size)
+  }
+
+  claim every flat in result.flats { is_sound(flat, points, distance, min_size) }
+
+  var pending = points_by_region(points.size, cloud, regions)
+  var leftovers = pending.pop() else panic("the last group has the points that are in no region")
+  var flats = List<Flat>(), splitter = Splitter(cloud)
+  while pending.pop() is some(members) {
+    invariant every index: Int {
+      pending.sum(group => times(group, index))
+          + flats.sum(flat => times(flat.members, index))
+          + times(leftovers, index)
+        == Int(0 <= index < points.size)
+    }
+
+    invariant every flat in flats { is_sound(flat, points, distance, min_size) }
+
+    fit = Moments.of(members, member => points[member]).fit()
+    plane = if members.size >= min_size and fit is some(found) and found.is_flat() {
+      found.plane
+    } else {
+      leftovers.extend(members)
+      continue
+    }
+
+    if not members.all(member => plane.distance_to(points[member]) <= distance) {
+      sides = grouped(members, 2, member => Int(plane.distance_to(points[member]) <= distance))
+      leftovers.extend(sides[0])
+      pending.push(sides[1])
+      continue
+    }
+
+    pieces = splitter.pieces(cloud, members)
+    if pieces.size > 1 { pending.append(pieces) } else { flats.push(Flat { plane, members }) }
+  }
+
+  Settled { flats, leftovers }
+}
+
+pub spec fn times(indexes: [Int], index: Int) -> Int { indexes.count(each => each == index) }
+
+pub spec fn is_sound(flat: Flat, points: [Point], distance: F64, min_size: Int) -> Bool {
+  flat.members.size >= min_size and every member in flat.members {
+    0 <= member < points.size and flat.plane.distance_to(points[member]) <= distance
+  }
+}
+
+// Returns the points of each region, and then those that are in none.
+fn points_by_region(point_count: Size, cloud: Cloud, regions: Regions) -> List<List<Int>> {
+  claim every index: Int {
+    result.sum(group => times(group, index)) == Int(0 <= index < point_count)
+  }
+
+  last = regions.planes.size
+  grouped(List.filled_by(point_count, index => index), last + 1, index => {
+    if regions.labels[cloud.site_of[index]] is some(label) { Int(label) } else { last }
+  })
+}
+
+// Deals indexes into groups, keeping their order.
+fn grouped(indexes: [Int], group_count: Size, group_of: fn(Int) -> Int) -> List<List<Int>> {
+  claim result.size == group_count
+  claim every index: Int {
+    result.sum(group => times(group, index)) == times(indexes, index)
+  }
+
+  var groups = List.filled(group_count, List<Int>())
+  for at, dealt in indexes {
+    invariant every index: Int {
+      groups.sum(group => times(group, index)) == times(indexes[..at], index)
+    }
+
+    groups[group_of(dealt)].push(dealt)
+  }
+
+  groups
+}
+
+// Scratch space for each site, so that a split costs only as much as the points that it's given.
+// No site is waiting between calls.
+type Splitter { is_waiting: List<Bool>, piece_of: List<u32> }
+
+fn Splitter.new(cloud: Cloud) -> Splitter {
+  Splitter {
+    is_waiting: List.filled(cloud.size(), false),
+    piece_of: List.filled(cloud.size(), u32(0)),
+  }
+}
+
+// Splits points into the pieces that their links hold together (the connected components).
+fn Splitter.pieces(edit self, cloud: Cloud, members: [Int]) -> List<List<Int>> {
+  claim every index: Int {
+    result.sum(group => times(group, index)) == times(members, index)
+  }
+
+  for member in members { @is_waiting[cloud.site_of[member]] = true }
+
+  var count: u32 = 0
+  for member in members {
+    if @is_waiting[cloud.site_of[member]] {
+      @flood(cloud, cloud.site_of[member], count)
+      count += 1
+    }
+  }
+
+  grouped(members, count, member => @piece_of[cloud.site_of[member]])
+}
+
+fn Splitter.flood(edit self, cloud: Cloud, start: Site, piece: u32) {
+  var reached: List<Site> = [start]
+  @is_waiting[start] = false
+  while reached.pop() is some(site) {
+    @piece_of[site] = piece
+    for other in cloud.linked_to(site) {
+      if @is_waiting[other] {
+        @is_waiting[other] = false
+        reached.push(other)
+      }
+    }
+  }
+}

@@ -1,0 +1,43 @@
+import random
+import vectors { vec3 }
+import ../tests/scenes { east, grid, north, shaken, square, up }
+import ./regions { Label }
+
+// Proposes that all the points are one region.
+fn settled_as_one(points: [Point], distance: F64, min_size: Int) -> Settled {
+  cloud = Cloud(points, 16)
+  regions = Regions {
+    labels: List<Label?>.filled(cloud.size(), 0),
+    planes: [Plane { origin: Point.zero(), normal: east }],
+  }
+
+  settle(points, cloud, regions, distance, min_size)
+}
+
+fn sizes(settled: Settled) -> List<Int> { settled.flats.map(flat => flat.members.size).sorted() }
+
+test "a far point is dropped, and the plane is fitted again without it" {
+  settled = settled_as_one(square(Point.zero(), 10) + [vec3(1.0, 1.0, 0.5)], 0.1, 10)
+  expect sizes(settled) == [100] and settled.leftovers == [100]
+  expect settled.flats[0].plane == Plane { origin: vec3(5.0, 5.0, 0.0), normal: up }
+}
+
+test "pieces with no link between them are split, and each has to be large enough" {
+  points = square(Point.zero(), 6) + square(east * 30.0, 5)
+  expect sizes(settled_as_one(points, 0.1, 25)) == [25, 36]
+  expect sizes(settled_as_one(points, 0.1, 26)) == [36]
+  expect settled_as_one(points, 0.1, 37).leftovers.size == 61
+}
+
+test "a region falls apart if the points that joined it are dropped" {
+  bridge = grid(vec3(10.0, 4.0, 0.5), east, 8, north, 1)
+  points = square(Point.zero(), 10) + square(east * 18.0, 10) + bridge
+  expect sizes(settled_as_one(points, 1.0, 10)) == [208]
+  expect sizes(settled_as_one(points, 0.1, 10)) == [100, 100]
+}
+
+test "a cable isn't a patch, though it's all near one plane" {
+  var rng = random.new(1)
+  cable = shaken(edit rng, grid(Point.zero(), east, 100, north, 1), each(0.0, 0.02))
+  expect settled_as_one(cable, 0.1, 10).flats.is_empty()
+}
