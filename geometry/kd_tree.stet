@@ -79,7 +79,8 @@ pub fn Tree.find_nearest(self, index: Int, edit nearest: [Neighbor]) {
 }
 
 fn Tree.search(self, node: Int, index: Int, edit nearest: [Neighbor]) {
-  max_depth 64
+  require node >= 1
+  decreases @boxes.size - node
 
   target = @points[index]
   last = nearest.size - 1
@@ -101,6 +102,7 @@ fn Tree.search(self, node: Int, index: Int, edit nearest: [Neighbor]) {
     (near, far, near_gap, far_gap) = (far, near, far_gap, near_gap)
   }
 
+  // allow(deep-input): each level halves the points, so there are fewer than 64.
   if near_gap < nearest[last].distance_squared { @search(near, index, edit nearest) }
   if far_gap < nearest[last].distance_squared { @search(far, index, edit nearest) }
 }

@@ -8,10 +8,10 @@ import ../geometry/fitting { Moments }
 import ../geometry/kd_tree { Neighbor, Tree }
 import ../geometry/planes { Point }
 
-// A link is at most this many times the spacing at each of its ends. Even along a line of evenly
-// spaced points, that reaches all the nearest ones. But a stray point or a small cluster isn't
-// linked to a distant surface just because nothing else is nearer.
-const max_link_in_spacings = 4.0
+// A link is at most this many times the spacing at each of its ends. On an evenly sampled surface,
+// that reaches all the nearest points. But a stray point or a small cluster isn't linked to a
+// distant surface just because nothing else is nearer.
+const max_link_in_spacings = 3.0
 
 // How many sites a core takes at a time.
 const batch_size = 1024

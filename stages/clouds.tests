@@ -17,7 +17,7 @@ test "the links are those that the README describes" (seed: u32) {
       length = (points[b] - points[a]).length()
       is_among_nearest = length <= ranked[a][count] or length <= ranked[b][count]
       spacing = min(ranked[a][spacing_rank], ranked[b][spacing_rank])
-      a != b and is_among_nearest and length <= 4.0 * spacing
+      a != b and is_among_nearest and length <= 3.0 * spacing
     })
 
     expect cloud.linked_to(cloud.site_of[a]).sorted()
@@ -48,7 +48,7 @@ test "copies of a point share a site" {
 }
 
 test "a surface faces the way its neighbors do, despite a stray point above it" {
-  cloud = Cloud(square(Point.zero(), 9) + [vec3(4.5, 4.5, 3.5)], 16)
+  cloud = Cloud(square(Point.zero(), 9) + [vec3(4.5, 4.5, 2.9)], 16)
   expect cloud.are_linked(40, 81)
   expect cloud.site_of[..81].all(site => cloud.surfaces[site]?.normal == up)
 }

@@ -35,3 +35,12 @@ pub fn turned(edit rng: random.Rng, points: [Point]) -> List<Point> {
   rotation = Quat.from_rotation_vector(vec3(rng.normal(), rng.normal(), rng.normal()))
   points.map(point => rotation.rotate(point))
 }
+
+// Returns the six faces of a cube that has a corner at zero, one face after another.
+pub fn cube(side: Size) -> List<Point> {
+  [(east, north, up), (north, up, east), (up, east, north)].flat_map(((u, v, normal)) => {
+    grid(Point.zero(), u, side, v, side) + grid(normal * F64(side), u, side, v, side)
+  })
+}
+
+pub fn indexes(from: Int, to: Int) -> List<Int> { List.filled_by(to - from, i => from + i) }

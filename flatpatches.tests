@@ -1,0 +1,86 @@
+import random
+import vectors { vec3 }
+import ./tests/scenes { cube, dust, east, grid, indexes, north, shaken, square, turned, up }
+
+const usual = Options {
+  distance_tolerance: 0.15,
+  angle_tolerance_degrees: 15.0,
+  min_patch_size: 20,
+}
+
+fn Segmentation.groups(self) -> List<List<Int>> { @patches.map(patch => patch.members) }
+
+test "a noisy cube has six faces, however it's turned" (seed: u32) {
+  var rng = random.new(seed)
+  noisy = shaken(edit rng, cube(8), 0.04)
+  found = segment(turned(edit rng, noisy), usual)
+  expect found.groups() == List.filled_by(6, face => indexes(64 * face, 64 * face + 64))
+  expect found.leftovers.is_empty()
+}
+
+test "coplanar tables stay separate, even with a stray point between them" {
+  points = square(Point.zero(), 6) + square(east * 18.0, 7) + [vec3(12.0, 3.0, 0.0)]
+  found = segment(points, usual)
+  expect found.groups() == [indexes(36, 85), indexes(0, 36)] and found.leftovers == [85]
+  expect found.labels() == List<Int?>.filled(36, 1) + List<Int?>.filled(49, 0) + [none]
+}
+
+test "a patch may have exactly the minimum size" {
+  points = square(Point.zero(), 5)
+  expect segment(points, Options { ..usual, min_patch_size: 25 }).groups() == [indexes(0, 25)]
+  expect segment(points, Options { ..usual, min_patch_size: 26 }).leftovers == indexes(0, 25)
+}
+
+test "a point may be exactly the tolerance from its plane" {
+  points = square(Point.zero(), 9) + [vec3(4.5, 4.5, 0.25), vec3(4.5, 4.5, -0.25)]
+  expect segment(points, Options { ..usual, distance_tolerance: 0.25 }).leftovers.is_empty()
+  expect segment(points, Options { ..usual, distance_tolerance: 0.2499 }).leftovers == [81, 82]
+}
+
+test "exact points need no tolerance" {
+  options = Options { ..usual, distance_tolerance: 0.0, angle_tolerance_degrees: 0.0 }
+  expect segment(square(up * 0.1, 6), options).groups() == [indexes(0, 36)]
+}
+
+test "three points are a patch if the minimum allows it, and fewer never are" {
+  options = Options { ..usual, min_patch_size: 0, neighbor_count: each(2, Int.max_value()) }
+  expect segment([east, north, up], options).groups() == [indexes(0, 3)]
+  expect segment([east, north], options).leftovers == [0, 1]
+  expect segment([east, east, east, east], options).leftovers == [0, 1, 2, 3]
+  expect segment([], options).labels().is_empty()
+}
+
+test "copies of a point are all members, and count toward the minimum" {
+  points = square(Point.zero(), 4).repeat(30)
+  expect segment(points, Options { ..usual, min_patch_size: 480 }).groups() == [indexes(0, 480)]
+}
+
+test "the units don't matter, and nor does a distant origin" {
+  (scale, shift) = each((1e-90, 0.0), (1e90, 0.0), (0.01, 5e6))
+  var rng = random.new(1)
+  points = turned(edit rng, cube(8)).map(point => point * scale + vec3(shift, shift, shift))
+  found = segment(points, Options { ..usual, distance_tolerance: 0.01 * scale })
+  expect found.groups() == List.filled_by(6, face => indexes(64 * face, 64 * face + 64))
+}
+
+test "a sparse part of a face joins a dense part" {
+  dense = grid(Point.zero(), east * 0.25, 20, north * 0.25, 20)
+  points = dense + square(east * 5.0, 5)
+  expect segment(points, usual).groups() == [indexes(0, 425)]
+}
+
+test "bad options are refused" {
+  bad = each(-0.1, F64.nan(), F64.infinity())
+  expect segment([], Options { ..usual, distance_tolerance: bad }) fails :distance_tolerance
+  expect segment([], Options { ..usual, angle_tolerance_degrees: bad }) fails :angle_tolerance
+  expect segment([], Options { ..usual, angle_tolerance_degrees: 90.1 }) fails :angle_tolerance
+  expect segment([], Options { ..usual, min_patch_size: -1 }) fails :min_patch_size
+  expect segment([], Options { ..usual, neighbor_count: 1 }) fails :neighbor_count
+}
+
+test "a bad point is refused by its index" {
+  bad = each(F64.nan(), F64.infinity(), -2e100)
+  point = each(vec3(bad, 0.0, 0.0), vec3(0.0, bad, 0.0), vec3(0.0, 0.0, bad))
+  expect segment([east, point, point], usual) fails :point(1)
+  expect "{InvalidInput.point(1)}" == "point 1 has a coordinate that's NaN or beyond ±1e+100"
+}
