@@ -8,6 +8,7 @@ pub module
 import ./geometry/planes
 import ./stages/clouds { Cloud }
 import ./stages/growing
+import ./stages/merging
 import ./stages/regions { Tolerance }
 import ./stages/settling { times }
 
@@ -108,7 +109,7 @@ pub fn segment(points: [Point], options: Options) -> Segmentation fails InvalidI
   check_input(points, options)
   tolerance = Tolerance(options.distance_tolerance, options.angle_tolerance_degrees)
   cloud = Cloud(points, options.neighbor_count)
-  regions = growing.grow_regions(cloud, tolerance)
+  regions = merging.merged(cloud, tolerance, growing.grow_regions(cloud, tolerance))
 
   var settled =
     settling.settle(points, cloud, regions, options.distance_tolerance, options.min_patch_size)

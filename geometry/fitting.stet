@@ -61,6 +61,13 @@ pub fn Moments.joined(self, other: Moments) -> Moments {
   }
 }
 
+// Returns the mean of the points' squared distances from any plane.
+pub fn Moments.mean_square_from(self, plane: Plane) -> F64 {
+  normal = plane.normal
+  scatter = @squares.dot(normal * normal) + 2.0 * @products.dot(mixed_products(normal))
+  scatter / @count + plane.height_of(@mean).powi(2)
+}
+
 fn mixed_products(v: Point) -> Point { vec3(v.y * v.z, v.z * v.x, v.x * v.y) }
 
 // Returns the plane with the least sum of squared distances to the points, or none if they're all

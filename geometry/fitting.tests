@@ -43,7 +43,9 @@ test "no other plane is closer to the points" (seed: u32) {
     normal: (fit.plane.normal + random_point(edit rng) * nudge).normalize_or_zero(),
   }
 
-  expect points.sum(point => other.distance_to(point).powi(2)) >= least
+  total = points.sum(point => other.distance_to(point).powi(2))
+  expect total >= least
+  expect Moments.of(points, point => point).mean_square_from(other).is_near(total / 12.0, 1e-12)
 }
 
 test "joining moments is the same as measuring all the points" (seed: u32) {

@@ -34,3 +34,31 @@ pub data Regions { labels: List<Label?>, planes: List<Plane> }
 pub fn moments_of(cloud: Cloud, sites: [Site]) -> Moments {
   Moments.of(sites, site => cloud.positions[site])
 }
+
+// Returns the sites of each region.
+pub fn Regions.members(self) -> List<List<Site>> {
+  var members = List.filled(@planes.size, List<Site>())
+  for site, label in @labels {
+    if label is some(region) { members[region].push(Site(site)) }
+  }
+
+  members
+}
+
+// A link from a site of one region to a site of another, whose label is higher.
+pub data Contact { labels: (Label, Label), sites: (Site, Site) }
+
+// Returns every link between two regions, once.
+pub fn Regions.contacts(self, cloud: Cloud) -> List<Contact> {
+  var found = List<Contact>()
+  for site, label in @labels {
+    own = label else continue
+    for other in cloud.linked_to(site) {
+      if @labels[other] is some(theirs) and theirs > own {
+        found.push(Contact { labels: (own, theirs), sites: (Site(site), other) })
+      }
+    }
+  }
+
+  found
+}
