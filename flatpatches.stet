@@ -6,9 +6,9 @@
 pub module
 
 import ./geometry/planes
+import ./stages/borders
 import ./stages/clouds { Cloud }
 import ./stages/growing
-import ./stages/merging
 import ./stages/regions { Tolerance }
 import ./stages/settling { times }
 
@@ -109,7 +109,8 @@ pub fn segment(points: [Point], options: Options) -> Segmentation fails InvalidI
   check_input(points, options)
   tolerance = Tolerance(options.distance_tolerance, options.angle_tolerance_degrees)
   cloud = Cloud(points, options.neighbor_count)
-  regions = merging.merged(cloud, tolerance, growing.grow_regions(cloud, tolerance))
+  grown = growing.grow_regions(cloud, tolerance)
+  regions = borders.refined(cloud, tolerance, options.min_patch_size, grown)
 
   var settled =
     settling.settle(points, cloud, regions, options.distance_tolerance, options.min_patch_size)

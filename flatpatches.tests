@@ -18,6 +18,18 @@ test "a noisy cube has six faces, however it's turned" (seed: u32) {
   expect found.leftovers.is_empty()
 }
 
+test "a tolerance that's wider than the spacing doesn't blur the edges" (seed: u32) {
+  var rng = random.new(seed)
+  noisy = shaken(edit rng, cube(12), 0.04)
+  found = segment(turned(edit rng, noisy), Options {
+    ..usual,
+    distance_tolerance: 1.6,
+    min_patch_size: 144,
+  })
+
+  expect found.groups() == List.filled_by(6, face => indexes(144 * face, 144 * face + 144))
+}
+
 test "coplanar tables stay separate, even with a stray point between them" {
   points = square(Point.zero(), 6) + square(east * 18.0, 7) + [vec3(12.0, 3.0, 0.0)]
   found = segment(points, usual)
