@@ -5,12 +5,14 @@
 
 pub module
 
+import parallel
+import ./geometry/outlines
 import ./geometry/planes
 import ./stages/borders
 import ./stages/clouds { Cloud }
 import ./stages/growing
 import ./stages/regions { Tolerance }
-import ./stages/settling { times }
+import ./stages/settling { Flat, times }
 
 // This is std's `vectors.Vec3<F64>`, so make one with `vectors.vec3(x, y, z)`.
 pub type Point = planes.Point
@@ -49,7 +51,14 @@ pub data Patch {
 
   // Indexes into the points, in ascending order.
   members: List<Int>,
+
+  // The corners of the members' convex hull, on the plane. There are at least three, and they go
+  // counterclockwise as seen from the side that the normal points to.
+  outline: List<Point>,
 }
+
+// Returns the area inside the outline, which includes any holes and notches in the patch.
+pub fn Patch.area(self) -> F64 { outlines.area(@outline) }
 
 pub data Segmentation {
   // The one with the most members comes first.
@@ -116,7 +125,7 @@ pub fn segment(points: [Point], options: Options) -> Segmentation fails InvalidI
     settling.settle(points, cloud, regions, options.distance_tolerance, options.min_patch_size)
   settled.flats.sort_by(flat => (-flat.members.size, flat.members[0]))
   Segmentation {
-    patches: settled.flats.map(flat => Patch { plane: flat.plane, members: flat.members }),
+    patches: parallel.map(settled.flats, flat => outlined(flat, points)),
     leftovers: settled.leftovers.sorted(),
   }
 }
@@ -129,6 +138,11 @@ pub fn Segmentation.labels(self) -> List<Int?> {
   }
 
   labels
+}
+
+fn outlined(flat: Flat, points: [Point]) -> Patch {
+  outline = outlines.convex_outline(flat.plane, flat.members.map(member => points[member]))
+  Patch { plane: flat.plane, members: flat.members, outline }
 }
 
 fn check_input(points: [Point], options: Options) fails InvalidInput {

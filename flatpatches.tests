@@ -37,6 +37,12 @@ test "coplanar tables stay separate, even with a stray point between them" {
   expect found.labels() == List<Int?>.filled(36, 1) + List<Int?>.filled(49, 0) + [none]
 }
 
+test "the outline of an L-shaped floor spans its notch" {
+  points = square(Point.zero(), 5) + square(east * 5.0, 5) + square(north * 5.0, 5)
+  [floor] = segment(points, usual).patches else panic("not one patch")
+  expect floor.outline.size == 5 and floor.area().is_near(68.5, 1e-9)
+}
+
 test "a patch may have exactly the minimum size" {
   points = square(Point.zero(), 5)
   expect segment(points, Options { ..usual, min_patch_size: 25 }).groups() == [indexes(0, 25)]
