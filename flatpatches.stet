@@ -10,6 +10,7 @@ import ./geometry/outlines
 import ./geometry/planes
 import ./stages/borders
 import ./stages/clouds { Cloud }
+import ./stages/creases
 import ./stages/growing
 import ./stages/regions { Tolerance }
 import ./stages/settling { Flat, times }
@@ -20,6 +21,9 @@ pub type Point = planes.Point
 // A plane has an `origin` and a unit `normal`, and the methods `distance_to`, `height_of` and
 // `project`.
 pub type Plane = planes.Plane
+
+// A crease runs from `start` to `end`, and `patches` has the indexes of the two that meet there.
+pub type Crease = creases.Crease
 
 // Sums of squared distances could overflow if coordinates were much larger.
 pub const max_coordinate = 1e100
@@ -63,6 +67,10 @@ pub fn Patch.area(self) -> F64 { outlines.area(@outline) }
 pub data Segmentation {
   // The one with the most members comes first.
   patches: List<Patch>,
+
+  // In order of their patches. Two patches have several if they meet in several places, as a floor
+  // and a wall do on both sides of a doorway.
+  creases: List<Crease>,
 
   // The indexes of the points that are in no patch, in ascending order.
   leftovers: List<Int>,
@@ -126,6 +134,7 @@ pub fn segment(points: [Point], options: Options) -> Segmentation fails InvalidI
   settled.flats.sort_by(flat => (-flat.members.size, flat.members[0]))
   Segmentation {
     patches: parallel.map(settled.flats, flat => outlined(flat, points)),
+    creases: creases.find_creases(cloud, settled.flats, options.distance_tolerance),
     leftovers: settled.leftovers.sorted(),
   }
 }
@@ -138,6 +147,13 @@ pub fn Segmentation.labels(self) -> List<Int?> {
   }
 
   labels
+}
+
+// Returns the creases where the patch at an index meets its neighbors.
+pub fn Segmentation.creases_of(self, patch: Int) -> List<Crease> {
+  require 0 <= patch < @patches.size
+
+  @creases.filter(crease => crease.patches.0 == patch or crease.patches.1 == patch)
 }
 
 fn outlined(flat: Flat, points: [Point]) -> Patch {

@@ -16,6 +16,8 @@ test "a noisy cube has six faces, however it's turned" (seed: u32) {
   found = segment(turned(edit rng, noisy), usual)
   expect found.groups() == List.filled_by(6, face => indexes(64 * face, 64 * face + 64))
   expect found.leftovers.is_empty()
+  expect found.creases.size == 12 and found.creases_of(each(0, 3, 5)).size == 4
+  expect found.creases.all(crease => (crease.end - crease.start).length().is_near(7.0, 0.15))
 }
 
 test "a tolerance that's wider than the spacing doesn't blur the edges" (seed: u32) {

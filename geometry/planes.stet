@@ -1,4 +1,4 @@
-// Points and planes in three dimensions.
+// Points, planes and lines in three dimensions.
 
 import vectors
 
@@ -15,3 +15,25 @@ pub fn Plane.distance_to(self, point: Point) -> F64 { @height_of(point).abs() }
 
 // Returns the point of the plane that's nearest to the given one.
 pub fn Plane.project(self, point: Point) -> Point { point - @normal * @height_of(point) }
+
+// Returns the line that's in both planes, or none if they're parallel. Its origin is the point of
+// it that's nearest to `near`.
+pub fn intersection(a: Plane, b: Plane, near: Point) -> Line? {
+  across = a.normal.cross(b.normal)
+  direction = try across.normalize()
+
+  // Drop onto one plane, and then slide along it to the other.
+  start = a.project(near)
+  slope = direction.cross(a.normal)
+  Line { origin: start - slope * (b.height_of(start) / across.length()), direction }
+}
+
+// `direction` has a length of 1.
+pub data Line { origin: Point, direction: Point }
+
+pub fn Line.at(self, position: F64) -> Point { @origin + @direction * position }
+
+// Returns how far along the line a point is.
+pub fn Line.position_of(self, point: Point) -> F64 { (point - @origin).dot(@direction) }
+
+pub fn Line.distance_to(self, point: Point) -> F64 { (point - @origin).cross(@direction).length() }
