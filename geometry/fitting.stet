@@ -7,6 +7,9 @@ import ./planes { Plane, Point }
 // be on the line, since rounding would decide which way their plane faced.
 const least_variance_ratio = 1e-12
 
+// Below this, products of offsets underflow, and the points can't be told from a line either.
+const least_variance = 1e-290
+
 // Jacobi's method converges quadratically, and a 3 by 3 matrix needs about five sweeps.
 const max_sweeps = 20
 
@@ -35,15 +38,16 @@ pub fn Moments.of<T: Any>(items: [T], position: fn(T) -> Point) -> Moments {
   first = position(items[0])
   for item in items { offsets += position(item) - first }
   count = F64(items.size)
-  mean = first + offsets / count
+  mean_offset = offsets / count
 
+  // The mean itself is rounded, and measuring from there would give a line some width.
   for item in items {
-    offset = position(item) - mean
+    offset = position(item) - first - mean_offset
     squares += offset * offset
     products += mixed_products(offset)
   }
 
-  Moments { count, mean, squares, products }
+  Moments { count, mean: first + mean_offset, squares, products }
 }
 
 // Returns the moments of both sets of points together.
@@ -77,7 +81,7 @@ pub fn Moments.fit(self) -> Fit? {
   if @count < 3.0 { return none }
 
   [least, middle, most] = principal_axes(@squares / @count, @products / @count)
-  if middle.variance <= most.variance * least_variance_ratio { return none }
+  if middle.variance <= max(most.variance * least_variance_ratio, least_variance) { return none }
 
   direction = least.direction
   normal = direction * direction.component(direction.dominant_axis()).sign()

@@ -17,6 +17,17 @@ test "points on one line have no plane" (count: u8) {
   expect fit_of(List.filled(count, vec3(0.1, 0.2, 0.3))) is none
 }
 
+test "points that are too close for their products to be floats have no plane" {
+  points = [vec3(1.0, 0.0, 0.0), vec3(0.0, 1.0, 0.0), vec3(0.0, 0.0, 1.0)]
+  expect fit_of(points.map(point => point * 1e-140)) is not none
+  expect fit_of(points.map(point => point * 1e-161)) is none
+}
+
+test "a line has no plane even where its mean rounds to a point that's off it" {
+  points = [0.0, 1.0, 3.0].map(step => vec3(4e15 + step, 4e15 + 2.0 * step, step))
+  expect fit_of(points) is none
+}
+
 test "a tilted plane is recovered, however far it is from zero" (seed: u32) {
   var rng = random.new(seed)
   normal = random_point(edit rng).normalize_or_zero()

@@ -2,6 +2,10 @@
 
 import vectors
 
+// Planes are taken to be parallel if the sine of their angle is less than this. Rounding would
+// point their line anywhere, even out of both planes.
+const least_sine = 1e-6
+
 pub type Point = vectors.Vec3<F64>
 
 // The plane through `origin` that's at right angles to `normal`, whose length is 1. Unlike an
@@ -20,12 +24,14 @@ pub fn Plane.project(self, point: Point) -> Point { point - @normal * @height_of
 // it that's nearest to `near`.
 pub fn intersection(a: Plane, b: Plane, near: Point) -> Line? {
   across = a.normal.cross(b.normal)
-  direction = try across.normalize()
+  sine = across.length()
+  if sine < least_sine { return none }
+  direction = across / sine
 
   // Drop onto one plane, and then slide along it to the other.
   start = a.project(near)
   slope = direction.cross(a.normal)
-  Line { origin: start - slope * (b.height_of(start) / across.length()), direction }
+  Line { origin: start - slope * (b.height_of(start) / sine), direction }
 }
 
 // `direction` has a length of 1.

@@ -1,0 +1,16 @@
+import vectors { vec3 }
+
+test "two planes cross in a line, which starts near the given point" {
+  floor = Plane { origin: vec3(7.0, 7.0, 1.0), normal: vec3(0.0, 0.0, 1.0) }
+  wall = Plane { origin: vec3(2.0, 9.0, 9.0), normal: vec3(1.0, 0.0, 0.0) }
+  expect intersection(floor, wall, near: vec3(5.0, 4.0, 3.0))
+    == Line { origin: vec3(2.0, 4.0, 1.0), direction: vec3(0.0, 1.0, 0.0) }
+}
+
+test "planes that differ only by rounding don't cross" {
+  normal = vec3(0.36, 0.48, 0.8)
+  plane = Plane { origin: Point.zero(), normal }
+  other = Plane { ..plane, normal: normal + vec3(1e-16, 0.0, 1e-16) }
+  expect normal.cross(other.normal) != Point.zero()
+  expect intersection(plane, other, near: Point.zero()) is none
+}

@@ -1,0 +1,202 @@
+// Tries the rules in NOTES.md on generated clouds, through the public interface alone.
+
+import flatpatches { Options, Patch, Point, Segmentation }
+import random
+import vectors { vec3 }
+import ./checks { expect_convex_hull }
+import ./scenes { cube, dust, east, grid, indexes, north, shaken, turned, up }
+
+type Shape = panel | fold | dome | cable | dust | copies
+
+// Returns a heap of shapes that cut through each other, which has no one right answer.
+fn jumble(edit rng: random.Rng, shapes: [Shape]) -> List<Point> {
+  var points = List<Point>()
+  for shape in shapes {
+    sheet = grid(Point.zero(), east, rng.between(2, 9), north, rng.between(2, 9))
+    made = match shape {
+      :panel => sheet
+      :fold => sheet + wing(rng.float() * 2.0)
+      :dome => sheet.map(point => point + up * (point.length_squared() * 0.04))
+      :cable => grid(Point.zero(), east, 15, north, 1)
+      :dust => dust(edit rng, 25, 8.0)
+      :copies => {
+        points += rng.sample(points, min(points.size, 20))
+        continue
+      }
+    }
+
+    noisy = shaken(edit rng, made, [0.0, 0.02, 0.2][rng.below(3)])
+    shift = dust(edit rng, 1, 8.0)[0]
+    placed = if rng.chance(0.5) { turned(edit rng, noisy) } else { noisy }
+    points += placed.map(point => point + shift)
+  }
+
+  points
+}
+
+// Returns a sheet that rises from the west edge of a level one, at an angle in radians.
+fn wing(angle: F64) -> List<Point> {
+  grid(Point.zero(), up * angle.sin() - east * angle.cos(), 6, north, 8)
+}
+
+fn any_options(edit rng: random.Rng) -> Options {
+  Options {
+    distance_tolerance: [0.0, 0.03, 0.1, 0.3, 5.0][rng.below(5)],
+    angle_tolerance_degrees: [0.0, 5.0, 15.0, 40.0, 90.0][rng.below(5)],
+    min_patch_size: [0, 3, 10, 30][rng.below(4)],
+    neighbor_count: [2, 6, 16, 24][rng.below(4)],
+  }
+}
+
+// The README's definition of a link, worked out by brute force.
+type Links { points: List<Point>, limits: List<(F64, F64)> }
+
+fn Links.new(points: [Point], neighbor_count: Int) -> Links {
+  var distinct = List<Point>()
+  for point in points { distinct.push_unique(point) }
+
+  limits = points.map(point => {
+    ranked = distinct.map(other => (other - point).length()).sorted_by(length => length)
+    count = min(neighbor_count, distinct.size - 1)
+    (ranked[count], ranked[min(max(4, neighbor_count.ceil_div(4)), count)])
+  })
+
+  Links { points, limits }
+}
+
+// A tie for the last place among a point's neighbors may go either way, so both count here. The
+// factor allows for rounding in the square roots.
+fn Links.may_join(self, a: Int, b: Int) -> Bool {
+  length = (@points[a] - @points[b]).length() * (1.0 - 1e-15)
+  length <= max(@limits[a].0, @limits[b].0) and length <= 3.0 * min(@limits[a].1, @limits[b].1)
+}
+
+fn Links.connect(self, members: [Int]) -> Bool {
+  var reached: List<Int> = [members[0]], rest = copy members[1..]
+  while reached.pop() is some(member) {
+    reached += rest.filter(other => @may_join(member, other))
+    rest.retain(other => not @may_join(member, other))
+  }
+
+  rest.is_empty()
+}
+
+fn expect_rules(points: [Point], options: Options) {
+  found = flatpatches.segment(points, options)
+  expect (found.patches.flat_map(patch => patch.members) + found.leftovers).sorted()
+    == indexes(0, points.size)
+  expect found.leftovers.is_sorted() and found.patches.is_sorted_by(patch => -patch.members.size)
+
+  labels = found.labels()
+  for i, point in points { expect labels[points.find(point) else i] == labels[i] }
+
+  links = Links(points, options.neighbor_count)
+  for patch in found.patches {
+    members = patch.members.map(member => points[member])
+    expect patch.members.is_sorted() and members.size >= options.min_patch_size
+    expect members.all(point => patch.plane.distance_to(point) <= options.distance_tolerance)
+    expect links.connect(patch.members)
+    expect_balanced(patch, members)
+    expect_convex_hull(patch.outline, patch.plane, members, 1e-9)
+  }
+
+  expect_sound_creases(found, links)
+}
+
+// The residuals of a least-squares plane add up to nothing, and would turn it neither way.
+fn expect_balanced(patch: Patch, members: [Point]) {
+  var offsets = Point.zero(), torque = Point.zero()
+  for point in members {
+    offsets += point - patch.plane.origin
+    torque += (point - patch.plane.origin).cross(patch.plane.normal) * patch.plane.height_of(point)
+  }
+
+  expect patch.plane.normal.length().is_near(1.0, 1e-14)
+  expect offsets.length() < 1e-9 and torque.length() < 1e-9
+}
+
+fn expect_sound_creases(found: Segmentation, links: Links) {
+  expect found.creases.is_sorted_by(crease => crease.patches)
+  for crease in found.creases {
+    expect crease.patches.0 < crease.patches.1
+    (a, b) = (found.patches[crease.patches.0], found.patches[crease.patches.1])
+    expect a.members.any(one => b.members.any(other => links.may_join(one, other)))
+    expect (crease.end - crease.start).dot(a.plane.normal.cross(b.plane.normal)) > 0.0
+    for end in [crease.start, crease.end] {
+      expect a.plane.distance_to(end) < 1e-9 and b.plane.distance_to(end) < 1e-9
+    }
+  }
+}
+
+test "the rules hold for a jumble of shapes" (seed: u32, shapes: [Shape; 5]) {
+  var rng = random.new(seed)
+  points = jumble(edit rng, shapes)
+  expect_rules(points, any_options(edit rng))
+}
+
+type Step = Int where 0 <= it <= 3
+
+test "the rules hold on a small lattice, where everything ties" (
+  seed: u32,
+  cells: List<(Step, Step, Step)>,
+) {
+  var rng = random.new(seed)
+  points = cells.map(((x, y, z)) => vec3(F64(x), F64(y), F64(z / 3)))
+  expect_rules(points, any_options(edit rng))
+}
+
+test "any coordinates at all are either refused or shared out" (
+  seed: u32,
+  triples: List<(F64, F64, F64)>,
+) {
+  var rng = random.new(seed)
+  points = triples.map(((x, y, z)) => vec3(x, y, z))
+  found = flatpatches.segment(points, any_options(edit rng)) catch :point(index) {
+    expect not points[index].is_finite() or points[index].max_abs_component() > 1e100
+    return
+  }
+
+  expect found.labels().size == points.size
+  for patch in found.patches {
+    expect patch.outline.size >= 3 and patch.outline.all(corner => corner.is_finite())
+  }
+}
+
+test "the order of the points doesn't change which go together" (seed: u32) {
+  var rng = random.new(seed)
+  var points = shaken(edit rng, cube(7), 0.1) + dust(edit rng, 30, 7.0)
+  options = Options { distance_tolerance: 0.15, angle_tolerance_degrees: 20.0, min_patch_size: 10 }
+  before = groups_of(points, options)
+  rng.shuffle(edit points)
+  expect not before.is_empty() and groups_of(points, options) == before
+}
+
+// Returns each patch as its members' x coordinates, in an order that doesn't depend on indexes.
+fn groups_of(points: [Point], options: Options) -> List<List<u64>> {
+  patches = flatpatches.segment(points, options).patches
+  patches.map(patch => patch.members.map(member => points[member].x.bits()).sorted()).sorted()
+}
+
+test "a cloud at the limits of a float's range or precision gets sound outlines" (
+  seed: u32,
+  shapes: [Shape; 2],
+) {
+  var rng = random.new(seed)
+  (scale, shift) = each(
+    (10.0.powi(rng.between(-165, -140)), 0.0),
+    (1e98, 0.0),
+    (1.0, 10.0.powi(rng.between(13, 17))),
+  )
+  points = jumble(edit rng, shapes).map(point => point * scale + vec3(shift, shift, 0.0))
+  options = any_options(edit rng)
+  found = flatpatches.segment(points, Options {
+    ..options,
+    distance_tolerance: options.distance_tolerance * scale,
+  })
+
+  for patch in found.patches {
+    expect patch.outline.size >= 3 and patch.outline.all(corner => corner.is_finite())
+  }
+
+  expect found.creases.all(crease => crease.start.is_finite() and crease.end.is_finite())
+}
