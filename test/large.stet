@@ -1,0 +1,57 @@
+// Runs clouds of a million points through the built package: a room, and shapes that could make a
+// stage take quadratic time.
+
+import flatpatches { Options, Point, Segmentation }
+import random
+import vectors { vec3 }
+import ../demo/room
+
+const million = 1_000_000
+
+const options = Options {
+  distance_tolerance: 0.01,
+  angle_tolerance_degrees: 15.0,
+  min_patch_size: 100,
+}
+
+data WrongAnswer { cloud: Text }
+
+fn try_cloud(name: Str, points: [Point], is_right: fn(Segmentation) -> Bool) {
+  start = Clock.monotonic()
+  found = flatpatches.segment(points, options)
+  Console.print(
+    "{name}: {points.size} points, {found.patches.size} patches, {Clock.monotonic() - start}"
+  )
+  if not is_right(found) { fail WrongAnswer { cloud: name } }
+}
+
+fn main() {
+  // The dust is a fiftieth of the points, and a few more are beyond the tolerance.
+  try_cloud("room", room.scan(seed: 1, density: 11_200, noise: 0.003), found => {
+    found.patches.size == 8 and found.creases.size == 12 and found.leftovers.size < million / 45
+  })
+
+  var rng = random.new(1)
+  sphere =
+    List.filled_by(million, _ => vec3(rng.normal(), rng.normal(), rng.normal()).normalize_or_zero())
+
+  // A slab that's twice the tolerance thick holds at most a hundredth of the sphere.
+  try_cloud(
+    "sphere",
+    sphere,
+    found => found.patches.size >= 100 and found.leftovers.size < million / 100,
+  )
+
+  tiles = List.filled_by(
+    million,
+    i => vec3(F64(i % 10 + i / 10_000 * 30), F64(i / 10 % 10 + i / 100 % 100 * 30), 0.0),
+  )
+  try_cloud("tiles", tiles, found => found.patches.size == 10_000 and found.leftovers.is_empty())
+
+  dust = List.filled_by(million, _ => vec3(rng.float(), rng.float(), rng.float()) * 10.0)
+  try_cloud("dust", dust, found => found.patches.is_empty())
+
+  line = List.filled_by(million, i => vec3(1.0, 2.0, 3.0) * F64(i))
+  try_cloud("line", line, found => found.patches.is_empty())
+  try_cloud("copies", List.filled(million, vec3(1.0, 2.0, 3.0)), found => found.patches.is_empty())
+}
