@@ -15,3 +15,20 @@
 5. A well-sampled flat face comes back as one patch, and not as scraps or leftovers.
 6. An outline is convex, lies in its patch's plane and encloses all of its members.
 7. A crease lies in both of its patches' planes, and only where the two meet.
+
+## Other rules that a user would notice
+- Copies of a point always go together, and each counts as a member, in the size and in the fit.
+- The order of the points doesn't change which go together, unless rounding decides a borderline case.
+- A patch has to be more than three times as wide as it's thick, in standard deviations. So a line or
+  a cable is left over, as is anything too small for floats to square (under about 1e-145 across).
+- A patch spreads from members whose direction is within the angle. It also takes near points that
+  are linked to those, or that it surrounds, whatever their direction.
+- A point that two patches could take goes to the nearer plane. But one that faces the same way as
+  its own patch only moves if the other plane fits its neighbors better too.
+- Linked patches merge if their normals are within the angle and one plane holds nearly all of each.
+  So a step that's less than twice the distance tolerance may come back as one tilted patch.
+- A strip is dissolved if three quarters of it fit the larger patches that it's linked to.
+- A normal's largest component is positive. It doesn't say which side is outside.
+- Patches of equal size are in order of their lowest member.
+- Patches have no crease if they only touch at a corner, or if their planes cross away from where
+  they touch, as at a step. A gap of over three links, such as a doorway, breaks a crease in two.
