@@ -125,7 +125,7 @@ pub fn segment(points: [Point], options: Options) -> Segmentation fails InvalidI
 
   check_input(points, options)
   tolerance = Tolerance(options.distance_tolerance, options.angle_tolerance_degrees)
-  cloud = Cloud(points, options.neighbor_count)
+  cloud = Cloud(points, options.neighbor_count, options.distance_tolerance)
   grown = growing.grow_regions(cloud, tolerance)
   regions = borders.refined(cloud, tolerance, options.min_patch_size, grown)
 

@@ -107,6 +107,34 @@ fn Tree.search(self, node: Int, index: Int, edit nearest: [Neighbor]) {
   if far_gap < nearest[last].distance_squared { @search(far, index, edit nearest) }
 }
 
+// Returns the indexes of the points that are no more than `radius` from a target.
+pub fn Tree.find_within(self, target: Point, radius: F64) -> List<Int> {
+  var found = List<Int>()
+  @gather(1, target, radius * radius, edit found)
+  found
+}
+
+fn Tree.gather(self, node: Int, target: Point, radius_squared: F64, edit found: List<Int>) {
+  require node >= 1
+  decreases @boxes.size - node
+
+  leaf = node - @boxes.size / 2
+  if leaf >= 0 {
+    for index in @leaf_starts[leaf]..@leaf_starts[leaf + 1] {
+      if (@points[index] - target).length_squared() <= radius_squared { found.push(index) }
+    }
+
+    return
+  }
+
+  for child in 2 * node..=2 * node + 1 {
+    if gap_squared(@boxes[child], target) <= radius_squared {
+      // allow(deep-input): each level halves the points, so there are fewer than 64.
+      @gather(child, target, radius_squared, edit found)
+    }
+  }
+}
+
 fn gap_squared(box: Bounds<F64>, point: Point) -> F64 {
   (box.closest_point(point) - point).length_squared()
 }

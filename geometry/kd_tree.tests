@@ -15,6 +15,8 @@ fn expect_same_as_sorting(points: [Point], count: Size) {
     expected = distances.sorted_by(distance => distance)[1..count + 1]
     expect nearest.map(found => found.distance_squared) == expected
     expect nearest.map(found => distances[found.index]) == expected
+    expect tree.find_within(tree.points[index], 2.0).sorted()
+      == List.filled_by(points.size, i => i).filter(other => distances[other] <= 4.0)
     expect Set.of(nearest.map(found => found.index) + [index]).size == count + 1
   }
 }

@@ -4,7 +4,7 @@
 // a point that's repeated, as a mesh's vertices are, would have only its own copies for neighbors.
 
 import parallel
-import ../geometry/fitting { Moments }
+import ../geometry/fitting { Fit, Moments }
 import ../geometry/kd_tree { Neighbor, Tree }
 import ../geometry/planes { Point }
 
@@ -12,6 +12,13 @@ import ../geometry/planes { Point }
 // that reaches all the nearest points. But a stray point or a small cluster isn't linked to a
 // distant surface just because nothing else is nearer.
 const max_link_in_spacings = 3.0
+
+// A site is crowded if its spacing is at most this many times the distance tolerance.
+const crowded_spacing_in_tolerances = 3.0
+
+// An anchor stands for the sites within this many times the distance tolerance. If it were less,
+// the noise on a face would have anchors in several layers. More would bridge wider gaps.
+const anchor_radius_in_tolerances = 1.5
 
 // How many sites a core takes at a time.
 const batch_size = 1024
@@ -22,26 +29,46 @@ pub type Site = u32
 // The plane that fits a site and its nearest neighbors. `thickness` and `width` are as in a Fit.
 pub data Surface { normal: Point, thickness: F64, width: F64 }
 
+pub fn Surface.of(fit: Fit) -> Surface {
+  Surface { normal: fit.plane.normal, thickness: fit.thickness, width: fit.width }
+}
+
+// Links from each of some sites to each of some others.
+pub data Bundle { from: List<Site>, to: List<Site> }
+
 pub type Cloud {
   pub readonly site_of: List<Site>,  // For each of the caller's points. The rest are for each site.
   pub readonly positions: List<Point>,
-  pub readonly surfaces: List<Surface?>,  // None if the site and its neighbors are on one line.
-  link_starts: List<Int>,                 // Ends with the size of `links`.
+  pub readonly surfaces: List<Surface?>,  // None if its neighbors give the site no direction.
+  pub readonly is_crowded: List<Bool>,
+  pub readonly anchor_of: List<Site>,  // The site itself, unless thinning would remove it.
+  link_starts: List<Int>,              // Ends with the size of `links`.
   links: List<Site>,
 }
 
-pub fn Cloud.new(points: [Point], neighbor_count: Int) -> Cloud {
+pub fn Cloud.new(points: [Point], neighbor_count: Int, distance_tolerance: F64) -> Cloud {
   (distinct, distinct_of) = without_repeats(points)
   tree = Tree(distinct)
   var site_of_distinct = List.filled(distinct.size, Site(0))
   for site, source in tree.sources { site_of_distinct[source] = Site(site) }
 
   nearest = Nearest(tree, neighbor_count)
-  (link_starts, links) = nearest.links_both_ways()
+  crowded_squared = (crowded_spacing_in_tolerances * distance_tolerance).powi(2)
+  is_crowded = nearest.spacing_squared.map(spacing => spacing <= crowded_squared)
+  anchor_radius = anchor_radius_in_tolerances * distance_tolerance
+
+  // Thinning can only use one core, and so can much of the linking.
+  ((link_starts, links), anchor_of) = parallel.both_complete(
+    () => nearest.links_both_ways(),
+    () => anchors_of(tree, nearest, is_crowded, anchor_radius),
+  )
+
   Cloud {
     site_of: distinct_of.map(index => site_of_distinct[index]),
     positions: tree.points,
     surfaces: parallel.filled_by(distinct.size, site => surface_at(tree.points, nearest, site)),
+    is_crowded,
+    anchor_of,
     link_starts,
     links,
   }
@@ -49,9 +76,101 @@ pub fn Cloud.new(points: [Point], neighbor_count: Int) -> Cloud {
 
 pub fn Cloud.size(self) -> Int { @positions.size }
 
-// Returns the sites that are linked to this one. Every link goes both ways.
+// Returns the sites that are linked to this one. Wide links only count once they've been added.
+// Every link goes both ways.
 pub fn Cloud.linked_to(self, site: Int) -> [Site] {
   @links[@link_starts[site]..@link_starts[site + 1]]
+}
+
+pub fn Cloud.is_anchor(self, site: Int) -> Bool { @anchor_of[site] == site }
+
+pub fn Cloud.set_surface(edit self, site: Int, surface: Surface?) { @surfaces[site] = surface }
+
+// Adds links both ways. One that's there already is then listed twice.
+pub fn Cloud.add_links(edit self, bundles: [Bundle]) {
+  if bundles.is_empty() { return }
+
+  var unfilled = List.filled(@size(), 0)
+  for bundle in bundles {
+    for site in bundle.from { unfilled[site] += bundle.to.size }
+    for site in bundle.to { unfilled[site] += bundle.from.size }
+  }
+
+  // Working from the end, each site's links move up to leave room behind them for its new ones.
+  var shift = unfilled.sum()
+  @links.grow_by(shift, Site(0))
+  for site in reverse 0..@size() {
+    end = @link_starts[site + 1]
+    @link_starts[site + 1] += shift
+    shift -= unfilled[site]
+    for at in reverse @link_starts[site]..end { @links[at + shift] = @links[at] }
+  }
+
+  for bundle in bundles {
+    for a in bundle.from {
+      for b in bundle.to {
+        for (site, other) in [(a, b), (b, a)] {
+          @links[@link_starts[Int(site) + 1] - unfilled[site]] = other
+          unfilled[site] -= 1
+        }
+      }
+    }
+  }
+}
+
+// An anchor, and those of its nearest anchors that it has wide links to.
+pub data WideNeighbors { anchor: Site, others: List<Site> }
+
+// Returns the neighbors that the chosen anchors have in the thinned cloud. Only the spacing at the
+// far end limits these links, so that a dense spot reaches the sparse surface around it.
+pub fn Cloud.wide_neighbors(self, is_chosen: [Bool], neighbor_count: Int) -> List<WideNeighbors> {
+  anchors = List.filled_by(@size(), site => Site(site)).filter(site => @is_anchor(site))
+  tree = Tree(anchors.map(site => @positions[site]))
+  sites = tree.sources.map(source => anchors[source])
+  width = min(neighbor_count, sites.size - 1)
+  chosen = List.filled_by(sites.size, index => index).filter(index => is_chosen[sites[index]])
+  parallel.map(chosen, index => {
+    var found = List.filled(width, Neighbor { index: 0, distance_squared: 0.0 })
+    var beyond = copy found[..spacing_rank(neighbor_count, width)], others = List<Site>()
+    tree.find_nearest(index, edit found)
+    for neighbor in found {
+      tree.find_nearest(neighbor.index, edit beyond)
+      if is_within_reach(neighbor.distance_squared, beyond[beyond.size - 1].distance_squared) {
+        others.push(sites[neighbor.index])
+      }
+    }
+
+    WideNeighbors { anchor: sites[index], others }
+  })
+}
+
+// Thins the crowded sites, and returns each site's anchor. The most crowded go first, since they're
+// in the middle of the noise, where the surface is.
+fn anchors_of(tree: Tree, nearest: Nearest, is_crowded: [Bool], radius: F64) -> List<Site> {
+  var anchor_of = List.filled_by(tree.points.size, site => Site(site))
+  var order = anchor_of
+    .filter(site => is_crowded[site])
+    .map(site => (nearest.spacing_squared[site], Site(tree.sources[site]), site))
+  parallel.sort_with(edit order, (a, b) => a < b)
+
+  for (_, _, site) in order {
+    if anchor_of[site] != site { continue }
+
+    // The tree is slower, and is only needed if all of the nearest neighbors are within the radius.
+    center = tree.points[site]
+    row = nearest.rows.chunk(site, nearest.width)
+    var near =
+      row.filter(other => (tree.points[other] - center).length_squared() <= radius * radius)
+    if near.size == row.size {
+      near = tree.find_within(center, radius).map(other => Site(other))
+    }
+
+    for other in near {
+      if anchor_of[other] == other { anchor_of[other] = site }
+    }
+  }
+
+  anchor_of
 }
 
 // Returns the distinct points, and where each of the given ones is among them. They're sorted, so
@@ -71,43 +190,62 @@ fn without_repeats(points: [Point]) -> (List<Point>, List<Site>) {
 
 // A table with a row of `width` places for each site. A row's first `counts[site]` places have
 // those of the site's nearest neighbors that are close enough to be linked to it.
-type Nearest { width: Size, rows: List<Site>, counts: List<u32> }
+type Nearest { width: Size, rows: List<Site>, counts: List<u32>, spacing_squared: List<F64> }
+
+// A site's spacing is the distance to this neighbor, so that one close pair doesn't set it.
+fn spacing_rank(neighbor_count: Int, width: Int) -> Int {
+  min(max(neighbor_count.ceil_div(4), 4), width)
+}
+
+fn is_within_reach(length_squared: F64, spacing_squared: F64) -> Bool {
+  length_squared <= spacing_squared * max_link_in_spacings * max_link_in_spacings
+}
 
 fn Nearest.new(tree: Tree, neighbor_count: Int) -> Nearest {
   size = tree.points.size
   width = min(neighbor_count, size - 1)
   if width <= 0 {
-    return Nearest { width: 0, rows: [], counts: List.filled(size, u32(0)) }
+    return Nearest {
+      width: 0,
+      rows: [],
+      counts: List.filled(size, u32(0)),
+      spacing_squared: List.filled(size, F64.infinity()),
+    }
   }
 
-  // A site's spacing is the distance to this neighbor, so that one close pair doesn't set it.
-  spacing_rank = min(max(neighbor_count.ceil_div(4), 4), width)
-  var rows = List.filled(size * width, Site(0)), reach_squared = List.filled(size, 0.0)
+  rank = spacing_rank(neighbor_count, width)
+  var rows = List.filled(size * width, Site(0)), spacing_squared = List.filled(size, 0.0)
   parallel.each_index(size.ceil_div(batch_size), batch => {
     edit batch_rows = rows.chunk_up_to(batch, batch_size * width)
     var found = List.filled(width, Neighbor { index: 0, distance_squared: 0.0 })
-    for i, edit reach in reach_squared.chunk_up_to(batch, batch_size) {
+    for i, edit spacing in spacing_squared.chunk_up_to(batch, batch_size) {
       tree.find_nearest(batch * batch_size + i, edit found)
-      reach = found[spacing_rank - 1].distance_squared * max_link_in_spacings * max_link_in_spacings
+      spacing = found[rank - 1].distance_squared
       for place, neighbor in found { batch_rows[i * width + place] = Site(neighbor.index) }
     }
   })
 
   var counts = List.filled(size, u32(0))
   parallel.each_index(size, site => {
-    counts[site] = keep_within_reach(edit rows.chunk(site, width), site, tree.points, reach_squared)
+    counts[site] =
+      keep_within_reach(edit rows.chunk(site, width), site, tree.points, spacing_squared)
   })
 
-  Nearest { width, rows, counts }
+  Nearest { width, rows, counts, spacing_squared }
 }
 
 // Moves the neighbors that may be linked to the front of a site's row, and returns their number.
-fn keep_within_reach(edit row: [Site], site: Int, positions: [Point], reach_squared: [F64]) -> u32 {
+fn keep_within_reach(
+  edit row: [Site],
+  site: Int,
+  positions: [Point],
+  spacing_squared: [F64],
+) -> u32 {
   var count: u32 = 0
   for place in 0..row.size {
     other = row[place]
     length_squared = (positions[other] - positions[site]).length_squared()
-    if length_squared <= reach_squared[site] and length_squared <= reach_squared[other] {
+    if is_within_reach(length_squared, min(spacing_squared[site], spacing_squared[other])) {
       row[count] = other
       count += 1
     }
@@ -155,7 +293,10 @@ fn Nearest.links_both_ways(self) -> (List<Int>, List<Site>) {
 // This uses only the site's own nearest neighbors, and not all of its links. A stray point above a
 // surface is linked to many sites, and would tilt them all.
 fn surface_at(positions: [Point], nearest: Nearest, site: Int) -> Surface? {
-  around = Moments.of(nearest.of(site), other => positions[other])
-  fit = try around.joined(Moments.of([site], own => positions[own])).fit()
-  Surface { normal: fit.plane.normal, thickness: fit.thickness, width: fit.width }
+  Surface.of(try fit_around(positions, site, nearest.of(site)))
+}
+
+pub fn fit_around(positions: [Point], site: Int, others: [Site]) -> Fit? {
+  around = Moments.of(others, other => positions[other])
+  around.joined(Moments.of([site], own => positions[own])).fit()
 }

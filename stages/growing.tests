@@ -4,7 +4,7 @@ import ../tests/scenes { dust, east, grid, north, shaken, square, turned, up }
 
 // Returns the region that each point is in.
 fn grown(points: [Point], distance: F64) -> List<Label?> {
-  cloud = Cloud(points, 16)
+  cloud = Cloud(points, 16, distance)
   regions = grow_regions(cloud, Tolerance(distance, 10.0))
   cloud.site_of.map(site => regions.labels[site])
 }

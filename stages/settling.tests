@@ -5,7 +5,7 @@ import ./regions { Label }
 
 // Proposes that all the points are one region.
 fn settled_as_one(points: [Point], distance: F64, min_size: Int) -> Settled {
-  cloud = Cloud(points, 16)
+  cloud = Cloud(points, 16, distance)
   regions = Regions {
     labels: List<Label?>.filled(cloud.size(), 0),
     planes: [Plane { origin: Point.zero(), normal: east }],

@@ -6,7 +6,7 @@ import ../stages/regions { Label, Regions, moments_of }
 
 // Returns a cloud of all the parts' points, and a region for each part.
 pub fn proposed(parts: [List<Point>]) -> (Cloud, Regions) {
-  cloud = Cloud(parts.flatten(), 16)
+  cloud = Cloud(parts.flatten(), 16, 0.01)
   var regions = Regions { labels: List<Label?>.filled(cloud.size(), none), planes: [] }, at = 0
   for label, part in parts {
     sites = cloud.site_of[at..at + part.size]
