@@ -17,14 +17,14 @@ const max_sweeps = 20
 // lose nothing when the points are far from (0, 0, 0).
 pub type Moments {
   pub readonly count: F64,
-  mean: Point,
+  pub readonly mean: Point,
   squares: Point,   // The sums of xx, yy and zz.
   products: Point,  // The sums of yz, zx and xy.
 }
 
-// `thickness` and `width` are standard deviations: along the normal, and in the direction of the
-// plane in which the points spread least.
-pub data Fit { plane: Plane, thickness: F64, width: F64 }
+// The three sizes are standard deviations: along the normal, and in the directions of the plane in
+// which the points spread least and most.
+pub data Fit { plane: Plane, thickness: F64, width: F64, length: F64 }
 
 // Whether the points are clearly a sheet. Any plane along a cable fits it about as well as another.
 pub fn Fit.is_flat(self) -> Bool { @width > 3.0 * @thickness }
@@ -88,7 +88,8 @@ pub fn Moments.fit(self) -> Fit? {
 
   // Rounding can make a variance of 0 slightly negative.
   thickness = max(least.variance, 0.0).sqrt()
-  Fit { plane: Plane { origin: @mean, normal }, thickness, width: middle.variance.sqrt() }
+  plane = Plane { origin: @mean, normal }
+  Fit { plane, thickness, width: middle.variance.sqrt(), length: most.variance.sqrt() }
 }
 
 data Axis { variance: F64, direction: Point }

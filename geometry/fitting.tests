@@ -7,7 +7,7 @@ fn random_point(edit rng: random.Rng) -> Point { vec3(rng.normal(), rng.normal()
 test "level points get an exactly level plane through their middle" {
   points = [vec3(0.0, 0.0, 0.1), vec3(4.0, 0.0, 0.1), vec3(0.0, 2.0, 0.1), vec3(4.0, 2.0, 0.1)]
   plane = Plane { origin: vec3(2.0, 1.0, 0.1), normal: vec3(0.0, 0.0, 1.0) }
-  expect fit_of(points) == Fit { plane, thickness: 0.0, width: 1.0 }
+  expect fit_of(points) == Fit { plane, thickness: 0.0, width: 1.0, length: 2.0 }
   expect plane.distance_to(vec3(9.0, 9.0, -0.9)) == 1.0
   expect plane.project(vec3(9.0, 8.0, 0.2)) == vec3(9.0, 8.0, 0.1)
 }
