@@ -52,21 +52,43 @@ demo/main.stet does the same for a noisy room. Build it with `stet build demo/ma
 `segment` fails with an `InvalidInput` if an option is out of range, there are 2³² points or more, or
 a coordinate is NaN or beyond ±1e100. So filter out a scanner's missing returns first.
 
+## Links
+A patch is held together by links between its members, so surfaces with no link between them stay
+separate. Here "the tolerance" is `distance_tolerance`, and copies of a point count as one. A point's
+**neighbors** are its `neighbor_count` nearest points. Its **spacing** is the distance to the fourth of
+those, or to the one at a quarter of `neighbor_count`, rounded up, if that's farther. If it has fewer
+neighbors than that, it's the last. Two points are **linked** if they have any of these links:
+
+- **A close link.** One is the other's neighbor, and they're no more than three times the spacing at
+  either of them apart.
+- **A wide link,** which joins scan lines and clumps. The points whose spacing is at most three
+  tolerances are taken in order of spacing, least first, with ties in order of x, y and z. Each that's
+  still unclaimed becomes an *anchor*, and claims itself and all unclaimed points within 1.5
+  tolerances. The anchors and the points that nobody claimed make up a *thinned cloud*. Each claimed
+  point is linked to its anchor, and to each of the anchor's neighbors in the thinned cloud that's no
+  farther from the anchor than three times that neighbor's own spacing there.
+
+Wide links are a fallback. They're only followed where the other links find no plain face, so a clean
+scan keeps its small faces and narrow gaps, however wide the tolerance is.
+
 ## Getting good results
-Two points are **linked** if one is among the other's `neighbor_count` nearest, and they're no more
-than three times the spacing at either of them apart. A point's spacing is the distance to its fourth
-nearest neighbor, or to the one at a quarter of `neighbor_count` if that's farther. Copies of a point
-count as one here. A patch is held together by links between its members.
+There's no need to thin a dense scan first. These limits remain:
 
 - A face is only found if some point's whole neighborhood is on it. By default it has to be about
   seven points wide, so lower `neighbor_count` for narrower faces.
-- Raise `neighbor_count` if the noise is about as large as the spacing, or if points come in scan
-  lines or tight clumps, so that a neighborhood spans several of those.
+- Where the noise is about as large as the spacing or larger, a face has to be about four tolerances
+  wide, and a gap of less than about seven may be bridged. So may a wider gap beside a face that's
+  under six wide. Where such faces meet, a few points that fit may be left over.
+- A densely measured strip that's under two tolerances wide may be taken for noise, and go to the face
+  beside it.
+- Raise `neighbor_count` if scan lines are more than about eight tolerances apart, or if points come
+  in clumps that are more than about three across, so that a neighborhood spans several of those. A
+  clump that's cleanly flat and has `min_patch_size` points is a patch of its own.
 - A chain of stray points in the plane of two surfaces links them, as any other points would.
 - A curved surface comes back as facets.
 
-On four cores, a million points take about 1.5 s. Twenty million took 52 s and 5.5 GB. Time and
-memory grow with `neighbor_count`.
+On four cores, a million points take about 1.5 s. Twenty million took 36 s and 5.8 GB, and ten million
+that all needed wide links took 20 s and 3.6 GB. Time and memory grow with `neighbor_count`.
 
 ## What's proved and what's tested
 Proved of every call of `segment` that returns or fails:
@@ -77,7 +99,7 @@ Proved of every call of `segment` that returns or fails:
 - It fails exactly when its input is invalid.
 
 Those don't say that any patch is found. The rest is only tested, on known scenes and generated ones:
-- Flat faces are found whole, and those that agree are merged.
+- Flat faces are found whole, however densely they're measured, and those that agree are merged.
 - Each patch is connected by links, so unlinked coplanar surfaces stay separate.
 - Each plane is the least-squares fit, and each outline is the convex hull of its members.
 - Each crease lies in both of its planes, along the stretch where the patches touch.
@@ -88,8 +110,9 @@ The stages run in this order, and geometry/ has the mathematics that they use.
 
 | In stages/ | What it does |
 |-|-|
-| clouds | Links neighbors, and estimates the surface direction at each point. |
+| clouds | Links neighbors, estimates the surface direction at each point, and picks the anchors. |
 | growing | Grows regions from the flattest seeds. |
+| plain_faces, crowds | Grow again, by wide links, where crowded points gave no plain face. |
 | merging, borders | Merge regions that agree, and move their borders to where the planes meet. |
 | settling | Trims and splits regions until they keep the rules. The proofs rest on this stage alone. |
 | creases | Finds where the finished patches meet. |

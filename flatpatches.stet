@@ -11,6 +11,7 @@ import ./geometry/planes
 import ./stages/borders
 import ./stages/clouds { Cloud }
 import ./stages/creases
+import ./stages/crowds
 import ./stages/growing
 import ./stages/regions { Tolerance }
 import ./stages/settling { Flat, times }
@@ -43,8 +44,8 @@ pub data Options {
   // The fewest members that a patch may have.
   min_patch_size: Int,
 
-  // How many neighbors give a point its surface direction and its links. Raise it if the noise is
-  // about as large as the spacing, or if scan lines are far apart. Lower it to find narrow faces.
+  // How many neighbors give a point its surface direction and its links. Raise it if scan lines
+  // are many distance tolerances apart. Lower it to find narrow faces.
   neighbor_count: Int = 16,
 }
 
@@ -125,8 +126,9 @@ pub fn segment(points: [Point], options: Options) -> Segmentation fails InvalidI
 
   check_input(points, options)
   tolerance = Tolerance(options.distance_tolerance, options.angle_tolerance_degrees)
-  cloud = Cloud(points, options.neighbor_count, options.distance_tolerance)
-  grown = growing.grow_regions(cloud, tolerance)
+  var cloud = Cloud(points, options.neighbor_count, options.distance_tolerance)
+  var grown = growing.grow_regions(cloud, tolerance)
+  crowds.regrow(edit cloud, tolerance, options.neighbor_count, options.min_patch_size, edit grown)
   regions = borders.refined(cloud, tolerance, options.min_patch_size, grown)
 
   var settled =

@@ -73,11 +73,16 @@ fn move_sites(cloud: Cloud, tolerance: Tolerance, edit regions: Regions) -> Bool
 fn better_region(cloud: Cloud, tolerance: Tolerance, regions: Regions, site: Int) -> Label? {
   position = cloud.positions[site]
   own = regions.labels[site]
-  var best = own
-  for other in cloud.linked_to(site) {
-    label = regions.labels[other] else continue
-    if label == best { continue }
+  linked = cloud.linked_to(site)
 
+  // An anchor may have very many links, so each region is only tried once.
+  var candidates = List<Label>()
+  for other in linked {
+    if regions.labels[other] is some(label) and label != own { candidates.push_unique(label) }
+  }
+
+  var best = own
+  for label in candidates {
     plane = regions.planes[label]
     if not tolerance.is_near(plane, position) { continue }
     if best is some(rival)
@@ -85,8 +90,11 @@ fn better_region(cloud: Cloud, tolerance: Tolerance, regions: Regions, site: Int
       continue
     }
 
-    is_reached = tolerance.is_aligned(plane, cloud.surfaces[other])
-      or (own is none and is_surrounded(cloud, regions, site, label))
+    spreads_here = linked.any(other => {
+      regions.labels[other] == label and tolerance.is_aligned(plane, cloud.surfaces[other])
+    })
+
+    is_reached = spreads_here or (own is none and is_surrounded(cloud, regions, site, label))
     if not is_reached { continue }
     if own is some(owner) and is_held(cloud, tolerance, site, regions.planes[owner], plane) {
       continue

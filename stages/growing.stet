@@ -8,23 +8,27 @@ import ./regions { Label, Regions, Tolerance, moments_of }
 // Returns regions of any size. Small ones keep their sites, so that no site is grown over twice.
 pub fn grow_regions(cloud: Cloud, tolerance: Tolerance) -> Regions {
   var regions = Regions { labels: List<Label?>.filled(cloud.size(), none), planes: [] }
-  for seed in seeds(cloud, tolerance) {
+  grow_free_sites(cloud, tolerance, edit regions)
+  regions
+}
+
+// Adds regions that are made of the sites that aren't in one yet.
+pub fn grow_free_sites(cloud: Cloud, tolerance: Tolerance, edit regions: Regions) {
+  for seed in seeds(cloud, tolerance, regions.labels) {
     if regions.labels[seed.site] is not none { continue }
     plane = grow(cloud, tolerance, seed.site, Label(regions.planes.size), edit regions.labels)
     regions.planes.push(plane)
   }
-
-  regions
 }
 
 // Roughness is thickness over width, so that a neighborhood that's nearly a line isn't called flat.
 data Seed { site: Site, roughness: F64 }
 
-// Returns the sites whose neighborhoods are flat to within the tolerance, flattest first.
-fn seeds(cloud: Cloud, tolerance: Tolerance) -> List<Seed> {
+// Returns the free sites whose neighborhoods are flat to within the tolerance, flattest first.
+fn seeds(cloud: Cloud, tolerance: Tolerance, labels: [Label?]) -> List<Seed> {
   var found = List<Seed>()
   for site, surface in cloud.surfaces {
-    if surface is some(known) and known.thickness <= tolerance.distance {
+    if labels[site] is none and surface is some(known) and known.thickness <= tolerance.distance {
       found.push(Seed { site: Site(site), roughness: known.thickness / known.width })
     }
   }
@@ -50,6 +54,9 @@ fn grow(
   var members: List<Site> = [seed]
   labels[seed] = label
 
+  // Sites with no surface can't be in the core, and an anchor is linked to any number of them.
+  neighborhood = cloud.linked_to(seed).count(other => cloud.surfaces[other] is not none)
+
   // Each pass starts again from the seed, since a better plane may suit sites that were refused.
   // The region grows by a fixed share in every pass but the last, so the total work is linear.
   loop {
@@ -71,9 +78,7 @@ fn grow(
     }
 
     // Until the core outgrows the seed's neighborhood, the seed's normal is the better estimate.
-    if core.size > cloud.linked_to(seed).size and moments_of(cloud, core).fit() is some(fit) {
-      plane = fit.plane
-    }
+    if core.size > neighborhood and moments_of(cloud, core).fit() is some(fit) { plane = fit.plane }
 
     if members.size - size_before <= size_before / 16 { return plane }
   }

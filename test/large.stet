@@ -48,6 +48,15 @@ fn main() {
   )
   try_cloud("tiles", tiles, found => found.patches.size == 10_000 and found.leftovers.is_empty())
 
+  // Each anchor here is linked to about a hundred thousand points.
+  fine =
+    List.filled_by(million, _ => vec3(rng.float() * 0.2, rng.float() * 0.2, rng.normal() * 0.003))
+  try_cloud(
+    "fine plate",
+    fine,
+    found => found.patches.size == 1 and found.leftovers.size < million / 500,
+  )
+
   dust = List.filled_by(million, _ => vec3(rng.float(), rng.float(), rng.float()) * 10.0)
   try_cloud("dust", dust, found => found.patches.is_empty())
 

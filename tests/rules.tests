@@ -4,9 +4,10 @@ import flatpatches { Options, Patch, Point, Segmentation }
 import random
 import vectors { vec3 }
 import ./checks { expect_convex_hull }
+import ./links { Links }
 import ./scenes { cube, dust, east, grid, indexes, north, shaken, turned, up }
 
-type Shape = panel | fold | dome | cable | dust | copies
+type Shape = panel | fold | dome | cable | dust | copies | clumps | fine_panel
 
 // Returns a heap of shapes that cut through each other, which has no one right answer.
 fn jumble(edit rng: random.Rng, shapes: [Shape]) -> List<Point> {
@@ -18,6 +19,8 @@ fn jumble(edit rng: random.Rng, shapes: [Shape]) -> List<Point> {
       :fold => sheet + wing(rng.float() * 2.0)
       :dome => sheet.map(point => point + up * (point.length_squared() * 0.04))
       :cable => grid(Point.zero(), east, 15, north, 1)
+      :clumps => grid(Point.zero(), east, 3, north, 3).repeat(7)
+      :fine_panel => grid(Point.zero(), east * 0.1, 9, north * 0.1, 9)
       :dust => dust(edit rng, 25, 8.0)
       :copies => {
         points += rng.sample(points, min(points.size, 20))
@@ -48,34 +51,11 @@ fn any_options(edit rng: random.Rng) -> Options {
   }
 }
 
-// The README's definition of a link, worked out by brute force.
-type Links { points: List<Point>, limits: List<(F64, F64)> }
-
-fn Links.new(points: [Point], neighbor_count: Int) -> Links {
-  var distinct = List<Point>()
-  for point in points { distinct.push_unique(point) }
-
-  limits = points.map(point => {
-    ranked = distinct.map(other => (other - point).length()).sorted_by(length => length)
-    count = min(neighbor_count, distinct.size - 1)
-    (ranked[count], ranked[min(max(4, neighbor_count.ceil_div(4)), count)])
-  })
-
-  Links { points, limits }
-}
-
-// A tie for the last place among a point's neighbors may go either way, so both count here. The
-// factor allows for rounding in the square roots.
-fn Links.may_join(self, a: Int, b: Int) -> Bool {
-  length = (@points[a] - @points[b]).length() * (1.0 - 1e-15)
-  length <= max(@limits[a].0, @limits[b].0) and length <= 3.0 * min(@limits[a].1, @limits[b].1)
-}
-
-fn Links.connect(self, members: [Int]) -> Bool {
+fn are_connected(links: Links, members: [Int]) -> Bool {
   var reached: List<Int> = [members[0]], rest = copy members[1..]
   while reached.pop() is some(member) {
-    reached += rest.filter(other => @may_join(member, other))
-    rest.retain(other => not @may_join(member, other))
+    reached += rest.filter(other => links.may_join(member, other))
+    rest.retain(other => not links.may_join(member, other))
   }
 
   rest.is_empty()
@@ -90,17 +70,23 @@ fn expect_rules(points: [Point], options: Options) {
   labels = found.labels()
   for i, point in points { expect labels[points.find(point) else i] == labels[i] }
 
-  links = Links(points, options.neighbor_count)
+  var distinct = List<Point>()
+  for point in points { distinct.push_unique(point) }
+  links = Links(distinct, options.neighbor_count, options.distance_tolerance)
+  places = found.patches.map(patch => {
+    patch.members.map(member => distinct.find(points[member]) else panic("a point is missing"))
+  })
+
+  expect places.all(members => are_connected(links, members))
   for patch in found.patches {
     members = patch.members.map(member => points[member])
     expect patch.members.is_sorted() and members.size >= options.min_patch_size
     expect members.all(point => patch.plane.distance_to(point) <= options.distance_tolerance)
-    expect links.connect(patch.members)
     expect_balanced(patch, members)
     expect_convex_hull(patch.outline, patch.plane, members, 1e-9)
   }
 
-  expect_sound_creases(found, links)
+  expect_sound_creases(found, links, places)
 }
 
 // The residuals of a least-squares plane add up to nothing, and would turn it neither way.
@@ -115,12 +101,13 @@ fn expect_balanced(patch: Patch, members: [Point]) {
   expect offsets.length() < 1e-9 and torque.length() < 1e-9
 }
 
-fn expect_sound_creases(found: Segmentation, links: Links) {
+fn expect_sound_creases(found: Segmentation, links: Links, places: [List<Int>]) {
   expect found.creases.is_sorted_by(crease => crease.patches)
   for crease in found.creases {
     expect crease.patches.0 < crease.patches.1
     (a, b) = (found.patches[crease.patches.0], found.patches[crease.patches.1])
-    expect a.members.any(one => b.members.any(other => links.may_join(one, other)))
+    (first, second) = (places[crease.patches.0], places[crease.patches.1])
+    expect first.any(one => second.any(other => links.may_join(one, other)))
     expect (crease.end - crease.start).dot(a.plane.normal.cross(b.plane.normal)) > 0.0
     for end in [crease.start, crease.end] {
       expect a.plane.distance_to(end) < 1e-9 and b.plane.distance_to(end) < 1e-9
