@@ -89,6 +89,19 @@ test "a sparse part of a face joins a dense part" {
   expect segment(points, usual).groups() == [indexes(0, 425)]
 }
 
+test "a spot that's a hundred times as dense joins the face around it" {
+  spot = grid(vec3(5.9, 5.9, 0.0), east * 0.01, 20, north * 0.01, 20)
+  options = Options { ..usual, distance_tolerance: 0.005 }
+  expect segment(square(Point.zero(), 12) + spot, options).groups() == [indexes(0, 544)]
+}
+
+test "a face isn't lost because one place on it was measured thousands of times" {
+  var rng = random.new(1)
+  repeats = List.filled_by(8000, _ => vec3(1.3, 1.4, (rng.float() - 0.5) * 0.2))
+  face = grid(Point.zero(), east * 0.3, 10, north * 0.3, 10)
+  expect segment(face + repeats, usual).groups() == [indexes(0, 8100)]
+}
+
 test "bad options are refused" {
   bad = each(-0.1, F64.nan(), F64.infinity())
   expect segment([], Options { ..usual, distance_tolerance: bad }) fails :distance_tolerance
