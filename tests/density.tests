@@ -128,3 +128,36 @@ test "rough rims don't join two clean faces across a narrow gap" (seed: u32) {
 
   expect_whole(edit rng, [noisy[..face.size], noisy[face.size..]])
 }
+
+test "a sparse face is one patch, however densely one spot of it is measured" (
+  seed: u32,
+  noise: Noise,
+) {
+  var rng = random.new(seed)
+  spacing = 2.0.pow(between(edit rng, 0.0, 6.0))
+  var face = grid(Point.zero(), east * spacing, 14, north * spacing, 14)
+  corner = vec3(rng.float(), rng.float(), 0.0) * (10.0 * spacing)
+  count = rng.between(3, 40)
+  step = spacing * 2.0.pow(between(edit rng, -8.0, 2.0)) / F64(count)
+  face += grid(corner, east * step, count, north * step, count)
+  noisy = measured(edit rng, face, noise)
+  expect_whole(edit rng, [noisy])
+}
+
+test "a dense scan line doesn't cut a face in two, or stand on it as a wall" (
+  seed: u32,
+  noise: Noise,
+) {
+  var rng = random.new(seed)
+  spacing = between(edit rng, 1.0, 8.0)
+  face = grid(Point.zero(), east * spacing, 14, north * spacing, 14)
+  line = grid(
+    north * (between(edit rng, 4.0, 10.0) * spacing),
+    east * (spacing / 100.0),
+    1400,
+    Point.zero(),
+    1,
+  )
+  noisy = measured(edit rng, face + line, noise)
+  expect_whole(edit rng, [noisy])
+}
