@@ -61,6 +61,10 @@ neighbors than that, it's the last. Two points are **linked** if they have any o
 
 - **A close link.** One is the other's neighbor, and they're no more than three times the spacing at
   either of them apart.
+- **A surface link,** which joins a sparse part of a face to a dense one. Take a point that has at
+  least six close links, and the least-squares plane of it and those points. If their root mean square
+  distance from the plane is within the tolerance, the point is linked to each of its neighbors that's
+  within the tolerance of the plane, and no more than three times its own spacing away.
 - **A wide link,** which joins scan lines and clumps. The points whose spacing is at most three
   tolerances are taken in order of spacing, least first, with ties in order of x, y and z. Each that's
   still unclaimed becomes an *anchor*, and claims itself and all unclaimed points within 1.5
@@ -84,6 +88,8 @@ There's no need to thin a dense scan first. These limits remain:
 - Raise `neighbor_count` if scan lines are more than about eight tolerances apart, or if points come
   in clumps that are more than about three across, so that a neighborhood spans several of those. A
   clump that's cleanly flat and has `min_patch_size` points is a patch of its own.
+- A point or two right beside a much denser spot may be left over. So may a small dense spot, if
+  there's another dense area about as near to it as the face's sparse points are.
 - A chain of stray points in the plane of two surfaces links them, as any other points would.
 - A curved surface comes back as facets.
 

@@ -13,6 +13,9 @@ import ../geometry/planes { Point }
 // distant surface just because nothing else is nearer.
 const max_link_in_spacings = 3.0
 
+// A few stray points can lie in a plane by chance, but seldom a site and this many others.
+const least_links_on_a_surface = 6
+
 // A site is crowded if its spacing is at most this many times the distance tolerance.
 const crowded_spacing_in_tolerances = 3.0
 
@@ -63,7 +66,7 @@ pub fn Cloud.new(points: [Point], neighbor_count: Int, distance_tolerance: F64) 
     () => anchors_of(tree, nearest, is_crowded, anchor_radius),
   )
 
-  Cloud {
+  var cloud = Cloud {
     site_of: distinct_of.map(index => site_of_distinct[index]),
     positions: tree.points,
     surfaces: parallel.filled_by(distinct.size, site => surface_at(tree.points, nearest, site)),
@@ -72,6 +75,9 @@ pub fn Cloud.new(points: [Point], neighbor_count: Int, distance_tolerance: F64) 
     link_starts,
     links,
   }
+
+  cloud.add_links(cloud.links_into_denser_parts(nearest, distance_tolerance))
+  cloud
 }
 
 pub fn Cloud.size(self) -> Int { @positions.size }
@@ -116,6 +122,33 @@ pub fn Cloud.add_links(edit self, bundles: [Bundle]) {
       }
     }
   }
+}
+
+// Where a surface gets much denser, the spacing on the dense side rules out every link between the
+// two parts. So a site that's plainly on a surface, as a stray point isn't, goes by its own spacing
+// for the neighbors that are on that surface too.
+fn Cloud.links_into_denser_parts(self, nearest: Nearest, distance_tolerance: F64) -> List<Bundle> {
+  batches = parallel.filled_by(@size().ceil_div(batch_size), batch => {
+    var bundles = List<Bundle>()
+    for site in batch * batch_size..min((batch + 1) * batch_size, @size()) {
+      unlinked = nearest.unlinked_of(site)
+      if unlinked.is_empty() or @linked_to(site).size < least_links_on_a_surface { continue }
+      fit = fit_around(@positions, site, @linked_to(site)) else continue
+      if fit.thickness > distance_tolerance { continue }
+
+      to = unlinked.filter(other => {
+        length_squared = (@positions[other] - @positions[site]).length_squared()
+        is_within_reach(length_squared, nearest.spacing_squared[site])
+          and fit.plane.distance_to(@positions[other]) <= distance_tolerance
+      })
+
+      if not to.is_empty() { bundles.push(Bundle { from: [Site(site)], to }) }
+    }
+
+    bundles
+  })
+
+  batches.flatten()
 }
 
 // An anchor, and those of its nearest anchors that it has wide links to.
@@ -246,7 +279,7 @@ fn keep_within_reach(
     other = row[place]
     length_squared = (positions[other] - positions[site]).length_squared()
     if is_within_reach(length_squared, min(spacing_squared[site], spacing_squared[other])) {
-      row[count] = other
+      row.swap(count, place)
       count += 1
     }
   }
@@ -255,6 +288,10 @@ fn keep_within_reach(
 }
 
 fn Nearest.of(self, site: Int) -> [Site] { @rows[site * @width..site * @width + @counts[site]] }
+
+fn Nearest.unlinked_of(self, site: Int) -> [Site] {
+  @rows[site * @width + @counts[site]..(site + 1) * @width]
+}
 
 // Returns each site's own neighbors and the sites that have it for one, as a Cloud stores them.
 fn Nearest.links_both_ways(self) -> (List<Int>, List<Site>) {

@@ -7,12 +7,18 @@ fn Cloud.are_linked(self, a: Int, b: Int) -> Bool { @linked_to(@site_of[a]).has(
 
 test "the links are those that the README describes" (seed: u32) {
   var rng = random.new(seed)
-  points = shaken(edit rng, square(vec3(5.0, 5.0, 9.0), 6), 0.2) + dust(edit rng, 20, 30.0)
+  spot = grid(vec3(11.5, 7.0, 9.0), east * 0.05, 4, north * 0.05, 4)
+  points = shaken(edit rng, square(vec3(5.0, 5.0, 9.0), 6), 0.2)
+    + shaken(edit rng, spot, 0.02)
+    + dust(edit rng, 20, 30.0)
   count = each(3, 16, 21)
   cloud = Cloud(points, count, 0.3)
   links = Links(points, count, 0.3)
   for a in 0..points.size {
-    expected = indexes(0, points.size).filter(b => links.is_close(a, b))
+    expected = indexes(0, points.size).filter(b => {
+      links.is_close(a, b) or links.is_on_surface(a, b) or links.is_on_surface(b, a)
+    })
+
     expect cloud.linked_to(cloud.site_of[a]).sorted()
       == expected.map(b => cloud.site_of[b]).sorted()
   }

@@ -1,6 +1,7 @@
 // The README's definition of a link, worked out by brute force on distinct points. A tie for the
 // last place among a point's neighbors may go either way, so both count here.
 
+import ../geometry/fitting { Moments }
 import ../geometry/planes { Point }
 
 // How far away a point's last neighbor is, and its spacing. All lengths here are squared.
@@ -53,6 +54,22 @@ pub fn Links.is_close(self, a: Int, b: Int) -> Bool {
     and @length(a, b) <= 3.0 * (3.0 * min(@limits[a].spacing, @limits[b].spacing))
 }
 
+// Whether a has a surface link to b.
+pub fn Links.is_on_surface(self, a: Int, b: Int) -> Bool {
+  if not @could_be_on_surface(a, b) { return false }
+  fit = Moments.of(@close_to(a) + [a], index => @points[index]).fit() else return false
+  fit.thickness <= @tolerance and fit.plane.distance_to(@points[b]) <= @tolerance
+}
+
+// The part of that which no tie can change, since a tie changes the plane.
+fn Links.could_be_on_surface(self, a: Int, b: Int) -> Bool {
+  @reaches(a, b) and @close_to(a).size >= 6
+}
+
+fn Links.close_to(self, a: Int) -> List<Int> {
+  List.filled_by(@points.size, index => index).filter(b => @is_close(a, b))
+}
+
 // Whether a has a wide link to b.
 pub fn Links.is_wide(self, a: Int, b: Int) -> Bool {
   anchor = @anchor_of[a]
@@ -65,5 +82,10 @@ pub fn Links.is_wide(self, a: Int, b: Int) -> Bool {
 
 // Whether two points are the same, or could have any kind of link, however the ties go.
 pub fn Links.may_join(self, a: Int, b: Int) -> Bool {
-  a == b or @is_close(a, b) or @is_wide(a, b) or @is_wide(b, a)
+  a == b
+    or @is_close(a, b)
+    or @is_wide(a, b)
+    or @is_wide(b, a)
+    or @could_be_on_surface(a, b)
+    or @could_be_on_surface(b, a)
 }
