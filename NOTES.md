@@ -19,7 +19,8 @@ None.
 - Copies of a point always go together, and each counts as a member, in the size and in the fit.
 - The order of the points doesn't change which go together, unless rounding decides a borderline case.
 - A patch has to be more than three times as wide as it's thick, in standard deviations. So a line or
-  a cable is left over, as is anything too small for floats to square (under about 1e-145 across).
+  a cable is left over, as is anything too small for floats to square (under about 1e-145 across). It's
+  enough if that holds of its members in the thinned cloud, and those are over two tolerances wide.
 - A patch spreads from members whose direction is within the angle. It also takes near points that
   are linked to those, or that it surrounds, whatever their direction.
 - A point that two patches could take goes to the nearer plane. But one that faces the same way as

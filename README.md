@@ -90,6 +90,8 @@ There's no need to thin a dense scan first. These limits remain:
   clump that's cleanly flat and has `min_patch_size` points is a patch of its own.
 - A point or two right beside a much denser spot may be left over. So may a small dense spot, if
   there's another dense area about as near to it as the face's sparse points are.
+- Every member counts in a patch's plane. So a face can be lost if one place on it has so many points
+  that their noise outweighs the spread of all the others.
 - A chain of stray points in the plane of two surfaces links them, as any other points would.
 - A curved surface comes back as facets.
 

@@ -7,7 +7,8 @@ import parallel
 import ../geometry/planes { Plane }
 import ./clouds { Cloud, Site }
 import ./merging
-import ./regions { Label, Regions, Tolerance, moments_of }
+import ./plain_faces
+import ./regions { Label, Regions, Tolerance, is_flat_when_thinned, moments_of }
 
 // Planes and borders each improve the other. Flat faces need two or three rounds, but the borders
 // on a curved or very noisy surface can drift for hundreds, and get no better.
@@ -130,11 +131,18 @@ fn dissolve_weak_regions(cloud: Cloud, tolerance: Tolerance, min_size: Int, edit
   }
 
   members = regions.members()
+  is_sheet = parallel.map(members, sites => {
+    fit = moments_of(cloud, sites).fit() else return false
+    (fit.is_flat() and not plain_faces.is_ribbon(cloud, tolerance, sites, fit))
+      or is_flat_when_thinned(cloud, sites, fit.plane, tolerance.distance)
+  })
+
+  sheet_sizes =
+    List.filled_by(members.size, label => if is_sheet[label] { members[label].size } else { 0 })
   is_strong = parallel.filled_by(members.size, label => {
     point_counts[label] >= min_size
-      and moments_of(cloud, members[label]).fit() is some(fit)
-      and fit.is_flat()
-      and not is_redundant(cloud, tolerance, regions, members, label)
+      and is_sheet[label]
+      and not is_redundant(cloud, tolerance, regions, sheet_sizes, members[label])
   })
 
   for edit label in regions.labels {
@@ -142,21 +150,21 @@ fn dissolve_weak_regions(cloud: Cloud, tolerance: Tolerance, min_size: Int, edit
   }
 }
 
-// Whether three quarters of a region could just as well be in the larger regions that it's linked
+// Whether three quarters of a region could just as well be in the larger sheets that it's linked
 // to. Such a region is noise, or a false bevel along an edge.
 fn is_redundant(
   cloud: Cloud,
   tolerance: Tolerance,
   regions: Regions,
-  members: [List<Site>],
-  label: Int,
+  sheet_sizes: [Int],
+  sites: [Site],
 ) -> Bool {
-  size = members[label].size
+  size = sites.size
   var needed = 0
-  for site in members[label] {
+  for site in sites {
     fits_elsewhere = cloud.linked_to(site).any(other => {
       regions.labels[other] is some(theirs)
-        and members[theirs].size > size
+        and sheet_sizes[theirs] > size
         and tolerance.is_near(regions.planes[theirs], cloud.positions[site])
     })
 

@@ -6,6 +6,7 @@
 
 import graph { UnionFind }
 import parallel
+import ../geometry/fitting { Fit }
 import ./clouds { Cloud, Site, WideNeighbors }
 import ./regions { Label, Regions, Tolerance, moments_of }
 
@@ -148,4 +149,11 @@ fn nearest_faces(cloud: Cloud, faces: Regions) -> List<Label?> {
   }
 
   face_of
+}
+
+// Whether a region is as narrow as the noise, and its sites have given up their own surfaces. A
+// dense spot or line is like that until it joins the face around it, and its plane means nothing.
+pub fn is_ribbon(cloud: Cloud, tolerance: Tolerance, sites: [Site], fit: Fit) -> Bool {
+  fit.width <= max_ribbon_width * tolerance.distance
+    and 2 * sites.count(site => cloud.surfaces[site] is none) > sites.size
 }

@@ -1,6 +1,6 @@
 // Regions are patches in the making. They hold sites, and may still break the rules for a patch.
 
-import ../geometry/fitting { Moments }
+import ../geometry/fitting { Fit, Moments }
 import ../geometry/planes { Plane, Point }
 import ./clouds { Cloud, Site, Surface }
 
@@ -33,6 +33,20 @@ pub data Regions { labels: List<Label?>, planes: List<Plane> }
 
 pub fn moments_of(cloud: Cloud, sites: [Site]) -> Moments {
   Moments.of(sites, site => cloud.positions[site])
+}
+
+// One spot can have so many of a face's sites that together they look like a lump. The anchors show
+// the face's real shape, provided that they spread well beyond the noise.
+pub fn is_flat_when_thinned(
+  cloud: Cloud,
+  sites: [Site],
+  plane: Plane,
+  distance_tolerance: F64,
+) -> Bool {
+  anchors = moments_of(cloud, sites.filter(site => cloud.is_anchor(site)))
+  fit = anchors.fit() else return false
+  Fit { ..fit, thickness: anchors.mean_square_from(plane).sqrt() }.is_flat()
+    and fit.width > 2.0 * distance_tolerance
 }
 
 // Returns the sites of each region.

@@ -1,10 +1,10 @@
 // Turns regions into patches that keep the rules. Whatever the earlier stages propose, the rules
 // are enforced here, on the caller's own points.
 
-import ../geometry/fitting { Moments }
+import ../geometry/fitting { Fit, Moments }
 import ../geometry/planes { Plane, Point }
 import ./clouds { Cloud, Site }
-import ./regions { Regions }
+import ./regions { Regions, is_flat_when_thinned }
 
 // Members and leftovers are indexes into the caller's points.
 pub data Flat { plane: Plane, members: List<Int> }
@@ -40,7 +40,9 @@ pub fn settle(
     invariant every flat in flats { is_sound(flat, points, distance, min_size) }
 
     fit = Moments.of(members, member => points[member]).fit()
-    plane = if members.size >= min_size and fit is some(found) and found.is_flat() {
+    plane = if members.size >= min_size
+        and fit is some(found)
+        and is_sheet(cloud, members, found, distance) {
       found.plane
     } else {
       leftovers.extend(members)
@@ -59,6 +61,16 @@ pub fn settle(
   }
 
   Settled { flats, leftovers }
+}
+
+fn is_sheet(cloud: Cloud, members: [Int], fit: Fit, distance: F64) -> Bool {
+  fit.is_flat()
+    or is_flat_when_thinned(
+      cloud,
+      members.map(member => cloud.site_of[member]),
+      fit.plane,
+      distance,
+    )
 }
 
 pub spec fn times(indexes: [Int], index: Int) -> Int { indexes.count(each => each == index) }
