@@ -1,3 +1,4 @@
+import flatpatches { Crease, Segmentation }
 import system { FakeLog, FakeStdout }
 
 test "the demo runs" {
@@ -22,9 +23,26 @@ test "every face and edge of a randomly sampled room is found whole" (seed: u32)
     expect F64(found.patches[index].members.size).is_near(area * 100.0, 3.0 * area + 5.0)
   }
 
-  // An edge runs along one axis, from wall to wall.
+  // An edge runs along one axis, from wall to wall, unless chance left one face bare near its end.
   for crease in found.creases {
     span = crease.end - crease.start
-    expect span.length().is_near([5.0, 4.0, 2.5][span.dominant_axis()], 0.8)
+    edge = [5.0, 4.0, 2.5][span.dominant_axis()]
+    expect min(edge - 0.8, measured_length(points, found, crease)) <= span.length() <= edge + 0.8
   }
+}
+
+// Returns how much of a crease's line has members of both patches within 0.1 of it.
+fn measured_length(points: [Point], found: Segmentation, crease: Crease) -> F64 {
+  direction = (crease.end - crease.start).normalize_or_zero()
+  var start = -F64.infinity(), end = F64.infinity()
+  for patch in [crease.patches.0, crease.patches.1] {
+    offsets = found.patches[patch].members.map(member => points[member] - crease.start)
+    along = offsets
+      .filter(offset => offset.cross(direction).length() <= 0.1)
+      .map(offset => offset.dot(direction))
+      .sorted_by(at => at)
+    (start, end) = (max(start, along[0]), min(end, along[along.size - 1]))
+  }
+
+  end - start
 }
