@@ -131,13 +131,12 @@ pub fn segment(points: [Point], options: Options) -> Segmentation fails InvalidI
   crowds.regrow(edit cloud, tolerance, options.neighbor_count, options.min_patch_size, edit grown)
   regions = borders.refined(cloud, tolerance, options.min_patch_size, grown)
 
-  var settled =
+  settled =
     settling.settle(points, cloud, regions, options.distance_tolerance, options.min_patch_size)
-  settled.flats.sort_by(flat => (-flat.members.size, flat.members[0]))
   Segmentation {
-    patches: parallel.map(settled.flats, flat => outlined(flat, points)),
+    patches: patches_of(settled.flats, points),
     creases: creases.find_creases(cloud, settled.flats, options.distance_tolerance),
-    leftovers: settled.leftovers.sorted(),
+    leftovers: settled.leftovers,
   }
 }
 
@@ -156,6 +155,21 @@ pub fn Segmentation.creases_of(self, patch: Int) -> List<Crease> {
   require 0 <= patch < @patches.size
 
   @creases.filter(crease => crease.patches.0 == patch or crease.patches.1 == patch)
+}
+
+// Gives each flat its outline. The claims spare the proofs of `segment` a long search.
+fn patches_of(flats: [Flat], points: [Point]) -> List<Patch> {
+  claim result.size == flats.size
+  claim every at in 0..flats.size {
+    identical(result[at].plane, flats[at].plane) and result[at].members == flats[at].members
+  }
+
+  claim every index: Int {
+    result.sum(patch => times(patch.members, index))
+      == flats.sum(flat => times(flat.members, index))
+  }
+
+  parallel.map(flats, flat => outlined(flat, points))
 }
 
 fn outlined(flat: Flat, points: [Point]) -> Patch {

@@ -6,7 +6,8 @@ import ../geometry/planes { Plane, Point }
 import ./clouds { Cloud, Site }
 import ./regions { Regions, is_flat_when_thinned }
 
-// Members and leftovers are indexes into the caller's points.
+// Members and leftovers are indexes into the caller's points, in ascending order. The largest flat
+// comes first.
 pub data Flat { plane: Plane, members: List<Int> }
 pub data Settled { flats: List<Flat>, leftovers: List<Int> }
 
@@ -60,6 +61,8 @@ pub fn settle(
     if pieces.size > 1 { pending.append(pieces) } else { flats.push(Flat { plane, members }) }
   }
 
+  flats.sort_by(flat => (-flat.members.size, flat.members[0]))
+  leftovers.sort()
   Settled { flats, leftovers }
 }
 
