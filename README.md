@@ -102,7 +102,8 @@ that all needed wide links took 20 s and 3.6 GB. Time and memory grow with `neig
 Proved of every call of `segment` that returns or fails:
 - Each point is in exactly one patch, or in the leftovers.
 - Every member is within the distance tolerance of its patch's plane, as measured in floats along the
-  returned normal. That the normal's length is 1 is only tested.
+  returned normal. The normal's squared length is within 1e-12 of 1. That's checked on every call,
+  which would panic rather than return another.
 - No patch has fewer members than the minimum.
 - It fails exactly when its input is invalid.
 

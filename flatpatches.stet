@@ -110,6 +110,13 @@ pub fn segment(points: [Point], options: Options) -> Segmentation fails InvalidI
     }
   }
 
+  // The next claim measures along the normal, which only gives a distance if its length is 1.
+  claim if succeeds {
+    every patch in result.patches {
+      (patch.plane.normal.dot(patch.plane.normal) - 1.0).abs() <= 1e-12
+    }
+  }
+
   claim if succeeds {
     every patch in result.patches {
       every member in patch.members {

@@ -78,6 +78,8 @@ fn mixed_products(v: Point) -> Point { vec3(v.y * v.z, v.z * v.x, v.x * v.y) }
 // on one line. Points don't say which side is outside, so the normal's largest component is
 // positive.
 pub fn Moments.fit(self) -> Fit? {
+  claim if result is some(fit) { planes.is_unit(fit.plane.normal) }
+
   if @count < 3.0 { return none }
 
   [least, middle, most] = principal_axes(@squares / @count, @products / @count)
@@ -85,6 +87,7 @@ pub fn Moments.fit(self) -> Fit? {
 
   direction = least.direction
   normal = direction * direction.component(direction.dominant_axis()).sign()
+  if not planes.is_unit(normal) { panic("turning the axes keeps their length") }
 
   // Rounding can make a variance of 0 slightly negative.
   thickness = max(least.variance, 0.0).sqrt()

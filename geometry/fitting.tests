@@ -69,3 +69,13 @@ test "joining moments is the same as measuring all the points" (seed: u32) {
   expect (joined.squares - whole.squares).length() < 1e-12
   expect (joined.products - whole.products).length() < 1e-12
 }
+
+test "a normal has a length of 1, whatever the points' size and shape" (seed: u32, extra: u8) {
+  var rng = random.new(seed)
+  size = 10.0.powi(rng.between(-165, 99))
+  stretch = vec3(1.0, 0.1.powi(rng.below(8)), 0.1.powi(rng.below(200))) * size
+  skew = random_point(edit rng) * each(0.0, 1.0)
+  points = List.filled_by(3 + Int(extra), _ => random_point(edit rng) * stretch)
+  fit = fit_of(points.map(point => point + point.cross(skew))) else return
+  expect fit.plane.normal.length().is_near(1.0, 1e-14)
+}

@@ -6,11 +6,18 @@ import vectors
 // point their line anywhere, even out of both planes.
 const least_sine = 1e-6
 
+// How far from 1 a unit vector's squared length may be. A fit turns its axes up to sixty times, and
+// each turn adds under 1e-15.
+const max_unit_error = 1e-12
+
 pub type Point = vectors.Vec3<F64>
 
 // The plane through `origin` that's at right angles to `normal`, whose length is 1. Unlike an
 // offset, an origin near the points keeps distances accurate when the coordinates are large.
 pub data Plane { origin: Point, normal: Point }
+
+// Whether a vector's length is 1, apart from rounding. A NaN's isn't.
+pub fn is_unit(vector: Point) -> Bool { (vector.dot(vector) - 1.0).abs() <= max_unit_error }
 
 // Returns how far a point is above the plane, which is negative on the side away from the normal.
 pub fn Plane.height_of(self, point: Point) -> F64 { (point - @origin).dot(@normal) }

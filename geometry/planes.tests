@@ -14,3 +14,8 @@ test "planes that differ only by rounding don't cross" {
   expect normal.cross(other.normal) != Point.zero()
   expect intersection(plane, other, near: Point.zero()) is none
 }
+
+test "a unit vector is neither zero, nor a little short or long, nor NaN" {
+  expect is_unit(vec3(0.36, -0.48, 0.8))
+  expect not is_unit(vec3(0.0, 0.0, each(0.0, 1.0 - 1e-11, 1.0 + 1e-11, F64.nan(), F64.infinity())))
+}

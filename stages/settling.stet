@@ -79,9 +79,11 @@ fn is_sheet(cloud: Cloud, members: [Int], fit: Fit, distance: F64) -> Bool {
 pub spec fn times(indexes: [Int], index: Int) -> Int { indexes.count(each => each == index) }
 
 pub spec fn is_sound(flat: Flat, points: [Point], distance: F64, min_size: Int) -> Bool {
-  flat.members.size >= min_size and every member in flat.members {
-    0 <= member < points.size and flat.plane.distance_to(points[member]) <= distance
-  }
+  planes.is_unit(flat.plane.normal)
+    and flat.members.size >= min_size
+    and every member in flat.members {
+      0 <= member < points.size and flat.plane.distance_to(points[member]) <= distance
+    }
 }
 
 // Returns the points of each region, and then those that are in none.
