@@ -105,11 +105,13 @@ Proved of every call of `segment` that returns or fails:
   returned normal. The normal's squared length is within 1e-12 of 1. That's checked on every call,
   which would panic rather than return another.
 - No patch has fewer members than the minimum.
+- Each patch is held together by links between its own members, so surfaces with no link between
+  them stay separate. Finding the links, and the copies of a point, is only tested.
 - It fails exactly when its input is invalid.
 
 Those don't say that any patch is found. The rest is only tested, on known scenes and generated ones:
 - Flat faces are found whole, however densely they're measured, and those that agree are merged.
-- Each patch is connected by links, so unlinked coplanar surfaces stay separate.
+- The links are those that are defined above.
 - Each plane is the least-squares fit, and each outline is the convex hull of its members.
 - Each crease lies in both of its planes, along the stretch where the patches touch.
 - A call ends, and doesn't panic. Indexes and integer sums that aren't proved are checked at run time.

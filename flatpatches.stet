@@ -13,8 +13,8 @@ import ./stages/clouds { Cloud }
 import ./stages/creases
 import ./stages/crowds
 import ./stages/growing
-import ./stages/regions { Tolerance }
-import ./stages/settling { Flat, times }
+import ./stages/regions { Regions, Tolerance }
+import ./stages/settling { Flat, is_one_piece, times }
 
 // This is std's `vectors.Vec3<F64>`, so make one with `vectors.vec3(x, y, z)`.
 pub type Point = planes.Point
@@ -131,13 +131,15 @@ pub fn segment(points: [Point], options: Options) -> Segmentation fails InvalidI
     every patch in result.patches { patch.members.size >= options.min_patch_size }
   }
 
-  check_input(points, options)
-  tolerance = Tolerance(options.distance_tolerance, options.angle_tolerance_degrees)
-  var cloud = Cloud(points, options.neighbor_count, options.distance_tolerance)
-  var grown = growing.grow_regions(cloud, tolerance)
-  crowds.regrow(edit cloud, tolerance, options.neighbor_count, options.min_patch_size, edit grown)
-  regions = borders.refined(cloud, tolerance, options.min_patch_size, grown)
+  // Each patch is held together by links between its own members.
+  claim if succeeds {
+    if draft(points, options) returns drafted {
+      every patch in result.patches { is_one_piece(drafted.cloud, patch.members) }
+    }
+  }
 
+  check_input(points, options)
+  Draft { cloud, regions } = draft(points, options)
   settled =
     settling.settle(points, cloud, regions, options.distance_tolerance, options.min_patch_size)
   Segmentation {
@@ -162,6 +164,18 @@ pub fn Segmentation.creases_of(self, patch: Int) -> List<Crease> {
   require 0 <= patch < @patches.size
 
   @creases.filter(crease => crease.patches.0 == patch or crease.patches.1 == patch)
+}
+
+// The points with all of their links, and the regions that are proposed as patches.
+internal data Draft { cloud: Cloud, regions: Regions }
+
+internal fn draft(points: [Point], options: Options) -> Draft {
+  tolerance = Tolerance(options.distance_tolerance, options.angle_tolerance_degrees)
+  var cloud = Cloud(points, options.neighbor_count, options.distance_tolerance)
+  var grown = growing.grow_regions(cloud, tolerance)
+  crowds.regrow(edit cloud, tolerance, options.neighbor_count, options.min_patch_size, edit grown)
+  regions = borders.refined(cloud, tolerance, options.min_patch_size, grown)
+  Draft { cloud, regions }
 }
 
 // Gives each flat its outline. The claims spare the proofs of `segment` a long search.

@@ -85,7 +85,17 @@ pub fn Cloud.size(self) -> Int { @positions.size }
 // Returns the sites that are linked to this one. Wide links only count once they've been added.
 // Every link goes both ways.
 pub fn Cloud.linked_to(self, site: Int) -> [Site] {
+  claim every other: Site { result.has(other) == @has_link(site, other) }
+
   @links[@link_starts[site]..@link_starts[site + 1]]
+}
+
+pub spec fn Cloud.has_link(self, site: Int, other: Site) -> Bool {
+  opaque
+
+  0 <= site < @link_starts.size - 1
+    and 0 <= @link_starts[site] <= @link_starts[site + 1] <= @links.size
+    and @links[@link_starts[site]..@link_starts[site + 1]].has(other)
 }
 
 pub fn Cloud.is_anchor(self, site: Int) -> Bool { @anchor_of[site] == site }

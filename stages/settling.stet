@@ -26,6 +26,7 @@ pub fn settle(
   }
 
   claim every flat in result.flats { is_sound(flat, points, distance, min_size) }
+  claim every flat in result.flats { is_one_piece(cloud, flat.members) }
 
   var pending = points_by_region(points.size, cloud, regions)
   var leftovers = pending.pop() else panic("the last group has the points that are in no region")
@@ -39,6 +40,7 @@ pub fn settle(
     }
 
     invariant every flat in flats { is_sound(flat, points, distance, min_size) }
+    invariant every flat in flats { is_one_piece(cloud, flat.members) }
 
     fit = Moments.of(members, member => points[member]).fit()
     plane = if members.size >= min_size
@@ -86,6 +88,31 @@ pub spec fn is_sound(flat: Flat, points: [Point], distance: F64, min_size: Int) 
     }
 }
 
+// Whether there's no way to part some points in two without cutting a link between them.
+pub spec fn is_one_piece(cloud: Cloud, members: [Int]) -> Bool {
+  opaque
+
+  sites = sites_of(cloud, members)
+  every side: Set<Site> {
+    if cuts_no_link(cloud, sites, side) {
+      every site in sites { side.has(site) == side.has(sites[0]) }
+    }
+  }
+}
+
+spec fn sites_of(cloud: Cloud, members: [Int]) -> [Site] {
+  members.map(member => cloud.site_of.get(member) else 0)
+}
+
+// Whether each link between two of the sites has both of its ends on one side, or neither.
+spec fn cuts_no_link(cloud: Cloud, sites: [Site], side: Set<Site>) -> Bool {
+  every a in sites {
+    every b in sites {
+      if cloud.has_link(a, b) { side.has(a) == side.has(b) }
+    }
+  }
+}
+
 // Returns the points of each region, and then those that are in none.
 fn points_by_region(point_count: Size, cloud: Cloud, regions: Regions) -> List<List<Int>> {
   claim every index: Int {
@@ -118,8 +145,9 @@ fn grouped(indexes: [Int], group_count: Size, group_of: fn(Int) -> Int) -> List<
 }
 
 // Scratch space for each site, so that a split costs only as much as the points that it's given.
-// No site is waiting between calls.
 type Splitter { is_waiting: List<Bool>, piece_of: List<u32> }
+  // Otherwise a flood could pass through a site of an earlier call.
+  claim only_these_wait([], @is_waiting)
 
 fn Splitter.new(cloud: Cloud) -> Splitter {
   Splitter {
@@ -134,12 +162,29 @@ fn Splitter.pieces(edit self, cloud: Cloud, members: [Int]) -> List<List<Int>> {
     result.sum(group => times(group, index)) == times(members, index)
   }
 
-  for member in members { @is_waiting[cloud.site_of[member]] = true }
+  claim if result.size <= 1 { is_one_piece(cloud, members) }
+
+  sites = members.map(member => cloud.site_of[member])
+  prove sites == sites_of(cloud, members)
+  for at, site in sites {
+    invariant only_these_wait(sites, @is_waiting)
+    invariant every other in sites[..at] { waits(other, @is_waiting) }
+
+    @is_waiting[site] = true
+  }
 
   var count: u32 = 0
-  for member in members {
-    if @is_waiting[cloud.site_of[member]] {
-      @flood(cloud, cloud.site_of[member], count)
+  for at, site in sites {
+    invariant only_these_wait(sites, @is_waiting)
+    invariant every other in sites[..at] { not waits(other, @is_waiting) }
+    invariant if count == 0 {
+      at == 0 and every other in sites { waits(other, @is_waiting) }
+    }
+
+    invariant count != 1 or are_reached_from(sites[0], cloud, sites, @is_waiting)
+
+    if @is_waiting[site] {
+      flood(cloud, sites, site, count, edit @is_waiting, edit @piece_of)
       count += 1
     }
   }
@@ -147,16 +192,61 @@ fn Splitter.pieces(edit self, cloud: Cloud, members: [Int]) -> List<List<Int>> {
   grouped(members, count, member => @piece_of[cloud.site_of[member]])
 }
 
-fn Splitter.flood(edit self, cloud: Cloud, start: Site, piece: u32) {
+// Gives a piece's number to all the waiting sites that links lead to from `start`.
+fn flood(
+  cloud: Cloud,
+  sites: [Site],
+  start: Site,
+  piece: u32,
+  edit is_waiting: [Bool],
+  edit piece_of: [u32],
+) {
+  proved require sites.has(start) and only_these_wait(sites, is_waiting)
+
+  spec is_first = every site in sites { waits(site, old is_waiting) }
+
+  claim not is_waiting[start]
+  claim every site in 0..is_waiting.size { (old is_waiting)[site] or not is_waiting[site] }
+  claim if is_first { are_reached_from(start, cloud, sites, is_waiting) }
+
   var reached: List<Site> = [start]
-  @is_waiting[start] = false
+  is_waiting[start] = false
   while reached.pop() is some(site) {
-    @piece_of[site] = piece
+    invariant every each in reached { sites.has(each) }
+    invariant every each in reached { not waits(each, is_waiting) }
+    invariant if is_first { are_reached_from(start, cloud, sites, is_waiting) }
+
+    piece_of[site] = piece
     for other in cloud.linked_to(site) {
-      if @is_waiting[other] {
-        @is_waiting[other] = false
+      invariant not is_waiting[site]
+      invariant every each in reached { sites.has(each) }
+      invariant every each in reached { not waits(each, is_waiting) }
+      invariant if is_first { are_reached_from(start, cloud, sites, is_waiting) }
+
+      if is_waiting[other] {
+        prove waits(other, old is_waiting) and sites.has(other)
+        is_waiting[other] = false
         reached.push(other)
       }
+    }
+  }
+}
+
+spec fn waits(site: Site, is_waiting: [Bool]) -> Bool {
+  site < is_waiting.size and is_waiting[site]
+}
+
+spec fn only_these_wait(sites: [Site], is_waiting: [Bool]) -> Bool {
+  every site: Site {
+    if waits(site, is_waiting) { sites.has(site) }
+  }
+}
+
+// Whether each of the sites that no longer waits can only be parted from `start` by cutting a link.
+spec fn are_reached_from(start: Site, cloud: Cloud, sites: [Site], is_waiting: [Bool]) -> Bool {
+  every side: Set<Site> {
+    if cuts_no_link(cloud, sites, side) {
+      every site in sites { waits(site, is_waiting) or side.has(site) == side.has(start) }
     }
   }
 }
