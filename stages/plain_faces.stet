@@ -7,6 +7,7 @@
 import graph { UnionFind }
 import parallel
 import ../geometry/fitting { Fit }
+import ../geometry/planes { Plane }
 import ./clouds { Cloud, Site, WideNeighbors }
 import ./regions { Label, Regions, Tolerance, moments_of }
 
@@ -19,15 +20,19 @@ const max_ribbon_breadth = 3.0
 // Returns the regions with only the plain faces' sites in them. The labels stay the same.
 pub fn among(cloud: Cloud, tolerance: Tolerance, min_size: Int, regions: Regions) -> Regions {
   members = regions.members()
-  is_plain =
-    parallel.map(members, sites => is_plain_alone(cloud, tolerance, min_size, regions, sites))
+
+  // These are fitted afresh, since a small region may still have the tilted plane of its seed.
+  plain_planes = parallel.map(members, sites => {
+    fit = try moments_of(cloud, sites).fit()
+    if is_plain_alone(cloud, tolerance, min_size, regions, sites, fit) { fit.plane } else { none }
+  })
 
   // A narrow face may only reach the minimum once it has its edges back.
   is_face = parallel.filled_by(members.size, label => {
     sites = members[label]
-    is_plain[label]
+    plain_planes[label] is not none
       or (sites.size >= min_size / 2
-        and runs_between_faces(cloud, tolerance, regions, is_plain, sites))
+        and runs_between_faces(cloud, tolerance, regions, plain_planes, sites))
   })
 
   labels =
@@ -42,9 +47,8 @@ fn is_plain_alone(
   min_size: Int,
   regions: Regions,
   sites: [Site],
+  fit: Fit,
 ) -> Bool {
-  fit = moments_of(cloud, sites).fit() else return false
-
   // A site covers about the square of its neighborhood's width, which is next to nothing on a line.
   var aligned = 0, area = 0.0
   for site in sites {
@@ -76,13 +80,13 @@ fn runs_between_faces(
   cloud: Cloud,
   tolerance: Tolerance,
   regions: Regions,
-  is_face: [Bool],
+  plain_planes: [Plane?],
   sites: [Site],
 ) -> Bool {
   var sites_beside = Map<Label, Int>()
   for site in sites {
     for label in Set.of(cloud.linked_to(site).filter_map(other => regions.labels[other])) {
-      if is_face[label] { sites_beside.increment(label) }
+      if plain_planes[label] is not none { sites_beside.increment(label) }
     }
   }
 
@@ -90,7 +94,7 @@ fn runs_between_faces(
   fit = moments_of(cloud, sites).fit() else return false
   middle = fit.plane.origin
   feet = sites_beside.filter_map((label, count) => {
-    if count > sites.size.isqrt() { regions.planes[label].project(middle) } else { none }
+    if count > sites.size.isqrt() { (try plain_planes[label]).project(middle) } else { none }
   })
 
   feet.all(foot => (foot - middle).length() > fit.width)

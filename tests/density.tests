@@ -144,20 +144,35 @@ test "a sparse face is one patch, however densely one spot of it is measured" (
   expect_whole(edit rng, [noisy])
 }
 
+// Returns a sparse face, and then a dense line across it.
+fn face_with_line(edit rng: random.Rng, noise: Noise) -> List<Point> {
+  spacing = between(edit rng, 1.0, 8.0)
+  face = grid(Point.zero(), east * spacing, 14, north * spacing, 14)
+  start = north * (between(edit rng, 4.0, 10.0) * spacing)
+  measured(edit rng, face + grid(start, east * (spacing / 100.0), 1400, Point.zero(), 1), noise)
+}
+
 test "a dense scan line doesn't cut a face in two, or stand on it as a wall" (
   seed: u32,
   noise: Noise,
 ) {
   var rng = random.new(seed)
-  spacing = between(edit rng, 1.0, 8.0)
-  face = grid(Point.zero(), east * spacing, 14, north * spacing, 14)
-  line = grid(
-    north * (between(edit rng, 4.0, 10.0) * spacing),
-    east * (spacing / 100.0),
-    1400,
-    Point.zero(),
-    1,
+  noisy = face_with_line(edit rng, noise)
+  expect_whole(edit rng, [noisy])
+}
+
+test "a scan line isn't taken for a step because a piece of the face beside it grew tilted" {
+  (seed, noise) = each(
+    (9166, Noise.in_height),
+    (21218, Noise.in_height),
+    (27230, Noise.in_height),
+    (35210, Noise.in_height),
+    (2784, Noise.in_all_directions),
+    (4188, Noise.in_all_directions),
+    (27490, Noise.in_all_directions),
+    (39238, Noise.in_all_directions),
   )
-  noisy = measured(edit rng, face + line, noise)
+  var rng = random.new(seed)
+  noisy = face_with_line(edit rng, noise)
   expect_whole(edit rng, [noisy])
 }
