@@ -1,11 +1,19 @@
 // The README's definition of a link, worked out by brute force on distinct points. A tie for the
-// last place among a point's neighbors may go either way, so both count here.
+// last place among a point's neighbors may go either way, so some pairs may be linked and needn't
+// be.
 
+import math { pi }
+import vectors { vec3 }
 import ../geometry/fitting { Moments }
 import ../geometry/planes { Point }
+import ./scenes { east, grid, indexes, north, square, up }
 
-// How far away a point's last neighbor is, and its spacing. All lengths here are squared.
-data Limits { nearest: F64, spacing: F64 }
+// The order in which points are added up can move a fit by this much.
+const rounding = 1e-6
+
+// How far away a point's last neighbor is, and its spacing. All lengths here are squared. There's a
+// tie if a point that isn't a neighbor is as near as the last one.
+data Limits { nearest: F64, spacing: F64, has_tie: Bool }
 
 pub type Links {
   points: List<Point>,
@@ -13,11 +21,12 @@ pub type Links {
   limits: List<Limits>,
   pub readonly anchor_of: List<Int>,
   thinned_limits: List<Limits>,
+  possible_surface_links: Set<(Int, Int)> = Set(),
 }
 
 pub fn Links.new(points: [Point], neighbor_count: Int, tolerance: F64) -> Links {
   limits = points.map(point => limits_among(points, point, neighbor_count))
-  all = List.filled_by(points.size, index => index)
+  all = indexes(0, points.size)
   crowded = all.filter(index => limits[index].spacing <= (3.0 * tolerance).powi(2))
 
   var claimed_by = List<Int?>.filled(points.size, none)
@@ -32,14 +41,23 @@ pub fn Links.new(points: [Point], neighbor_count: Int, tolerance: F64) -> Links 
   anchor_of = all.map(index => claimed_by[index] else index)
   thinned = all.filter(index => anchor_of[index] == index).map(index => points[index])
   thinned_limits = points.map(point => limits_among(thinned, point, neighbor_count))
-  Links { points, tolerance, limits, anchor_of, thinned_limits }
+  var links = Links { points, tolerance, limits, anchor_of, thinned_limits }
+  for a in all {
+    for b in links.possibly_on_surface_of(a) { links.possible_surface_links.add((a, b)) }
+  }
+
+  links
 }
 
 fn limits_among(points: [Point], point: Point, neighbor_count: Int) -> Limits {
   // The first in order is the point's distance from itself.
   ranked = points.map(other => (other - point).length_squared()).sorted_by(length => length)
   count = min(neighbor_count, points.size - 1)
-  Limits { nearest: ranked[count], spacing: ranked[min(max(4, neighbor_count.ceil_div(4)), count)] }
+  Limits {
+    nearest: ranked[count],
+    spacing: ranked[min(max(4, neighbor_count.ceil_div(4)), count)],
+    has_tie: ranked.get(count + 1) == ranked[count],
+  }
 }
 
 fn Links.length(self, a: Int, b: Int) -> F64 { (@points[a] - @points[b]).length_squared() }
@@ -54,20 +72,45 @@ pub fn Links.is_close(self, a: Int, b: Int) -> Bool {
     and @length(a, b) <= 3.0 * (3.0 * min(@limits[a].spacing, @limits[b].spacing))
 }
 
-// Whether a has a surface link to b.
-pub fn Links.is_on_surface(self, a: Int, b: Int) -> Bool {
-  if not @could_be_on_surface(a, b) { return false }
-  fit = Moments.of(@close_to(a) + [a], index => @points[index]).fit() else return false
-  fit.thickness <= @tolerance and fit.plane.distance_to(@points[b]) <= @tolerance
+// Whether two points have a close link, however the ties go.
+pub fn Links.is_surely_close(self, a: Int, b: Int) -> Bool {
+  @is_close(a, b) and (@is_surely_neighbor(a, b) or @is_surely_neighbor(b, a))
 }
 
-// The part of that which no tie can change, since a tie changes the plane.
-fn Links.could_be_on_surface(self, a: Int, b: Int) -> Bool {
-  @reaches(a, b) and @close_to(a).size >= 6
+fn Links.is_surely_neighbor(self, a: Int, b: Int) -> Bool {
+  limits = @limits[a]
+  @length(a, b) < limits.nearest or (@length(a, b) == limits.nearest and not limits.has_tie)
+}
+
+// Whether a has a surface link to b, if there are no ties.
+pub fn Links.is_on_surface(self, a: Int, b: Int) -> Bool {
+  @reaches(a, b) and @is_in_plane(a, @close_to(a), b, @tolerance)
+}
+
+// Whether a and its close links are enough to make a plane, and they and b are near it.
+fn Links.is_in_plane(self, a: Int, close: [Int], b: Int, tolerance: F64) -> Bool {
+  if close.size < 6 { return false }
+  fit = Moments.of(close + [a], index => @points[index]).fit() else return false
+  fit.thickness <= tolerance and fit.plane.distance_to(@points[b]) <= tolerance
+}
+
+// Returns the points that a could have a surface link to, and no close one. A tie changes a's close
+// links and so its plane, so every choice among the tied ones is tried.
+fn Links.possibly_on_surface_of(self, a: Int) -> List<Int> {
+  far = indexes(0, @points.size).filter(b => @reaches(a, b) and not @is_close(a, b))
+  if far.is_empty() { return [] }
+
+  close = @close_to(a)
+  var choices: List<List<Int>> = [close.filter(b => @is_surely_close(a, b))]
+  for tied in close.filter(b => not @is_surely_close(a, b)) {
+    choices += choices.map(chosen => chosen + [tied])
+  }
+
+  far.filter(b => choices.any(chosen => @is_in_plane(a, chosen, b, @tolerance + rounding)))
 }
 
 fn Links.close_to(self, a: Int) -> List<Int> {
-  List.filled_by(@points.size, index => index).filter(b => @is_close(a, b))
+  indexes(0, @points.size).filter(b => @is_close(a, b))
 }
 
 // Whether a has a wide link to b.
@@ -80,12 +123,26 @@ pub fn Links.is_wide(self, a: Int, b: Int) -> Bool {
     and @length(anchor, b) <= 3.0 * (3.0 * @thinned_limits[b].spacing)
 }
 
-// Whether two points are the same, or could have any kind of link, however the ties go.
+// Whether two points are the same, or have any kind of link if the ties go their way.
 pub fn Links.may_join(self, a: Int, b: Int) -> Bool {
   a == b
     or @is_close(a, b)
     or @is_wide(a, b)
     or @is_wide(b, a)
-    or @could_be_on_surface(a, b)
-    or @could_be_on_surface(b, a)
+    or @possible_surface_links.has((a, b))
+    or @possible_surface_links.has((b, a))
+}
+
+test "a surface link needs both a thin neighborhood and a far end that's in its plane" {
+  (roughness, height, is_linked) =
+    each((0.0, 0.0005, true), (0.0, 0.003, false), (0.003, 0.0, false))
+  face = square(Point.zero(), 5)
+    .map(point => { point + up * (roughness * ((point.x + point.y) * pi).cos()) })
+
+  spot = grid(vec3(2.9, 2.9, height), east * 0.01, 3, north * 0.01, 2)
+
+  // The tolerance is too fine for the spot to have wide links.
+  links = Links(face + spot, 16, 0.001)
+  expect links.reaches(12, 25) and links.close_to(12).size >= 6
+  expect links.may_join(12, 25) == is_linked
 }

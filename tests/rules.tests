@@ -1,13 +1,14 @@
-// Tries the rules in NOTES.md on generated clouds, through the public interface alone.
+// Tries the rules in NOTES.md on generated clouds.
 
-import flatpatches { Options, Patch, Point, Segmentation }
 import random
 import vectors { vec3 }
+import ../flatpatches { Options, Patch, Point, Segmentation }
+import ../stages/clouds { Cloud }
 import ./checks { expect_convex_hull }
 import ./links { Links }
 import ./scenes { cube, dust, east, grid, indexes, north, shaken, turned, up }
 
-type Shape = panel | fold | dome | cable | dust | copies | clumps | fine_panel
+type Shape = panel | fold | dome | cable | dust | copies | clumps | fine_panel | spotted_panel
 
 // Returns a heap of shapes that cut through each other, which has no one right answer.
 fn jumble(edit rng: random.Rng, shapes: [Shape]) -> List<Point> {
@@ -21,6 +22,7 @@ fn jumble(edit rng: random.Rng, shapes: [Shape]) -> List<Point> {
       :cable => grid(Point.zero(), east, 15, north, 1)
       :clumps => grid(Point.zero(), east, 3, north, 3).repeat(7)
       :fine_panel => grid(Point.zero(), east * 0.1, 9, north * 0.1, 9)
+      :spotted_panel => sheet + grid(dust(edit rng, 1, 1.0)[0], east * 0.03, 4, north * 0.03, 4)
       :dust => dust(edit rng, 25, 8.0)
       :copies => {
         points += rng.sample(points, min(points.size, 20))
@@ -61,6 +63,17 @@ fn are_connected(links: Links, members: [Int]) -> Bool {
   rest.is_empty()
 }
 
+// The proof that a patch is one piece takes the cloud's links on trust, so they're checked here.
+fn expect_true_links(cloud: Cloud, links: Links, distinct: [Point]) {
+  places = cloud.positions.map(point => distinct.find(point) else panic("a point is missing"))
+  for site, a in places {
+    linked = cloud.linked_to(site).map(other => places[other])
+    expect linked.all(b => links.may_join(a, b))
+    expect places.all(b => linked.has(b) or not links.is_surely_close(a, b))
+    expect cloud.linked_to(site).all(other => cloud.linked_to(other).any(back => back == site))
+  }
+}
+
 fn expect_rules(points: [Point], options: Options) {
   found = flatpatches.segment(points, options)
   expect (found.patches.flat_map(patch => patch.members) + found.leftovers).sorted()
@@ -77,6 +90,10 @@ fn expect_rules(points: [Point], options: Options) {
     patch.members.map(member => distinct.find(points[member]) else panic("a point is missing"))
   })
 
+  cloud = flatpatches.draft(points, options).cloud
+  expect cloud.site_of.map(site => cloud.positions[site]) == points
+    and cloud.size() == distinct.size
+  expect_true_links(cloud, links, distinct)
   expect places.all(members => are_connected(links, members))
   for patch in found.patches {
     members = patch.members.map(member => points[member])
