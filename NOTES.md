@@ -32,4 +32,5 @@ None.
 - A normal's largest component is positive. It doesn't say which side is outside.
 - Patches of equal size are in order of their lowest member.
 - Patches have no crease if they only touch at a corner, or if their planes cross away from where
-  they touch, as at a step. A gap of over three links, such as a doorway, breaks a crease in two.
+  they touch, as at a step. A gap, such as a doorway, breaks a crease in two if it's over three times
+  the longest link across their line. A crease is always longer than that link.

@@ -20,6 +20,24 @@ test "a noisy cube has six faces, however it's turned" (seed: u32) {
   expect found.creases.all(crease => (crease.end - crease.start).length().is_near(7.0, 0.15))
 }
 
+test "a crease runs just as far as both faces do, at any slope and however they're turned" (
+  seed: u32,
+) {
+  var rng = random.new(seed)
+  slope = F64(rng.between(25, 90)).to_radians()
+  (shift, width) = (rng.between(-5, 8), rng.between(10, 20))
+  floor = square(Point.zero(), 14)
+  ramp = grid(north * F64(shift), up * slope.sin() - east * slope.cos(), 9, north, width)
+
+  // The crease's true ends are turned along with the faces.
+  ends = [north * (F64(max(0, shift)) + 0.5), north * (F64(min(14, shift + width)) - 0.5)]
+  points = turned(edit rng, ends + floor + ramp)
+  [crease] = segment(points[2..], usual).creases else panic("not one crease")
+  for end in points[..2] {
+    expect min((crease.start - end).length(), (crease.end - end).length()) < 1e-9
+  }
+}
+
 test "a tolerance that's wider than the spacing doesn't blur the edges" (seed: u32) {
   var rng = random.new(seed)
   noisy = shaken(edit rng, cube(12), 0.04)

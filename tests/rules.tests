@@ -6,6 +6,7 @@ import ../flatpatches { Options, Patch, Point, Segmentation }
 import ../stages/clouds { Cloud }
 import ./checks { expect_convex_hull }
 import ./links { Links }
+import ./meetings { expect_creases_at_meetings }
 import ./scenes { cube, dust, east, grid, indexes, north, shaken, turned, up }
 
 type Shape = panel | fold | dome | cable | dust | copies | clumps | fine_panel | spotted_panel
@@ -104,6 +105,7 @@ fn expect_rules(points: [Point], options: Options) {
   }
 
   expect_sound_creases(found, links, places)
+  expect_creases_at_meetings(found, cloud, options)
 }
 
 // The residuals of a least-squares plane add up to nothing, and would turn it neither way.
