@@ -22,7 +22,7 @@ None.
   a cable is left over, as is anything too small for floats to square (under about 1e-145 across). It's
   enough if that holds of its members in the thinned cloud, and those are over two tolerances wide.
 - A patch spreads from members whose direction is within the angle. It also takes near points that
-  are linked to those, or that it surrounds, whatever their direction.
+  are linked to those, or that it surrounds, alone or with other patches, whatever their direction.
 - A point that two patches could take goes to the nearer plane. But one that faces the same way as
   its own patch only moves if the other plane fits its neighbors better too.
 - Linked patches merge if their normals are within the angle and one plane holds nearly all of each.

@@ -8,13 +8,48 @@ test "the demo runs" {
   expect stdout.out.utf8_lossy().starts_with("17952 points: 8 patches, 12 creases")
 }
 
-test "every face and edge of a randomly sampled room is found whole" (seed: u32) {
+const options = Options {
+  distance_tolerance: 0.02,
+  angle_tolerance_degrees: 15.0,
+  min_patch_size: 50,
+}
+
+// What's known of each face before any patch is found: which of the scan's points are its own, and
+// the axis and level of its plane. The dust comes after them all.
+data Face { start: Int, end: Int, axis: Int, level: F64 }
+
+const x_axis = 0
+const y_axis = 1
+const z_axis = 2
+
+const faces = [
+  Face { start: 0, end: 2000, axis: z_axis, level: 0.0 },
+  Face { start: 2000, end: 4000, axis: z_axis, level: 2.5 },
+  Face { start: 4000, end: 5250, axis: y_axis, level: 0.0 },
+  Face { start: 5250, end: 6500, axis: y_axis, level: 4.0 },
+  Face { start: 6500, end: 7500, axis: x_axis, level: 0.0 },
+  Face { start: 7500, end: 8500, axis: x_axis, level: 5.0 },
+  Face { start: 8500, end: 8700, axis: z_axis, level: 0.75 },
+  Face { start: 8700, end: 8800, axis: z_axis, level: 0.75 },
+]
+
+const dust_start = 8800
+
+fn Face.has(self, index: Int) -> Bool { @start <= index < @end }
+fn Face.distance_to(self, point: Point) -> F64 { (point.component(@axis) - @level).abs() }
+
+// Returns the index of the patch that has the most of the face's points.
+fn Face.patch_in(self, found: Segmentation) -> Int {
+  found.patches.find_max_by(patch => patch.members.count(member => @has(member)))
+    else panic("no patch")
+}
+
+fn expect_whole_room(seed: Int) {
   scan = room.scan(seed, density: 100, noise: 0.005)
 
-  // The dust comes last. Specks in the tables' own plane can form a chain of links from one table
-  // to the other, and then the spec allows them to be one patch.
-  points = scan[..8800] + scan[8800..].filter(speck => not speck.z.is_near(0.75, 0.03))
-  options = Options { distance_tolerance: 0.02, angle_tolerance_degrees: 15.0, min_patch_size: 50 }
+  // Specks in the tables' own plane can form a chain of links from one table to the other, and then
+  // the spec allows them to be one patch.
+  points = scan[..dust_start] + scan[dust_start..].filter(speck => not speck.z.is_near(0.75, 0.03))
   found = flatpatches.segment(points, options)
   expect found.patches.size == 8 and found.creases.size == 12
 
@@ -23,26 +58,58 @@ test "every face and edge of a randomly sampled room is found whole" (seed: u32)
     expect F64(found.patches[index].members.size).is_near(area * 100.0, 3.0 * area + 5.0)
   }
 
-  // An edge runs along one axis, from wall to wall, unless chance left one face bare near its end.
-  for crease in found.creases {
-    span = crease.end - crease.start
-    edge = [5.0, 4.0, 2.5][span.dominant_axis()]
-    expect min(edge - 0.8, measured_length(points, found, crease)) <= span.length() <= edge + 0.8
+  expect_box(points, found)
+}
+
+// Checks the floor, the ceiling and the walls, and the twelve edges between them.
+fn expect_box(points: [Point], found: Segmentation) {
+  box = faces[..6]
+  patches = box.map(face => face.patch_in(found))
+  for j, b in box {
+    // A point that's plainly within the tolerance is seldom left over, even in a corner.
+    lost = found.leftovers.count(index => b.has(index) and b.distance_to(points[index]) < 0.016)
+    expect lost <= 20
+    expect found.patches[patches[j]].members.all(member => b.distance_to(points[member]) < 0.025)
+
+    for i, a in box[..j] {
+      if a.axis == b.axis { continue }
+      pair = (min(patches[i], patches[j]), max(patches[i], patches[j]))
+      [crease] = found.creases.filter(each => each.patches == pair) else panic("not one crease")
+      expect_edge(points, crease, a, b)
+    }
   }
 }
 
-// Returns how much of a crease's line has members of both patches within 0.1 of it.
-fn measured_length(points: [Point], found: Segmentation, crease: Crease) -> F64 {
-  direction = (crease.end - crease.start).normalize_or_zero()
+// An edge runs along one axis, from wall to wall, unless chance left one face bare near its end.
+fn expect_edge(points: [Point], crease: Crease, a: Face, b: Face) {
+  for end in [crease.start, crease.end] {
+    expect a.distance_to(end) < 0.005 and b.distance_to(end) < 0.005
+  }
+
+  span = crease.end - crease.start
+  axis = span.dominant_axis()
+  edge = [5.0, 4.0, 2.5][axis]
+  expect min(edge - 0.8, measured_length(points, a, b, axis)) <= span.length() <= edge + 0.1
+}
+
+// Returns how much of an edge the scan measured on both faces, to within 0.1 of it.
+fn measured_length(points: [Point], a: Face, b: Face, axis: Int) -> F64 {
   var start = -F64.infinity(), end = F64.infinity()
-  for patch in [crease.patches.0, crease.patches.1] {
-    offsets = found.patches[patch].members.map(member => points[member] - crease.start)
-    along = offsets
-      .filter(offset => offset.cross(direction).length() <= 0.1)
-      .map(offset => offset.dot(direction))
+  for (own, other) in [(a, b), (b, a)] {
+    along = points[own.start..own.end]
+      .filter(point => other.distance_to(point) <= 0.1)
+      .map(point => point.component(axis))
       .sorted_by(at => at)
     (start, end) = (max(start, along[0]), min(end, along[along.size - 1]))
   }
 
   end - start
+}
+
+test "every face and edge of a randomly sampled room is found whole" (seed: u32) {
+  expect_whole_room(seed)
+}
+
+test "a crease isn't cut short because the points in a corner were left over" {
+  expect_whole_room(each(3282468249, 5578, 14486, 18267))
 }

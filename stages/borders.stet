@@ -14,6 +14,9 @@ import ./regions { Label, Regions, Tolerance, is_flat_when_thinned, moments_of }
 // on a curved or very noisy surface can drift for hundreds, and get no better.
 const max_rounds = 3
 
+// With one link, a table top could creep along the outliers of a wall, a site at a time.
+const least_links_in_a_corner = 2
+
 // Returns merged regions with good borders. The sites of those that couldn't be patches go to
 // their neighbors where they fit.
 pub fn refined(cloud: Cloud, tolerance: Tolerance, min_size: Int, grown: Regions) -> Regions {
@@ -108,10 +111,13 @@ fn better_region(cloud: Cloud, tolerance: Tolerance, regions: Regions, site: Int
 }
 
 // Noise can spoil every normal in a small area, and growth leaves a hole there. A region fills it
-// by taking the free sites that have most of their links to it.
+// by taking the free sites that have most of their links to it. In a corner every normal is a
+// blend, and a site's links are shared among several regions, so those count together.
 fn is_surrounded(cloud: Cloud, regions: Regions, site: Int, label: Label) -> Bool {
   linked = cloud.linked_to(site)
-  2 * linked.count(other => regions.labels[other] == label) > linked.size
+  own = linked.count(other => regions.labels[other] == label)
+  taken = linked.count(other => regions.labels[other] is not none)
+  2 * own > linked.size or (own >= least_links_in_a_corner and 2 * taken > linked.size)
 }
 
 // A site that's aligned with its plane only leaves for one that also fits its neighbors better.
