@@ -1,5 +1,7 @@
 import flatpatches { Crease, Segmentation }
 import system { FakeLog, FakeStdout }
+import ../tests/links { Links }
+import ../tests/scenes { indexes }
 
 test "the demo runs" {
   var stdout = FakeStdout.new()
@@ -47,8 +49,7 @@ fn Face.patch_in(self, found: Segmentation) -> Int {
 fn expect_whole_room(seed: Int) {
   scan = room.scan(seed, density: 100, noise: 0.005)
 
-  // Specks in the tables' own plane can form a chain of links from one table to the other, and then
-  // the spec allows them to be one patch.
+  // Specks in the tables' own plane can link them to other things, so those have their own test.
   points = scan[..dust_start] + scan[dust_start..].filter(speck => not speck.z.is_near(0.75, 0.03))
   found = flatpatches.segment(points, options)
   expect found.patches.size == 8 and found.creases.size == 12
@@ -112,4 +113,68 @@ test "every face and edge of a randomly sampled room is found whole" (seed: u32)
 
 test "a crease isn't cut short because the points in a corner were left over" {
   expect_whole_room(each(3282468249, 5578, 14486, 18267))
+}
+
+// Checks a room with all of its dust. A speck in the tables' plane may be a member of one, and
+// nothing else may come of it unless the README's links say so.
+fn checked_with_all_dust(seed: Int) -> Segmentation {
+  points = room.scan(seed, density: 100, noise: 0.005)
+  found = flatpatches.segment(points, options)
+  expect_box(points, found)
+
+  (large, small) = (faces[6].patch_in(found), faces[7].patch_in(found))
+  expect (large, small) == (6, found.patches.size - 1) and found.patches.size <= 8
+  for table in faces[6..] {
+    members = found.patches[table.patch_in(found)].members
+    expect 100 * members.count(member => table.has(member)) >= 95 * (table.end - table.start)
+    expect members.all(member => table.distance_to(points[member]) < 0.05)
+  }
+
+  if large == small {
+    expect are_chained(points, found.patches[large].members, faces[6], faces[7])
+  }
+
+  for crease in found.creases.filter(crease => crease.patches.1 >= 6) {
+    (a, b) = crease.patches
+    wall = faces[2..6].first_where(face => face.patch_in(found) == a) else panic("not a wall")
+    table = if b == large { faces[6] } else { faces[7] }
+    expect are_chained(points, found.patches[a].members + found.patches[b].members, table, wall)
+  }
+
+  found
+}
+
+// Whether links among some members lead from one face to another, by way of the specks among them.
+fn are_chained(points: [Point], members: [Int], from: Face, to: Face) -> Bool {
+  // No link in this room is a meter long, so the points that are much farther off can be ignored.
+  specks =
+    members.filter(member => member >= dust_start and from.distance_to(points[member]) < 0.05)
+  near = indexes(0, points.size).filter(index => {
+    specks.any(speck => (points[index] - points[speck]).length() < 1.3)
+  })
+
+  links = Links(near.map(index => points[index]), 16, options.distance_tolerance)
+  places = indexes(0, near.size).filter(place => members.has(near[place]))
+  links.reached_from(places.filter(place => from.has(near[place])), places)
+    .any(place => to.has(near[place]))
+}
+
+test "dust in the tables' plane only joins them to what it links them to" (seed: u32) {
+  _ = checked_with_all_dust(seed)
+}
+
+test "a chain of specks makes one patch of the two tables" {
+  expect checked_with_all_dust(19).patches.size == 7
+}
+
+test "specks can carry a table to a wall, and then the two have a crease" {
+  expect checked_with_all_dust(15584).creases.size == 13
+}
+
+test "specks that don't reach across aren't taken for a chain" {
+  points = room.scan(seed: 1, density: 100, noise: 0.005)
+  in_plane =
+    indexes(faces[6].start, points.size).filter(index => faces[6].distance_to(points[index]) < 0.02)
+  expect in_plane.any(index => index >= dust_start)
+  expect not are_chained(points, in_plane, faces[6], faces[7])
 }

@@ -133,6 +133,20 @@ pub fn Links.may_join(self, a: Int, b: Int) -> Bool {
     or @possible_surface_links.has((b, a))
 }
 
+// Returns the members that a chain of other members may link to one of the first few.
+pub fn Links.reached_from(self, first: [Int], members: [Int]) -> List<Int> {
+  var reached = members.filter(member => first.has(member)), at = 0
+  var rest = members.filter(member => not first.has(member))
+  while reached.get(at) is some(found) {
+    member = copy found
+    reached += rest.filter(other => @may_join(member, other))
+    rest.retain(other => not @may_join(member, other))
+    at += 1
+  }
+
+  reached
+}
+
 test "a surface link needs both a thin neighborhood and a far end that's in its plane" {
   (roughness, height, is_linked) =
     each((0.0, 0.0005, true), (0.0, 0.003, false), (0.003, 0.0, false))

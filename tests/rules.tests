@@ -54,16 +54,6 @@ fn any_options(edit rng: random.Rng) -> Options {
   }
 }
 
-fn are_connected(links: Links, members: [Int]) -> Bool {
-  var reached: List<Int> = [members[0]], rest = copy members[1..]
-  while reached.pop() is some(member) {
-    reached += rest.filter(other => links.may_join(member, other))
-    rest.retain(other => not links.may_join(member, other))
-  }
-
-  rest.is_empty()
-}
-
 // The proof that a patch is one piece takes the cloud's links on trust, so they're checked here.
 fn expect_true_links(cloud: Cloud, links: Links, distinct: [Point]) {
   places = cloud.positions.map(point => distinct.find(point) else panic("a point is missing"))
@@ -95,7 +85,7 @@ fn expect_rules(points: [Point], options: Options) {
   expect cloud.site_of.map(site => cloud.positions[site]) == points
     and cloud.size() == distinct.size
   expect_true_links(cloud, links, distinct)
-  expect places.all(members => are_connected(links, members))
+  expect places.all(members => links.reached_from([members[0]], members).size == members.size)
   for patch in found.patches {
     members = patch.members.map(member => points[member])
     expect patch.members.is_sorted() and members.size >= options.min_patch_size
