@@ -12,6 +12,7 @@ None.
    README.md has to define a link exactly, and surfaces with a plain gap between them stay separate.
 5. A well-sampled flat face comes back as one patch, and not as scraps or leftovers. Measuring it
    more densely, all over or in one spot, doesn't break it up or add patches that aren't there.
+   README.md's limits have to account for every known case where the program falls short of this.
 6. An outline is convex, lies in its patch's plane and encloses all of its members.
 7. A crease lies in both of its patches' planes, and only where the two meet.
 

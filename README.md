@@ -88,11 +88,22 @@ There's no need to thin a dense scan first. These limits remain:
 - Raise `neighbor_count` if scan lines are more than about eight tolerances apart, or if points come
   in clumps that are more than about three across, so that a neighborhood spans several of those. A
   clump that's cleanly flat and has `min_patch_size` points is a patch of its own.
-- A point or two right beside a much denser spot may be left over. So may a small dense spot, if
-  there's another dense area about as near to it as the face's sparse points are.
+- A small dense spot on a sparse face may not join it, if there's another dense area nearby. Small is
+  under two of the face's spacings across, and nearby is within three and a half. The spot may be left
+  over, or come back as one or more patches, which can face any way if it's noisy. That happened to
+  about 1 in 160 faces that were drawn with three spots, and to 1 in 500 with two.
+- Up to about a dozen points may be left over within two spacings of a much denser spot, or in a spot
+  that's under a tenth of a tolerance across.
+- Where a dense, noisy scan line crosses a sparse face, a stretch of it about three tolerances long
+  may be left over. That happened on 2 of 300,000 drawn lines.
 - Every member counts in a patch's plane. So a face can be lost if one place on it has so many points
   that their noise outweighs the spread of all the others.
-- A chain of stray points in the plane of two surfaces links them, as any other points would.
+- A chain of stray points in the plane of two surfaces links them, as any other points would. A stray
+  point in a face's plane may also be a member, stretch its outline, and give it a crease with a face
+  beyond. In the demo's room at 100 points per square meter, dust joins the tables in 1 draw of 800.
+- A few points in a corner may be left over, and its creases then stop a little short of it.
+- A gap only breaks a crease if it's over three times the longest link across the crease's whole line.
+  So where a scan gets much sparser along a wall, a doorway in the dense part may not break it.
 - A curved surface comes back as facets.
 
 On four cores, a million points take about 1.5 s. Twenty million took 36 s and 5.8 GB, and ten million
