@@ -167,7 +167,6 @@ fn Splitter.pieces(edit self, cloud: Cloud, members: [Int]) -> List<List<Int>> {
   sites = members.map(member => cloud.site_of[member])
   prove sites == sites_of(cloud, members)
   for at, site in sites {
-    invariant only_these_wait(sites, @is_waiting)
     invariant every other in sites[..at] { waits(other, @is_waiting) }
 
     @is_waiting[site] = true
@@ -175,12 +174,14 @@ fn Splitter.pieces(edit self, cloud: Cloud, members: [Int]) -> List<List<Int>> {
 
   var count: u32 = 0
   for at, site in sites {
+    // Only members wait, so no flood passes through a point of some other patch.
     invariant only_these_wait(sites, @is_waiting)
     invariant every other in sites[..at] { not waits(other, @is_waiting) }
     invariant if count == 0 {
       at == 0 and every other in sites { waits(other, @is_waiting) }
     }
 
+    // Until a second flood is needed, all that's been reached is linked to the first member.
     invariant count != 1 or are_reached_from(sites[0], cloud, sites, @is_waiting)
 
     if @is_waiting[site] {
@@ -212,13 +213,8 @@ fn flood(
   var reached: List<Site> = [start]
   is_waiting[start] = false
   while reached.pop() is some(site) {
-    invariant every each in reached { sites.has(each) }
-    invariant every each in reached { not waits(each, is_waiting) }
-    invariant if is_first { are_reached_from(start, cloud, sites, is_waiting) }
-
     piece_of[site] = piece
     for other in cloud.linked_to(site) {
-      invariant not is_waiting[site]
       invariant every each in reached { sites.has(each) }
       invariant every each in reached { not waits(each, is_waiting) }
       invariant if is_first { are_reached_from(start, cloud, sites, is_waiting) }
