@@ -69,7 +69,8 @@ fn expect_rules(points: [Point], options: Options) {
   found = flatpatches.segment(points, options)
   expect (found.patches.flat_map(patch => patch.members) + found.leftovers).sorted()
     == indexes(0, points.size)
-  expect found.leftovers.is_sorted() and found.patches.is_sorted_by(patch => -patch.members.size)
+  expect found.leftovers.is_sorted()
+    and found.patches.is_sorted_by(patch => (-patch.members.size, patch.members[0]))
 
   labels = found.labels()
   for i, point in points { expect labels[points.find(point) else i] == labels[i] }
@@ -107,6 +108,7 @@ fn expect_balanced(patch: Patch, members: [Point]) {
   }
 
   expect patch.plane.normal.length().is_near(1.0, 1e-14)
+  expect patch.plane.normal.component(patch.plane.normal.dominant_axis()) > 0.0
   expect offsets.length() < 1e-9 and torque.length() < 1e-9
 }
 
