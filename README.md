@@ -113,19 +113,28 @@ that all needed wide links took 20 s and 3.6 GB. Time and memory grow with `neig
 Proved of every call of `segment` that returns or fails:
 - Each point is in exactly one patch, or in the leftovers.
 - Every member is within the distance tolerance of its patch's plane, as measured in floats along the
-  returned normal. The normal's squared length is within 1e-12 of 1. That's checked on every call,
-  which would panic rather than return another.
+  returned normal.
 - No patch has fewer members than the minimum.
 - Each patch is held together by links between its own members, so surfaces with no link between
-  them stay separate. Finding the links, and the copies of a point, is only tested.
+  them stay separate. The proof takes the links that were found as given. Finding them, and telling
+  which points are copies, is only tested.
 - It fails exactly when its input is invalid.
 
-Those don't say that any patch is found. The rest is only tested, on known scenes and generated ones:
-- Flat faces are found whole, however densely they're measured, and those that agree are merged.
-- The links are those that are defined above.
+Checked on every call:
+- A normal's squared length is within 1e-12 of 1, so that the measure above is a true distance. A call
+  would panic rather than return any other normal. That none gets past the check is proved.
+- Indexes and integer sums that aren't proved.
+
+None of those says that any patch is found. The rest is only tested, on known scenes and generated ones:
+- Every link is one of those that are defined above, and no close link is missing. A brute-force
+  search checks that on clouds of a few hundred points.
+- Flat faces are found whole, however densely they're measured, within the limits above. Those that
+  agree are merged.
 - Each plane is the least-squares fit, and each outline is the convex hull of its members.
-- Each crease lies in both of its planes, along the stretch where the patches touch.
-- A call ends, and doesn't panic. Indexes and integer sums that aren't proved are checked at run time.
+- Each crease lies in both of its planes and ends where its patches stop touching, and none is missing
+  where they touch along more than a link.
+- The order of the patches, members, creases and leftovers.
+- A call ends, and doesn't panic.
 
 ## How it works
 The stages run in this order, and geometry/ has the mathematics that they use.
@@ -136,5 +145,5 @@ The stages run in this order, and geometry/ has the mathematics that they use.
 | growing | Grows regions from the flattest seeds. |
 | plain_faces, crowds | Grow again, by wide links, where crowded points gave no plain face. |
 | merging, borders | Merge regions that agree, and move their borders to where the planes meet. |
-| settling | Trims and splits regions until they keep the rules. The proofs rest on this stage alone. |
+| settling | Trims and splits regions until they keep the rules. The proofs rest on this stage, whatever the earlier ones propose. |
 | creases | Finds where the finished patches meet. |
