@@ -37,13 +37,14 @@ test "a doorway breaks a crease in two" {
     == [(vec3(0.0, 0.5, 0.0), vec3(0.0, 7.5, 0.0)), (vec3(0.0, 24.5, 0.0), vec3(0.0, 31.5, 0.0))]
 }
 
-test "the longest link along a wall decides how wide a doorway has to be" {
+test "long links farther along a wall don't close a doorway" {
   floor = grid(Point.zero(), north, 32, east, 6)
   wall = grid(Point.zero(), north, 32, up, 12)
     .filter(point => not (8.0 < point.y < 24.0 and point.z < 8.0))
   far_floor = grid(north * 40.0, north * 8.0, 6, east * 8.0, 6)
   far_wall = grid(north * 40.0, north * 8.0, 6, up * 8.0, 6)
-  expect ends_between(floor + far_floor, wall + far_wall).size == 1
+  expect ends_between(floor + far_floor, wall + far_wall)
+    == [(vec3(0.0, 0.5, 0.0), vec3(0.0, 7.5, 0.0)), (vec3(0.0, 24.5, 0.0), vec3(0.0, 84.0, 0.0))]
 }
 
 test "a shallow fold has a crease" {
