@@ -14,7 +14,9 @@ None.
    more densely, all over or in one spot, doesn't break it up or add patches that aren't there.
    README.md's limits have to account for every known case where the program falls short of this.
 6. An outline is convex, lies in its patch's plane and encloses all of its members.
-7. A crease lies in both of its patches' planes, and only where the two meet.
+7. A crease lies in both of its patches' planes, and only where the two meet. It never crosses an
+   opening that the points beside it plainly show, however the rest of its line is measured.
+8. An unbroken edge between two patches isn't cut up or cut short because its points thin out.
 
 ## Other rules that a user would notice
 - Copies of a point always go together, and each counts as a member, in the size and in the fit.
@@ -33,5 +35,9 @@ None.
 - A normal's largest component is positive. It doesn't say which side is outside.
 - Patches of equal size are in order of their lowest member.
 - Patches have no crease if they only touch at a corner, or if their planes cross away from where
-  they touch, as at a step. A gap, such as a doorway, breaks a crease in two if it's over three times
-  the longest link across their line. A crease is always longer than that link.
+  they touch, as at a step. So a crease is longer than the longest link across its line, or else than
+  the reach beside an opening at one of its ends.
+- A link is across a line if its middle is within its own length of it, plus the blur. That's the
+  distance tolerance over the sine of the patches' angle, up to ten tolerances.
+- A member isn't on a rim if it's within both the blur and a quarter of its reach of the line. It fits
+  both planes, and may be a piece of a doorway's floor that went to the wall.

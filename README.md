@@ -75,6 +75,16 @@ neighbors than that, it's the last. Two points are **linked** if they have any o
 Wide links are a fallback. They're only followed where the other links find no plain face, so a clean
 scan keeps its small faces and narrow gaps, however wide the tolerance is.
 
+## Creases
+A crease runs along the line where two patches' planes cross, as far as both patches are linked across
+that line. It stops at each side of an opening in either patch, such as a doorway.
+
+A member's **reach** is its longest link within its own patch, which is up to three times the spacing on
+an even grid. If `neighbor_count` is under 16, it's multiplied by √(16 / `neighbor_count`). A patch's
+**rim** is its members that are within 1.25 reaches of the line or are linked across it, apart from those
+right on the line. **A gap in a rim is an opening if it's over 2.5 times the reach of the member on each
+side of it.** A narrower gap is taken for the space between points, and the crease runs across it.
+
 ## Getting good results
 There's no need to thin a dense scan first. These limits remain:
 
@@ -102,8 +112,11 @@ There's no need to thin a dense scan first. These limits remain:
   point in a face's plane may also be a member, stretch its outline, and give it a crease with a face
   beyond. In the demo's room at 100 points per square meter, dust joins the tables in 1 draw of 800.
 - A few points in a corner may be left over, and its creases then stop a little short of it.
-- A gap only breaks a crease if it's over three times the longest link across the crease's whole line.
-  So where a scan gets much sparser along a wall, a doorway in the dense part may not break it.
+- A crease may cross an opening that's under about eight spacings wide, going by its sparser side, or
+  under about four high. So a doorway of 90 cm needs points about 11 cm apart or closer on both sides.
+- A stretch between an opening and a corner, or between two openings, may have no crease if it's under
+  about three spacings long.
+- Anywhere that the scanner missed is an opening too, such as the floor under a tripod by a wall.
 - A curved surface comes back as facets.
 
 On four cores, a million points take about 1.5 s. Twenty million took 36 s and 5.8 GB, and ten million
@@ -131,8 +144,9 @@ None of those says that any patch is found. The rest is only tested, on known sc
 - Flat faces are found whole, however densely they're measured, within the limits above. Those that
   agree are merged.
 - Each plane is the least-squares fit, and each outline is the convex hull of its members.
-- Each crease lies in both of its planes and ends where its patches stop touching, and none is missing
-  where they touch along more than a link.
+- Each crease lies in both of its planes and ends at an opening or where its patches stop touching, and
+  none is missing where they touch along more than a link. It crosses no opening, however the rest of its
+  line is measured, and isn't cut up where its points thin out.
 - The order of the patches, members, creases and leftovers.
 - A call ends, and doesn't panic.
 
@@ -146,4 +160,4 @@ The stages run in this order, and geometry/ has the mathematics that they use.
 | plain_faces, crowds | Grow again, by wide links, where crowded points gave no plain face. |
 | merging, borders | Merge regions that agree, and move their borders to where the planes meet. |
 | settling | Trims and splits regions until they keep the rules. The proofs rest on this stage, whatever the earlier ones propose. |
-| creases | Finds where the finished patches meet. |
+| creases, openings | Find where the finished patches meet, and where either has an opening. |

@@ -144,7 +144,9 @@ pub fn segment(points: [Point], options: Options) -> Segmentation fails InvalidI
     settling.settle(points, cloud, regions, options.distance_tolerance, options.min_patch_size)
   Segmentation {
     patches: patches_of(settled.flats, points),
-    creases: creases.find_creases(cloud, settled.flats, options.distance_tolerance),
+    creases: creases.find_creases(
+      cloud, settled.flats, options.distance_tolerance, options.neighbor_count,
+    ),
     leftovers: settled.leftovers,
   }
 }

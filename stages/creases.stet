@@ -1,16 +1,15 @@
 // Finds the lines where patches meet.
 
+import parallel
 import ../geometry/planes { Line, Point }
-import ./clouds { Cloud }
+import ./clouds { Cloud, Site }
+import ./openings { Opening, Rims }
 import ./regions { Contact, Label, Regions }
 import ./settling { Flat }
 
 // Noise blurs a shallow crease sideways, by the tolerance over the sine of its angle. That's capped
 // at this many tolerances, or two nearly parallel planes would get a crease far from both patches.
 const max_blur_in_tolerances = 10.0
-
-// A crease is broken where the patches have no contact for this many times their longest link.
-const min_break_in_links = 3.0
 
 // A stretch of the line where two patches' planes cross, along which the patches touch.
 pub data Crease {
@@ -23,10 +22,15 @@ pub data Crease {
 }
 
 // A link across a crease. `first` and `second` say how far along the line its two sites are.
-data Crossing { first: F64, second: F64, length: F64 }
+data Crossing { sites: (Site, Site), first: F64, second: F64, length: F64 }
 
 // Returns the creases in order of their patches, and then along their line.
-pub fn find_creases(cloud: Cloud, flats: [Flat], distance_tolerance: F64) -> List<Crease> {
+pub fn find_creases(
+  cloud: Cloud,
+  flats: [Flat],
+  distance_tolerance: F64,
+  neighbor_count: Int,
+) -> List<Crease> {
   var regions = Regions {
     labels: List<Label?>.filled(cloud.size(), none),
     planes: flats.map(flat => flat.plane),
@@ -36,23 +40,39 @@ pub fn find_creases(cloud: Cloud, flats: [Flat], distance_tolerance: F64) -> Lis
     for member in flat.members { regions.labels[cloud.site_of[member]] = Label(label) }
   }
 
-  var contacts = regions.contacts(cloud), creases = List<Crease>()
-  contacts.sort_by(contact => contact.labels)
-  for shared in contacts.chunks_by(contact => contact.labels) {
-    (a, b) = shared[0].labels
-    (first, second) = (regions.planes[a], regions.planes[b])
-    line =
-      planes.intersection(first, second, near: cloud.positions[shared[0].sites.0]) else continue
-    sine = first.normal.cross(second.normal).length()
-    blur = distance_tolerance * min(1.0 / sine, max_blur_in_tolerances)
-    for (from, to) in stretches(
-      shared.filter_map(contact => crossing(cloud, contact, line, blur))
-    ) {
-      creases.push(Crease { patches: (Int(a), Int(b)), start: line.at(from), end: line.at(to) })
-    }
-  }
+  var contacts = regions.contacts(cloud)
+  if contacts.is_empty() { return [] }
 
-  creases
+  contacts.sort_by(contact => contact.labels)
+  rims = Rims(cloud, regions, neighbor_count)
+  by_pair = contacts.chunks_by(contact => contact.labels).list()
+  creases = parallel.map(by_pair, shared => {
+    creases_of_pair(cloud, regions, rims, shared, distance_tolerance)
+  })
+
+  creases.flatten()
+}
+
+// `shared` has all of the links between two patches.
+fn creases_of_pair(
+  cloud: Cloud,
+  regions: Regions,
+  rims: Rims,
+  shared: [Contact],
+  distance_tolerance: F64,
+) -> List<Crease> {
+  (a, b) = shared[0].labels
+  (first, second) = (regions.planes[a], regions.planes[b])
+  line = planes.intersection(first, second, near: cloud.positions[shared[0].sites.0]) else return []
+  sine = first.normal.cross(second.normal).length()
+  blur = distance_tolerance * min(1.0 / sine, max_blur_in_tolerances)
+  crossings = shared.filter_map(contact => crossing(cloud, contact, line, blur))
+  longest = crossings.max_by(each => each.length)?.length else return []
+  gaps = rims.openings(cloud, a, crossings.map(each => each.sites.0), line, blur)
+    + rims.openings(cloud, b, crossings.map(each => each.sites.1), line, blur)
+  stretches(overlap(crossings), gaps, longest).map(((from, to)) => {
+    Crease { patches: (Int(a), Int(b)), start: line.at(from), end: line.at(to) }
+  })
 }
 
 // Returns none if the link is away from the line, as it is between the two levels of a low step.
@@ -60,35 +80,32 @@ fn crossing(cloud: Cloud, contact: Contact, line: Line, blur: F64) -> Crossing? 
   (a, b) = (cloud.positions[contact.sites.0], cloud.positions[contact.sites.1])
   length = (b - a).length()
   if not line.distance_to(a.mix(b, 0.5)) <= length + blur { return none }
-  Crossing { first: line.position_of(a), second: line.position_of(b), length }
+  Crossing { sites: contact.sites, first: line.position_of(a), second: line.position_of(b), length }
 }
 
-// Returns the ranges of the line that have both patches beside them.
-fn stretches(take crossings: List<Crossing>) -> List<(F64, F64)> {
-  longest = crossings.max_by(each => each.length)?.length else return []
-  crossings.sort_by(each => each.first)
+// Returns what's left of a range without the openings. Patches that only touch at a corner overlap
+// by less than a link, if at all, so a stretch has to be longer than that. Beside an opening it can
+// go by the links there, since the longest across the line may be in a sparse part far away.
+fn stretches(whole: (F64, F64), take gaps: List<Opening>, longest: F64) -> List<(F64, F64)> {
+  (start, end) = whole
+  gaps.retain(gap => gap.to > start and gap.from < end)
+  gaps.sort_by(gap => gap.from)
 
-  var found = List<(F64, F64)>(), start = 0
-  for end in 1..=crossings.size {
-    is_break = end == crossings.size
-      or crossings[end].first - crossings[end - 1].first > min_break_in_links * longest
-    if not is_break { continue }
+  var found = List<(F64, F64)>(), from = start, link = longest
+  for gap in gaps {
+    if gap.from - from > min(link, gap.reach) { found.push((from, gap.from)) }
 
-    // Patches that only touch at a corner overlap by less than a link, if at all.
-    (from, to) = overlap(crossings[start..end])
-    if to - from > longest { found.push((from, to)) }
-    start = end
+    // Where both patches have an opening, this one may end inside the last.
+    if gap.to > from { (from, link) = (gap.to, min(longest, gap.reach)) }
   }
 
+  if end - from > link { found.push((from, end)) }
   found
 }
 
-// Returns the range that both patches cover. The crossings are in order of `first`.
-fn overlap(run: [Crossing]) -> (F64, F64) {
-  var low = run[0].second, high = run[0].second
-  for each in run {
-    (low, high) = (min(low, each.second), max(high, each.second))
-  }
-
-  (max(low, run[0].first), min(high, run[run.size - 1].first))
+// Returns the range over which both patches are linked across the line.
+fn overlap(crossings: [Crossing]) -> (F64, F64) {
+  first = openings.range_of(crossings.map(each => each.first))
+  second = openings.range_of(crossings.map(each => each.second))
+  (max(first.0, second.0), min(first.1, second.1))
 }

@@ -10,7 +10,7 @@ fn ends_between(first: List<Point>, second: List<Point>) -> List<(Point, Point)>
     Flat { plane: regions.planes[1], members: indexes(first.size, first.size + second.size) },
   ]
 
-  find_creases(cloud, flats, 0.05).map(crease => {
+  find_creases(cloud, flats, 0.05, 16).map(crease => {
     expect crease.patches == (0, 1)
     (crease.start.map(x => x.round_to(6)), crease.end.map(x => x.round_to(6)))
   })

@@ -1,17 +1,36 @@
-// Checks that creases are where patches meet, and nowhere else. This takes the cloud's links as
-// given, and shares none of the package's geometry.
+// Checks that creases are where patches meet, and nowhere else, as README.md defines that. This
+// takes the cloud's links as given, and shares none of the package's geometry.
 
 import ../flatpatches { Options, Patch, Point, Segmentation }
-import ../stages/clouds { Cloud }
+import ../stages/clouds { Cloud, Site }
 
 // A case that's within this of a limit may go either way.
 const rounding = 1e-6
 
-// A link between two patches. `first` and `second` say how far its ends are along the line where
-// their planes cross, and `excess` how much too far it is from that line to count as a meeting.
-data Touch { first: F64, second: F64, length: F64, excess: F64 }
+// The line where two patches' planes cross, and how far noise may blur it.
+data Seam { a: Patch, b: Patch, direction: Point, sine: F64, blur: F64 }
 
-// A crease's ends, measured along the same line.
+fn Seam.along(self, point: Point) -> F64 { point.dot(@direction) }
+
+fn Seam.distance_to(self, point: Point) -> F64 {
+  (@b.plane.normal * height(@a, point) - @a.plane.normal * height(@b, point)).length() / @sine
+}
+
+fn height(patch: Patch, point: Point) -> F64 {
+  (point - patch.plane.origin).dot(patch.plane.normal)
+}
+
+// A link between two patches, from one of its ends. `at` says how far along the line that end is,
+// and `excess` how much too far the link is from the line to count as a meeting.
+data Touch { site: Site, at: F64, length: F64, excess: F64 }
+
+// A member that may be on a rim.
+data Mark { at: F64, reach: F64, is_sure: Bool }
+
+// A gap that may be an opening.
+data Gap { from: F64, to: F64, reach: F64, is_sure: Bool }
+
+// A crease's ends, measured along the line.
 data Span { from: F64, to: F64 }
 
 pub fn expect_creases_at_meetings(found: Segmentation, cloud: Cloud, options: Options) {
@@ -19,85 +38,144 @@ pub fn expect_creases_at_meetings(found: Segmentation, cloud: Cloud, options: Op
     for i, a in found.patches[..j] {
       creases = found.creases.filter(crease => crease.patches == (i, j))
       across = a.plane.normal.cross(b.plane.normal)
-      if across.length() < 2.0 * rounding and creases.is_empty() { continue }
+      sine = across.length()
+      if sine < 2.0 * rounding and creases.is_empty() { continue }
 
-      direction = across / across.length()
-      spans = creases.map(crease => Span {
-        from: crease.start.dot(direction),
-        to: crease.end.dot(direction),
-      })
+      blur = options.distance_tolerance * min(1.0 / sine, 10.0)
+      seam = Seam { a, b, direction: across / sine, sine, blur }
+      spans =
+        creases.map(crease => Span { from: seam.along(crease.start), to: seam.along(crease.end) })
+      sides = [touches_from(a, b, seam, cloud), touches_from(b, a, seam, cloud)]
+      gaps = gaps_in(rim_of(a, sides[0], seam, cloud, options))
+        + gaps_in(rim_of(b, sides[1], seam, cloud, options))
 
-      touches = touches_between(a, b, cloud, options.distance_tolerance)
       for next in 1..spans.size { expect spans[next - 1].to < spans[next].from }
-      for span in spans {
-        expect_met(span, touches.filter(touch => touch.excess <= rounding))
-      }
-
-      expect_none_missing(spans, touches)
+      for span in spans { expect_met(span, sides, gaps) }
+      expect_none_missing(spans, sides, gaps)
     }
   }
 }
 
-fn touches_between(a: Patch, b: Patch, cloud: Cloud, tolerance: F64) -> List<Touch> {
-  across = a.plane.normal.cross(b.plane.normal)
-  sine = across.length()
-  theirs = Set.of(b.members.map(member => cloud.site_of[member]))
-  Set.of(a.members.map(member => cloud.site_of[member])).keys().flat_map(site => {
-    cloud.linked_to(site).filter(other => theirs.has(other)).map(other => {
-      (one, two) = (cloud.positions[site], cloud.positions[other])
-      middle = (one + two) / 2.0
-      offset = b.plane.normal * height(a, middle) - a.plane.normal * height(b, middle)
-      length = (two - one).length()
-      excess = offset.length() / sine - length - tolerance * min(1.0 / sine, 10.0)
-      Touch { first: one.dot(across) / sine, second: two.dot(across) / sine, length, excess }
-    })
-  })
+fn sites_of(patch: Patch, cloud: Cloud) -> Set<Site> {
+  Set.of(patch.members.map(member => cloud.site_of[member]))
 }
 
-fn height(patch: Patch, point: Point) -> F64 {
-  (point - patch.plane.origin).dot(patch.plane.normal)
+// Returns the links that may count as a meeting.
+fn touches_from(own: Patch, other: Patch, seam: Seam, cloud: Cloud) -> List<Touch> {
+  theirs = sites_of(other, cloud)
+  links = sites_of(own, cloud).keys().flat_map(site => {
+    cloud.linked_to(site).filter(far => theirs.has(far)).map(far => {
+      (one, two) = (cloud.positions[site], cloud.positions[far])
+      length = (two - one).length()
+      excess = seam.distance_to((one + two) / 2.0) - length - seam.blur
+      Touch { site, at: seam.along(one), length, excess }
+    })
+  })
+
+  links.filter(touch => touch.excess <= rounding)
 }
+
+fn sure(touches: [Touch]) -> List<Touch> { touches.filter(touch => touch.excess < -rounding) }
 
 fn longest(touches: [Touch]) -> F64 { touches.max_by(touch => touch.length)?.length else 0.0 }
 
-fn expect_met(span: Span, touches: [Touch]) {
-  // Each end is level with a member that touches the other patch, and neither patch stops short.
-  for end in [span.from, span.to] {
-    expect touches.any(
-      touch => touch.first.is_near(end, rounding) or touch.second.is_near(end, rounding)
-    )
-  }
+fn rim_of(
+  patch: Patch,
+  touches: [Touch],
+  seam: Seam,
+  cloud: Cloud,
+  options: Options,
+) -> List<Mark> {
+  own = sites_of(patch, cloud)
+  marks = own.keys().filter_map(site => {
+    point = cloud.positions[site]
+    links = cloud.linked_to(site).filter(other => own.has(other))
+    lengths = links.map(other => (cloud.positions[other] - point).length())
+    reach =
+      (try lengths.max_by(length => length)) * (16.0 / F64(min(options.neighbor_count, 16))).sqrt()
+    if not is_on_rim(site, point, reach, touches, seam, rounding) { return none }
+    is_sure = is_on_rim(site, point, reach, sure(touches), seam, -rounding)
+    some(Mark { at: seam.along(point), reach, is_sure })
+  })
 
-  for places in [touches.map(touch => touch.first), touches.map(touch => touch.second)] {
-    expect places.any(at => at <= span.from + rounding)
-      and places.any(at => at >= span.to - rounding)
-  }
+  marks.sorted_by(mark => mark.at)
+}
 
-  // It's more than a corner, and it spans no gap of over three links.
-  expect span.to - span.from > longest(touches.filter(touch => touch.excess < -rounding)) - rounding
-  places = touches.map(touch => touch.first).sorted_by(at => at)
-  for i in 1..places.size {
-    if places[i] > span.from + rounding and places[i - 1] < span.to - rounding {
-      expect places[i] - places[i - 1] <= 3.0 * longest(touches) + rounding
+fn is_on_rim(
+  site: Site,
+  point: Point,
+  reach: F64,
+  touches: [Touch],
+  seam: Seam,
+  slack: F64,
+) -> Bool {
+  (at, distance) = (seam.along(point), seam.distance_to(point))
+  is_between =
+    touches.any(touch => touch.at <= at + slack) and touches.any(touch => touch.at >= at - slack)
+  distance + slack > min(seam.blur, reach / 4.0)
+    and (touches.any(touch => touch.site == site)
+      or (is_between and distance <= 1.25 * reach + slack))
+}
+
+// Rounding decides which of a column of members is last, so this tries every pair that could be
+// next to each other. A gap is sure if it's an opening whichever those are.
+fn gaps_in(rim: [Mark]) -> List<Gap> {
+  var gaps = List<Gap>()
+  for i, start in rim {
+    for end in rim[i + 1..] {
+      between = rim.filter(mark => start.at + rounding < mark.at < end.at - rounding)
+      if between.any(mark => mark.is_sure) { break }
+      (width, reach) = (end.at - start.at, max(start.reach, end.reach))
+      if width <= 2.5 * reach - rounding { continue }
+
+      level = rim.filter(mark => start.at - rounding <= mark.at <= end.at + rounding)
+      is_sure = start.is_sure
+        and end.is_sure
+        and between.is_empty()
+        and level.all(mark => width > 2.5 * mark.reach + rounding)
+      gaps.push(Gap { from: start.at, to: end.at, reach, is_sure })
     }
+  }
+
+  gaps
+}
+
+fn expect_met(span: Span, sides: [List<Touch>], gaps: [Gap]) {
+  // Each end is at an opening, or is level with a member that touches the other patch.
+  before = gaps.filter(gap => gap.to.is_near(span.from, rounding))
+  after = gaps.filter(gap => gap.from.is_near(span.to, rounding))
+  for (end, beside) in [(span.from, before), (span.to, after)] {
+    expect not beside.is_empty() or sides.flatten().any(touch => touch.at.is_near(end, rounding))
+  }
+
+  // Neither patch stops short.
+  for touches in sides {
+    expect touches.any(touch => touch.at <= span.from + rounding)
+      and touches.any(touch => touch.at >= span.to - rounding)
+  }
+
+  // It's more than a corner, and it crosses no opening.
+  length = span.to - span.from + rounding
+  expect length > longest(sure(sides[0])) or (before + after).any(gap => length > gap.reach)
+  for gap in gaps.filter(gap => gap.is_sure) {
+    expect gap.to <= span.from + rounding or span.to - rounding <= gap.from
   }
 }
 
-// Wherever the patches touch in two places that are over a link apart, with no gap of over three
-// links between those, one crease has to run from the first to the second.
-fn expect_none_missing(spans: [Span], touches: [Touch]) {
-  sure = touches.filter(touch => touch.excess < -rounding).sorted_by(touch => touch.first)
-  least_length = longest(touches.filter(touch => touch.excess <= rounding)) + rounding
-  widest_gap = 3.0 * longest(sure) - rounding
-  for i, start in sure {
-    from = max(start.first, start.second)
-    var to = from
-    for j in i + 1..sure.size {
-      if sure[j].first - sure[j - 1].first > widest_gap { break }
-      to = max(to, min(sure[j].first, sure[j].second))
-    }
+// Wherever the patches touch in two places, one crease has to cover each stretch between those that
+// has no opening and is over a link long.
+fn expect_none_missing(spans: [Span], sides: [List<Touch>], gaps: [Gap]) {
+  var first = -F64.infinity(), last = F64.infinity()
+  for touches in sides {
+    places = sure(touches).map(touch => touch.at).sorted_by(at => at)
+    if places.is_empty() { return }
+    (first, last) = (max(first, places[0]), min(last, places[places.size - 1]))
+  }
 
-    if to - from > least_length {
+  for from in [first] + gaps.map(gap => gap.to).filter(at => at > first) {
+    var to = last
+    for gap in gaps.filter(gap => gap.to > from) { to = min(to, gap.from) }
+    if to - from > longest(sides[0]) + rounding {
       expect spans.any(span => span.from <= from + rounding and to - rounding <= span.to)
     }
   }

@@ -1,0 +1,127 @@
+// Finds the openings, such as doorways, where a patch doesn't come up to the line of a crease.
+//
+// A site's *reach* is its longest link within its own patch, which shows how finely the patch is
+// measured there. A patch's *rim* is its sites along the line, and an opening is a gap in the rim.
+// A gap in the links across the line wouldn't do, because two patches can go a long way without one
+// where a scan line runs beside their edge.
+
+import parallel
+import ../geometry/planes { Line, Point }
+import ./clouds { Cloud, Site }
+import ./regions { Label, Regions }
+
+// The last scan line before an edge can be a whole reach from it, or a little more if the lines are
+// spreading out.
+const max_rim_depth_in_reaches = 1.25
+
+// A site that's on the line fits both planes, so it may be a piece of a doorway's floor that went
+// to the wall. It's left off the rim. But only this much is, since the tolerance may be very wide.
+const max_on_line_in_reaches = 0.25
+
+// If this were 2, points at random would now and then leave an opening by chance.
+const min_opening_in_reaches = 2.5
+
+// The limits above suit the links of this many neighbors. Fewer give shorter links, though the gaps
+// between points stay as wide, so reaches are scaled up to match.
+const usual_neighbor_count = 16.0
+
+const block_size = 128
+
+// A range of a line, and the longer reach of the two sites at its ends.
+pub data Opening { from: F64, to: F64, reach: F64 }
+
+// Some sites that are close together. None is near enough to be on a rim that's beyond the radius.
+data Block { sites: List<Site>, center: Point, radius: F64 }
+
+// Has each site's reach and each patch's blocks. The blocks save searching a whole floor for each
+// thing that stands on it.
+pub type Rims { reaches: List<F64>, blocks: List<List<Block>> }
+
+pub fn Rims.new(cloud: Cloud, regions: Regions, neighbor_count: Int) -> Rims {
+  scale = max(usual_neighbor_count / F64(neighbor_count), 1.0).sqrt()
+  reaches = parallel.filled_by(cloud.size(), site => scale * longest_link(cloud, regions, site))
+
+  // Sites are numbered in the order of a k-d tree, so consecutive ones are close together.
+  blocks = parallel.map(regions.members(), sites => {
+    sites.chunks(block_size).map(chunk => block_of(cloud, reaches, chunk))
+  })
+
+  Rims { reaches, blocks }
+}
+
+// Returns a patch's openings along a line. `touching` has its sites that are linked across the
+// line, and only the range that they cover is searched. A site within `blur` may be on the line.
+pub fn Rims.openings(
+  self,
+  cloud: Cloud,
+  patch: Label,
+  touching: [Site],
+  line: Line,
+  blur: F64,
+) -> List<Opening> {
+  var rim = List<(F64, F64)>()
+  for site in @sites_along(cloud, patch, touching, line) {
+    (point, reach) = (cloud.positions[site], @reaches[site])
+    if line.distance_to(point) > min(blur, max_on_line_in_reaches * reach) {
+      rim.push((line.position_of(point), reach))
+    }
+  }
+
+  rim.sort_by(each => each)
+  var found = List<Opening>()
+  for i in 1..rim.size {
+    ((from, before), (to, after)) = (rim[i - 1], rim[i])
+    reach = max(before, after)
+    if to - from > min_opening_in_reaches * reach { found.push(Opening { from, to, reach }) }
+  }
+
+  found
+}
+
+// Returns the touching sites, and those among and between them that are near the line. Some may be
+// listed more than once.
+fn Rims.sites_along(self, cloud: Cloud, patch: Label, touching: [Site], line: Line) -> List<Site> {
+  (low, high) = range_of(touching.map(site => line.position_of(cloud.positions[site])))
+  var sites = Set.of(touching).keys()
+  for block in @blocks[patch] {
+    nearest = line.at(line.position_of(block.center).clamp(low, high))
+    if (block.center - nearest).length() > block.radius { continue }
+    sites += block.sites.filter(site => {
+      point = cloud.positions[site]
+      low <= line.position_of(point) <= high
+        and line.distance_to(point) <= max_rim_depth_in_reaches * @reaches[site]
+    })
+  }
+
+  sites
+}
+
+// Returns the least and the greatest of some positions.
+pub fn range_of(positions: [F64]) -> (F64, F64) {
+  var low = positions[0], high = positions[0]
+  for position in positions { (low, high) = (min(low, position), max(high, position)) }
+
+  (low, high)
+}
+
+fn longest_link(cloud: Cloud, regions: Regions, site: Int) -> F64 {
+  var longest_squared = 0.0
+  for other in cloud.linked_to(site) {
+    if regions.labels[other] != regions.labels[site] { continue }
+    length_squared = (cloud.positions[other] - cloud.positions[site]).length_squared()
+    longest_squared = max(longest_squared, length_squared)
+  }
+
+  longest_squared.sqrt()
+}
+
+fn block_of(cloud: Cloud, reaches: [F64], sites: [Site]) -> Block {
+  center = cloud.positions[sites[sites.size / 2]]
+  var radius = 0.0
+  for site in sites {
+    depth = max_rim_depth_in_reaches * reaches[site]
+    radius = max(radius, (cloud.positions[site] - center).length() + depth)
+  }
+
+  Block { sites: copy sites, center, radius }
+}
