@@ -65,3 +65,63 @@ test "the two levels of a step have no crease, even if they aren't quite paralle
 test "patches that only touch at a corner have no crease" {
   expect ends_between(square(Point.zero(), 8), grid(north * 8.0, north, 8, up, 8)) == []
 }
+
+// Returns a floor and a wall that meet from y = 0 to 48, each without the points that a test picks.
+fn floor_without(is_missing: fn(Point) -> Bool) -> List<Point> {
+  grid(Point.zero(), north, 48, east, 12).filter(point => not is_missing(point))
+}
+
+fn wall_without(is_missing: fn(Point) -> Bool) -> List<Point> {
+  grid(Point.zero(), north, 48, up, 12).filter(point => not is_missing(point))
+}
+
+// Returns each crease as a range of y.
+fn ranges_between(first: List<Point>, second: List<Point>) -> List<(F64, F64)> {
+  ends_between(first, second)
+    .map(((start, end)) => (min(start.y, end.y).round_to(2), max(start.y, end.y).round_to(2)))
+    .sorted_by(range => range.0)
+}
+
+test "a gap is an opening if it's eight spacings wide and over four high" {
+  (columns, rows, expected) = each(
+    (7.0, 4.0, [(0.5, 19.5), (27.5, 47.5)][..]),
+    (5.0, 8.0, [(0.5, 47.5)][..]),
+    (20.0, 2.0, [(0.5, 47.5)][..]),
+  )
+  floor = floor_without(_ => false)
+  wall = wall_without(point => 20.0 < point.y < 20.0 + columns and point.z < rows)
+  expect ranges_between(floor, wall) == expected and ranges_between(wall, floor) == expected
+}
+
+test "an opening in one patch may overlap or be inside one in the other" {
+  (from, to) = each((15.0, 25.0), (25.0, 40.0))
+  floor = floor_without(point => from < point.y < to and point.x < 6.0)
+  wall = wall_without(point => 10.0 < point.y < 30.0 and point.z < 6.0)
+  expect ranges_between(floor, wall) == [(0.5, 9.5), (max(to, 30.0) + 0.5, 47.5)]
+}
+
+test "a narrow stretch beside a doorway isn't taken for a corner because of long links far away" {
+  floor = floor_without(_ => false) + grid(north * 56.0, north * 8.0, 6, east * 8.0, 6)
+  wall = wall_without(point => (6.0 < point.y < 18.0 or 24.0 < point.y < 36.0) and point.z < 6.0)
+    + grid(north * 56.0, north * 8.0, 6, up * 8.0, 6)
+  expect ranges_between(floor, wall) == [(0.5, 5.5), (18.5, 23.5), (36.5, 100.0)]
+}
+
+test "a finely measured wall shows a doorway, though the floor is too coarse to" {
+  floor = grid(east * -1.0, north * 4.0, 12, east * 4.0, 6)
+  wall = wall_without(point => 20.0 < point.y < 29.0 and point.z < 6.0)
+  expect ranges_between(floor, wall) == [(2.0, 19.5), (29.5, 46.0)]
+}
+
+test "a piece of a doorway's floor that went to the wall doesn't carry the crease into it" {
+  wall = wall_without(point => 20.0 < point.y < 30.0 and point.z < 6.0)
+  expect ranges_between(floor_without(_ => false), wall + [vec3(0.0, 21.5, 0.01)])
+    == [(0.5, 19.5), (30.5, 47.5)]
+}
+
+test "patches that only touch at two corners have no crease" {
+  overlap = each(0.0, 1.0, 2.0)
+  floor = floor_without(point => 16.0 < point.y < 32.0 and point.x < 8.0)
+  wall = wall_without(point => not 16.0 - overlap < point.y < 32.0 + overlap)
+  expect ends_between(floor, wall) == []
+}
