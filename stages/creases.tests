@@ -85,8 +85,8 @@ fn ranges_between(first: List<Point>, second: List<Point>) -> List<(F64, F64)> {
 test "a gap is an opening if it's eight spacings wide and over four high" {
   (columns, rows, expected) = each(
     (7.0, 4.0, [(0.5, 19.5), (27.5, 47.5)][..]),
-    (5.0, 8.0, [(0.5, 47.5)][..]),
-    (20.0, 2.0, [(0.5, 47.5)][..]),
+    (6.0, 8.0, [(0.5, 47.5)][..]),
+    (20.0, 3.0, [(0.5, 47.5)][..]),
   )
   floor = floor_without(_ => false)
   wall = wall_without(point => 20.0 < point.y < 20.0 + columns and point.z < rows)
@@ -124,4 +124,9 @@ test "patches that only touch at two corners have no crease" {
   floor = floor_without(point => 16.0 < point.y < 32.0 and point.x < 8.0)
   wall = wall_without(point => not 16.0 - overlap < point.y < 32.0 + overlap)
   expect ends_between(floor, wall) == []
+}
+
+test "an opening beyond where the patches touch doesn't lengthen their crease" {
+  (from, to) = each((-9.0, -2.0), (12.0, 19.0))
+  expect stretches((0.0, 10.0), [Opening { from, to, reach: 1.0 }], 2.0) == [(0.0, 10.0)]
 }
