@@ -79,11 +79,13 @@ scan keeps its small faces and narrow gaps, however wide the tolerance is.
 A crease runs along the line where two patches' planes cross, as far as both patches are linked across
 that line. It stops at each side of an opening in either patch, such as a doorway.
 
-A member's **reach** is its longest link within its own patch, which is up to three times the spacing on
-an even grid. If `neighbor_count` is under 16, it's multiplied by √(16 / `neighbor_count`). A patch's
-**rim** is its members that are within 1.25 reaches of the line or are linked across it, apart from those
-right on the line. **A gap in a rim is an opening if it's over 2.5 times the reach of the member on each
-side of it.** A narrower gap is taken for the space between points, and the crease runs across it.
+A member's **reach** is its longest link within its own patch. Along the edge of an even grid, that's
+about three times the distance between points. If `neighbor_count` is under 16, the reach is multiplied
+by √(16 / `neighbor_count`). A patch's **rim** is its members that are within 1.25 reaches of the line
+or are linked across it, apart from those right on the line.
+
+**A gap in a rim is an opening if it's over 2.5 times the reach of the member on each side of it.** A
+narrower gap is taken for the space between points, and the crease runs across it.
 
 ## Getting good results
 There's no need to thin a dense scan first. These limits remain:
@@ -145,8 +147,8 @@ None of those says that any patch is found. The rest is only tested, on known sc
   agree are merged.
 - Each plane is the least-squares fit, and each outline is the convex hull of its members.
 - Each crease lies in both of its planes and ends at an opening or where its patches stop touching, and
-  none is missing where they touch along more than a link. It crosses no opening, however the rest of its
-  line is measured, and isn't cut up where its points thin out.
+  none is missing where they touch along more than a link. Within the limits above, it crosses no
+  opening, however the rest of its line is measured, and isn't cut up where its points thin out.
 - The order of the patches, members, creases and leftovers.
 - A call ends, and doesn't panic.
 
