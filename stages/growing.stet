@@ -5,7 +5,8 @@ import ../geometry/planes { Plane }
 import ./clouds { Cloud, Site }
 import ./regions { Label, Regions, Tolerance, moments_of }
 
-// Returns regions of any size. Small ones keep their sites, so that no site is grown over twice.
+// Returns regions of any size. Small ones keep their sites, so that each isn't grown over again
+// from every seed in it.
 pub fn grow_regions(cloud: Cloud, tolerance: Tolerance) -> Regions {
   var regions = Regions { labels: List<Label?>.filled(cloud.size(), none), planes: [] }
   grow_free_sites(cloud, tolerance, edit regions)
@@ -80,6 +81,14 @@ fn grow(
     // Until the core outgrows the seed's neighborhood, the seed's normal is the better estimate.
     if core.size > neighborhood and moments_of(cloud, core).fit() is some(fit) { plane = fit.plane }
 
-    if members.size - size_before <= size_before / 16 { return plane }
+    if members.size - size_before <= size_before / 16 { break }
   }
+
+  // A plane that starts on a ramp can be pulled over to the larger floor beside it. The sites that
+  // it has left behind are freed, so that a later seed can grow them.
+  for site in members {
+    if not tolerance.is_near(plane, cloud.positions[site]) { labels[site] = none }
+  }
+
+  plane
 }
