@@ -28,6 +28,16 @@ test "a smooth ramp isn't lost to the large floor that it stands on" {
   expect indexes(0, 600).count(index => found.patches[1].members.has(index)) >= 580
 }
 
+test "a ramp doesn't reach out across a noisy floor, along the line where their planes cross" {
+  found = flatpatches.segment(ramp_on_a_floor(rise: 5.0, noise: 0.55), options)
+  expect found.patches.size == 2 and found.creases.size == 1
+
+  // The ramp is from y = 0 to 40, and its points are 2 apart.
+  ends = [found.creases[0].start, found.creases[0].end]
+  expect (found.patches[1].outline + ends).all(point => -6.0 < point.y < 46.0)
+  expect found.leftovers.is_empty()
+}
+
 // A ramp stands in the middle of a floor, and a wing takes up one whole side of it.
 type Shape = ramp | wing
 
