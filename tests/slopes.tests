@@ -95,13 +95,34 @@ fn Scan.patch_with(self, is_wanted: fn(Point) -> Bool) -> Int? {
   })
 }
 
-test "a floor and a face that slopes away from it each get a patch" (seed: u32, shape: Shape) {
+// Expects each face to be a patch that keeps to its own ground, with one crease between the two.
+fn expect_two_faces(seed: Int, shape: Shape) {
   var rng = random.new(seed)
   slope = any_slope(edit rng, shape)
   scan = slope.scanned(edit rng)
 
   // Only the points that are well away from the other plane are asked for.
   floor = scan.patch_with(place => place.x < slope.low.x / 2.0)
-  face = scan.patch_with(place => place.z > 2.0)
-  expect floor is not none and face is not none and floor != face
+  face = scan.patch_with(place => place.z > 2.0) else panic("the face has no patch")
+  expect floor is not none and floor != face and scan.found.patches.size == 2
+
+  // A border may be off by a link or two.
+  margin = 6.0 * max(slope.spacing, 1.0)
+  expect scan.found.patches[face].members.all(member => {
+    slope.low.y - margin < scan.places[member].y < slope.high.y + margin
+  })
+
+  [crease] = scan.found.creases else panic("not one crease")
+  expect (crease.end - crease.start).length().is_near(slope.high.y - slope.low.y, 2.0 * margin)
+
+  // The most noise puts 3 points in 1,000 beyond the tolerance.
+  expect 100 * scan.found.leftovers.size <= scan.places.size
+}
+
+test "a floor and a face that slopes away from it each get a patch" (seed: u32, shape: Shape) {
+  expect_two_faces(seed, shape)
+}
+
+test "a ramp doesn't take the floor's points from well beyond its foot" {
+  expect_two_faces(773, :ramp)
 }
