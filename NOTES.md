@@ -28,6 +28,9 @@ None.
   are linked to those, or that it surrounds, alone or with other patches, whatever their direction.
 - A point that two patches could take goes to the nearer plane. But one that faces the same way as
   its own patch only moves if the other plane fits its neighbors better too.
+- Near a border between patches that are within 45 degrees, noise may leave it in doubt which plane a
+  point's neighbors fit. Then the point goes to the patch that's fewer links away, and not to the nearer
+  plane. So a ramp gets none of the floor from along the line where their planes go on crossing.
 - Linked patches merge if their normals are within the angle and one plane holds nearly all of each.
   So a step that's less than twice the distance tolerance may come back as one tilted patch.
 - Two faces that are plain without wide links aren't merged across a gap that only those would cross.

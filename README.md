@@ -119,7 +119,9 @@ There's no need to thin a dense scan first. These limits remain:
 - A stretch between an opening and a corner, or between two openings, may have no crease if it's under
   about three spacings long.
 - Anywhere that the scanner missed is an opening too, such as the floor under a tripod by a wall.
-- A curved surface comes back as facets.
+- A face that slopes less than about four tolerances away from its neighbor's plane may be merged with
+  it, or meet it in the wrong place. Its far end may then be left over.
+- A curved surface comes back as facets, and a few percent of it may be left over.
 
 On four cores, a million points take about 1.5 s. Twenty million took 36 s and 5.8 GB, and ten million
 that all needed wide links took 20 s and 3.6 GB. Time and memory grow with `neighbor_count`.
@@ -144,7 +146,7 @@ None of those says that any patch is found. The rest is only tested, on known sc
 - Every link is one of those that are defined above, and no close link is missing. A brute-force
   search checks that on clouds of a few hundred points.
 - Flat faces are found whole, however densely they're measured, within the limits above. Those that
-  agree are merged.
+  agree are merged, and a gentle slope is told from the floor around it.
 - Each plane is the least-squares fit, and each outline is the convex hull of its members.
 - Each crease lies in both of its planes and ends at an opening or where its patches stop touching, and
   none is missing where they touch along more than a link. Within the limits above, it crosses no
@@ -160,6 +162,6 @@ The stages run in this order, and geometry/ has the mathematics that they use.
 | clouds | Links neighbors, estimates the surface direction at each point, and picks the anchors. |
 | growing | Grows regions from the flattest seeds. |
 | plain_faces, crowds | Grow again, by wide links, where crowded points gave no plain face. |
-| merging, borders | Merge regions that agree, and move their borders to where the planes meet. |
+| merging, borders, folds | Merge regions that agree, move their borders to where the planes meet, and clear up the ones that noise has blurred. |
 | settling | Trims and splits regions until they keep the rules. The proofs rest on this stage, whatever the earlier ones propose. |
 | creases, openings | Find where the finished patches meet, and where either has an opening. |

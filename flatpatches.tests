@@ -50,6 +50,14 @@ test "a tolerance that's wider than the spacing doesn't blur the edges" (seed: u
   expect found.groups() == List.filled_by(6, face => indexes(144 * face, 144 * face + 144))
 }
 
+test "two faces that pass through each other each stay whole" (seed: u32) {
+  var rng = random.new(seed)
+  crossed = grid(east * -15.0, east, 30, north, 30) + grid(up * -15.0, up, 30, north, 30)
+  noisy = shaken(edit rng, crossed, 0.17)
+  found = segment(turned(edit rng, noisy), Options { ..usual, distance_tolerance: 1.0 })
+  expect found.patches.size == 2 and found.creases.size == 1
+}
+
 test "coplanar tables stay separate, even with a stray point between them" {
   points = square(Point.zero(), 6) + square(east * 18.0, 7) + [vec3(12.0, 3.0, 0.0)]
   found = segment(points, usual)

@@ -6,6 +6,7 @@
 import parallel
 import ../geometry/planes { Plane }
 import ./clouds { Cloud, Site }
+import ./folds
 import ./merging
 import ./plain_faces
 import ./regions { Label, Regions, Tolerance, is_flat_when_thinned, moments_of }
@@ -27,6 +28,7 @@ pub fn refined(cloud: Cloud, tolerance: Tolerance, min_size: Int, grown: Regions
     for _ in 0..max_rounds {
       count_before = regions.planes.size
       has_moved = move_sites(cloud, tolerance, edit regions)
+      folds.share_out(cloud, tolerance, edit regions)
       dissolve_weak_regions(cloud, tolerance, least_size, edit regions)
       regions = merging.merged(cloud, tolerance, regions)
       if not has_moved and regions.planes.size == count_before { break }

@@ -110,9 +110,7 @@ pub fn keep_gaps(cloud: Cloud, faces: Regions, edit neighborhoods: [WideNeighbor
     if faces.labels[site] is not none { continue }
     own = face else continue
     for other in cloud.linked_to(site) {
-      if face_of[other] is some(theirs)
-          and theirs != own
-          and face_the_same_way(faces, own, theirs) {
+      if face_of[other] is some(theirs) and theirs != own and faces.face_the_same_way(own, theirs) {
         _ = joined.union(own, theirs)
       }
     }
@@ -122,14 +120,9 @@ pub fn keep_gaps(cloud: Cloud, faces: Regions, edit neighborhoods: [WideNeighbor
     own = face_of[each.anchor] else continue
     each.others.retain(other => {
       theirs = face_of[other] else return true
-      joined.find(theirs) == joined.find(own) or not face_the_same_way(faces, own, theirs)
+      joined.find(theirs) == joined.find(own) or not faces.face_the_same_way(own, theirs)
     })
   }
-}
-
-// This allows 45 degrees, since a piece that grew on the rim of a rough face may be well tilted.
-fn face_the_same_way(faces: Regions, a: Label, b: Label) -> Bool {
-  faces.planes[a].normal.dot(faces.planes[b].normal).powi(2) > 0.5
 }
 
 // Returns the face that's the fewest links from each site, if any can be reached.

@@ -49,6 +49,12 @@ pub fn is_flat_when_thinned(
     and fit.width > 2.0 * distance_tolerance
 }
 
+// Whether two regions' planes are within 45 degrees. That's far more than the angle tolerance,
+// since on a rough face a site's surface, or a piece that grew on the rim, may be well tilted.
+pub fn Regions.face_the_same_way(self, a: Label, b: Label) -> Bool {
+  @planes[a].normal.dot(@planes[b].normal).powi(2) > 0.5
+}
+
 // Returns the sites of each region.
 pub fn Regions.members(self) -> List<List<Site>> {
   var members = List.filled(@planes.size, List<Site>())
