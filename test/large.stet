@@ -14,20 +14,25 @@ const options = Options {
   min_patch_size: 100,
 }
 
-data WrongAnswer { cloud: Text }
+// How many times as long as the room another cloud may take. The slowest take about three times.
+const max_slowdown = 12
 
-fn try_cloud(name: Str, points: [Point], is_right: fn(Segmentation) -> Bool) {
+data WrongAnswer { cloud: Text }
+data TooSlow { cloud: Text }
+
+// Returns how long the call took.
+fn try_cloud(name: Str, points: [Point], is_right: fn(Segmentation) -> Bool) -> ignorable Duration {
   start = Clock.monotonic()
   found = flatpatches.segment(points, options)
-  Console.print(
-    "{name}: {points.size} points, {found.patches.size} patches, {Clock.monotonic() - start}"
-  )
+  time = Clock.monotonic() - start
+  Console.print("{name}: {points.size} points, {found.patches.size} patches, {time}")
   if not is_right(found) { fail WrongAnswer { cloud: name } }
+  time
 }
 
 fn main() {
   // The dust is a fiftieth of the points, and a few more are beyond the tolerance.
-  try_cloud("room", room.scan(seed: 1, density: 11_200, noise: 0.003), found => {
+  room_time = try_cloud("room", room.scan(seed: 1, density: 11_200, noise: 0.003), found => {
     found.patches.size == 8 and found.creases.size == 12 and found.leftovers.size < million / 45
   })
 
@@ -56,6 +61,17 @@ fn main() {
     fine,
     found => found.patches.size == 1 and found.leftovers.size < million / 500,
   )
+
+  // The two sides of a sheet are close enough to be linked all over, and each grows in scraps.
+  sheet = List.filled_by(million, i => {
+    vec3(rng.float() * 15.0, rng.float() * 15.0, F64(i % 2) * 0.03 + rng.normal() * 0.003)
+  })
+
+  sheet_time = try_cloud("thin sheet", sheet, found => {
+    found.patches.size == 2 and found.leftovers.size < million / 100
+  })
+
+  if sheet_time > room_time * max_slowdown { fail TooSlow { cloud: "thin sheet" } }
 
   dust = List.filled_by(million, _ => vec3(rng.float(), rng.float(), rng.float()) * 10.0)
   try_cloud("dust", dust, found => found.patches.is_empty())
