@@ -1,5 +1,5 @@
 // Runs clouds of a million points through the built package: a room, and shapes that could make a
-// stage take quadratic time.
+// stage take quadratic time. Each is timed against the room, so the machine's speed doesn't matter.
 
 import flatpatches { Options, Point, Segmentation }
 import random
@@ -20,19 +20,38 @@ const max_slowdown = 12
 data WrongAnswer { cloud: Text }
 data TooSlow { cloud: Text }
 
-// Returns how long the call took.
-fn try_cloud(name: Str, points: [Point], is_right: fn(Segmentation) -> Bool) -> ignorable Duration {
+fn try_cloud(
+  edit times: Map<Text, Duration>,
+  name: Str,
+  points: [Point],
+  is_right: fn(Segmentation) -> Bool,
+) {
   start = Clock.monotonic()
   found = flatpatches.segment(points, options)
-  time = Clock.monotonic() - start
-  Console.print("{name}: {points.size} points, {found.patches.size} patches, {time}")
+  times[name] = Clock.monotonic() - start
+  Console.print("{name}: {points.size} points, {found.patches.size} patches, {times[name]}")
   if not is_right(found) { fail WrongAnswer { cloud: name } }
-  time
+  if times[name] > times["room"] * max_slowdown { fail TooSlow { cloud: name } }
+}
+
+// Returns points at random on a square floor, at heights that depend on their place.
+fn floor(
+  edit rng: random.Rng,
+  side: F64,
+  noise: F64,
+  height: fn(Int, Point) -> F64,
+) -> List<Point> {
+  List.filled_by(million, i => {
+    place = vec3(rng.float(), rng.float(), 0.0)
+    place * side + vec3(0.0, 0.0, height(i, place) + rng.normal() * noise)
+  })
 }
 
 fn main() {
+  var times = Map<Text, Duration>()
+
   // The dust is a fiftieth of the points, and a few more are beyond the tolerance.
-  room_time = try_cloud("room", room.scan(seed: 1, density: 11_200, noise: 0.003), found => {
+  try_cloud(edit times, "room", room.scan(seed: 1, density: 11_200, noise: 0.003), found => {
     found.patches.size == 8 and found.creases.size == 12 and found.leftovers.size < million / 45
   })
 
@@ -42,6 +61,7 @@ fn main() {
 
   // A slab that's twice the tolerance thick holds at most a hundredth of the sphere.
   try_cloud(
+    edit times,
     "sphere",
     sphere,
     found => found.patches.size >= 100 and found.leftovers.size < million / 100,
@@ -51,32 +71,57 @@ fn main() {
     million,
     i => vec3(F64(i % 10 + i / 10_000 * 30), F64(i / 10 % 10 + i / 100 % 100 * 30), 0.0),
   )
-  try_cloud("tiles", tiles, found => found.patches.size == 10_000 and found.leftovers.is_empty())
+  try_cloud(
+    edit times,
+    "tiles",
+    tiles,
+    found => found.patches.size == 10_000 and found.leftovers.is_empty(),
+  )
 
   // Each anchor here is linked to about a hundred thousand points.
   fine =
     List.filled_by(million, _ => vec3(rng.float() * 0.2, rng.float() * 0.2, rng.normal() * 0.003))
   try_cloud(
+    edit times,
     "fine plate",
     fine,
     found => found.patches.size == 1 and found.leftovers.size < million / 500,
   )
 
   // The two sides of a sheet are close enough to be linked all over, and each grows in scraps.
-  sheet = List.filled_by(million, i => {
-    vec3(rng.float() * 15.0, rng.float() * 15.0, F64(i % 2) * 0.03 + rng.normal() * 0.003)
-  })
-
-  sheet_time = try_cloud("thin sheet", sheet, found => {
+  sheet = floor(edit rng, 15.0, 0.003, (i, _) => F64(i % 2) * 0.03)
+  try_cloud(edit times, "thin sheet", sheet, found => {
     found.patches.size == 2 and found.leftovers.size < million / 100
   })
 
-  if sheet_time > room_time * max_slowdown { fail TooSlow { cloud: "thin sheet" } }
+  // In these a large region has thousands of small ones on it, or a long and doubtful border.
+  rough = floor(edit rng, 20.0, 0.01, (_, _) => 0.0)
+  try_cloud(edit times, "rough floor", rough, found => found.patches[0].members.size > million / 2)
+
+  doubled = floor(edit rng, 20.0, 0.003, (i, place) => F64(i % 2) * place.x * 0.05)
+  try_cloud(edit times, "misaligned scans", doubled, found => found.leftovers.size < million / 20)
+
+  sagging = floor(edit rng, 10.0, 0.003, (_, place) => place.length_squared() * 0.05)
+  try_cloud(edit times, "sagging floor", sagging, found => found.leftovers.size < million / 20)
+
+  // The tolerance is next to nothing here, as it may be for points that come from a drawing.
+  studded = List.filled_by(million, i => {
+    (x, y) = (i % 1000, i / 1000)
+    vec3(F64(x), F64(y), if x % 15 >= 5 and y % 15 >= 5 { 0.5 } else { 0.0 }) * 1e4
+  })
+
+  // The studs that the edge cuts short are too small to be patches.
+  try_cloud(edit times, "studded plate", studded, found => found.patches.size == 1 + 66 * 66)
 
   dust = List.filled_by(million, _ => vec3(rng.float(), rng.float(), rng.float()) * 10.0)
-  try_cloud("dust", dust, found => found.patches.is_empty())
+  try_cloud(edit times, "dust", dust, found => found.patches.is_empty())
 
   line = List.filled_by(million, i => vec3(1.0, 2.0, 3.0) * F64(i))
-  try_cloud("line", line, found => found.patches.is_empty())
-  try_cloud("copies", List.filled(million, vec3(1.0, 2.0, 3.0)), found => found.patches.is_empty())
+  try_cloud(edit times, "line", line, found => found.patches.is_empty())
+  try_cloud(
+    edit times,
+    "copies",
+    List.filled(million, vec3(1.0, 2.0, 3.0)),
+    found => found.patches.is_empty(),
+  )
 }
