@@ -15,12 +15,14 @@ const max_lost_share = 0.02
 // scanning a large region for each scrap that joins it.
 const negligible_shift = 0.1
 
-type Group { sites: List<Site>, moments: Moments, plane: Plane }
+// `name` is the label of one of its regions. It only changes if the group joins a larger one.
+type Group { name: Int, sites: List<Site>, moments: Moments, plane: Plane }
 
 // Returns the regions after all merges, each with a plane that's fitted to its sites. A region
 // whose sites have no plane is dropped.
 pub fn merged(cloud: Cloud, tolerance: Tolerance, regions: Regions) -> Regions {
-  var groups = parallel.map(regions.members(), sites => group_of(cloud, sites))
+  members = regions.members()
+  var groups = parallel.filled_by(members.size, label => group_of(cloud, label, members[label]))
 
   // The pairs that are closest to parallel go first.
   var pairs = Set.of(regions.contacts(cloud).map(contact => contact.labels)).keys()
@@ -31,15 +33,21 @@ pub fn merged(cloud: Cloud, tolerance: Tolerance, regions: Regions) -> Regions {
   // A merge moves a plane, so a pair that was refused may agree in the next pass.
   var sets = UnionFind.new()
   loop {
-    var has_merged = false
+    // Two large groups can touch in thousands of pairs, and a try may scan all of their sites.
+    var has_merged = false, tried = Set<(Int, Int)>()
     for (first, second) in pairs {
       (a, b) = (sets.find(first), sets.find(second))
       if a == b { continue }
-      plane = common_plane(cloud, tolerance, groups[a], groups[b]) else continue
+      one = groups[a] else continue
+      other = groups[b] else continue
+      if not tried.add((min(one.name, other.name), max(one.name, other.name))) { continue }
+      plane = common_plane(cloud, tolerance, one, other) else continue
       _ = sets.union(a, b)
-      (one, other) = (groups[a].take(), groups[b].take())
-      groups[sets.find(a)] =
-        joined(one else panic("a has a plane"), other else panic("b has a plane"), plane)
+      groups[sets.find(a)] = joined(
+        groups[a].take() else panic("a has a plane"),
+        groups[b].take() else panic("b has a plane"),
+        plane,
+      )
       has_merged = true
     }
 
@@ -47,19 +55,22 @@ pub fn merged(cloud: Cloud, tolerance: Tolerance, regions: Regions) -> Regions {
   }
 }
 
-fn group_of(cloud: Cloud, sites: [Site]) -> Group? {
+fn group_of(cloud: Cloud, name: Int, sites: [Site]) -> Group? {
   moments = moments_of(cloud, sites)
-  Group { sites, moments, plane: (try moments.fit()).plane }
+  Group { name, sites, moments, plane: (try moments.fit()).plane }
 }
 
 // Returns the plane that two groups would share, if they face the same way and it suits them both.
-fn common_plane(cloud: Cloud, tolerance: Tolerance, first: Group?, second: Group?) -> Plane? {
-  a = try first
-  b = try second
+fn common_plane(cloud: Cloud, tolerance: Tolerance, a: Group, b: Group) -> Plane? {
   if not tolerance.agree(a.plane.normal, b.plane.normal) { return none }
 
   plane = (try a.moments.joined(b.moments).fit()).plane
-  if a.is_suited_by(plane, cloud, tolerance) and b.is_suited_by(plane, cloud, tolerance) {
+
+  // The smaller is asked first, or a whole plate would be scanned for every stud on it.
+  smaller = if a.sites.size < b.sites.size { a } else { b }
+  larger = if a.sites.size < b.sites.size { b } else { a }
+  if smaller.is_suited_by(plane, cloud, tolerance)
+      and larger.is_suited_by(plane, cloud, tolerance) {
     plane
   } else {
     none
@@ -78,7 +89,7 @@ fn joined(take a: Group, take b: Group, plane: Plane) -> Group {
   // Only the shorter list is copied.
   if a.sites.size < b.sites.size { swap(edit a, edit b) }
   a.sites.extend(b.sites)
-  Group { sites: a.sites, moments: a.moments.joined(b.moments), plane }
+  Group { name: a.name, sites: a.sites, moments: a.moments.joined(b.moments), plane }
 }
 
 fn regions_of(cloud: Cloud, groups: [Group?]) -> Regions {
