@@ -165,3 +165,25 @@ test "an edge whose points are at random is one crease, as they thin out" (seed:
   [start, end] = ends_of(found) else panic("not one crease")
   expect start < 0.5 and end > 10.0
 }
+
+// Returns a floor and a wall whose points are closer than their noise, with a doorway that starts
+// at x = 12. Its lengths are in tolerances, and so are those of the tests that follow.
+fn noisy_doorway(edit rng: random.Rng, spacing: F64, noise: F64, width: F64) -> List<Point> {
+  columns = steps_in(24.0 + width, spacing)
+  floor = grid(Point.zero(), east * spacing, columns, north * spacing, steps_in(8.0, spacing))
+  wall = grid(Point.zero(), east * spacing, columns, up * spacing, steps_in(19.0, spacing))
+    .filter(point => not (12.0 < point.x < 12.0 + width and point.z < 12.0))
+  (floor + wall).map(point => point + vec3(rng.normal(), rng.normal(), rng.normal()) * noise)
+}
+
+const unit_options = Options { ..options, distance_tolerance: 1.0 }
+
+test "a doorway that's seventy points wide isn't closed because the scan is noisy" {
+  var rng = random.new(1)
+  points = noisy_doorway(edit rng, spacing: 0.2, noise: 0.33, width: 14.0)
+  found = flatpatches.segment(points, unit_options)
+  expect found.patches.size == 2 and found.creases.size == 2
+
+  ends = ends_of(found)
+  expect ends[1].is_near(12.0, 3.0) and ends[2].is_near(26.0, 3.0)
+}
