@@ -187,3 +187,25 @@ test "a doorway that's seventy points wide isn't closed because the scan is nois
   ends = ends_of(found)
   expect ends[1].is_near(12.0, 3.0) and ends[2].is_near(26.0, 3.0)
 }
+
+test "a crease stops at a doorway, however dense and noisy the scan is" (seed: u32) {
+  var rng = random.new(seed)
+  (spacing, noise) = (0.2 + 0.8 * rng.float().powi(4), 0.33 * rng.float().sqrt())
+  width = 15.0 + 3.0 * rng.float()
+  found = flatpatches.segment(noisy_doorway(edit rng, spacing, noise, width), unit_options)
+  expect found.patches.size == 2 and found.creases.size == 2
+
+  // README.md's limits let a crease run a little way into the doorway.
+  ends = ends_of(found)
+  expect 11.0 < ends[1] < 18.0 and 6.0 + width < ends[2] < 13.0 + width
+}
+
+// Only wide links join the lines, and the gaps between those mustn't be taken for openings.
+test "an edge that dense scan lines run across is one crease" (seed: u32) {
+  var rng = random.new(seed)
+  apart = 1.0 + 7.0 * rng.float()
+  points = [north, up].flat_map(away => grid(Point.zero(), east * apart, 14, away * 0.25, 120))
+  noisy = shaken(edit rng, points, 0.5 * rng.float())
+  [start, end] = ends_of(flatpatches.segment(noisy, unit_options)) else panic("not one crease")
+  expect start < 2.0 * apart and end > 12.0 * apart
+}
