@@ -39,7 +39,7 @@ None.
 - Patches of equal size are in order of their lowest member.
 - Patches have no crease if they only touch at a corner, or if their planes cross away from where
   they touch, as at a step. So a crease is longer than the longest link across its line, or else than
-  the reach beside an opening at one of its ends.
+  the stride beside an opening at one of its ends.
 - A link is across a line if its middle is within its own length of it, plus the blur. That's the
   distance tolerance over the sine of the patches' angle, up to ten tolerances.
 - A member isn't on a rim if it's within both the blur and a quarter of its reach of the line. It fits

@@ -81,10 +81,11 @@ that line. It stops at each side of an opening in either patch, such as a doorwa
 
 A member's **reach** is its longest link within its own patch. Along the edge of an even grid, that's
 about three times the distance between points. If `neighbor_count` is under 16, the reach is multiplied
-by √(16 / `neighbor_count`). A patch's **rim** is its members that are within 1.25 reaches of the line
-or are linked across it, apart from those right on the line.
+by √(16 / `neighbor_count`). Its **stride** is the same, except that a wide link then counts for three
+tolerances less. A patch's **rim** is its members that are within 1.25 reaches of the line or are linked
+across it, apart from those right on the line.
 
-**A gap in a rim is an opening if it's over 2.5 times the reach of the member on each side of it.** A
+**A gap in a rim is an opening if it's over 2.5 times the stride of the member on each side of it.** A
 narrower gap is taken for the space between points, and the crease runs across it.
 
 ## Getting good results
@@ -116,6 +117,9 @@ There's no need to thin a dense scan first. These limits remain:
 - A few points in a corner may be left over, and its creases then stop a little short of it.
 - A crease may cross an opening that's under about eight spacings wide, going by its sparser side, or
   under about four high. So a doorway of 90 cm needs points about 11 cm apart or closer on both sides.
+- Where the noise is about as large as the spacing or larger, a crease may cross an opening that's under
+  about fifteen tolerances wide or ten high, and may run up to about six into a larger one. It seldom
+  crosses one that's over twelve wide.
 - A stretch between an opening and a corner, or between two openings, may have no crease if it's under
   about three spacings long.
 - Anywhere that the scanner missed is an opening too, such as the floor under a tripod by a wall.

@@ -21,7 +21,7 @@ const crowded_spacing_in_tolerances = 3.0
 
 // An anchor stands for the sites within this many times the distance tolerance. If it were less,
 // the noise on a face would have anchors in several layers. More would bridge wider gaps.
-const anchor_radius_in_tolerances = 1.5
+pub const anchor_radius_in_tolerances = 1.5
 
 // How many sites a core takes at a time.
 const batch_size = 1024
@@ -47,6 +47,7 @@ pub type Cloud {
   pub readonly anchor_of: List<Site>,  // The site itself, unless thinning would remove it.
   link_starts: List<Int>,              // Ends with the size of `links`.
   links: List<Site>,
+  narrow_counts: List<u32>,  // How many of a site's links aren't wide. Those come first.
 }
 
 pub fn Cloud.new(points: [Point], neighbor_count: Int, distance_tolerance: F64) -> Cloud {
@@ -74,9 +75,11 @@ pub fn Cloud.new(points: [Point], neighbor_count: Int, distance_tolerance: F64) 
     anchor_of,
     link_starts,
     links,
+    narrow_counts: [],
   }
 
   cloud.add_links(cloud.links_into_denser_parts(nearest, distance_tolerance))
+  cloud.narrow_counts = List.filled_by(cloud.size(), site => u32(cloud.linked_to(site).size))
   cloud
 }
 
@@ -98,11 +101,15 @@ pub spec fn Cloud.has_link(self, site: Int, other: Site) -> Bool {
     and @links[@link_starts[site]..@link_starts[site + 1]].has(other)
 }
 
+// Whether the link at a place in `linked_to(site)` is a wide one.
+pub fn Cloud.is_wide_link(self, site: Int, place: Int) -> Bool { place >= @narrow_counts[site] }
+
 pub fn Cloud.is_anchor(self, site: Int) -> Bool { @anchor_of[site] == site }
 
 pub fn Cloud.set_surface(edit self, site: Int, surface: Surface?) { @surfaces[site] = surface }
 
-// Adds links both ways. One that's there already is then listed twice.
+// Adds links both ways. One that's there already is then listed twice. Those that are added after
+// `new` has returned are the wide ones.
 pub fn Cloud.add_links(edit self, bundles: [Bundle]) {
   if bundles.is_empty() { return }
 

@@ -58,6 +58,9 @@ test "added links go both ways, and keep the old ones" {
     }
 
     expect cloud.linked_to(site) == old_links + added
+    for place, _ in cloud.linked_to(site) {
+      expect cloud.is_wide_link(site, place) == (place >= old_links.size)
+    }
   }
 }
 

@@ -44,7 +44,7 @@ pub fn find_creases(
   if contacts.is_empty() { return [] }
 
   contacts.sort_by(contact => contact.labels)
-  rims = Rims(cloud, regions, neighbor_count)
+  rims = Rims(cloud, regions, neighbor_count, distance_tolerance)
   by_pair = contacts.chunks_by(contact => contact.labels).list()
   creases = parallel.map(by_pair, shared => {
     creases_of_pair(cloud, regions, rims, shared, distance_tolerance)
@@ -93,10 +93,10 @@ fn stretches(whole: (F64, F64), take gaps: List<Opening>, longest: F64) -> List<
 
   var found = List<(F64, F64)>(), from = start, link = longest
   for gap in gaps {
-    if gap.from - from > min(link, gap.reach) { found.push((from, gap.from)) }
+    if gap.from - from > min(link, gap.stride) { found.push((from, gap.from)) }
 
     // Where both patches have an opening, this one may end inside the last.
-    if gap.to > from { (from, link) = (gap.to, min(longest, gap.reach)) }
+    if gap.to > from { (from, link) = (gap.to, min(longest, gap.stride)) }
   }
 
   if end - from > link { found.push((from, end)) }

@@ -128,5 +128,5 @@ test "patches that only touch at two corners have no crease" {
 
 test "an opening beyond where the patches touch doesn't lengthen their crease" {
   (from, to) = each((-9.0, -2.0), (12.0, 19.0))
-  expect stretches((0.0, 10.0), [Opening { from, to, reach: 1.0 }], 2.0) == [(0.0, 10.0)]
+  expect stretches((0.0, 10.0), [Opening { from, to, stride: 1.0 }], 2.0) == [(0.0, 10.0)]
 }

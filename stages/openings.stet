@@ -19,7 +19,7 @@ const max_rim_depth_in_reaches = 1.25
 const max_on_line_in_reaches = 0.25
 
 // If this were 2, points at random would now and then leave an opening by chance.
-const min_opening_in_reaches = 2.5
+const min_opening_in_strides = 2.5
 
 // The limits above suit the links of this many neighbors. Fewer give shorter links, though the gaps
 // between points stay as wide, so reaches are scaled up to match.
@@ -27,19 +27,34 @@ const usual_neighbor_count = 16.0
 
 const block_size = 128
 
-// A range of a line, and the longer reach of the two sites at its ends.
-pub data Opening { from: F64, to: F64, reach: F64 }
+// A range of a line, and the longer stride of the two sites at its ends.
+pub data Opening { from: F64, to: F64, stride: F64 }
 
 // Some sites that are close together. None is near enough to be on a rim that's beyond the radius.
 data Block { sites: List<Site>, center: Point, radius: F64 }
 
+// A gap beside a site is judged by `stride`, which is its reach without what thinning has added.
+data Reach { whole: F64, stride: F64 }
+
 // Has each site's reach and each patch's blocks. The blocks save searching a whole floor for each
 // thing that stands on it.
-pub type Rims { reaches: List<F64>, blocks: List<List<Block>> }
+pub type Rims { reaches: List<Reach>, blocks: List<List<Block>> }
 
-pub fn Rims.new(cloud: Cloud, regions: Regions, neighbor_count: Int) -> Rims {
+pub fn Rims.new(
+  cloud: Cloud,
+  regions: Regions,
+  neighbor_count: Int,
+  distance_tolerance: F64,
+) -> Rims {
   scale = max(usual_neighbor_count / F64(neighbor_count), 1.0).sqrt()
-  reaches = parallel.filled_by(cloud.size(), site => scale * longest_link(cloud, regions, site))
+
+  // Thinning lengthens a wide link by up to an anchor's radius at each end. That comes from the
+  // tolerance, and says nothing about how finely the patch is measured.
+  added = 2.0 * clouds.anchor_radius_in_tolerances * distance_tolerance
+  reaches = parallel.filled_by(cloud.size(), site => {
+    (narrow, wide) = longest_links(cloud, regions, site)
+    Reach { whole: scale * max(narrow, wide), stride: max(scale * narrow, scale * wide - added) }
+  })
 
   // Sites are numbered in the order of a k-d tree, so consecutive ones are close together.
   blocks = parallel.map(regions.members(), sites => {
@@ -62,8 +77,8 @@ pub fn Rims.openings(
   var rim = List<(F64, F64)>()
   for site in @sites_along(cloud, patch, touching, line) {
     (point, reach) = (cloud.positions[site], @reaches[site])
-    if line.distance_to(point) > min(blur, max_on_line_in_reaches * reach) {
-      rim.push((line.position_of(point), reach))
+    if line.distance_to(point) > min(blur, max_on_line_in_reaches * reach.whole) {
+      rim.push((line.position_of(point), reach.stride))
     }
   }
 
@@ -71,8 +86,8 @@ pub fn Rims.openings(
   var found = List<Opening>()
   for i in 1..rim.size {
     ((from, before), (to, after)) = (rim[i - 1], rim[i])
-    reach = max(before, after)
-    if to - from > min_opening_in_reaches * reach { found.push(Opening { from, to, reach }) }
+    stride = max(before, after)
+    if to - from > min_opening_in_strides * stride { found.push(Opening { from, to, stride }) }
   }
 
   found
@@ -89,7 +104,7 @@ fn Rims.sites_along(self, cloud: Cloud, patch: Label, touching: [Site], line: Li
     sites += block.sites.filter(site => {
       point = cloud.positions[site]
       low <= line.position_of(point) <= high
-        and line.distance_to(point) <= max_rim_depth_in_reaches * @reaches[site]
+        and line.distance_to(point) <= max_rim_depth_in_reaches * @reaches[site].whole
     })
   }
 
@@ -104,22 +119,23 @@ pub fn range_of(positions: [F64]) -> (F64, F64) {
   (low, high)
 }
 
-fn longest_link(cloud: Cloud, regions: Regions, site: Int) -> F64 {
-  var longest_squared = 0.0
-  for other in cloud.linked_to(site) {
+// Returns a site's longest close or surface link within its own patch, and its longest wide one.
+fn longest_links(cloud: Cloud, regions: Regions, site: Int) -> (F64, F64) {
+  var narrow_squared = 0.0, wide_squared = 0.0
+  for place, other in cloud.linked_to(site) {
     if regions.labels[other] != regions.labels[site] { continue }
-    length_squared = (cloud.positions[other] - cloud.positions[site]).length_squared()
-    longest_squared = max(longest_squared, length_squared)
+    edit longest = if cloud.is_wide_link(site, place) { wide_squared } else { narrow_squared }
+    longest = max(longest, (cloud.positions[other] - cloud.positions[site]).length_squared())
   }
 
-  longest_squared.sqrt()
+  (narrow_squared.sqrt(), wide_squared.sqrt())
 }
 
-fn block_of(cloud: Cloud, reaches: [F64], sites: [Site]) -> Block {
+fn block_of(cloud: Cloud, reaches: [Reach], sites: [Site]) -> Block {
   center = cloud.positions[sites[sites.size / 2]]
   var radius = 0.0
   for site in sites {
-    depth = max_rim_depth_in_reaches * reaches[site]
+    depth = max_rim_depth_in_reaches * reaches[site].whole
     radius = max(radius, (cloud.positions[site] - center).length() + depth)
   }
 

@@ -10,7 +10,7 @@ fn openings_at(height: F64, blur: F64) -> List<(F64, F64)> {
     .filter(point => not (8.0 < point.y < 24.0 and point.z < 8.0))
   (cloud, regions) = proposed([wall])
   touching = cloud.site_of.filter(site => cloud.positions[site].z < 1.0)
-  Rims(cloud, regions, 16)
+  Rims(cloud, regions, 16, 0.01)
     .openings(cloud, 0, touching, Line { origin: up * height, direction: north }, blur)
     .map(opening => (opening.from, opening.to))
 }
@@ -26,7 +26,7 @@ test "an opening is found where the patches touch well away from the line, as at
 test "the blocks hide no site that's near a line" (seed: u32) {
   var rng = random.new(seed)
   (cloud, regions) = proposed([dust(edit rng, 600, 30.0).map(point => vec3(point.x, point.y, 0.0))])
-  rims = Rims(cloud, regions, 4)
+  rims = Rims(cloud, regions, 4, 0.01)
   line = Line {
     origin: dust(edit rng, 1, 40.0)[0] - up * 20.0,
     direction: turned(edit rng, [east])[0],
@@ -37,7 +37,7 @@ test "the blocks hide no site that's near a line" (seed: u32) {
   expected = cloud.site_of.filter(site => {
     point = cloud.positions[site]
     ends[0] <= line.position_of(point) <= ends[1]
-      and line.distance_to(point) <= 1.25 * rims.reaches[site]
+      and line.distance_to(point) <= 1.25 * rims.reaches[site].whole
   })
 
   expect Set.of(rims.sites_along(cloud, 0, touching, line)) == Set.of(touching + expected)

@@ -25,10 +25,10 @@ fn height(patch: Patch, point: Point) -> F64 {
 data Touch { site: Site, at: F64, length: F64, excess: F64 }
 
 // A member that may be on a rim.
-data Mark { at: F64, reach: F64, is_sure: Bool }
+data Mark { at: F64, stride: F64, is_sure: Bool }
 
 // A gap that may be an opening.
-data Gap { from: F64, to: F64, reach: F64, is_sure: Bool }
+data Gap { from: F64, to: F64, stride: F64, is_sure: Bool }
 
 // A crease's ends, measured along the line.
 data Span { from: F64, to: F64 }
@@ -89,13 +89,18 @@ fn rim_of(
   own = sites_of(patch, cloud)
   marks = own.keys().filter_map(site => {
     point = cloud.positions[site]
-    links = cloud.linked_to(site).filter(other => own.has(other))
-    lengths = links.map(other => (cloud.positions[other] - point).length())
-    reach =
-      (try lengths.max_by(length => length)) * (16.0 / F64(min(options.neighbor_count, 16))).sqrt()
+    scale = (16.0 / F64(min(options.neighbor_count, 16))).sqrt()
+    var reach = 0.0, stride = 0.0
+    for place, other in cloud.linked_to(site) {
+      if not own.has(other) { continue }
+      length = (cloud.positions[other] - point).length() * scale
+      excess = if cloud.is_wide_link(site, place) { 3.0 * options.distance_tolerance } else { 0.0 }
+      (reach, stride) = (max(reach, length), max(stride, length - excess))
+    }
+
     if not is_on_rim(site, point, reach, touches, seam, rounding) { return none }
     is_sure = is_on_rim(site, point, reach, sure(touches), seam, -rounding)
-    some(Mark { at: seam.along(point), reach, is_sure })
+    some(Mark { at: seam.along(point), stride, is_sure })
   })
 
   marks.sorted_by(mark => mark.at)
@@ -125,15 +130,15 @@ fn gaps_in(rim: [Mark]) -> List<Gap> {
     for end in rim[i + 1..] {
       between = rim.filter(mark => start.at + rounding < mark.at < end.at - rounding)
       if between.any(mark => mark.is_sure) { break }
-      (width, reach) = (end.at - start.at, max(start.reach, end.reach))
-      if width <= 2.5 * reach - rounding { continue }
+      (width, stride) = (end.at - start.at, max(start.stride, end.stride))
+      if width <= 2.5 * stride - rounding { continue }
 
       level = rim.filter(mark => start.at - rounding <= mark.at <= end.at + rounding)
       is_sure = start.is_sure
         and end.is_sure
         and between.is_empty()
-        and level.all(mark => width > 2.5 * mark.reach + rounding)
-      gaps.push(Gap { from: start.at, to: end.at, reach, is_sure })
+        and level.all(mark => width > 2.5 * mark.stride + rounding)
+      gaps.push(Gap { from: start.at, to: end.at, stride, is_sure })
     }
   }
 
@@ -156,7 +161,7 @@ fn expect_met(span: Span, sides: [List<Touch>], gaps: [Gap]) {
 
   // It's more than a corner, and it crosses no opening.
   length = span.to - span.from + rounding
-  expect length > longest(sure(sides[0])) or (before + after).any(gap => length > gap.reach)
+  expect length > longest(sure(sides[0])) or (before + after).any(gap => length > gap.stride)
   for gap in gaps.filter(gap => gap.is_sure) {
     expect gap.to <= span.from + rounding or span.to - rounding <= gap.from
   }
