@@ -1,7 +1,17 @@
 # Notes
 
 ## Open questions about the spec
-None.
+README.md's limits describe each of these. The program does the first thing today.
+1. A tilted face whose heights are rounded comes back as steps, since those have no links between them.
+   Should steps within the tolerance be joined? That would also join real low steps and narrow gaps.
+2. A chain of stray points joins two coplanar surfaces, and two specks can bridge eight spacings. Should
+   it take more than one chain? That would split a face at a neck that's one point wide.
+3. Scan lines that are far apart, or the two sides of a thin sheet, are left over without warning. The
+   caller has to tune `neighbor_count`. Should the package choose it for each place instead?
+4. The last scan line on each side of an edge can make a false bevel. Should a strip be dissolved
+   whenever its points fit the faces beside it? A real bevel that's measured by two lines would go too.
+5. A plane is fitted to every member, so one place that's measured a million times can lose a small
+   face. Should the fit weigh places and not points? It would no longer be the members' least squares.
 
 ## Rules that must always hold
 1. No point is lost or counted twice: each is in exactly one patch, or in the leftovers.
@@ -34,7 +44,7 @@ None.
 - Linked patches merge if their normals are within the angle and one plane holds nearly all of each.
   So a step that's less than twice the distance tolerance may come back as one tilted patch.
 - Two faces that are plain without wide links aren't merged across a gap that only those would cross.
-- A strip is dissolved if three quarters of it fit the larger patches that it's linked to.
+- A strip is dissolved if three quarters of its points each fit a larger patch that they're linked to.
 - A normal's largest component is positive. It doesn't say which side is outside.
 - Patches of equal size are in order of their lowest member.
 - Patches have no crease if they only touch at a corner, or if their planes cross away from where

@@ -92,7 +92,8 @@ narrower gap is taken for the space between points, and the crease runs across i
 There's no need to thin a dense scan first. These limits remain:
 
 - A face is only found if some point's whole neighborhood is on it. By default it has to be about
-  seven points wide, so lower `neighbor_count` for narrower faces.
+  seven points wide, so lower `neighbor_count` for narrower faces. Both sides of a sheet are lost if
+  they're two spacings apart or less, and too far apart to pass for one noisy face.
 - Where the noise is about as large as the spacing or larger, a face has to be about four tolerances
   wide, and a gap of less than about seven may be bridged. So may a wider gap beside a face that's
   under six wide. Where such faces meet, a few points that fit may be left over.
@@ -101,6 +102,11 @@ There's no need to thin a dense scan first. These limits remain:
 - Raise `neighbor_count` if scan lines are more than about eight tolerances apart, or if points come
   in clumps that are more than about three across, so that a neighborhood spans several of those. A
   clump that's cleanly flat and has `min_patch_size` points is a patch of its own.
+- Where scan lines run along an edge, the last line on each face may make a narrow patch of their own,
+  as a bevel would. That happened on about 1 edge in 14.
+- If heights are rounded to steps of more than about three spacings, with no noise to blur them, a
+  tilted face comes back as one patch for each step. A depth camera's points can be like that.
+- Even exact points need a tolerance that covers rounding. At 0, a tilted face is left over.
 - A small dense spot on a sparse face may not join it, if there's another dense area nearby. Small is
   under two of the face's spacings across, and nearby is within three and a half. The spot may be left
   over, or come back as one or more patches, which can face any way if it's noisy. That happened to
@@ -127,8 +133,9 @@ There's no need to thin a dense scan first. These limits remain:
   it, or meet it in the wrong place. Its far end may then be left over.
 - A curved surface comes back as facets, and a few percent of it may be left over.
 
-On four cores, a million points take about 1.5 s. Twenty million took 36 s and 5.8 GB, and ten million
-that all needed wide links took 20 s and 3.6 GB. Time and memory grow with `neighbor_count`.
+On four cores, a million points take about 1.5 s. Rough or curved surfaces take up to three times as
+long. The demo's room with twenty million points took 48 s and 7.6 GB. Memory grows with
+`neighbor_count`, and time with up to its square.
 
 ## What's proved and what's tested
 Proved of every call of `segment` that returns or fails:
@@ -156,7 +163,7 @@ None of those says that any patch is found. The rest is only tested, on known sc
   none is missing where they touch along more than a link. Within the limits above, it crosses no
   opening, however the rest of its line is measured, and isn't cut up where its points thin out.
 - The order of the patches, members, creases and leftovers.
-- A call ends, and doesn't panic.
+- A call ends, and doesn't panic. No large test cloud takes over twelve times as long as a room.
 
 ## How it works
 The stages run in this order, and geometry/ has the mathematics that they use.
