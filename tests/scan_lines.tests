@@ -2,9 +2,10 @@
 // apart the lines are. What's right comes from how each scene was built, and not from its links.
 
 import flatpatches { Options, Point, Segmentation }
+import math { pi }
 import random
 import vectors { vec3 }
-import ./scenes { east, grid, north, up }
+import ./scenes { east, grid, north, turned, up }
 
 const options = Options {
   distance_tolerance: 0.006,
@@ -67,3 +68,189 @@ test "two even grids stay separate across a gap of five spacings" {
   moved = tile.map(point => point + east * 1.7)
   expect_separate([noisy(edit rng, tile, up), noisy(edit rng, moved, up)])
 }
+
+fn between(edit rng: random.Rng, low: F64, high: F64) -> F64 { low + (high - low) * rng.float() }
+
+// How a face is measured. `step` is the distance between the points of a line, and `apart` that
+// between the lines. `noise` has a standard deviation for each of x, y and the face's normal.
+data Scanner { step: F64, apart: F64, noise: Point }
+
+// The lines are from 1 to 600 tolerances apart. Many are drawn at the limit of twenty steps.
+fn any_scanner(edit rng: random.Rng) -> Scanner {
+  step = 0.002 * 90.0.pow(rng.float().powi(2))
+  apart = step * min(between(edit rng, 3.0, 24.0), 20.0)
+  deviation = min(between(edit rng, 0.0, 0.003), 0.002)
+  Scanner { step, apart, noise: [Point.zero(), up, east + north + up][rng.below(3)] * deviation }
+}
+
+fn Scanner.measured(self, edit rng: random.Rng, places: [Point]) -> List<Point> {
+  places.map(place => place + vec3(rng.normal(), rng.normal(), rng.normal()) * @noise)
+}
+
+// Returns places from x = 0 to `length`, on a line at each y. No two lines are in step.
+fn Scanner.lines_at(self, edit rng: random.Rng, ys: [F64], length: F64) -> List<Point> {
+  count = (length / @step).to_int() else panic("no step")
+  ys.flat_map(y => {
+    grid(vec3(@step * (rng.float() - 0.5), y, 0.0), east * @step, count, Point.zero(), 1)
+  })
+}
+
+fn Scanner.level_face(self, edit rng: random.Rng, count: Size, length: F64) -> List<Point> {
+  @lines_at(edit rng, List.filled_by(count, i => F64(i) * @apart), length)
+}
+
+// Turns the faces together, and returns what's found in them.
+fn found_in(edit rng: random.Rng, faces: [List<Point>]) -> Segmentation {
+  flatpatches.segment(turned(edit rng, faces.flatten()), options)
+}
+
+type Pattern = straight | spreading | uneven | arcs | waves
+
+fn expect_one_face(seed: Int) {
+  var rng = random.new(seed)
+  scanner = any_scanner(edit rng)
+  (step, apart, count) = (scanner.step, scanner.apart, rng.between(6, 12))
+  length = 200.0 * step
+  places = match Pattern.all[rng.below(Pattern.all.size)] {
+    :straight => scanner.level_face(edit rng, count, length)
+    :spreading => {
+      growth = between(edit rng, 1.05, 1.3)
+      ys = List.filled_by(count, i => apart * growth.powi(-i) / (1.0 - 1.0 / growth))
+      scanner.lines_at(edit rng, ys, length)
+    }
+    :uneven => {
+      ys = List.filled_by(count, i => apart * (F64(i) * 0.85 + 0.15 * rng.float()))
+      scanner.lines_at(edit rng, ys, length)
+    }
+    :arcs => {
+      inner = step * between(edit rng, 40.0, 400.0)
+      scanner.level_face(edit rng, count, length).map(place => {
+        radius = inner + place.y
+        angle = (place.x - length / 2.0) / radius
+        vec3(angle.sin(), angle.cos(), 0.0) * radius
+      })
+    }
+    :waves => {
+      scanner.level_face(edit rng, count, length)
+        .map(place => place + north * (5.0 * step * (place.x / (15.0 * step)).sin()))
+    }
+  }
+
+  face = scanner.measured(edit rng, places)
+  expect_faces(found_in(edit rng, [face]), [face])
+}
+
+test "a face is one patch, whatever lines it's measured by" (seed: u32) { expect_one_face(seed) }
+
+// The second face is beside the first, or its lines carry on from the first's. README.md's limits
+// let noise bridge a gap of under seven tolerances.
+fn expect_gap_kept(seed: Int) {
+  var rng = random.new(seed)
+  scanner = any_scanner(edit rng)
+  length = 150.0 * scanner.step
+  gap = max(scanner.apart * between(edit rng, 2.5, 6.0), 0.06)
+  shift = if rng.chance(0.5) { north * (6.0 * scanner.apart + gap) } else { east * (length + gap) }
+  faces = [Point.zero(), shift].map(corner => {
+    places = scanner.level_face(edit rng, 7, length).map(place => place + corner)
+    scanner.measured(edit rng, places)
+  })
+
+  found = found_in(edit rng, faces)
+  expect_faces(found, faces)
+  expect found.creases.is_empty()
+}
+
+test "a gap that's plainly wider than the space between lines keeps two faces apart" (seed: u32) {
+  expect_gap_kept(seed)
+}
+
+// The cable is alone, or in the face's plane beyond a gap, or hangs over the face.
+fn expect_cable_left_over(seed: Int) {
+  var rng = random.new(seed)
+  scanner = any_scanner(edit rng)
+  length = 200.0 * scanner.step
+  places = scanner.level_face(edit rng, 9, length)
+  face = scanner.measured(edit rng, places)
+  shift = match rng.below(3) {
+    0 => north * -max(scanner.apart * between(edit rng, 2.5, 6.0), 0.06)
+    1 => north * (scanner.apart * between(edit rng, 3.0, 5.0))
+      + up * (0.03 + scanner.apart * rng.float())
+    else => up * (1000.0 * length)
+  }
+
+  line = scanner.lines_at(edit rng, [0.0], length).map(place => place + shift)
+  cable = scanner.measured(edit rng, line)
+  found = found_in(edit rng, [face, cable])
+  expect_faces(found, [face])
+  expect found.leftovers.count(index => index >= face.size) == cable.size
+}
+
+test "a cable is left over, and doesn't cut the face that it hangs over" (seed: u32) {
+  expect_cable_left_over(seed)
+}
+
+// Returns a level face from (0, 0) to (side, side), whose lines are at an angle to the x axis.
+fn Scanner.slanted_face(self, edit rng: random.Rng, side: F64, angle: F64) -> List<Point> {
+  (along, across) = (vec3(angle.cos(), angle.sin(), 0.0), vec3(-angle.sin(), angle.cos(), 0.0))
+  count = (2.0 * side / @apart).to_int() else panic("no lines")
+  corner = (east + north) * (side / 2.0) - along * side - across * (side + @apart * rng.float())
+  places = @level_face(edit rng, count, 2.0 * side)
+    .map(place => corner + along * place.x + across * place.y)
+    .filter(place => 0.0 < place.x < side and 0.0 < place.y < side)
+  @measured(edit rng, places)
+}
+
+// Stands a level face up on the x axis.
+fn upright(face: [Point]) -> List<Point> { face.map(point => vec3(point.x, -point.z, point.y)) }
+
+// Returns where the creases start and end along x, in order. Each has to be near that axis.
+fn ends_of(found: Segmentation) -> List<F64> {
+  ends = found.creases.flat_map(crease => [crease.start, crease.end])
+  expect ends.all(end => end.y.abs() + end.z.abs() < 0.01)
+  ends.map(end => end.x).sorted_by(x => x)
+}
+
+// A floor's lines meet a wall at any angle. The wall has such lines too, or else an even grid.
+fn expect_creased_edge(seed: Int) {
+  var rng = random.new(seed)
+  scanner = any_scanner(edit rng)
+  side = max(14.0 * scanner.apart, 0.4)
+  angles = [0.0, pi / 2.0, pi * rng.float(), pi * rng.float()]
+  floor = scanner.slanted_face(edit rng, side, angles[rng.below(3)])
+  spacing = scanner.step * between(edit rng, 1.0, 3.0)
+  wall = if rng.chance(0.6) {
+    scanner.slanted_face(edit rng, side, angles[rng.below(4)])
+  } else {
+    columns = (side / spacing).to_int() else panic("no spacing")
+    scanner.measured(edit rng, grid(Point.zero(), east * spacing, columns, north * spacing, 20))
+  }
+
+  found = flatpatches.segment(floor + upright(wall), options)
+  expect found.patches.size == 2
+  expect 100 * found.leftovers.size <= floor.size + wall.size
+  [start, end] = ends_of(found) else panic("not one crease")
+  margin = 2.0 * scanner.apart + 0.02
+  expect start < margin and end > side - margin
+}
+
+test "a face's lines have a crease with the wall that they come up to" (seed: u32) {
+  expect_creased_edge(seed)
+}
+
+// The wall's lines are level or upright, and so are finely or coarsely spaced along its foot.
+fn expect_doorway_kept(seed: Int) {
+  var rng = random.new(seed)
+  scanner = any_scanner(edit rng)
+  unit = max(scanner.apart, 0.03)
+  (side, from, to) = (16.0 * unit, 6.0 * unit, between(edit rng, 10.0, 11.0) * unit)
+  floor = scanner.slanted_face(edit rng, side, [0.0, pi / 2.0][rng.below(2)])
+  wall = scanner.slanted_face(edit rng, side, [0.0, pi / 2.0][rng.below(2)])
+    .filter(point => not (from < point.x < to and point.y < 4.0 * unit))
+
+  found = flatpatches.segment(floor + upright(wall), options)
+  expect found.patches.size == 2
+  [_, left, right, _] = ends_of(found) else panic("not two creases")
+  expect left.is_near(from, 1.5 * unit) and right.is_near(to, 1.5 * unit)
+}
+
+test "a crease stops at a doorway in a wall of scan lines" (seed: u32) { expect_doorway_kept(seed) }
