@@ -254,3 +254,28 @@ fn expect_doorway_kept(seed: Int) {
 }
 
 test "a crease stops at a doorway in a wall of scan lines" (seed: u32) { expect_doorway_kept(seed) }
+
+// Returns a floor and a wall with 25 lines each, which start some way from their edge.
+fn corner(edit rng: random.Rng, y: F64, z: F64) -> List<List<Point>> {
+  floor = noisy(edit rng, lines(north * y, north * 0.04, 25, 400), up)
+  wall = noisy(edit rng, lines(up * z, up * 0.04, 25, 400), north)
+  [floor, wall]
+}
+
+test "the last lines on each side of a sharp edge don't make a bevel" {
+  var rng = random.new(each(1..=3))
+  faces = corner(edit rng, y: 0.015, z: 0.02)
+  found = flatpatches.segment(faces.flatten(), options)
+  expect_faces(found, faces)
+  [start, end] = ends_of(found) else panic("not one crease")
+  expect start.is_near(0.0, 0.05) and end.is_near(2.0, 0.05)
+}
+
+test "a real bevel is a patch, with a crease on each side" {
+  var rng = random.new(each(1..=3))
+  bevel = lines(vec3(0.0, 0.015, 0.105), (north - up) * 0.03, 4, 400)
+  faces = corner(edit rng, y: 0.14, z: 0.14) + [noisy(edit rng, bevel, (north + up) / 2.0.sqrt())]
+  found = flatpatches.segment(faces.flatten(), options)
+  expect_faces(found, faces)
+  expect found.creases.map(crease => crease.patches) == [(0, 2), (1, 2)]
+}
