@@ -279,3 +279,53 @@ test "a real bevel is a patch, with a crease on each side" {
   expect_faces(found, faces)
   expect found.creases.map(crease => crease.patches) == [(0, 2), (1, 2)]
 }
+
+// Stands a level face up on the x axis, turning it by an angle.
+fn tilted(face: [Point], angle: F64) -> List<Point> {
+  (away, normal) = (north * angle.cos() + up * angle.sin(), up * angle.cos() - north * angle.sin())
+  face.map(point => east * point.x + away * point.y + normal * point.z)
+}
+
+// Returns a level face whose first line is at y = `start`.
+fn Scanner.face_from(self, edit rng: random.Rng, start: F64, count: Size) -> List<Point> {
+  places = @level_face(edit rng, count, 200.0 * @step)
+  @measured(edit rng, places.map(place => place + north * start))
+}
+
+// Each face's last line is anywhere from right on the edge to a whole space away.
+fn expect_sharp_edge(seed: Int) {
+  var rng = random.new(seed)
+  scanner = any_scanner(edit rng)
+  count = if scanner.apart < 0.02 { 20 } else { 8 }
+  angle = if rng.chance(0.5) { 90.0 } else { between(edit rng, 60.0, 140.0) }
+  floor = scanner.face_from(edit rng, scanner.apart * rng.float().powi(2), count)
+  wall = scanner.face_from(edit rng, scanner.apart * rng.float().powi(2), count)
+  found = flatpatches.segment(floor + tilted(wall, angle.to_radians()), options)
+  expect found.patches.size == 2
+  expect 100 * found.leftovers.size <= floor.size + wall.size
+  [start, end] = ends_of(found) else panic("not one crease")
+  expect start < 10.0 * scanner.step and end > 190.0 * scanner.step
+}
+
+test "an edge that lines run along has one crease, and no patch of its own" (seed: u32) {
+  expect_sharp_edge(seed)
+}
+
+// The bevel has two lines or more. They're half a space from its sides, and well off both faces.
+fn expect_real_bevel(seed: Int) {
+  var rng = random.new(seed)
+  drawn = any_scanner(edit rng)
+  scale = max(1.0, 0.04 / drawn.apart)
+  scanner = Scanner { ..drawn, step: drawn.step * scale, apart: drawn.apart * scale }
+  count = rng.between(2, 5)
+  leg = F64(count) * scanner.apart / 2.0.sqrt()
+  floor = scanner.face_from(edit rng, leg + scanner.apart * between(edit rng, 0.1, 0.9), 8)
+  wall = scanner.face_from(edit rng, leg + scanner.apart * between(edit rng, 0.1, 0.9), 8)
+  bevel = tilted(scanner.face_from(edit rng, scanner.apart / 2.0, count), 0.75 * pi)
+  found = found_in(edit rng, [floor, upright(wall), bevel.map(point => point + north * leg)])
+  expect found.patches.size == 3
+  expect 10 * found.patches[2].members.count(member => member >= 2 * floor.size) >= 9 * bevel.size
+  expect found.creases.map(crease => crease.patches) == [(0, 2), (1, 2)]
+}
+
+test "a bevel that stands off both faces is a patch" (seed: u32) { expect_real_bevel(seed) }
