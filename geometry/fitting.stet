@@ -95,6 +95,26 @@ pub fn Moments.fit(self) -> Fit? {
   Fit { plane, thickness, width: middle.variance.sqrt(), length: most.variance.sqrt() }
 }
 
+// `length` is the points' standard deviation along the line, and `offset` is their root mean square
+// distance from it.
+pub data LineFit { direction: Point, length: F64, offset: F64 }
+
+// Returns the points' least-squares line, if their offset from it is at most a third of their
+// length.
+pub fn Moments.line_fit(self) -> LineFit? {
+  total = @squares.x + @squares.y + @squares.z
+  if @count < 2.0 or total / @count <= least_variance { return none }
+
+  // The squares of the axes' shares of the variance add up to this, and a line's own axis has nine
+  // tenths. That rules out nearly any other points, without the cost of finding their axes.
+  shares = (@squares / total).length_squared() + 2.0 * (@products / total).length_squared()
+  if shares < 0.8 { return none }
+
+  [least, middle, most] = principal_axes(@squares / @count, @products / @count)
+  (length, offset) = (most.variance.sqrt(), max(least.variance + middle.variance, 0.0).sqrt())
+  if 3.0 * offset <= length { LineFit { direction: most.direction, length, offset } } else { none }
+}
+
 data Axis { variance: F64, direction: Point }
 
 // Returns the eigenvectors of a covariance matrix by Jacobi's method, with the least variance

@@ -79,3 +79,28 @@ test "a normal has a length of 1, whatever the points' size and shape" (seed: u3
   fit = fit_of(points.map(point => point + point.cross(skew))) else return
   expect fit.plane.normal.length().is_near(1.0, 1e-14)
 }
+
+test "points have a line just if their offset from it is within a third of their length" (
+  seed: u32,
+) {
+  var rng = random.new(seed)
+  along = random_point(edit rng).normalize_or_zero()
+  across = along.unit_perpendicular() else panic("no direction")
+  (offset, scale) = (each(0.0, 0.33, 0.34, 1.0), each(1.0, 1e-90, 1e90))
+
+  // The offset is shared between the two other axes in any way.
+  turn = 2.0 * rng.float()
+  (u, v) = (across * (offset * turn.cos()), along.cross(across) * (offset * turn.sin()))
+  corners = [along + u + v, along - u - v, u - v - along, v - u - along]
+  line = Moments.of(corners, corner => corner * scale).line_fit()
+  expect (line is not none) == (offset < 1.0 / 3.0)
+
+  if line is some(fit) {
+    expect fit.direction.cross(along).length() < 1e-9
+    expect (fit.length / scale).is_near(1.0, 1e-9) and (fit.offset / scale).is_near(offset, 1e-6)
+  }
+}
+
+test "a point has no line, however often it's repeated" (count: u8) {
+  expect Moments.of(List.filled(count, vec3(0.1, 0.2, 0.3)), point => point).line_fit() is none
+}

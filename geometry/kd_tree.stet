@@ -109,28 +109,50 @@ fn Tree.search(self, node: Int, index: Int, edit nearest: [Neighbor]) {
 
 // Returns the indexes of the points that are no more than `radius` from a target.
 pub fn Tree.find_within(self, target: Point, radius: F64) -> List<Int> {
+  @find_in(Slab { center: target, radius, axis: Point.zero(), depth: 0.0 })
+}
+
+// The part of a ball that's no more than `depth` from its center along an axis, either way. The
+// axis has a length of 1, or is zero for the whole ball.
+pub data Slab { center: Point, radius: F64, axis: Point, depth: F64 }
+
+fn Slab.has(self, point: Point) -> Bool {
+  offset = point - @center
+  offset.dot(@axis).abs() <= @depth and offset.length_squared() <= @radius * @radius
+}
+
+fn Slab.may_touch(self, box: Bounds<F64>) -> Bool {
+  (from_low, from_high) = ((box.low - @center) * @axis, (box.high - @center) * @axis)
+  (least, most) = (from_low.min(from_high), from_low.max(from_high))
+  least.x + least.y + least.z <= @depth
+    and most.x + most.y + most.z >= -@depth
+    and gap_squared(box, @center) <= @radius * @radius
+}
+
+// Returns the indexes of the points that are in a slab.
+pub fn Tree.find_in(self, slab: Slab) -> List<Int> {
   var found = List<Int>()
-  @gather(1, target, radius * radius, edit found)
+  @gather(1, slab, edit found)
   found
 }
 
-fn Tree.gather(self, node: Int, target: Point, radius_squared: F64, edit found: List<Int>) {
+fn Tree.gather(self, node: Int, slab: Slab, edit found: List<Int>) {
   require node >= 1
   decreases @boxes.size - node
 
   leaf = node - @boxes.size / 2
   if leaf >= 0 {
     for index in @leaf_starts[leaf]..@leaf_starts[leaf + 1] {
-      if (@points[index] - target).length_squared() <= radius_squared { found.push(index) }
+      if slab.has(@points[index]) { found.push(index) }
     }
 
     return
   }
 
   for child in 2 * node..=2 * node + 1 {
-    if gap_squared(@boxes[child], target) <= radius_squared {
+    if slab.may_touch(@boxes[child]) {
       // allow(deep-input): each level halves the points, so there are fewer than 64.
-      @gather(child, target, radius_squared, edit found)
+      @gather(child, slab, edit found)
     }
   }
 }

@@ -37,3 +37,15 @@ test "a tree may have one point, or none" {
   expect_same_as_sorting([vec3(1.0, 2.0, 3.0)], 0)
   expect Tree([]).points.is_empty()
 }
+
+test "a search of a slab finds what trying every point does" (seed: u32) {
+  var rng = random.new(seed)
+  tree = Tree(List.filled_by(500, _ => vec3(rng.normal(), rng.normal(), rng.normal())))
+  (center, axis) = (tree.points[0], tree.points[250].normalize_or_zero())
+  (radius, depth) = (3.0 * rng.float(), rng.float())
+  expect tree.find_in(Slab { center, radius, axis, depth }).sorted()
+    == List.filled_by(500, i => i).filter(i => {
+      (tree.points[i] - center).length() <= radius
+        and tree.points[i].dot(axis).is_near(center.dot(axis), depth)
+    })
+}
