@@ -65,7 +65,8 @@ neighbors than that, it's the last. Two points are **linked** if they have any o
   least six close links, and the least-squares plane of it and those points. If their root mean square
   distance from the plane is within the tolerance, the point is linked to each of its neighbors that's
   within the tolerance of the plane, and no more than three times its own spacing away.
-- **A wide link,** which joins scan lines and clumps. The points whose spacing is at most three
+- **A line link,** which joins scan lines that are far apart. It's defined below.
+- **A wide link,** which joins dense, noisy points and clumps. The points whose spacing is at most three
   tolerances are taken in order of spacing, least first, with ties in order of x, y and z. Each that's
   still unclaimed becomes an *anchor*, and claims itself and all unclaimed points within 1.5
   tolerances. The anchors and the points that nobody claimed make up a *thinned cloud*. Each claimed
@@ -75,18 +76,42 @@ neighbors than that, it's the last. Two points are **linked** if they have any o
 Wide links are a fallback. They're only followed where the other links find no plain face, so a clean
 scan keeps its small faces and narrow gaps, however wide the tolerance is.
 
+### Line links
+Roughly, parallel lines are linked if they're within 45 times the distance between their points, and
+the gap between them is no more than 2.25 times the space between the lines on one side of it. Exactly:
+
+1. A point's **run** is itself and all the neighbors that it has close links to, if those are at least
+   six and the run is in a row. Otherwise it's itself and the nearest six of them, if that's in a row.
+   Points are *in a row* if their root mean square distance from their least-squares line is at most an
+   eighth of their standard deviation along it, or at most both a third of that and the tolerance. The
+   run's **step** is its extent along that line, over the number of those neighbors.
+2. The points *level* with a point are those outside its run that are within 45 steps of it, and within
+   two steps along its line. Seen along the line, those that are less than a right angle from the nearest
+   one are on one side, and the rest are on the other. On each side, the nearest is the **first flank.**
+   The **second flank** is the nearest that's more than a step from the first, seen along the line.
+3. The *way* from a point to another goes from the mean of its run to the mean of the other's run, or
+   to the other itself if it has no run. It's seen along the first point's line.
+4. The **space** at one end of a link is the length of the way from that end to its first flank, if
+   that's more than a right angle from the way to the other end. The flank has to have a run whose line
+   is within 30 degrees of the end's own. If both first flanks qualify, it's the longer way.
+5. A point is linked to a first flank if the way there is at most 2.25 times the space at either end.
+   It's linked to a second flank if one end has a space, and the way is at most 1.5 times each space.
+
 ## Creases
 A crease runs along the line where two patches' planes cross, as far as both patches are linked across
 that line. It stops at each side of an opening in either patch, such as a doorway.
 
-A member's **reach** is its longest link within its own patch. Along the edge of an even grid, that's
-about three times the distance between points. If `neighbor_count` is under 16, the reach is multiplied
-by √(16 / `neighbor_count`). Its **stride** is the same, except that a wide link then counts for three
-tolerances less. A patch's **rim** is its members that are within 1.25 reaches of the line or are linked
-across it, apart from those right on the line.
+A member's **reach** is its longest close, surface or wide link within its own patch. Along the edge of
+an even grid, that's about three times the distance between points. If `neighbor_count` is under 16, the
+reach is multiplied by √(16 / `neighbor_count`). Its **stride** is the same, except that a wide link then
+counts for three tolerances less. If it's linked to a flank of its own, its reach is at least 1.8 times
+its shortest line link within the patch. A patch's **rim** is its members that are within 1.25 reaches of
+the line or are linked across it, apart from those right on the line. A line link only counts as across
+if both of its ends are that near.
 
-**A gap in a rim is an opening if it's over 2.5 times the stride of the member on each side of it.** A
-narrower gap is taken for the space between points, and the crease runs across it.
+**A gap in a rim is an opening if it's over 2.5 times the stride of the member on each side of it,** and
+no line link from the rim to another member spans it. Any other gap is taken for the space between
+points or lines, and the crease runs across it.
 
 ## Getting good results
 There's no need to thin a dense scan first. These limits remain:
@@ -170,7 +195,7 @@ The stages run in this order, and geometry/ has the mathematics that they use.
 
 | In stages/ | What it does |
 |-|-|
-| clouds | Links neighbors, estimates the surface direction at each point, and picks the anchors. |
+| clouds, scan_lines | Link neighbors and scan lines, estimate the surface direction at each point, and pick the anchors. |
 | growing | Grows regions from the flattest seeds. |
 | plain_faces, crowds | Grow again, by wide links, where crowded points gave no plain face. |
 | merging, borders, folds | Merge regions that agree, move their borders to where the planes meet, and clear up the ones that noise has blurred. |

@@ -7,6 +7,7 @@ import parallel
 import ../geometry/fitting { Fit, Moments }
 import ../geometry/kd_tree { Neighbor, Tree }
 import ../geometry/planes { Point }
+import ./scan_lines
 
 // A link is at most this many times the spacing at each of its ends. On an evenly sampled surface,
 // that reaches all the nearest points. But a stray point or a small cluster isn't linked to a
@@ -24,7 +25,7 @@ const crowded_spacing_in_tolerances = 3.0
 pub const anchor_radius_in_tolerances = 1.5
 
 // How many sites a core takes at a time.
-const batch_size = 1024
+pub const batch_size = 1024
 
 // Links take most of the memory, so they're stored as narrow numbers.
 pub type Site = u32
@@ -44,10 +45,13 @@ pub type Cloud {
   pub readonly positions: List<Point>,
   pub readonly surfaces: List<Surface?>,  // None if its neighbors give the site no direction.
   pub readonly is_crowded: List<Bool>,
-  pub readonly anchor_of: List<Site>,  // The site itself, unless thinning would remove it.
-  link_starts: List<Int>,              // Ends with the size of `links`.
+  pub readonly is_on_line: List<Bool>,  // Whether its own flanks gave the site line links.
+  pub readonly anchor_of: List<Site>,   // The site itself, unless thinning would remove it.
+  link_starts: List<Int>,               // Ends with the size of `links`.
   links: List<Site>,
-  narrow_counts: List<u32>,  // How many of a site's links aren't wide. Those come first.
+  // A site's close and surface links come first, then its line links, and then its wide ones.
+  first_line_links: List<u32>,
+  first_wide_links: List<u32>,
 }
 
 pub fn Cloud.new(points: [Point], neighbor_count: Int, distance_tolerance: F64) -> Cloud {
@@ -72,15 +76,30 @@ pub fn Cloud.new(points: [Point], neighbor_count: Int, distance_tolerance: F64) 
     positions: tree.points,
     surfaces: parallel.filled_by(distinct.size, site => surface_at(tree.points, nearest, site)),
     is_crowded,
+    is_on_line: List.filled(distinct.size, false),
     anchor_of,
     link_starts,
     links,
-    narrow_counts: [],
+    first_line_links: [],
+    first_wide_links: [],
   }
 
   cloud.add_links(cloud.links_into_denser_parts(nearest, distance_tolerance))
-  cloud.narrow_counts = List.filled_by(cloud.size(), site => u32(cloud.linked_to(site).size))
+  cloud.first_line_links = cloud.link_counts()
+
+  on_lines = scan_lines.line_sites(tree, nearest, distance_tolerance)
+  cloud.add_links(on_lines.map(each => Bundle { from: [each.site], to: each.flanks }))
+  for each in on_lines {
+    cloud.surfaces[each.site] = each.surface
+    cloud.is_on_line[each.site] = not each.flanks.is_empty()
+  }
+
+  cloud.first_wide_links = cloud.link_counts()
   cloud
+}
+
+fn Cloud.link_counts(self) -> List<u32> {
+  List.filled_by(@size(), site => u32(@linked_to(site).size))
 }
 
 pub fn Cloud.size(self) -> Int { @positions.size }
@@ -101,8 +120,24 @@ pub spec fn Cloud.has_link(self, site: Int, other: Site) -> Bool {
     and @links[@link_starts[site]..@link_starts[site + 1]].has(other)
 }
 
-// Whether the link at a place in `linked_to(site)` is a wide one.
-pub fn Cloud.is_wide_link(self, site: Int, place: Int) -> Bool { place >= @narrow_counts[site] }
+// A narrow link is a close one or a surface one.
+pub type LinkKind = narrow | line | wide
+
+// Returns the kind of the link at a place in `linked_to(site)`.
+pub fn Cloud.kind_of_link(self, site: Int, place: Int) -> LinkKind {
+  if place < @first_line_links[site] {
+    :narrow
+  } else if place < @first_wide_links[site] {
+    :line
+  } else {
+    :wide
+  }
+}
+
+// Returns the sites that this one has line links to.
+pub fn Cloud.across_lines_from(self, site: Int) -> [Site] {
+  @linked_to(site)[@first_line_links[site]..@first_wide_links[site]]
+}
 
 pub fn Cloud.is_anchor(self, site: Int) -> Bool { @anchor_of[site] == site }
 
@@ -240,7 +275,7 @@ fn without_repeats(points: [Point]) -> (List<Point>, List<Site>) {
 
 // A table with a row of `width` places for each site. A row's first `counts[site]` places have
 // those of the site's nearest neighbors that are close enough to be linked to it.
-type Nearest { width: Size, rows: List<Site>, counts: List<u32>, spacing_squared: List<F64> }
+pub type Nearest { width: Size, rows: List<Site>, counts: List<u32>, spacing_squared: List<F64> }
 
 // A site's spacing is the distance to this neighbor, so that one close pair doesn't set it.
 fn spacing_rank(neighbor_count: Int, width: Int) -> Int {
@@ -304,7 +339,8 @@ fn keep_within_reach(
   count
 }
 
-fn Nearest.of(self, site: Int) -> [Site] { @rows[site * @width..site * @width + @counts[site]] }
+// Returns the neighbors that a site has close links to, nearest first.
+pub fn Nearest.of(self, site: Int) -> [Site] { @rows[site * @width..site * @width + @counts[site]] }
 
 fn Nearest.unlinked_of(self, site: Int) -> [Site] {
   @rows[site * @width + @counts[site]..(site + 1) * @width]
@@ -351,6 +387,10 @@ fn surface_at(positions: [Point], nearest: Nearest, site: Int) -> Surface? {
 }
 
 pub fn fit_around(positions: [Point], site: Int, others: [Site]) -> Fit? {
+  moments_around(positions, site, others).fit()
+}
+
+pub fn moments_around(positions: [Point], site: Int, others: [Site]) -> Moments {
   around = Moments.of(others, other => positions[other])
-  around.joined(Moments.of([site], own => positions[own])).fit()
+  around.joined(Moments.of([site], own => positions[own]))
 }

@@ -19,8 +19,32 @@ test "the links are those that the README describes" (seed: u32) {
       links.is_close(a, b) or links.is_on_surface(a, b) or links.is_on_surface(b, a)
     })
 
-    expect cloud.linked_to(cloud.site_of[a]).sorted()
-      == expected.map(b => cloud.site_of[b]).sorted()
+    // The next test checks the line links.
+    site = cloud.site_of[a]
+    expect cloud.linked_to(site).sorted()
+      == (expected.map(b => cloud.site_of[b]) + cloud.across_lines_from(site)).sorted()
+  }
+}
+
+test "the line links are those that the README describes" (seed: u32) {
+  var rng = random.new(seed), points = List<Point>(), y = 0.0
+
+  // Some lines are out of the plane, askew or coarser, and some are too far apart to be linked.
+  for _ in 0..6 {
+    y += 3.0 * 18.0.pow(rng.float().powi(2))
+    start = vec3(rng.float(), y, if rng.chance(0.3) { 9.0 * rng.normal() } else { 0.0 })
+    along = east + if rng.chance(0.3) { north * rng.float() } else { Point.zero() }
+    points += shaken(edit rng, grid(start, along, 20, Point.zero(), 1), 0.02 + rng.float().powi(3))
+  }
+
+  points += dust(edit rng, 10, 30.0)
+  (count, tolerance) = each((16, 0.1), (16, 1.0), (7, 1.0))
+  cloud = Cloud(points, count, tolerance)
+  links = Links(points, count, tolerance)
+  for a, site in cloud.site_of {
+    expected = indexes(0, points.size).filter(b => links.is_across_lines(a, b))
+    expect Set.of(cloud.across_lines_from(site)) == Set.of(expected.map(b => cloud.site_of[b]))
+    expect cloud.is_on_line[site] == links.has_linked_flank(a)
   }
 }
 
@@ -59,7 +83,7 @@ test "added links go both ways, and keep the old ones" {
 
     expect cloud.linked_to(site) == old_links + added
     for place, _ in cloud.linked_to(site) {
-      expect cloud.is_wide_link(site, place) == (place >= old_links.size)
+      expect (cloud.kind_of_link(site, place) is :wide) == (place >= old_links.size)
     }
   }
 }

@@ -66,7 +66,7 @@ fn creases_of_pair(
   line = planes.intersection(first, second, near: cloud.positions[shared[0].sites.0]) else return []
   sine = first.normal.cross(second.normal).length()
   blur = distance_tolerance * min(1.0 / sine, max_blur_in_tolerances)
-  crossings = shared.filter_map(contact => crossing(cloud, contact, line, blur))
+  crossings = shared.filter_map(contact => crossing(cloud, rims, contact, line, blur))
   longest = crossings.max_by(each => each.length)?.length else return []
   gaps = rims.openings(cloud, a, crossings.map(each => each.sites.0), line, blur)
     + rims.openings(cloud, b, crossings.map(each => each.sites.1), line, blur)
@@ -76,10 +76,16 @@ fn creases_of_pair(
 }
 
 // Returns none if the link is away from the line, as it is between the two levels of a low step.
-fn crossing(cloud: Cloud, contact: Contact, line: Line, blur: F64) -> Crossing? {
+fn crossing(cloud: Cloud, rims: Rims, contact: Contact, line: Line, blur: F64) -> Crossing? {
   (a, b) = (cloud.positions[contact.sites.0], cloud.positions[contact.sites.1])
   length = (b - a).length()
   if not line.distance_to(a.mix(b, 0.5)) <= length + blur { return none }
+
+  // A floor's last scan line can be linked to the top of a doorway, far above the wall's own rim.
+  is_between_rims = line.distance_to(a) <= rims.depth_at(contact.sites.0) + blur
+    and line.distance_to(b) <= rims.depth_at(contact.sites.1) + blur
+  if contact.kind is :line and not is_between_rims { return none }
+
   Crossing { sites: contact.sites, first: line.position_of(a), second: line.position_of(b), length }
 }
 

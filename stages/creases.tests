@@ -130,3 +130,20 @@ test "an opening beyond where the patches touch doesn't lengthen their crease" {
   (from, to) = each((-9.0, -2.0), (12.0, 19.0))
   expect stretches((0.0, 10.0), [Opening { from, to, stride: 1.0 }], 2.0) == [(0.0, 10.0)]
 }
+
+test "a floor's last scan line doesn't close a doorway by its links to the top of it" {
+  floor = grid(Point.zero(), north, 48, east * 12.0, 4)
+  (from, to, expected) =
+    each((18.0, 30.0, [(0.5, 17.5), (30.5, 47.5)][..]), (30.0, 48.0, [(0.5, 29.5)][..]))
+  wall = wall_without(point => from < point.y < to and point.z < 6.0)
+  expect ranges_between(floor, wall) == expected
+}
+
+test "the space between scan lines isn't an opening, but a narrower gap along them is" {
+  floor = grid(Point.zero(), north * 20.0, 6, east, 60)
+  wall = grid(Point.zero(), north * 0.5, 240, up * 10.0, 8)
+  expect ranges_between(floor, wall) == [(10.0, 110.0)]
+
+  cut = wall.filter(point => not (52.0 < point.y < 68.0 and point.z < 50.0))
+  expect ranges_between(floor, cut) == [(10.0, 51.75), (68.25, 110.0)]
+}

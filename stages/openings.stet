@@ -9,10 +9,14 @@ import parallel
 import ../geometry/planes { Line, Point }
 import ./clouds { Cloud, Site }
 import ./regions { Label, Regions }
+import ./scan_lines
 
 // The last scan line before an edge can be a whole reach from it, or a little more if the lines are
 // spreading out.
 const max_rim_depth_in_reaches = 1.25
+
+// A rim then goes as deep as a line link could reach across the line.
+const reach_in_line_links = scan_lines.max_link_in_spaces / max_rim_depth_in_reaches
 
 // A site that's on the line fits both planes, so it may be a piece of a doorway's floor that went
 // to the wall. It's left off the rim. But only this much is, since the tolerance may be very wide.
@@ -34,11 +38,12 @@ pub data Opening { from: F64, to: F64, stride: F64 }
 data Block { sites: List<Site>, center: Point, radius: F64 }
 
 // A gap beside a site is judged by `stride`, which is its reach without what thinning has added.
+// It leaves out line links too, since a line shows an opening as finely as its own points do.
 data Reach { whole: F64, stride: F64 }
 
 // Has each site's reach and each patch's blocks. The blocks save searching a whole floor for each
 // thing that stands on it.
-pub type Rims { reaches: List<Reach>, blocks: List<List<Block>> }
+pub type Rims { labels: [Label?], reaches: List<Reach>, blocks: List<List<Block>> }
 
 pub fn Rims.new(
   cloud: Cloud,
@@ -53,7 +58,13 @@ pub fn Rims.new(
   added = 2.0 * clouds.anchor_radius_in_tolerances * distance_tolerance
   reaches = parallel.filled_by(cloud.size(), site => {
     (narrow, wide) = longest_links(cloud, regions, site)
-    Reach { whole: scale * max(narrow, wide), stride: max(scale * narrow, scale * wide - added) }
+    Reach {
+      whole: max(
+        scale * max(narrow, wide),
+        reach_in_line_links * line_spacing(cloud, regions, site),
+      ),
+      stride: max(scale * narrow, scale * wide - added),
+    }
   })
 
   // Sites are numbered in the order of a k-d tree, so consecutive ones are close together.
@@ -61,8 +72,11 @@ pub fn Rims.new(
     sites.chunks(block_size).map(chunk => block_of(cloud, reaches, chunk))
   })
 
-  Rims { reaches, blocks }
+  Rims { labels: regions.labels, reaches, blocks }
 }
+
+// Returns how far from a line a site may be, and still be on the rim along it.
+pub fn Rims.depth_at(self, site: Site) -> F64 { max_rim_depth_in_reaches * @reaches[site].whole }
 
 // Returns a patch's openings along a line. `touching` has its sites that are linked across the
 // line, and only the range that they cover is searched. A site within `blur` may be on the line.
@@ -74,23 +88,43 @@ pub fn Rims.openings(
   line: Line,
   blur: F64,
 ) -> List<Opening> {
-  var rim = List<(F64, F64)>()
+  var rim = List<(F64, F64)>(), spans = List<(F64, F64)>()
   for site in @sites_along(cloud, patch, touching, line) {
-    (point, reach) = (cloud.positions[site], @reaches[site])
-    if line.distance_to(point) > min(blur, max_on_line_in_reaches * reach.whole) {
-      rim.push((line.position_of(point), reach.stride))
+    if @is_on(line, blur, cloud, site) { continue }
+
+    at = line.position_of(cloud.positions[site])
+    rim.push((at, @reaches[site].stride))
+    for other in cloud.across_lines_from(site) {
+      if @labels[other] == patch and not @is_on(line, blur, cloud, other) {
+        spans.push(range_of([at, line.position_of(cloud.positions[other])]))
+      }
     }
   }
 
   rim.sort_by(each => each)
-  var found = List<Opening>()
+  spans.sort_by(span => -span.0)
+  var found = List<Opening>(), spanned_to = -F64.infinity()
   for i in 1..rim.size {
     ((from, before), (to, after)) = (rim[i - 1], rim[i])
+
+    // A gap that a line link spans is only the space between two scan lines.
+    while spans.last() is some((start, end)) and start <= from {
+      spanned_to = max(spanned_to, end)
+      _ = spans.pop()
+    }
+
     stride = max(before, after)
-    if to - from > min_opening_in_strides * stride { found.push(Opening { from, to, stride }) }
+    if to - from > min_opening_in_strides * stride and to > spanned_to {
+      found.push(Opening { from, to, stride })
+    }
   }
 
   found
+}
+
+fn Rims.is_on(self, line: Line, blur: F64, cloud: Cloud, site: Site) -> Bool {
+  line.distance_to(cloud.positions[site])
+    <= min(blur, max_on_line_in_reaches * @reaches[site].whole)
 }
 
 // Returns the touching sites, and those among and between them that are near the line. Some may be
@@ -103,8 +137,7 @@ fn Rims.sites_along(self, cloud: Cloud, patch: Label, touching: [Site], line: Li
     if (block.center - nearest).length() > block.radius { continue }
     sites += block.sites.filter(site => {
       point = cloud.positions[site]
-      low <= line.position_of(point) <= high
-        and line.distance_to(point) <= max_rim_depth_in_reaches * @reaches[site].whole
+      low <= line.position_of(point) <= high and line.distance_to(point) <= @depth_at(site)
     })
   }
 
@@ -123,12 +156,22 @@ pub fn range_of(positions: [F64]) -> (F64, F64) {
 fn longest_links(cloud: Cloud, regions: Regions, site: Int) -> (F64, F64) {
   var narrow_squared = 0.0, wide_squared = 0.0
   for place, other in cloud.linked_to(site) {
-    if regions.labels[other] != regions.labels[site] { continue }
-    edit longest = if cloud.is_wide_link(site, place) { wide_squared } else { narrow_squared }
+    kind = cloud.kind_of_link(site, place)
+    if regions.labels[other] != regions.labels[site] or kind is :line { continue }
+    edit longest = if kind is :wide { wide_squared } else { narrow_squared }
     longest = max(longest, (cloud.positions[other] - cloud.positions[site]).length_squared())
   }
 
   (narrow_squared.sqrt(), wide_squared.sqrt())
+}
+
+// Returns a site's shortest line link within its own patch, or 0. A longer one may skip a line.
+fn line_spacing(cloud: Cloud, regions: Regions, site: Int) -> F64 {
+  if not cloud.is_on_line[site] { return 0.0 }
+
+  linked =
+    cloud.across_lines_from(site).filter(other => regions.labels[other] == regions.labels[site])
+  linked.map(other => (cloud.positions[other] - cloud.positions[site]).length()).min() else 0.0
 }
 
 fn block_of(cloud: Cloud, reaches: [Reach], sites: [Site]) -> Block {

@@ -2,7 +2,7 @@
 
 import ../geometry/fitting { Fit, Moments }
 import ../geometry/planes { Plane, Point }
-import ./clouds { Cloud, Site, Surface }
+import ./clouds { Cloud, LinkKind, Site, Surface }
 
 pub type Tolerance { pub readonly distance: F64, sine_squared: F64 }
 
@@ -66,16 +66,17 @@ pub fn Regions.members(self) -> List<List<Site>> {
 }
 
 // A link from a site of one region to a site of another, whose label is higher.
-pub data Contact { labels: (Label, Label), sites: (Site, Site) }
+pub data Contact { labels: (Label, Label), sites: (Site, Site), kind: LinkKind }
 
 // Returns every link between two regions, once.
 pub fn Regions.contacts(self, cloud: Cloud) -> List<Contact> {
   var found = List<Contact>()
   for site, label in @labels {
     own = label else continue
-    for other in cloud.linked_to(site) {
+    for place, other in cloud.linked_to(site) {
       if @labels[other] is some(theirs) and theirs > own {
-        found.push(Contact { labels: (own, theirs), sites: (Site(site), other) })
+        kind = cloud.kind_of_link(site, place)
+        found.push(Contact { labels: (own, theirs), sites: (Site(site), other), kind })
       }
     }
   }

@@ -6,6 +6,7 @@ import math { pi }
 import vectors { vec3 }
 import ../geometry/fitting { Moments }
 import ../geometry/planes { Point }
+import ./line_links { Neighbors, possible_line_links }
 import ./scenes { east, grid, indexes, north, square, up }
 
 // The order in which points are added up can move a fit by this much.
@@ -22,6 +23,7 @@ pub type Links {
   pub readonly anchor_of: List<Int>,
   thinned_limits: List<Limits>,
   possible_surface_links: Set<(Int, Int)> = Set(),
+  line_links: Set<(Int, Int)> = Set(),
 }
 
 pub fn Links.new(points: [Point], neighbor_count: Int, tolerance: F64) -> Links {
@@ -46,6 +48,8 @@ pub fn Links.new(points: [Point], neighbor_count: Int, tolerance: F64) -> Links 
     for b in links.possibly_on_surface_of(a) { links.possible_surface_links.add((a, b)) }
   }
 
+  neighbors = all.map(a => links.close_neighbors(a, neighbor_count))
+  links.line_links = possible_line_links(points, neighbors, tolerance)
   links
 }
 
@@ -113,6 +117,18 @@ fn Links.close_to(self, a: Int) -> List<Int> {
   indexes(0, @points.size).filter(b => @is_close(a, b))
 }
 
+fn Links.close_neighbors(self, a: Int, most: Int) -> Neighbors {
+  possible = @close_to(a).filter(b => @reaches(a, b)).sorted_by(b => @length(a, b))
+  Neighbors { possible, sure: possible.count(b => @is_surely_neighbor(a, b)), most }
+}
+
+// Whether two points have a line link, if the ties go their way.
+pub fn Links.is_across_lines(self, a: Int, b: Int) -> Bool {
+  @line_links.has((a, b)) or @line_links.has((b, a))
+}
+
+pub fn Links.has_linked_flank(self, a: Int) -> Bool { @line_links.any(link => link.0 == a) }
+
 // Whether a has a wide link to b.
 pub fn Links.is_wide(self, a: Int, b: Int) -> Bool {
   anchor = @anchor_of[a]
@@ -127,6 +143,7 @@ pub fn Links.is_wide(self, a: Int, b: Int) -> Bool {
 pub fn Links.may_join(self, a: Int, b: Int) -> Bool {
   a == b
     or @is_close(a, b)
+    or @is_across_lines(a, b)
     or @is_wide(a, b)
     or @is_wide(b, a)
     or @possible_surface_links.has((a, b))

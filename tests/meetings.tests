@@ -24,8 +24,13 @@ fn height(patch: Patch, point: Point) -> F64 {
 // and `excess` how much too far the link is from the line to count as a meeting.
 data Touch { site: Site, at: F64, length: F64, excess: F64 }
 
-// A member that may be on a rim.
-data Mark { at: F64, stride: F64, is_sure: Bool }
+// A member that may be on a rim. `linked` says how far along the line its line links lead.
+data Mark { at: F64, stride: F64, linked: List<F64>, is_sure: Bool }
+
+// Whether one of the member's line links spans a gap.
+fn Mark.spans(self, from: F64, to: F64) -> Bool {
+  @linked.any(end => min(@at, end) <= from and to <= max(@at, end))
+}
 
 // A gap that may be an opening.
 data Gap { from: F64, to: F64, stride: F64, is_sure: Bool }
@@ -45,7 +50,7 @@ pub fn expect_creases_at_meetings(found: Segmentation, cloud: Cloud, options: Op
       seam = Seam { a, b, direction: across / sine, sine, blur }
       spans =
         creases.map(crease => Span { from: seam.along(crease.start), to: seam.along(crease.end) })
-      sides = [touches_from(a, b, seam, cloud), touches_from(b, a, seam, cloud)]
+      sides = [touches_from(a, b, seam, cloud, options), touches_from(b, a, seam, cloud, options)]
       gaps = gaps_in(rim_of(a, sides[0], seam, cloud, options))
         + gaps_in(rim_of(b, sides[1], seam, cloud, options))
 
@@ -61,18 +66,50 @@ fn sites_of(patch: Patch, cloud: Cloud) -> Set<Site> {
 }
 
 // Returns the links that may count as a meeting.
-fn touches_from(own: Patch, other: Patch, seam: Seam, cloud: Cloud) -> List<Touch> {
-  theirs = sites_of(other, cloud)
-  links = sites_of(own, cloud).keys().flat_map(site => {
-    cloud.linked_to(site).filter(far => theirs.has(far)).map(far => {
+fn touches_from(
+  own: Patch,
+  other: Patch,
+  seam: Seam,
+  cloud: Cloud,
+  options: Options,
+) -> List<Touch> {
+  (ours, theirs) = (sites_of(own, cloud), sites_of(other, cloud))
+  var touches = List<Touch>()
+  for site in ours {
+    for place, far in cloud.linked_to(site) {
+      if not theirs.has(far) { continue }
       (one, two) = (cloud.positions[site], cloud.positions[far])
       length = (two - one).length()
-      excess = seam.distance_to((one + two) / 2.0) - length - seam.blur
-      Touch { site, at: seam.along(one), length, excess }
-    })
-  })
+      var excess = seam.distance_to((one + two) / 2.0) - length
+      if cloud.kind_of_link(site, place) is :line {
+        excess = max(excess, seam.distance_to(one) - 1.25 * reach_of(site, ours, cloud, options).0)
+        excess = max(excess, seam.distance_to(two) - 1.25 * reach_of(far, theirs, cloud, options).0)
+      }
 
-  links.filter(touch => touch.excess <= rounding)
+      touches.push(Touch { site, at: seam.along(one), length, excess: excess - seam.blur })
+    }
+  }
+
+  touches.filter(touch => touch.excess <= rounding)
+}
+
+// Returns a member's reach and its stride. `own` has its patch's sites.
+fn reach_of(site: Site, own: Set<Site>, cloud: Cloud, options: Options) -> (F64, F64) {
+  scale = (16.0 / F64(min(options.neighbor_count, 16))).sqrt()
+  var reach = 0.0, stride = 0.0, line_links = List<F64>()
+  for place, other in cloud.linked_to(site) {
+    if not own.has(other) { continue }
+    length = (cloud.positions[other] - cloud.positions[site]).length()
+    kind = cloud.kind_of_link(site, place)
+    if kind is :line {
+      if cloud.is_on_line[site] { line_links.push(length) }
+    } else {
+      excess = if kind is :wide { 3.0 * options.distance_tolerance } else { 0.0 }
+      (reach, stride) = (max(reach, length * scale), max(stride, length * scale - excess))
+    }
+  }
+
+  (max(reach, 1.8 * (line_links.min() else 0.0)), stride)
 }
 
 fn sure(touches: [Touch]) -> List<Touch> { touches.filter(touch => touch.excess < -rounding) }
@@ -89,21 +126,23 @@ fn rim_of(
   own = sites_of(patch, cloud)
   marks = own.keys().filter_map(site => {
     point = cloud.positions[site]
-    scale = (16.0 / F64(min(options.neighbor_count, 16))).sqrt()
-    var reach = 0.0, stride = 0.0
-    for place, other in cloud.linked_to(site) {
-      if not own.has(other) { continue }
-      length = (cloud.positions[other] - point).length() * scale
-      excess = if cloud.is_wide_link(site, place) { 3.0 * options.distance_tolerance } else { 0.0 }
-      (reach, stride) = (max(reach, length), max(stride, length - excess))
-    }
-
+    (reach, stride) = reach_of(site, own, cloud, options)
     if not is_on_rim(site, point, reach, touches, seam, rounding) { return none }
     is_sure = is_on_rim(site, point, reach, sure(touches), seam, -rounding)
-    some(Mark { at: seam.along(point), stride, is_sure })
+    linked = cloud.across_lines_from(site).filter(other => own.has(other)).filter_map(other => {
+      end = cloud.positions[other]
+      is_off = is_off_the_line(end, reach_of(other, own, cloud, options).0, seam, 0.0)
+      if is_off { some(seam.along(end)) } else { none }
+    })
+
+    some(Mark { at: seam.along(point), stride, linked, is_sure })
   })
 
   marks.sorted_by(mark => mark.at)
+}
+
+fn is_off_the_line(point: Point, reach: F64, seam: Seam, slack: F64) -> Bool {
+  seam.distance_to(point) + slack > min(seam.blur, reach / 4.0)
 }
 
 fn is_on_rim(
@@ -117,7 +156,7 @@ fn is_on_rim(
   (at, distance) = (seam.along(point), seam.distance_to(point))
   is_between =
     touches.any(touch => touch.at <= at + slack) and touches.any(touch => touch.at >= at - slack)
-  distance + slack > min(seam.blur, reach / 4.0)
+  is_off_the_line(point, reach, seam, slack)
     and (touches.any(touch => touch.site == site)
       or (is_between and distance <= 1.25 * reach + slack))
 }
@@ -132,12 +171,16 @@ fn gaps_in(rim: [Mark]) -> List<Gap> {
       if between.any(mark => mark.is_sure) { break }
       (width, stride) = (end.at - start.at, max(start.stride, end.stride))
       if width <= 2.5 * stride - rounding { continue }
+      if rim.any(mark => mark.is_sure and mark.spans(start.at - rounding, end.at + rounding)) {
+        continue
+      }
 
       level = rim.filter(mark => start.at - rounding <= mark.at <= end.at + rounding)
       is_sure = start.is_sure
         and end.is_sure
         and between.is_empty()
         and level.all(mark => width > 2.5 * mark.stride + rounding)
+        and not rim.any(mark => mark.spans(start.at + rounding, end.at - rounding))
       gaps.push(Gap { from: start.at, to: end.at, stride, is_sure })
     }
   }

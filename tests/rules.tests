@@ -9,7 +9,17 @@ import ./links { Links }
 import ./meetings { expect_creases_at_meetings }
 import ./scenes { cube, dust, east, grid, indexes, north, shaken, turned, up }
 
-type Shape = panel | fold | dome | cable | dust | copies | clumps | fine_panel | spotted_panel
+type Shape =
+  | panel
+  | fold
+  | dome
+  | cable
+  | dust
+  | copies
+  | clumps
+  | fine_panel
+  | spotted_panel
+  | lines
 
 // Returns a heap of shapes that cut through each other, which has no one right answer.
 fn jumble(edit rng: random.Rng, shapes: [Shape]) -> List<Point> {
@@ -21,6 +31,7 @@ fn jumble(edit rng: random.Rng, shapes: [Shape]) -> List<Point> {
       :fold => sheet + wing(rng.float() * 2.0)
       :dome => sheet.map(point => point + up * (point.length_squared() * 0.04))
       :cable => grid(Point.zero(), east, 15, north, 1)
+      :lines => grid(Point.zero(), east * 0.25, 14, north * F64(rng.between(1, 5)), 4)
       :clumps => grid(Point.zero(), east, 3, north, 3).repeat(7)
       :fine_panel => grid(Point.zero(), east * 0.1, 9, north * 0.1, 9)
       :spotted_panel => sheet + grid(dust(edit rng, 1, 1.0)[0], east * 0.03, 4, north * 0.03, 4)

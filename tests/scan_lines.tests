@@ -217,7 +217,7 @@ fn expect_creased_edge(seed: Int) {
   side = max(14.0 * scanner.apart, 0.4)
   angles = [0.0, pi / 2.0, pi * rng.float(), pi * rng.float()]
   floor = scanner.slanted_face(edit rng, side, angles[rng.below(3)])
-  spacing = scanner.step * between(edit rng, 1.0, 3.0)
+  spacing = max(scanner.step * between(edit rng, 0.3, 3.0), 0.002)
   wall = if rng.chance(0.6) {
     scanner.slanted_face(edit rng, side, angles[rng.below(4)])
   } else {
@@ -241,7 +241,9 @@ test "a face's lines have a crease with the wall that they come up to" (seed: u3
 fn expect_doorway_kept(seed: Int) {
   var rng = random.new(seed)
   scanner = any_scanner(edit rng)
-  unit = max(scanner.apart, 0.03)
+
+  // README.md's limits let a crease cross an opening that's under sixteen steps wide.
+  unit = max(max(scanner.apart, 4.0 * scanner.step), 0.03)
   (side, from, to) = (16.0 * unit, 6.0 * unit, between(edit rng, 10.0, 11.0) * unit)
   floor = scanner.slanted_face(edit rng, side, [0.0, pi / 2.0][rng.below(2)])
   wall = scanner.slanted_face(edit rng, side, [0.0, pi / 2.0][rng.below(2)])

@@ -1,0 +1,184 @@
+// The README's definition of a line link, worked out by brute force. A tie may go either way, so
+// this finds every link that's possible. With no ties, those are exactly the links.
+
+import ../geometry/fitting { Moments }
+import ../geometry/planes { Point }
+import ./scenes { indexes }
+
+// A length that's within this many steps of a limit may be on either side of it.
+const rounding = 1e-6
+
+// The points that one may have as neighbors with close links, nearest first. The first few are
+// sure, and there's room for `most`.
+pub data Neighbors { possible: List<Int>, sure: Int, most: Int }
+
+data Run { members: List<Int>, mean: Point, direction: Point, step: F64 }
+
+// A run that a point may have, and the first and second flanks that may go with it.
+data View { run: Run, firsts: List<Int>, seconds: List<Int>, has_tie: Bool }
+
+// A point that may be among some, or surely is.
+data Candidate { index: Int, is_sure: Bool }
+
+// A point has several views or means only if there's a tie.
+type Scan { points: [Point], views: List<List<View>>, means: List<List<Point>> }
+
+// Returns each point and flank that may be linked.
+pub fn possible_line_links(
+  points: [Point],
+  neighbors: [Neighbors],
+  tolerance: F64,
+) -> Set<(Int, Int)> {
+  var scan = Scan { points, views: [], means: [] }
+  for a, own in neighbors {
+    runs = possible_runs(points, a, own, tolerance)
+    scan.views.push(runs.filter_map(run => run).map(run => view_from(points, a, run)))
+    scan.means.push(runs.map(run => run?.mean else points[a]))
+  }
+
+  var links = Set<(Int, Int)>()
+  for a, views in scan.views {
+    for view in views {
+      for b in view.firsts {
+        if scan.may_link(a, view, b, is_first: true) { links.add((a, b)) }
+      }
+
+      for b in view.seconds {
+        if scan.may_link(a, view, b, is_first: false) { links.add((a, b)) }
+      }
+    }
+  }
+
+  links
+}
+
+fn possible_runs(points: [Point], a: Int, neighbors: Neighbors, tolerance: F64) -> List<Run?> {
+  Neighbors { possible, sure, most } = neighbors
+  if min(possible.size, most) < 6 { return [none] }
+
+  all = runs_among(points, a, neighbors, tolerance)
+  if not all.has(none) { return all }
+
+  length = (points[possible[5]] - points[a]).length_squared()
+  nearest = possible.filter(b => (points[b] - points[a]).length_squared() <= length)
+  nearer = nearest.count(b => (points[b] - points[a]).length_squared() < length)
+  six = Neighbors { possible: nearest, sure: if nearest.size == 6 { 6 } else { nearer }, most: 6 }
+  var runs = all.filter(run => run is not none) + runs_among(points, a, six, tolerance)
+  if sure < 6 { runs.push(none) }
+  runs
+}
+
+// Tries each choice among the tied neighbors. One that isn't in a row gives none.
+fn runs_among(points: [Point], a: Int, neighbors: Neighbors, tolerance: F64) -> List<Run?> {
+  Neighbors { possible, sure, most } = neighbors
+
+  // No choice helps if the sure ones are already too far from any line.
+  reach = (points[possible[possible.size - 1]] - points[a]).length()
+  if Moments.of(possible[..sure] + [a], b => points[b]).fit() is some(fit)
+      and F64(sure + 1) * fit.width.powi(2) > F64(most + 1) * (reach / 3.0).powi(2) {
+    return [none]
+  }
+
+  var choices: List<List<Int>> = [copy possible[..sure]]
+  for tied in possible[sure..] {
+    choices += choices.filter(chosen => chosen.size < most).map(chosen => chosen + [tied])
+  }
+
+  choices.map(chosen => if chosen.size < 6 {
+    none
+  } else {
+    run_of(points, chosen + [a], tolerance)
+  })
+}
+
+fn run_of(points: [Point], members: List<Int>, tolerance: F64) -> Run? {
+  moments = Moments.of(members, member => points[member])
+  fit = try moments.line_fit()
+  if fit.offset > tolerance and fit.offset > fit.length / 8.0 { return none }
+
+  places =
+    members.map(member => (points[member] - moments.mean).dot(fit.direction)).sorted_by(at => at)
+  step = (places[places.size - 1] - places[0]) / F64(members.size - 1)
+  Run { members, mean: moments.mean, direction: fit.direction, step }
+}
+
+// Returns an offset in steps, as it's seen along the line and turned by a right angle.
+fn Run.seen(self, offset: Point) -> Point { offset.cross(@direction) / @step }
+
+// Keeps the candidates whose margin isn't plainly negative.
+fn narrowed(candidates: [Candidate], margin: fn(Int) -> F64) -> List<Candidate> {
+  candidates
+    .filter(each => margin(each.index) >= -rounding)
+    .map(each => Candidate { ..each, is_sure: each.is_sure and margin(each.index) > rounding })
+}
+
+fn possibly_nearest(points: [Point], a: Int, candidates: [Candidate]) -> List<Int> {
+  lengths = candidates.map(each => (points[each.index] - points[a]).length_squared())
+  var least = F64.infinity()
+  for i, each in candidates {
+    if each.is_sure { least = min(least, lengths[i]) }
+  }
+
+  indexes(0, candidates.size).filter(i => lengths[i] <= least).map(i => candidates[i].index)
+}
+
+fn view_from(points: [Point], a: Int, run: Run) -> View {
+  others = indexes(0, points.size).filter(b => not run.members.has(b))
+  level = narrowed(others.map(index => Candidate { index, is_sure: true }), b => {
+    offset = (points[b] - points[a]) / run.step
+    min(2.0 - offset.dot(run.direction).abs(), 45.0 - offset.length())
+  })
+
+  all_nearest = possibly_nearest(points, a, level)
+  var view = View { run, firsts: [], seconds: [], has_tie: all_nearest.size > 1 }
+  for nearest in all_nearest {
+    for sign in [1.0, -1.0] {
+      toward = run.seen(points[nearest] - points[a]) * sign
+      side = narrowed(level, b => run.seen(points[b] - points[a]).dot(toward))
+      firsts = possibly_nearest(points, a, side)
+      if firsts.size > 1 or side.any(each => not each.is_sure) { view.has_tie = true }
+      for first in firsts {
+        view.firsts.push_unique(first)
+        apart = narrowed(side, b => run.seen(points[b] - points[first]).length() - 1.0)
+        view.seconds += possibly_nearest(points, a, apart)
+      }
+    }
+  }
+
+  view
+}
+
+fn Scan.may_link(self, a: Int, view: View, b: Int, is_first: Bool) -> Bool {
+  ours = @spaces_beside(view, b)
+  var theirs = @views[b].flat_map(each => @spaces_beside(each, a))
+  if @views[b].size < @means[b].size { theirs.push(none) }
+
+  limits = ours.flat_map(one => theirs.filter_map(other => {
+    spaces = [one, other].filter_map(space => space)
+    some(if is_first { 2.25 * (try spaces.max()) } else { 1.5 * (try spaces.min()) })
+  }))
+
+  @means[b].any(mean => {
+    width = view.run.seen(mean - view.run.mean).length()
+    limits.any(limit => width <= limit / view.run.step + rounding)
+  })
+}
+
+// Returns how far a line may be from the next, on the side that's away from a point. That has none
+// if there may be no such line.
+fn Scan.spaces_beside(self, view: View, away_from: Int) -> List<F64?> {
+  own = view.run
+  var spaces = List<F64?>()
+  for first in view.firsts {
+    for next in @views[first].map(theirs => theirs.run) {
+      way = own.seen(next.mean - own.mean)
+      is_away = @means[away_from].any(mean => own.seen(mean - own.mean).dot(way) < rounding)
+      is_parallel = own.direction.cross(next.direction).length() <= 0.5 + rounding
+      if is_away and is_parallel { spaces.push(way.length() * own.step) }
+    }
+  }
+
+  has_tie = view.has_tie or (view.firsts + [away_from]).any(b => @means[b].size > 1)
+  if has_tie or spaces.is_empty() { spaces.push(none) }
+  spaces
+}
