@@ -35,7 +35,30 @@ pub fn refined(cloud: Cloud, tolerance: Tolerance, min_size: Int, grown: Regions
     }
   }
 
+  follow_lines(cloud, tolerance, edit regions)
   regions
+}
+
+// In a corner of a face, a scan line goes on beyond the ones beside it, and has no surface there.
+// Its region follows it for as long as it stays near the plane.
+fn follow_lines(cloud: Cloud, tolerance: Tolerance, edit regions: Regions) {
+  var is_reached = copy cloud.is_on_line, pending = List<Site>()
+  for site, is_start in is_reached {
+    if is_start { pending.push(Site(site)) }
+  }
+
+  while pending.pop() is some(site) {
+    label = regions.labels[site] else continue
+    for other in cloud.linked_to(site) {
+      is_taken = regions.labels[other] is none
+        and tolerance.is_near(regions.planes[label], cloud.positions[other])
+      if is_taken { regions.labels[other] = label }
+      if cloud.surfaces[other] is none and (is_taken or not is_reached[other]) {
+        is_reached[other] = true
+        pending.push(other)
+      }
+    }
+  }
 }
 
 // Gives each site to the best region that reaches it, and returns whether any site moved. The
