@@ -10,6 +10,7 @@ import ./folds
 import ./merging
 import ./plain_faces
 import ./regions { Label, Regions, Tolerance, is_flat_when_thinned, moments_of }
+import ./strips
 
 // Planes and borders each improve the other. Flat faces need two or three rounds, but the borders
 // on a curved or very noisy surface can drift for hundreds, and get no better.
@@ -176,6 +177,7 @@ fn dissolve_weak_regions(cloud: Cloud, tolerance: Tolerance, min_size: Int, edit
       and not is_redundant(cloud, tolerance, regions, sheet_sizes, members[label])
   })
 
+  strips.hand_over(cloud, tolerance, members, sheet_sizes, edit regions)
   for edit label in regions.labels {
     if label is some(own) and not is_strong[own] { label = none }
   }

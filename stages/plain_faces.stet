@@ -102,7 +102,8 @@ fn runs_between_faces(
 }
 
 // Drops the wide links that would cross a gap between two plain faces that face the same way.
-// Otherwise one rough spot on the rim of either would join them.
+// Otherwise one rough spot on the rim of either would join them. The same goes for a gap between a
+// lone line and a plain face of scan lines, which line links would have crossed if it were narrow.
 pub fn keep_gaps(cloud: Cloud, faces: Regions, edit neighborhoods: [WideNeighbors]) {
   face_of = nearest_faces(cloud, faces)
   var joined = UnionFind.new()
@@ -117,12 +118,25 @@ pub fn keep_gaps(cloud: Cloud, faces: Regions, edit neighborhoods: [WideNeighbor
   }
 
   for edit each in neighborhoods {
-    own = face_of[each.anchor] else continue
+    own = face_of[each.anchor] else {
+      // Any site on a line that has no line links is without a surface.
+      if cloud.linked_to(each.anchor).any(other => cloud.surfaces[other] is none) {
+        each.others.retain(other => face_of[other] is none or not is_by_scan_line(cloud, other))
+      }
+
+      continue
+    }
+
     each.others.retain(other => {
       theirs = face_of[other] else return true
       joined.find(theirs) == joined.find(own) or not faces.face_the_same_way(own, theirs)
     })
   }
+}
+
+// This goes by a site's links, since the last one on a line has no run.
+fn is_by_scan_line(cloud: Cloud, site: Site) -> Bool {
+  cloud.linked_to(site).any(other => cloud.is_on_line[other])
 }
 
 // Returns the face that's the fewest links from each site, if any can be reached.

@@ -73,23 +73,35 @@ pub fn line_sites(tree: Tree, nearest: Nearest, distance_tolerance: F64) -> List
 }
 
 fn run_at(positions: [Point], site: Site, neighbors: [Site], distance_tolerance: F64) -> Run? {
-  if neighbors.size < short_run { return none }
+  run_with(positions, site, neighbors, distance_tolerance)
+    else run_with(positions, site, neighbors.first_items(short_run), distance_tolerance)
+}
 
-  for size in [neighbors.size, short_run] {
-    moments = clouds.moments_around(positions, site, neighbors[..size])
-    fit = moments.line_fit() else continue
-    if fit.offset > max(distance_tolerance, fit.length / least_length_in_offsets) { continue }
+// Whether a site and some others are enough to make a run, and are in a row.
+pub fn are_in_a_row(
+  positions: [Point],
+  site: Site,
+  others: [Site],
+  distance_tolerance: F64,
+) -> Bool {
+  run_with(positions, site, others, distance_tolerance) is not none
+}
 
-    var low = 0.0, high = 0.0
-    for other in neighbors[..size] {
-      along = (positions[other] - positions[site]).dot(fit.direction)
-      (low, high) = (min(low, along), max(high, along))
-    }
+fn run_with(positions: [Point], site: Site, others: [Site], distance_tolerance: F64) -> Run? {
+  if others.size < short_run { return none }
 
-    return Run { site, size, direction: fit.direction, step: (high - low) / F64(size), moments }
+  moments = clouds.moments_around(positions, site, others)
+  fit = try moments.line_fit()
+  if fit.offset > max(distance_tolerance, fit.length / least_length_in_offsets) { return none }
+
+  var low = 0.0, high = 0.0
+  for other in others {
+    along = (positions[other] - positions[site]).dot(fit.direction)
+    (low, high) = (min(low, along), max(high, along))
   }
 
-  none
+  step = (high - low) / F64(others.size)
+  Run { site, size: others.size, direction: fit.direction, step, moments }
 }
 
 // Returns an offset as it's seen along the line.

@@ -171,10 +171,19 @@ fn expect_cable_left_over(seed: Int) {
   length = 200.0 * scanner.step
   places = scanner.level_face(edit rng, 9, length)
   face = scanner.measured(edit rng, places)
+
+  // README.md's limits let wide links reach a cable whose noise is about as large as its step.
+  // And a close link between the ends of two lines can be twelve steps long.
+  least_gap = if scanner.step < 2.0 * scanner.noise.z {
+    0.18
+  } else {
+    max(0.06, 13.0 * scanner.step)
+  }
+
   shift = match rng.below(3) {
-    0 => north * -max(scanner.apart * between(edit rng, 2.5, 6.0), 0.06)
+    0 => north * -max(scanner.apart * between(edit rng, 2.5, 6.0), least_gap)
     1 => north * (scanner.apart * between(edit rng, 3.0, 5.0))
-      + up * (0.03 + scanner.apart * rng.float())
+      + up * (max(0.03, 2.0 * scanner.step) + scanner.apart * rng.float())
     else => up * (1000.0 * length)
   }
 

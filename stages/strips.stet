@@ -1,0 +1,99 @@
+// Clears away the narrow regions that scan lines make by accident.
+//
+// Any two parallel lines are in a plane. So a cable and the scan line below it can make a region
+// that's as flat as any face.
+
+import parallel
+import ./clouds { Cloud, Site }
+import ./regions { Label, Regions, Tolerance, moments_of }
+import ./scan_lines
+
+// This many of a strip's sites are enough to tell a line from a face.
+const sample_size = 100
+
+// A site of a strip, and the nearest of the faces beside the strip that it fits, if any.
+data Share { site: Site, face: Label? }
+
+// Gives each false strip's sites to the faces beside it, or else frees them. `sheet_sizes` is 0 for
+// a region that isn't a sheet.
+pub fn hand_over(
+  cloud: Cloud,
+  tolerance: Tolerance,
+  members: [List<Site>],
+  sheet_sizes: [Int],
+  edit regions: Regions,
+) {
+  shares =
+    parallel.map(members, sites => shares_if_false(cloud, tolerance, regions, sheet_sizes, sites))
+  for share in shares.flatten() { regions.labels[share.site] = share.face }
+}
+
+// Returns nothing unless a region is a false strip.
+fn shares_if_false(
+  cloud: Cloud,
+  tolerance: Tolerance,
+  regions: Regions,
+  sheet_sizes: [Int],
+  sites: [Site],
+) -> List<Share> {
+  fit = moments_of(cloud, sites).fit() else return []
+  if fit.length < 2.0 * fit.width { return [] }
+
+  faces = larger_faces_beside(cloud, regions, sheet_sizes, sites)
+  if faces.is_empty() { return [] }
+
+  shares = sites.map(site => {
+    position = cloud.positions[site]
+    face = faces.min_by(label => regions.planes[label].distance_to(position))
+    fits = face is some(label) and tolerance.is_near(regions.planes[label], position)
+    Share { site, face: if fits { face } else { none } }
+  })
+
+  if is_cable(cloud, tolerance, regions, faces, shares) { shares } else { [] }
+}
+
+fn larger_faces_beside(
+  cloud: Cloud,
+  regions: Regions,
+  sheet_sizes: [Int],
+  sites: [Site],
+) -> List<Label> {
+  var faces = List<Label>()
+  for site in sites {
+    for other in cloud.linked_to(site) {
+      if regions.labels[other] is some(label) and sheet_sizes[label] > sites.size {
+        faces.push_unique(label)
+      }
+    }
+  }
+
+  faces
+}
+
+// Whether a strip stands on one face, which it may have cut in two, and is only a line apart from
+// that. A line between two faces may be all that's measured of a bevel or a riser.
+fn is_cable(
+  cloud: Cloud,
+  tolerance: Tolerance,
+  regions: Regions,
+  faces: [Label],
+  shares: [Share],
+) -> Bool {
+  ground = regions.planes[faces[0]]
+  if not faces.all(label => tolerance.is_near(ground, regions.planes[label].origin)) {
+    return false
+  }
+
+  rest = shares.filter(share => share.face is none)
+  sample = rest.chunks(rest.size / sample_size + 1).map(chunk => chunk[0].site)
+  on_a_line = sample.count(site => {
+    around = cloud.linked_to(site).filter(other => {
+      regions.labels[other] == regions.labels[site]
+        and not tolerance.is_near(ground, cloud.positions[other])
+    })
+
+    scan_lines.are_in_a_row(cloud.positions, site, around, tolerance.distance)
+  })
+
+  2 * on_a_line > sample.size
+}
