@@ -92,7 +92,9 @@ fn is_cable(
         and not tolerance.is_near(ground, cloud.positions[other])
     })
 
-    scan_lines.are_in_a_row(cloud.positions, site, around, tolerance.distance)
+    // If lines are far apart, a short run and its flanks can be in a row across them.
+    not cloud.across_lines_from(site).any(other => around.has(other))
+      and scan_lines.are_in_a_row(cloud.positions, site, around, tolerance.distance)
   })
 
   2 * on_a_line > sample.size
