@@ -175,6 +175,7 @@ internal fn draft(points: [Point], options: Options) -> Draft {
   tolerance = Tolerance(options.distance_tolerance, options.angle_tolerance_degrees)
   var cloud = Cloud(points, options.neighbor_count, options.distance_tolerance)
   var grown = growing.grow_regions(cloud, tolerance)
+  growing.grow_pairs_of_lines(edit cloud, tolerance, edit grown)
   crowds.regrow(edit cloud, tolerance, options.neighbor_count, options.min_patch_size, edit grown)
   regions = borders.refined(cloud, tolerance, options.min_patch_size, grown)
   Draft { cloud, regions }

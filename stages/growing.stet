@@ -2,7 +2,7 @@
 
 import parallel
 import ../geometry/planes { Plane }
-import ./clouds { Cloud, Site }
+import ./clouds { Cloud, Site, Surface }
 import ./regions { Label, Regions, Tolerance, moments_of }
 
 // Returns regions of any size. Small ones keep their sites, so that each isn't grown over again
@@ -20,6 +20,24 @@ pub fn grow_free_sites(cloud: Cloud, tolerance: Tolerance, edit regions: Regions
     plane = grow(cloud, tolerance, seed.site, Label(regions.planes.size), edit regions.labels)
     regions.planes.push(plane)
   }
+}
+
+// Grows the faces that have only two scan lines, as a bevel may. Neither line has a flank in its
+// plane on both sides, so they have no surface until the faces around them have taken the rest.
+pub fn grow_pairs_of_lines(edit cloud: Cloud, tolerance: Tolerance, edit regions: Regions) {
+  var has_pairs = false
+  for site in 0..cloud.size() {
+    if not cloud.is_on_line[site] or regions.labels[site] is not none { continue }
+    flank = cloud.across_lines_from(site).first_where(other => regions.labels[other] is none)
+      else continue
+    free = (cloud.linked_to(site) + cloud.linked_to(flank)).filter(
+      other => regions.labels[other] is none
+    )
+    cloud.set_surface(site, moments_of(cloud, free).fit().map(fit => Surface.of(fit)))
+    has_pairs = true
+  }
+
+  if has_pairs { grow_free_sites(cloud, tolerance, edit regions) }
 }
 
 // Roughness is thickness over width, so that a neighborhood that's nearly a line isn't called flat.
@@ -79,7 +97,12 @@ fn grow(
     }
 
     // Until the core outgrows the seed's neighborhood, the seed's normal is the better estimate.
-    if core.size > neighborhood and moments_of(cloud, core).fit() is some(fit) { plane = fit.plane }
+    // That's for good in a face of three scan lines, since only the middle one is in its core.
+    if core.size > neighborhood
+        and moments_of(cloud, core).fit() is some(fit)
+        and not (cloud.is_on_line[seed] and 2.0 * fit.width < surface.width) {
+      plane = fit.plane
+    }
 
     if members.size - size_before <= size_before / 16 { break }
   }

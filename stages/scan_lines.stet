@@ -34,6 +34,10 @@ const max_flank_in_steps = 20.0 * max_link_in_spaces
 // A space only counts if the lines on its two sides are within 30 degrees.
 const max_parallel_sine = 0.5
 
+// How far a flank's line may be from a run's plane. Any more, and a region that grew from the run
+// might not take that line's points.
+const max_bend_in_tolerances = 0.5
+
 // `size` says how many of the site's neighbors are in the run. The moments include the site.
 data Run { site: Site, size: Int, direction: Point, step: F64, moments: Moments }
 
@@ -207,6 +211,9 @@ fn Lines.fit_across(self, run: Run, flanks: [Site], distance_tolerance: F64) -> 
 
   fit = try moments.fit()
   plane = Plane { origin: run.moments.mean, normal: fit.plane.normal }
-  is_flat = flanks.all(flank => plane.distance_to(@positions[flank]) <= distance_tolerance)
+  is_flat = flanks.all(flank => {
+    plane.distance_to(@moments_at(flank).mean) <= max_bend_in_tolerances * distance_tolerance
+  })
+
   if is_flat { fit } else { none }
 }

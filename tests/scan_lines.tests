@@ -328,7 +328,9 @@ fn expect_real_bevel(seed: Int) {
   drawn = any_scanner(edit rng)
   scale = max(1.0, 0.04 / drawn.apart)
   scanner = Scanner { ..drawn, step: drawn.step * scale, apart: drawn.apart * scale }
-  count = rng.between(2, 5)
+
+  // Two lines that are under five steps apart are too narrow a face for README.md's limits.
+  count = max(rng.between(2, 5), if scanner.apart < 5.0 * scanner.step { 3 } else { 2 })
   leg = F64(count) * scanner.apart / 2.0.sqrt()
   floor = scanner.face_from(edit rng, leg + scanner.apart * between(edit rng, 0.1, 0.9), 8)
   wall = scanner.face_from(edit rng, leg + scanner.apart * between(edit rng, 0.1, 0.9), 8)
