@@ -1,7 +1,7 @@
 // Clears away the narrow regions that scan lines make by accident.
 //
-// Any two parallel lines are in a plane. So a cable and the scan line below it can make a region
-// that's as flat as any face.
+// Any two parallel lines are in a plane. So the last lines on the two sides of an edge can make a
+// region that's as flat as any face, and so can a cable and the scan line below it.
 
 import parallel
 import ./clouds { Cloud, Site }
@@ -49,7 +49,9 @@ fn shares_if_false(
     Share { site, face: if fits { face } else { none } }
   })
 
-  if is_cable(cloud, tolerance, regions, faces, shares) { shares } else { [] }
+  is_false = is_false_bevel(tolerance, regions, faces, shares)
+    or is_cable(cloud, tolerance, regions, faces, shares)
+  if is_false { shares } else { [] }
 }
 
 fn larger_faces_beside(
@@ -68,6 +70,16 @@ fn larger_faces_beside(
   }
 
   faces
+}
+
+// Whether three quarters of a strip fit two faces that meet at an angle. Each has to have its part,
+// or a wide tolerance would give a clean part's narrow side to its top.
+fn is_false_bevel(tolerance: Tolerance, regions: Regions, faces: [Label], shares: [Share]) -> Bool {
+  counts = faces.map(label => (shares.count(share => share.face == label), label))
+  [(most, a), (next, b), ..] = counts.sorted().reversed() else return false
+  4 * (most + next) >= 3 * shares.size
+    and 4 * next >= shares.size
+    and not tolerance.agree(regions.planes[a].normal, regions.planes[b].normal)
 }
 
 // Whether a strip stands on one face, which it may have cut in two, and is only a line apart from

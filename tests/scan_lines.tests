@@ -322,6 +322,25 @@ test "an edge that lines run along has one crease, and no patch of its own" (see
   expect_sharp_edge(seed)
 }
 
+// These lines are too noisy to have many line links, and the last two are nearly on the edge.
+fn expect_noisy_edge(seed: Int) {
+  var rng = random.new(seed)
+  scanner = Scanner { step: 0.001, apart: between(edit rng, 0.012, 0.02), noise: up * 0.002 }
+  floor = scanner.face_from(edit rng, between(edit rng, 0.002, 0.01), 8)
+  wall = scanner.face_from(edit rng, between(edit rng, 0.002, 0.01), 8)
+  found = flatpatches.segment(floor + upright(wall), options)
+  expect found.patches.size == 2 and found.creases.size == 1
+  expect 100 * found.leftovers.size <= floor.size + wall.size
+}
+
+test "a strip that fits two faces goes to them, though few of its points are linked there" (
+  seed: u32,
+) {
+  expect_noisy_edge(seed)
+}
+
+test "such a strip is neither kept nor left over" { expect_noisy_edge(each(15, 456, 717)) }
+
 // The bevel has two lines or more. They're half a space from its sides, and well off both faces.
 fn expect_real_bevel(seed: Int) {
   var rng = random.new(seed)
