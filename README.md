@@ -85,16 +85,18 @@ the gap between them is no more than 2.25 times the space between the lines on o
    Points are *in a row* if their root mean square distance from their least-squares line is at most an
    eighth of their standard deviation along it, or at most both a third of that and the tolerance. The
    run's **step** is its extent along that line, over the number of those neighbors.
-2. The points *level* with a point are those outside its run that are within 45 steps of it, and within
+2. A point has no flanks if two of its other closely linked neighbors are each over a step from it and
+   over a right angle apart, seen along the line. It's already linked on both sides.
+3. The points *level* with a point are those outside its run that are within 45 steps of it, and within
    two steps along its line. Seen along the line, those that are less than a right angle from the nearest
    one are on one side, and the rest are on the other. On each side, the nearest is the **first flank.**
    The **second flank** is the nearest that's more than a step from the first, seen along the line.
-3. The *way* from a point to another goes from the mean of its run to the mean of the other's run, or
+4. The *way* from a point to another goes from the mean of its run to the mean of the other's run, or
    to the other itself if it has no run. It's seen along the first point's line.
-4. The **space** at one end of a link is the length of the way from that end to its first flank, if
+5. The **space** at one end of a link is the length of the way from that end to its first flank, if
    that's more than a right angle from the way to the other end. The flank has to have a run whose line
    is within 30 degrees of the end's own. If both first flanks qualify, it's the longer way.
-5. A point is linked to a first flank if the way there is at most 2.25 times the space at either end.
+6. A point is linked to a first flank if the way there is at most 2.25 times the space at either end.
    It's linked to a second flank if one end has a space, and the way is at most 1.5 times each space.
 
 ## Creases
@@ -106,7 +108,8 @@ an even grid, that's about three times the distance between points. If `neighbor
 reach is multiplied by √(16 / `neighbor_count`). Its **stride** is the same, except that a wide link then
 counts for three tolerances less. If it's linked to a flank of its own, its reach is at least 1.8 times
 its shortest line link within the patch. A patch's **rim** is its members that are within 1.25 reaches of
-the line or are linked across it, apart from those right on the line. A line link only counts as across
+the line or are linked across it, apart from those right on the line. The members that those have line links
+to are on it instead. A line link only counts as across
 if both of its ends are that near.
 
 **A gap in a rim is an opening if it's over 2.5 times the stride of the member on each side of it,** and

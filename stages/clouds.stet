@@ -25,7 +25,7 @@ const crowded_spacing_in_tolerances = 3.0
 pub const anchor_radius_in_tolerances = 1.5
 
 // How many sites a core takes at a time.
-pub const batch_size = 1024
+const batch_size = 1024
 
 // Links take most of the memory, so they're stored as narrow numbers.
 pub type Site = u32

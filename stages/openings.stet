@@ -88,16 +88,17 @@ pub fn Rims.openings(
   line: Line,
   blur: F64,
 ) -> List<Opening> {
-  var rim = List<(F64, F64)>(), spans = List<(F64, F64)>()
-  for site in @sites_along(cloud, patch, touching, line) {
-    if @is_on(line, blur, cloud, site) { continue }
+  // The next scan line stands in for one that's on the line.
+  sites = @sites_along(cloud, patch, touching, line).flat_map(site => {
+    if @is_on(line, blur, cloud, site) { @flanks_off(line, blur, cloud, site) } else { [site] }
+  })
 
+  var rim = List<(F64, F64)>(), spans = List<(F64, F64)>()
+  for site in sites {
     at = line.position_of(cloud.positions[site])
     rim.push((at, @reaches[site].stride))
-    for other in cloud.across_lines_from(site) {
-      if @labels[other] == patch and not @is_on(line, blur, cloud, other) {
-        spans.push(range_of([at, line.position_of(cloud.positions[other])]))
-      }
+    for other in @flanks_off(line, blur, cloud, site) {
+      spans.push(range_of([at, line.position_of(cloud.positions[other])]))
     }
   }
 
@@ -125,6 +126,12 @@ pub fn Rims.openings(
 fn Rims.is_on(self, line: Line, blur: F64, cloud: Cloud, site: Site) -> Bool {
   line.distance_to(cloud.positions[site])
     <= min(blur, max_on_line_in_reaches * @reaches[site].whole)
+}
+
+// Returns the sites of its own patch that a site has line links to, apart from any on the line.
+fn Rims.flanks_off(self, line: Line, blur: F64, cloud: Cloud, site: Site) -> List<Site> {
+  cloud.across_lines_from(site)
+    .filter(other => @labels[other] == @labels[site] and not @is_on(line, blur, cloud, other))
 }
 
 // Returns the touching sites, and those among and between them that are near the line. Some may be

@@ -8,7 +8,7 @@ import parallel
 import ../geometry/fitting { Fit, Moments }
 import ../geometry/kd_tree { Slab, Tree }
 import ../geometry/planes { Plane, Point }
-import ./clouds { Nearest, Site, Surface, batch_size }
+import ./clouds { Nearest, Site, Surface }
 
 // Fewer neighbors than this would often be in a row by chance.
 const short_run = 6
@@ -44,36 +44,50 @@ data Run { site: Site, size: Int, direction: Point, step: F64, moments: Moments 
 // The flanks on one side. The second is there so that a cable can't hide the next line.
 data Side { first: Site? = none, second: Site? = none }
 
-// The runs in order of their sites, and the two sides of each.
-type Lines { positions: [Point], runs: List<Run>, sides: List<[Side; 2]> }
+data Outlook { run: Run, sides: [Side; 2] }
+
+// `index_of` says where each site's outlook is, if it looks for flanks. In most clouds, few do.
+type Lines {
+  positions: [Point],
+  nearest: read Nearest,
+  distance_tolerance: F64,
+  index_of: List<u32?>,
+  outlooks: List<Outlook>,
+}
 
 // A site on a line, the flanks that it's linked to, and the surface that those show.
 pub data LineSite { site: Site, flanks: List<Site>, surface: Surface? }
 
-// Returns, in order, the sites that have line links, and those whose neighbors are all in their
-// run, and so can only show how the noise fell.
+// Returns the sites that have line links, and those whose neighbors are all on their own line, and
+// so only show how the noise fell.
 pub fn line_sites(tree: Tree, nearest: Nearest, distance_tolerance: F64) -> List<LineSite> {
-  size = tree.points.size
-  batches = parallel.filled_by(size.ceil_div(batch_size), batch => {
-    var found = List<Run>()
-    for site in batch * batch_size..min((batch + 1) * batch_size, size) {
-      run = run_at(tree.points, Site(site), nearest.of(site), distance_tolerance) else continue
-      found.push(run)
-    }
-
-    found
+  looks = parallel.filled_by(tree.points.size, site => {
+    neighbors = nearest.of(site)
+    run_at(tree.points, Site(site), neighbors, distance_tolerance) is some(run)
+      and not run.is_hemmed_in(tree.points, neighbors[run.size..])
   })
 
-  runs = batches.flatten()
-  sides = parallel.map(runs, run => sides_of(tree, run, nearest.of(run.site)[..run.size]))
-  lines = Lines { positions: tree.points, runs, sides }
-  var sites =
-    parallel.filled_by(lines.runs.size, index => lines.line_site(index, distance_tolerance))
-  sites.retain(
+  var sites = List<Site>(), index_of = List<u32?>.filled(looks.size, none)
+  for site, does_look in looks {
+    if not does_look { continue }
+    index_of[site] = u32(sites.size)
+    sites.push(Site(site))
+  }
+
+  // Finding the runs again takes less memory than gathering them above.
+  outlooks = parallel.map(sites, site => {
+    neighbors = nearest.of(site)
+    run = run_at(tree.points, site, neighbors, distance_tolerance) else panic("it had a run")
+    Outlook { run, sides: sides_of(tree, run, neighbors[..run.size]) }
+  })
+
+  lines = Lines { positions: tree.points, nearest, distance_tolerance, index_of, outlooks }
+  var found = parallel.map(lines.outlooks, outlook => lines.line_site(outlook))
+  found.retain(
     each => not each.flanks.is_empty()
       or lines.run_of(each.site)?.size == nearest.of(each.site).size
   )
-  sites
+  found
 }
 
 fn run_at(positions: [Point], site: Site, neighbors: [Site], distance_tolerance: F64) -> Run? {
@@ -111,6 +125,14 @@ fn run_with(positions: [Point], site: Site, others: [Site], distance_tolerance: 
 // Returns an offset as it's seen along the line.
 fn Run.across(self, offset: Point) -> Point { offset - @direction * offset.dot(@direction) }
 
+// Whether a site's other neighbors are on both sides of its line, so that it needs no more links.
+fn Run.is_hemmed_in(self, positions: [Point], others: [Site]) -> Bool {
+  ways = others
+    .map(other => @across(positions[other] - positions[@site]))
+    .filter(way => way.length() > @step)
+  ways.any(way => ways.any(other => way.dot(other) < 0.0))
+}
+
 // A site that's level with another, and its offset from that one.
 data Candidate { site: Site, offset: Point }
 
@@ -123,28 +145,39 @@ fn sides_of(tree: Tree, run: Run, members: [Site]) -> [Side; 2] {
     depth: max_lead_in_steps * run.step,
   }
 
-  level = tree.find_in(slab)
-    .filter(other => other != run.site and not members.has(Site(other)))
-    .map(other => Candidate { site: Site(other), offset: tree.points[other] - center })
+  level = tree.find_in(slab).filter_map(other => {
+    if other == run.site or members.has(Site(other)) { return none }
+    some(Candidate { site: Site(other), offset: tree.points[other] - center })
+  })
+
   toward = run.across(nearest_of(level, _ => true)?.offset else Point.zero())
   arrays.map([true, false], is_toward => {
-    beside = level.filter(each => (each.offset.dot(toward) > 0.0) == is_toward)
-    first = nearest_of(beside, _ => true) else return Side {}
-    second = nearest_of(beside, each => run.across(each.offset - first.offset).length() > run.step)
+    first = nearest_of(level, offset => (offset.dot(toward) > 0.0) == is_toward) else return Side {}
+    second = nearest_of(level, offset => {
+      (offset.dot(toward) > 0.0) == is_toward
+        and run.across(offset - first.offset).length_squared() > run.step * run.step
+    })
+
     Side { first: first.site, second: second?.site }
   })
 }
 
-fn nearest_of(candidates: [Candidate], is_wanted: fn(Candidate) -> Bool) -> Candidate? {
-  candidates.filter(is_wanted).min_by(each => each.offset.length_squared())
+fn nearest_of(candidates: [Candidate], is_wanted: fn(Point) -> Bool) -> Candidate? {
+  var nearest: Candidate? = none, least = F64.infinity()
+  for each in candidates {
+    if each.offset.length_squared() < least and is_wanted(each.offset) {
+      (nearest, least) = (each, each.offset.length_squared())
+    }
+  }
+
+  nearest
 }
 
-fn Lines.index_of(self, site: Site) -> Int? {
-  index = @runs.partition_point(run => run.site < site)
-  if @runs.get(index)?.site == site { index } else { none }
+// The run of a site that's hemmed in is seldom needed, so it isn't kept.
+fn Lines.run_of(self, site: Site) -> Run? {
+  if @index_of[site] is some(index) { return @outlooks[index].run }
+  run_at(@positions, site, @nearest.of(site), @distance_tolerance)
 }
-
-fn Lines.run_of(self, site: Site) -> Run? { @runs[try @index_of(site)] }
 
 // Returns the moments of a site's run, or else of the site alone.
 fn Lines.moments_at(self, site: Site) -> Moments {
@@ -153,67 +186,57 @@ fn Lines.moments_at(self, site: Site) -> Moments {
 
 // Returns the way from a line to a site. It goes by the means of runs, or noise would now and then
 // narrow a gap and widen the space beside it.
-fn Lines.way_to(self, run: Run, other: Site) -> Point {
-  run.across(@moments_at(other).mean - run.moments.mean)
-}
+fn Run.way_to(self, other: Moments) -> Point { @across(other.mean - @moments.mean) }
 
 // Returns how far it is from a site's line to the next, on the side that's away from another site.
-fn Lines.space_behind(self, site: Site, other: Site) -> F64? {
-  index = try @index_of(site)
-  run = @runs[index]
-  ahead = @way_to(run, other)
-  spaces = @sides[index].filter_map(side => {
-    next = try @run_of(try side.first)
-    way = @way_to(run, next.site)
+fn Lines.space_behind(self, site: Site, other: Moments) -> F64? {
+  Outlook { run, sides } = @outlooks[try @index_of[site]]
+  var space: F64? = none
+  for side in sides {
+    next = @run_of(side.first else continue) else continue
+    way = run.way_to(next.moments)
     is_parallel = next.direction.cross(run.direction).length() <= max_parallel_sine
-    if is_parallel and way.dot(ahead) < 0.0 { some(way.length()) } else { none }
-  })
-
-  spaces.max()
-}
-
-// Returns how wide a link would be, and the spaces beside its two ends.
-fn Lines.gap_to(self, run: Run, flank: Site) -> (F64, List<F64>) {
-  spaces = [@space_behind(run.site, flank), @space_behind(flank, run.site)]
-  (@way_to(run, flank).length(), spaces.filter_map(space => space))
-}
-
-fn Lines.linked_flanks(self, run: Run, side: Side) -> List<Site> {
-  var linked = List<Site>()
-  if side.first is some(flank) {
-    (width, spaces) = @gap_to(run, flank)
-    if spaces.max() is some(space) and width <= max_link_in_spaces * space { linked.push(flank) }
-  }
-
-  if side.second is some(flank) {
-    (width, spaces) = @gap_to(run, flank)
-    if spaces.min() is some(space) and width <= max_second_link_in_spaces * space {
-      linked.push(flank)
+    if is_parallel and way.dot(run.way_to(other)) < 0.0 {
+      space = max(space else 0.0, way.length())
     }
   }
 
-  linked
+  space
 }
 
-fn Lines.line_site(self, index: Int, distance_tolerance: F64) -> LineSite {
-  run = @runs[index]
-  [left, right] = arrays.map(@sides[index], side => @linked_flanks(run, side))
-  fits = left.flat_map(a => right.filter_map(b => @fit_across(run, [a, b], distance_tolerance)))
+fn Lines.is_linked(self, run: Run, flank: Site, is_first: Bool) -> Bool {
+  theirs = @moments_at(flank)
+  (near, far) = (@space_behind(run.site, theirs), @space_behind(flank, run.moments))
+  (one, other) = ((near else far) else return false, (far else near) else return false)
+  limit = if is_first {
+    max_link_in_spaces * max(one, other)
+  } else {
+    max_second_link_in_spaces * min(one, other)
+  }
+
+  run.way_to(theirs).length() <= limit
+}
+
+fn Lines.line_site(self, outlook: Outlook) -> LineSite {
+  Outlook { run, sides } = outlook
+  [left, right] = arrays.map(sides, side => {
+    var linked = List<Site>()
+    if side.first is some(flank) and @is_linked(run, flank, is_first: true) { linked.push(flank) }
+    if side.second is some(flank) and @is_linked(run, flank, is_first: false) { linked.push(flank) }
+    linked
+  })
+
+  fits = left.flat_map(a => right.filter_map(b => @fit_across(run, a, b)))
   flattest = fits.min_by(fit => fit.thickness / fit.width)
   LineSite { site: run.site, flanks: left + right, surface: flattest.map(fit => Surface.of(fit)) }
 }
 
 // Returns the plane of a run and a flank on each side, if they're in one. Any two parallel lines
 // are, such as a cable and the scan line below it, so one side isn't enough.
-fn Lines.fit_across(self, run: Run, flanks: [Site], distance_tolerance: F64) -> Fit? {
-  var moments = run.moments
-  for flank in flanks { moments = moments.joined(@moments_at(flank)) }
-
-  fit = try moments.fit()
+fn Lines.fit_across(self, run: Run, left: Site, right: Site) -> Fit? {
+  (a, b) = (@moments_at(left), @moments_at(right))
+  fit = try run.moments.joined(a).joined(b).fit()
   plane = Plane { origin: run.moments.mean, normal: fit.plane.normal }
-  is_flat = flanks.all(flank => {
-    plane.distance_to(@moments_at(flank).mean) <= max_bend_in_tolerances * distance_tolerance
-  })
-
-  if is_flat { fit } else { none }
+  bend = max(plane.distance_to(a.mean), plane.distance_to(b.mean))
+  if bend <= max_bend_in_tolerances * @distance_tolerance { fit } else { none }
 }

@@ -15,6 +15,7 @@ pub data Neighbors { possible: List<Int>, sure: Int, most: Int }
 data Run { members: List<Int>, mean: Point, direction: Point, step: F64 }
 
 // A run that a point may have, and the first and second flanks that may go with it.
+// It has none if the point doesn't look for them.
 data View { run: Run, firsts: List<Int>, seconds: List<Int>, has_tie: Bool }
 
 // A point that may be among some, or surely is.
@@ -32,7 +33,7 @@ pub fn possible_line_links(
   var scan = Scan { points, views: [], means: [] }
   for a, own in neighbors {
     runs = possible_runs(points, a, own, tolerance)
-    scan.views.push(runs.filter_map(run => run).map(run => view_from(points, a, run)))
+    scan.views.push(runs.filter_map(run => run).flat_map(run => views_from(points, a, own, run)))
     scan.means.push(runs.map(run => run?.mean else points[a]))
   }
 
@@ -122,6 +123,27 @@ fn possibly_nearest(points: [Point], a: Int, candidates: [Candidate]) -> List<In
   indexes(0, candidates.size).filter(i => lengths[i] <= least).map(i => candidates[i].index)
 }
 
+fn views_from(points: [Point], a: Int, neighbors: Neighbors, run: Run) -> List<View> {
+  var views = List<View>()
+  if is_hemmed_in(points, a, neighbors.possible, run, rounding) {
+    views.push(View { run, firsts: [], seconds: [], has_tie: false })
+  }
+
+  if not is_hemmed_in(points, a, neighbors.possible[..neighbors.sure], run, -rounding) {
+    views.push(view_from(points, a, run))
+  }
+
+  views
+}
+
+fn is_hemmed_in(points: [Point], a: Int, neighbors: [Int], run: Run, slack: F64) -> Bool {
+  ways = neighbors
+    .filter(b => not run.members.has(b))
+    .map(b => run.seen(points[b] - points[a]))
+    .filter(way => way.length() + slack > 1.0)
+  ways.any(one => ways.any(other => one.dot(other) < slack))
+}
+
 fn view_from(points: [Point], a: Int, run: Run) -> View {
   others = indexes(0, points.size).filter(b => not run.members.has(b))
   level = narrowed(others.map(index => Candidate { index, is_sure: true }), b => {
@@ -151,7 +173,7 @@ fn view_from(points: [Point], a: Int, run: Run) -> View {
 fn Scan.may_link(self, a: Int, view: View, b: Int, is_first: Bool) -> Bool {
   ours = @spaces_beside(view, b)
   var theirs = @views[b].flat_map(each => @spaces_beside(each, a))
-  if @views[b].size < @means[b].size { theirs.push(none) }
+  if @views[b].is_empty() or @means[b].size > 1 { theirs.push(none) }
 
   limits = ours.flat_map(one => theirs.filter_map(other => {
     spaces = [one, other].filter_map(space => space)

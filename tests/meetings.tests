@@ -124,18 +124,29 @@ fn rim_of(
   options: Options,
 ) -> List<Mark> {
   own = sites_of(patch, cloud)
+  reaches = Map.of(own.keys(), site => (site, reach_of(site, own, cloud, options)))
+  sure_touches = sure(touches)
   marks = own.keys().filter_map(site => {
-    point = cloud.positions[site]
-    (reach, stride) = reach_of(site, own, cloud, options)
-    if not is_on_rim(site, point, reach, touches, seam, rounding) { return none }
-    is_sure = is_on_rim(site, point, reach, sure(touches), seam, -rounding)
-    linked = cloud.across_lines_from(site).filter(other => own.has(other)).filter_map(other => {
-      end = cloud.positions[other]
-      is_off = is_off_the_line(end, reach_of(other, own, cloud, options).0, seam, 0.0)
-      if is_off { some(seam.along(end)) } else { none }
+    (reach, stride) = reaches[site]
+    flanks = cloud.across_lines_from(site).filter(other => own.has(other))
+
+    // The first answer is whether it may be on the rim, and the second whether it surely is.
+    answers = [(touches, rounding), (sure_touches[..], -rounding)].map(((known, slack)) => {
+      stands_in = flanks.any(other => {
+        (point, theirs) = (cloud.positions[other], reaches[other].0)
+        is_along(other, point, theirs, known, seam, slack)
+          and not is_off_the_line(point, theirs, seam, -slack)
+      })
+
+      is_off_the_line(cloud.positions[site], reach, seam, slack)
+        and (stands_in or is_along(site, cloud.positions[site], reach, known, seam, slack))
     })
 
-    some(Mark { at: seam.along(point), stride, linked, is_sure })
+    if not answers[0] { return none }
+    linked = flanks
+      .filter(other => is_off_the_line(cloud.positions[other], reaches[other].0, seam, 0.0))
+      .map(other => seam.along(cloud.positions[other]))
+    some(Mark { at: seam.along(cloud.positions[site]), stride, linked, is_sure: answers[1] })
   })
 
   marks.sorted_by(mark => mark.at)
@@ -145,7 +156,7 @@ fn is_off_the_line(point: Point, reach: F64, seam: Seam, slack: F64) -> Bool {
   seam.distance_to(point) + slack > min(seam.blur, reach / 4.0)
 }
 
-fn is_on_rim(
+fn is_along(
   site: Site,
   point: Point,
   reach: F64,
@@ -156,9 +167,7 @@ fn is_on_rim(
   (at, distance) = (seam.along(point), seam.distance_to(point))
   is_between =
     touches.any(touch => touch.at <= at + slack) and touches.any(touch => touch.at >= at - slack)
-  is_off_the_line(point, reach, seam, slack)
-    and (touches.any(touch => touch.site == site)
-      or (is_between and distance <= 1.25 * reach + slack))
+  touches.any(touch => touch.site == site) or (is_between and distance <= 1.25 * reach + slack)
 }
 
 // Rounding decides which of a column of members is last, so this tries every pair that could be

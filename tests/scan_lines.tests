@@ -322,6 +322,10 @@ test "an edge that lines run along has one crease, and no patch of its own" (see
   expect_sharp_edge(seed)
 }
 
+test "an edge keeps its crease if the last line is on it, and the next is among its neighbors" {
+  expect_sharp_edge(6488080)
+}
+
 // These lines are too noisy to have many line links, and the last two are nearly on the edge.
 fn expect_noisy_edge(seed: Int) {
   var rng = random.new(seed)
@@ -348,8 +352,8 @@ fn expect_real_bevel(seed: Int) {
   scale = max(1.0, 0.04 / drawn.apart)
   scanner = Scanner { ..drawn, step: drawn.step * scale, apart: drawn.apart * scale }
 
-  // Two lines that are under five steps apart are too narrow a face for README.md's limits.
-  count = max(rng.between(2, 5), if scanner.apart < 5.0 * scanner.step { 3 } else { 2 })
+  // Two lines that are under six steps apart are too narrow a face for README.md's limits.
+  count = max(rng.between(2, 5), if scanner.apart < 6.0 * scanner.step { 3 } else { 2 })
   leg = F64(count) * scanner.apart / 2.0.sqrt()
   floor = scanner.face_from(edit rng, leg + scanner.apart * between(edit rng, 0.1, 0.9), 8)
   wall = scanner.face_from(edit rng, leg + scanner.apart * between(edit rng, 0.1, 0.9), 8)
