@@ -22,6 +22,7 @@ pub data Crease {
 }
 
 // A link across a crease. `first` and `second` say how far along the line its two sites are.
+// `length` says how far the patches could overlap by it, if they only touched at a corner.
 data Crossing { sites: (Site, Site), first: F64, second: F64, length: F64 }
 
 // Returns the creases in order of their patches, and then along their line.
@@ -81,12 +82,21 @@ fn crossing(cloud: Cloud, rims: Rims, contact: Contact, line: Line, blur: F64) -
   length = (b - a).length()
   if not line.distance_to(a.mix(b, 0.5)) <= length + blur { return none }
 
-  // A floor's last scan line can be linked to the top of a doorway, far above the wall's own rim.
-  is_between_rims = line.distance_to(a) <= rims.depth_at(contact.sites.0) + blur
-    and line.distance_to(b) <= rims.depth_at(contact.sites.1) + blur
-  if contact.kind is :line and not is_between_rims { return none }
+  (first, second) = (line.position_of(a), line.position_of(b))
+  if contact.kind is not :line {
+    return Crossing { sites: contact.sites, first, second, length }
+  }
 
-  Crossing { sites: contact.sites, first: line.position_of(a), second: line.position_of(b), length }
+  // A floor's last scan line can be linked to the top of a doorway, far above the wall's own rim.
+  (one, other) = contact.sites
+  if line.distance_to(a) > rims.depth_at(one) + blur
+      or line.distance_to(b) > rims.depth_at(other) + blur {
+    return none
+  }
+
+  // The whole link may be longer than the edge, as it is at the far end of a corridor.
+  stride = max(rims.stride_at(one), rims.stride_at(other))
+  Crossing { sites: contact.sites, first, second, length: max((second - first).abs(), stride) }
 }
 
 // Returns what's left of a range without the openings. Patches that only touch at a corner overlap

@@ -147,3 +147,13 @@ test "the space between scan lines isn't an opening, but a narrower gap along th
   cut = wall.filter(point => not (52.0 < point.y < 68.0 and point.z < 50.0))
   expect ranges_between(floor, cut) == [(10.0, 51.75), (68.25, 110.0)]
 }
+
+test "the end of a corridor has a crease, though it's narrower than the space between scan lines" {
+  floor = grid(east * 8.0, north, 16, east * 20.0, 4)
+  expect ranges_between(floor, grid(Point.zero(), north, 16, up, 12)) == [(0.5, 15.5)]
+}
+
+test "scan lines that only come up to the corner of a wall have no crease with it" {
+  floor = grid(east * 8.0, north, 30, east * 20.0, 4)
+  expect ranges_between(floor, grid(north * (30.0 - each(0.0, 2.0, 4.0)), north, 30, up, 12)) == []
+}

@@ -78,6 +78,8 @@ pub fn Rims.new(
 // Returns how far from a line a site may be, and still be on the rim along it.
 pub fn Rims.depth_at(self, site: Site) -> F64 { max_rim_depth_in_reaches * @reaches[site].whole }
 
+pub fn Rims.stride_at(self, site: Site) -> F64 { @reaches[site].stride }
+
 // Returns a patch's openings along a line. `touching` has its sites that are linked across the
 // line, and only the range that they cover is searched. A site within `blur` may be on the line.
 pub fn Rims.openings(

@@ -79,11 +79,17 @@ fn touches_from(
     for place, far in cloud.linked_to(site) {
       if not theirs.has(far) { continue }
       (one, two) = (cloud.positions[site], cloud.positions[far])
-      length = (two - one).length()
+      var length = (two - one).length()
       var excess = seam.distance_to((one + two) / 2.0) - length
       if cloud.kind_of_link(site, place) is :line {
-        excess = max(excess, seam.distance_to(one) - 1.25 * reach_of(site, ours, cloud, options).0)
-        excess = max(excess, seam.distance_to(two) - 1.25 * reach_of(far, theirs, cloud, options).0)
+        length = (seam.along(two) - seam.along(one)).abs()
+        for (end, (reach, stride)) in [
+          (one, reach_of(site, ours, cloud, options)),
+          (two, reach_of(far, theirs, cloud, options)),
+        ] {
+          (excess, length) =
+            (max(excess, seam.distance_to(end) - 1.25 * reach), max(length, stride))
+        }
       }
 
       touches.push(Touch { site, at: seam.along(one), length, excess: excess - seam.blur })
