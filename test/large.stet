@@ -113,6 +113,19 @@ fn main() {
   // The studs that the edge cuts short are too small to be patches.
   try_cloud(edit times, "studded plate", studded, found => found.patches.size == 1 + 66 * 66)
 
+  // Every point here looks across its line for flanks, and in the bundle it finds hundreds.
+  lines = List.filled_by(
+    million,
+    i => vec3(F64(i % 4000) * 0.005, F64(i / 4000) * 0.1, rng.normal() * 0.003),
+  )
+  try_cloud(edit times, "scan lines", lines, found => {
+    found.patches.size == 1 and found.leftovers.size < million / 500
+  })
+
+  bundle =
+    List.filled_by(million, i => vec3(F64(i % 400), F64(i / 400 % 50 * 8), F64(i / 20_000 * 9)))
+  try_cloud(edit times, "bundle of lines", bundle, found => found.patches.size == 50)
+
   dust = List.filled_by(million, _ => vec3(rng.float(), rng.float(), rng.float()) * 10.0)
   try_cloud(edit times, "dust", dust, found => found.patches.is_empty())
 
