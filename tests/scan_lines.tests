@@ -69,6 +69,23 @@ test "two even grids stay separate across a gap of five spacings" {
   expect_separate([noisy(edit rng, tile, up), noisy(edit rng, moved, up)])
 }
 
+test "lines are a face if there are three within 45 steps, and are left over otherwise" {
+  (count, steps, patches) = each((3, 44.0, 1), (8, 46.0, 0), (2, 40.0, 0), (1, 0.0, 0))
+  var rng = random.new(1)
+  bars = noisy(edit rng, lines(Point.zero(), north * (0.005 * steps), count, 400), up)
+  found = flatpatches.segment(bars, options)
+  expect found.patches.size == patches
+  expect 100 * found.leftovers.size <= bars.size or patches == 0
+}
+
+test "one missing line doesn't part a face, and two do" {
+  (missing, patches) = each((1.0, 1), (2.0, 2))
+  var rng = random.new(1)
+  points = lines(Point.zero(), north * 0.07, 12, 200)
+    .filter(point => not 4.5 < point.y / 0.07 < 4.5 + missing)
+  expect flatpatches.segment(noisy(edit rng, points, up), options).patches.size == patches
+}
+
 fn between(edit rng: random.Rng, low: F64, high: F64) -> F64 { low + (high - low) * rng.float() }
 
 // How a face is measured. `step` is the distance between the points of a line, and `apart` that
