@@ -97,7 +97,7 @@ fn grow(
     }
 
     // Until the core outgrows the seed's neighborhood, the seed's normal is the better estimate.
-    // That's for good in a face of three scan lines, since only the middle one is in its core.
+    // It stays so in a face of three scan lines, whose core is only the middle one.
     if core.size > neighborhood
         and moments_of(cloud, core).fit() is some(fit)
         and not (cloud.is_on_line[seed] and 2.0 * fit.width < surface.width) {

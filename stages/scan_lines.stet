@@ -3,7 +3,6 @@
 // A site's *run* is the stretch of line that it's on. Its *flanks* are the nearest sites on each
 // side of that line, which are on the next lines if it's part of a face. README.md has the rule.
 
-import arrays
 import parallel
 import ../geometry/fitting { Fit, Moments }
 import ../geometry/kd_tree { Slab, Tree }
@@ -44,6 +43,7 @@ data Run { site: Site, size: Int, direction: Point, step: F64, moments: Moments 
 // The flanks on one side. The second is there so that a cable can't hide the next line.
 data Side { first: Site? = none, second: Site? = none }
 
+// What a site sees from its line.
 data Outlook { run: Run, sides: [Side; 2] }
 
 // `index_of` says where each site's outlook is, if it looks for flanks. In most clouds, few do.
@@ -151,15 +151,19 @@ fn sides_of(tree: Tree, run: Run, members: [Site]) -> [Side; 2] {
   })
 
   toward = run.across(nearest_of(level, _ => true)?.offset else Point.zero())
-  arrays.map([true, false], is_toward => {
-    first = nearest_of(level, offset => (offset.dot(toward) > 0.0) == is_toward) else return Side {}
-    second = nearest_of(level, offset => {
-      (offset.dot(toward) > 0.0) == is_toward
-        and run.across(offset - first.offset).length_squared() > run.step * run.step
-    })
+  [
+    run.side_among(level, offset => offset.dot(toward) > 0.0),
+    run.side_among(level, offset => offset.dot(toward) <= 0.0),
+  ]
+}
 
-    Side { first: first.site, second: second?.site }
+fn Run.side_among(self, level: [Candidate], is_on_side: fn(Point) -> Bool) -> Side {
+  first = nearest_of(level, is_on_side) else return Side {}
+  second = nearest_of(level, offset => {
+    is_on_side(offset) and @across(offset - first.offset).length_squared() > @step * @step
   })
+
+  Side { first: first.site, second: second?.site }
 }
 
 fn nearest_of(candidates: [Candidate], is_wanted: fn(Point) -> Bool) -> Candidate? {
@@ -217,15 +221,16 @@ fn Lines.is_linked(self, run: Run, flank: Site, is_first: Bool) -> Bool {
   run.way_to(theirs).length() <= limit
 }
 
+fn Lines.linked_flanks(self, run: Run, side: Side) -> List<Site> {
+  var linked = List<Site>()
+  if side.first is some(flank) and @is_linked(run, flank, is_first: true) { linked.push(flank) }
+  if side.second is some(flank) and @is_linked(run, flank, is_first: false) { linked.push(flank) }
+  linked
+}
+
 fn Lines.line_site(self, outlook: Outlook) -> LineSite {
   Outlook { run, sides } = outlook
-  [left, right] = arrays.map(sides, side => {
-    var linked = List<Site>()
-    if side.first is some(flank) and @is_linked(run, flank, is_first: true) { linked.push(flank) }
-    if side.second is some(flank) and @is_linked(run, flank, is_first: false) { linked.push(flank) }
-    linked
-  })
-
+  (left, right) = (@linked_flanks(run, sides[0]), @linked_flanks(run, sides[1]))
   fits = left.flat_map(a => right.filter_map(b => @fit_across(run, a, b)))
   flattest = fits.min_by(fit => fit.thickness / fit.width)
   LineSite { site: run.site, flanks: left + right, surface: flattest.map(fit => Surface.of(fit)) }
