@@ -1,17 +1,7 @@
 # Notes
 
 ## Open questions about the spec
-README.md's limits describe each of these. The program does the first thing today.
-1. A tilted face whose heights are rounded comes back as steps, since those have no links between them.
-   Should steps within the tolerance be joined? That would also join real low steps and narrow gaps.
-2. A chain of stray points joins two coplanar surfaces, and two specks can bridge eight spacings. Should
-   it take more than one chain? That would split a face at a neck that's one point wide.
-3. Scan lines that are far apart, or the two sides of a thin sheet, are left over without warning. The
-   caller has to tune `neighbor_count`. Should the package choose it for each place instead?
-4. The last scan line on each side of an edge can make a false bevel. Should a strip be dissolved
-   whenever its points fit the faces beside it? A real bevel that's measured by two lines would go too.
-5. A plane is fitted to every member, so one place that's measured a million times can lose a small
-   face. Should the fit weigh places and not points? It would no longer be the members' least squares.
+None.
 
 ## Rules that must always hold
 1. No point is lost or counted twice: each is in exactly one patch, or in the leftovers.
@@ -27,6 +17,10 @@ README.md's limits describe each of these. The program does the first thing toda
 7. A crease lies in both of its patches' planes, and only where the two meet. It never crosses an
    opening that the points beside it plainly show, however the rest of its line is measured.
 8. An unbroken edge between two patches isn't cut up or cut short because its points thin out.
+9. A flat face doesn't break up, or lose its creases, because its scan lines spread out, while they're
+   up to twenty times as far apart as the points along them. A lone line or cable is left over.
+10. A sharp edge doesn't gain a patch that isn't there. A bevel whose points stand off both faces by more
+    than the tolerance stays a patch.
 
 ## Other rules that a user would notice
 - Copies of a point always go together, and each counts as a member, in the size and in the fit.
@@ -44,13 +38,19 @@ README.md's limits describe each of these. The program does the first thing toda
 - Linked patches merge if their normals are within the angle and one plane holds nearly all of each.
   So a step that's less than twice the distance tolerance may come back as one tilted patch.
 - Two faces that are plain without wide links aren't merged across a gap that only those would cross.
-- A strip is dissolved if three quarters of its points each fit a larger patch that they're linked to.
+- A region is dissolved if three quarters of its points each fit a larger patch that they're linked to.
+- A strip is at least twice as long as it's wide. To go to the two faces beside it, those have to be
+  larger and beyond the angle from each other, and each the nearer for a quarter of it. So a riser stays.
+- A strip that stands on one face is taken for a cable if the rest of its points are on one line.
+- A patch follows its scan lines beyond the ones beside them, for as long as they stay near its plane.
 - A normal's largest component is positive. It doesn't say which side is outside.
 - Patches of equal size are in order of their lowest member.
 - Patches have no crease if they only touch at a corner, or if their planes cross away from where
   they touch, as at a step. So a crease is longer than the longest link across its line, or else than
-  the stride beside an opening at one of its ends.
+  the stride beside an opening at one of its ends. A line link counts for its length along that line,
+  or the stride at either end if that's more.
 - A link is across a line if its middle is within its own length of it, plus the blur. That's the
-  distance tolerance over the sine of the patches' angle, up to ten tolerances.
+  distance tolerance over the sine of the patches' angle, up to ten tolerances. The ends of a line link
+  get the blur too, on top of their 1.25 reaches.
 - A member isn't on a rim if it's within both the blur and a quarter of its reach of the line. It fits
   both planes, and may be a piece of a doorway's floor that went to the wall.

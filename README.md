@@ -122,16 +122,28 @@ There's no need to thin a dense scan first. These limits remain:
 - A face is only found if some point's whole neighborhood is on it. By default it has to be about
   seven points wide, so lower `neighbor_count` for narrower faces. Both sides of a sheet are lost if
   they're two spacings apart or less, and too far apart to pass for one noisy face.
+- Scan lines need no tuning if they're up to twenty steps apart, a step being the distance between a
+  line's points. Line links reach 45 steps. Lines that are farther apart are left over, unless they're
+  within about eight tolerances, where wide links join them. Raise `neighbor_count` to stretch that.
+- **Three or more lines that are side by side in a plane, and within that reach, are a face.** So a
+  railing or a grating comes back as one patch, if each bar is measured by one line. One line is left over.
+- A face of scan lines needs three of them, each about a dozen points long. Two are nearly always enough
+  between other faces of lines, as on a bevel, if they're over six steps apart.
+- One missing line doesn't part a face, and a gap of 2.5 spaces does. But two lines' ends may be linked
+  across twelve steps. Wide links may reach a dense lone line from up to about 25 tolerances, if it's
+  about as noisy as its step, or the face's lines are under four steps apart.
+- A cable within about two steps of a scan line may make a narrow patch with it, or cut its face in two.
+- A strip goes to the two faces beside it if three quarters of its points fit those. So a real bevel
+  that's only measured where it meets them is lost. One whose points stand off both by more than the
+  tolerance stays a patch.
 - Where the noise is about as large as the spacing or larger, a face has to be about four tolerances
   wide, and a gap of less than about seven may be bridged. So may a wider gap beside a face that's
   under six wide. Where such faces meet, a few points that fit may be left over.
 - A densely measured strip that's under two tolerances wide may be taken for noise, and go to the face
   beside it.
-- Raise `neighbor_count` if scan lines are more than about eight tolerances apart, or if points come
-  in clumps that are more than about three across, so that a neighborhood spans several of those. A
-  clump that's cleanly flat and has `min_patch_size` points is a patch of its own.
-- Where scan lines run along an edge, the last line on each face may make a narrow patch of their own,
-  as a bevel would. That happened on about 1 edge in 14.
+- Raise `neighbor_count` if points come in clumps that are more than about three tolerances across, so
+  that a neighborhood spans several of those. A clump that's cleanly flat and has `min_patch_size`
+  points is a patch of its own.
 - If heights are rounded to steps of more than about three spacings, with no noise to blur them, a
   tilted face comes back as one patch for each step. A depth camera's points can be like that.
 - Even exact points need a tolerance that covers rounding. At 0, a tilted face is left over.
@@ -151,6 +163,10 @@ There's no need to thin a dense scan first. These limits remain:
 - A few points in a corner may be left over, and its creases then stop a little short of it.
 - A crease may cross an opening that's under about eight spacings wide, going by its sparser side, or
   under about four high. So a doorway of 90 cm needs points about 11 cm apart or closer on both sides.
+- A crease ends at the last scan line, so it may stop short of a corner by the space between lines. It
+  may cross an opening that's under about 2.5 of those spaces wide or high, if the lines are what show it.
+  Where the noise is about as large as the step, a crease beside the lines stops up to ten tolerances
+  short, or has a break of a few, about 1 time in 50.
 - Where the noise is about as large as the spacing or larger, a crease may cross an opening that's under
   about fifteen tolerances wide or ten high, and may run up to about six into a larger one. It seldom
   crosses one that's over twelve wide.
@@ -159,10 +175,12 @@ There's no need to thin a dense scan first. These limits remain:
 - Anywhere that the scanner missed is an opening too, such as the floor under a tripod by a wall.
 - A face that slopes less than about four tolerances away from its neighbor's plane may be merged with
   it, or meet it in the wrong place. Its far end may then be left over.
-- A curved surface comes back as facets, and a few percent of it may be left over.
+- A curved surface comes back as facets, and a few percent of it may be left over. Most of it is, if it
+  bends by more than the tolerance from one scan line to the next.
 
 On four cores, a million points take about 1.5 s. Rough or curved surfaces take up to three times as
-long. The demo's room with twenty million points took 48 s and 7.6 GB. Memory grows with
+long, and a cloud that's all far-apart scan lines takes over half as much memory again. The demo's room
+with twenty million points took 48 s and 7.6 GB. Memory grows with
 `neighbor_count`, and time with up to its square.
 
 ## What's proved and what's tested
@@ -183,9 +201,11 @@ Checked on every call:
 
 None of those says that any patch is found. The rest is only tested, on known scenes and generated ones:
 - Every link is one of those that are defined above, and no close link is missing. A brute-force
-  search checks that on clouds of a few hundred points.
+  search checks that on clouds of a few hundred points. It finds just the same line links, too.
 - Flat faces are found whole, however densely they're measured, within the limits above. Those that
   agree are merged, and a gentle slope is told from the floor around it.
+- So are faces of scan lines, with their gaps and creases. A cable is left over, a sharp edge gets no
+  bevel, and a real bevel stays.
 - Each plane is the least-squares fit, and each outline is the convex hull of its members.
 - Each crease lies in both of its planes and ends at an opening or where its patches stop touching, and
   none is missing where they touch along more than a link. Within the limits above, it crosses no
@@ -199,8 +219,8 @@ The stages run in this order, and geometry/ has the mathematics that they use.
 | In stages/ | What it does |
 |-|-|
 | clouds, scan_lines | Link neighbors and scan lines, estimate the surface direction at each point, and pick the anchors. |
-| growing | Grows regions from the flattest seeds. |
+| growing | Grows regions from the flattest seeds, and then from pairs of scan lines. |
 | plain_faces, crowds | Grow again, by wide links, where crowded points gave no plain face. |
-| merging, borders, folds | Merge regions that agree, move their borders to where the planes meet, and clear up the ones that noise has blurred. |
+| merging, borders, folds, strips | Merge regions that agree, move their borders to where the planes meet, and clear up blurred borders, false bevels and cables. |
 | settling | Trims and splits regions until they keep the rules. The proofs rest on this stage, whatever the earlier ones propose. |
 | creases, openings | Find where the finished patches meet, and where either has an opening. |

@@ -44,8 +44,8 @@ pub data Options {
   // The fewest members that a patch may have.
   min_patch_size: Int,
 
-  // How many neighbors give a point its surface direction and its links. Raise it if scan lines
-  // are many distance tolerances apart. Lower it to find narrow faces.
+  // How many neighbors give a point its surface direction and its links. Raise it if points come
+  // in wide clumps. Lower it to find narrow faces. Under 6, scan lines get no line links.
   neighbor_count: Int = 16,
 }
 
