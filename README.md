@@ -96,8 +96,9 @@ the gap between them is no more than 2.25 times the space between the lines on o
 5. The **space** at one end of a link is the length of the way from that end to its first flank, if
    that's more than a right angle from the way to the other end. The flank has to have a run whose line
    is within 30 degrees of the end's own. If both first flanks qualify, it's the longer way.
-6. A point is linked to a first flank if the way there is at most 2.25 times the space at either end.
-   It's linked to a second flank if one end has a space, and the way is at most 1.5 times each space.
+6. A point is linked to a first flank if the way there is at most 2.25 times the wider of the spaces at
+   the two ends, or 1.8 times if that's under six of the point's steps. It's linked to a second flank if
+   the way is at most 1.5 times the narrower. Either way, at least one end has to have a space.
 
 ## Creases
 A crease runs along the line where two patches' planes cross, as far as both patches are linked across
@@ -108,9 +109,8 @@ an even grid, that's about three times the distance between points. If `neighbor
 reach is multiplied by √(16 / `neighbor_count`). Its **stride** is the same, except that a wide link then
 counts for three tolerances less. If it's linked to a flank of its own, its reach is at least 1.8 times
 its shortest line link within the patch. A patch's **rim** is its members that are within 1.25 reaches of
-the line or are linked across it, apart from those right on the line. The members that those have line links
-to are on it instead. A line link only counts as across
-if both of its ends are that near.
+the line or are linked across it, apart from those right on the line. The members that those have line
+links to are on it instead. A line link only counts as across if both of its ends are within 1.25 reaches.
 
 **A gap in a rim is an opening if it's over 2.5 times the stride of the member on each side of it,** and
 no line link from the rim to another member spans it. Any other gap is taken for the space between
@@ -129,9 +129,9 @@ There's no need to thin a dense scan first. These limits remain:
   railing or a grating comes back as one patch, if each bar is measured by one line. One line is left over.
 - A face of scan lines needs three of them, each about a dozen points long. Two are nearly always enough
   between other faces of lines, as on a bevel, if they're over six steps apart.
-- One missing line doesn't part a face, and a gap of 2.5 spaces does. But two lines' ends may be linked
-  across twelve steps. Wide links may reach a dense lone line from up to about 25 tolerances, if it's
-  about as noisy as its step, or the face's lines are under four steps apart.
+- A gap of 2.5 spaces parts a face. One missing line doesn't, unless the lines are under six steps apart.
+  But two lines' ends may be linked across twelve steps. Wide links may reach a dense lone line from up
+  to about 25 tolerances, if it's about as noisy as its step, or the face's lines are under four apart.
 - A cable within about two steps of a scan line may make a narrow patch with it, or cut its face in two.
 - A strip goes to the two faces beside it if three quarters of its points fit those. So a real bevel
   that's only measured where it meets them is lost. One whose points stand off both by more than the

@@ -23,6 +23,11 @@ const max_lead_in_steps = 2.0
 // spread out, or one can be missing.
 pub const max_link_in_spaces = 2.25
 
+// Lines that are under this many steps apart are joined by close links, which keep a gap of one
+// missing line. The limit beside such a space is less, so that line links keep it too.
+const least_wide_space_in_steps = 6.0
+const max_link_in_narrow_spaces = 1.8
+
 // This goes by the narrower space. A second flank is usually the line after next, and a link to
 // that would only make a crease's rim deeper.
 const max_second_link_in_spaces = 1.5
@@ -212,10 +217,13 @@ fn Lines.is_linked(self, run: Run, flank: Site, is_first: Bool) -> Bool {
   theirs = @moments_at(flank)
   (near, far) = (@space_behind(run.site, theirs), @space_behind(flank, run.moments))
   (one, other) = ((near else far) else return false, (far else near) else return false)
-  limit = if is_first {
-    max_link_in_spaces * max(one, other)
-  } else {
+  wider = max(one, other)
+  limit = if not is_first {
     max_second_link_in_spaces * min(one, other)
+  } else if wider < least_wide_space_in_steps * run.step {
+    max_link_in_narrow_spaces * wider
+  } else {
+    max_link_in_spaces * wider
   }
 
   run.way_to(theirs).length() <= limit

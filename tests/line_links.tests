@@ -177,7 +177,9 @@ fn Scan.may_link(self, a: Int, view: View, b: Int, is_first: Bool) -> Bool {
 
   limits = ours.flat_map(one => theirs.filter_map(other => {
     spaces = [one, other].filter_map(space => space)
-    some(if is_first { 2.25 * (try spaces.max()) } else { 1.5 * (try spaces.min()) })
+    (narrower, wider) = (try spaces.min(), try spaces.max())
+    factor = if wider / view.run.step < 6.0 - rounding { 1.8 } else { 2.25 }
+    some(if is_first { factor * wider } else { 1.5 * narrower })
   }))
 
   @means[b].any(mean => {

@@ -86,6 +86,13 @@ test "one missing line doesn't part a face, and two do" {
   expect flatpatches.segment(noisy(edit rng, points, up), options).patches.size == patches
 }
 
+test "lines that are each other's neighbors keep a gap of one missing line" {
+  var rng = random.new(1)
+  apart = each(0.0225, 0.025, 0.0275)
+  faces = [0.0, 13.0].map(first => lines(north * (first * apart), north * apart, 12, 200))
+  expect_separate(faces.map(face => noisy(edit rng, face.map(point => point * 4.0), up)))
+}
+
 fn between(edit rng: random.Rng, low: F64, high: F64) -> F64 { low + (high - low) * rng.float() }
 
 // How a face is measured. `step` is the distance between the points of a line, and `apart` that
