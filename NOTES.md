@@ -21,6 +21,20 @@ None.
    up to twenty times as far apart as the points along them. A lone line or cable is left over.
 10. A sharp edge doesn't gain a patch that isn't there. A bevel whose points stand off both faces by more
     than the tolerance stays a patch.
+11. A boundary is a valid shape. It lies in its patch's plane, no ring crosses or touches itself or
+    another, and each hole is inside the outer ring and outside the other holes.
+12. No member is cut off. Seen square to the plane, each is inside the outer ring and in no hole, or
+    else within three tolerances of the boundary.
+
+Rules 11 and 12 come ahead of these, which hold within README.md's limits:
+
+13. An empty place that the members beside it plainly show is a hole or a notch, whatever the rest of the
+    patch is like. The ordinary space between points or scan lines is neither.
+14. A boundary runs along a crease where its patch ends at one, and elsewhere follows the outermost
+    members. A straight edge takes a few vertices, and a curved one keeps its shape.
+15. A corner is within the tolerance of all its patches' planes, and is a vertex of each one's boundary.
+    There's none where the points plainly show that the place is empty, or where the planes cross far
+    from the patches or in no one point.
 
 ## Other rules that a user would notice
 - Copies of a point always go together, and each counts as a member, in the size and in the fit.
