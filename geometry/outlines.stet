@@ -1,13 +1,10 @@
 // The convex outline of points on a plane.
 
 import vectors { vec2 }
-import ./planes { Plane, Point }
+import ./planes { Plane, Point, Spot }
 
 // How far rounding can move a point, as a share of its largest coordinate, with room to spare.
 const rounding = 16.0 * F64.epsilon()
-
-// A position on the plane.
-type Spot = vectors.Vec2<F64>
 
 // Returns the corners of the convex hull of some points' projections onto a plane, counterclockwise
 // as seen from the normal's side. The projections can't all be on one line.

@@ -12,6 +12,9 @@ const max_unit_error = 1e-12
 
 pub type Point = vectors.Vec3<F64>
 
+// A position on a plane.
+pub type Spot = vectors.Vec2<F64>
+
 // The plane through `origin` that's at right angles to `normal`, whose length is 1. Unlike an
 // offset, an origin near the points keeps distances accurate when the coordinates are large.
 pub data Plane { origin: Point, normal: Point }
