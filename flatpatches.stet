@@ -13,6 +13,7 @@ import ./stages/clouds { Cloud }
 import ./stages/creases
 import ./stages/crowds
 import ./stages/growing
+import ./stages/openings { Rims }
 import ./stages/regions { Regions, Tolerance }
 import ./stages/settling { Flat, is_one_piece, times }
 
@@ -142,11 +143,11 @@ pub fn segment(points: [Point], options: Options) -> Segmentation fails InvalidI
   Draft { cloud, regions } = draft(points, options)
   settled =
     settling.settle(points, cloud, regions, options.distance_tolerance, options.min_patch_size)
+  found = settling.regions_of(cloud, settled.flats)
+  rims = Rims(cloud, found, options.neighbor_count, options.distance_tolerance)
   Segmentation {
     patches: patches_of(settled.flats, points),
-    creases: creases.find_creases(
-      cloud, settled.flats, options.distance_tolerance, options.neighbor_count,
-    ),
+    creases: creases.find_creases(cloud, found, rims, options.distance_tolerance),
     leftovers: settled.leftovers,
   }
 }

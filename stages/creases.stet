@@ -4,8 +4,7 @@ import parallel
 import ../geometry/planes { Line, Point }
 import ./clouds { Cloud, Site }
 import ./openings { Opening, Rims }
-import ./regions { Contact, Label, Regions }
-import ./settling { Flat }
+import ./regions { Contact, Regions }
 
 // Noise blurs a shallow crease sideways, by the tolerance over the sine of its angle. That's capped
 // at this many tolerances, or two nearly parallel planes would get a crease far from both patches.
@@ -28,24 +27,12 @@ data Crossing { sites: (Site, Site), first: F64, second: F64, length: F64 }
 // Returns the creases in order of their patches, and then along their line.
 pub fn find_creases(
   cloud: Cloud,
-  flats: [Flat],
+  regions: Regions,
+  rims: Rims,
   distance_tolerance: F64,
-  neighbor_count: Int,
 ) -> List<Crease> {
-  var regions = Regions {
-    labels: List<Label?>.filled(cloud.size(), none),
-    planes: flats.map(flat => flat.plane),
-  }
-
-  for label, flat in flats {
-    for member in flat.members { regions.labels[cloud.site_of[member]] = Label(label) }
-  }
-
   var contacts = regions.contacts(cloud)
-  if contacts.is_empty() { return [] }
-
   contacts.sort_by(contact => contact.labels)
-  rims = Rims(cloud, regions, neighbor_count, distance_tolerance)
   by_pair = contacts.chunks_by(contact => contact.labels).list()
   creases = parallel.map(by_pair, shared => {
     creases_of_pair(cloud, regions, rims, shared, distance_tolerance)

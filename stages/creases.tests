@@ -1,6 +1,7 @@
 import vectors { vec3 }
 import ../tests/proposals { proposed }
 import ../tests/scenes { east, grid, indexes, north, square, up }
+import ./settling { Flat }
 
 // Returns the ends of each crease between two patches, to six places.
 fn ends_between(first: List<Point>, second: List<Point>) -> List<(Point, Point)> {
@@ -10,7 +11,8 @@ fn ends_between(first: List<Point>, second: List<Point>) -> List<(Point, Point)>
     Flat { plane: regions.planes[1], members: indexes(first.size, first.size + second.size) },
   ]
 
-  find_creases(cloud, flats, 0.05, 16).map(crease => {
+  settled = settling.regions_of(cloud, flats)
+  find_creases(cloud, settled, Rims(cloud, settled, 16, 0.05), 0.05).map(crease => {
     expect crease.patches == (0, 1)
     (crease.start.map(x => x.round_to(6)), crease.end.map(x => x.round_to(6)))
   })

@@ -57,6 +57,8 @@ pub fn Rims.new(
   // tolerance, and says nothing about how finely the patch is measured.
   added = 2.0 * clouds.anchor_radius_in_tolerances * distance_tolerance
   reaches = parallel.filled_by(cloud.size(), site => {
+    if regions.labels[site] is none { return Reach { whole: 0.0, stride: 0.0 } }
+
     (narrow, wide) = longest_links(cloud, regions, site)
     Reach {
       whole: max(

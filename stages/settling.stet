@@ -4,7 +4,7 @@
 import ../geometry/fitting { Fit, Moments }
 import ../geometry/planes { Plane, Point }
 import ./clouds { Cloud, Site }
-import ./regions { Regions, is_flat_when_thinned }
+import ./regions { Label, Regions, is_flat_when_thinned }
 
 // Members and leftovers are indexes into the caller's points, in ascending order. The largest flat
 // comes first.
@@ -66,6 +66,16 @@ pub fn settle(
   flats.sort_by(flat => (-flat.members.size, flat.members[0]))
   leftovers.sort()
   Settled { flats, leftovers }
+}
+
+// Returns a region for each flat, for the stages that work on sites.
+pub fn regions_of(cloud: Cloud, flats: [Flat]) -> Regions {
+  var labels = List<Label?>.filled(cloud.size(), none)
+  for label, flat in flats {
+    for member in flat.members { labels[cloud.site_of[member]] = Label(label) }
+  }
+
+  Regions { labels, planes: flats.map(flat => flat.plane) }
 }
 
 fn is_sheet(cloud: Cloud, members: [Int], fit: Fit, distance: F64) -> Bool {

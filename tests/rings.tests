@@ -5,7 +5,9 @@ import ../geometry/planes { Spot }
 pub fn distance_to_rings(rings: [List<Spot>], spot: Spot) -> F64 {
   var least = F64.infinity()
   for ring in rings {
-    for i, a in ring { least = min(least, distance_to_side(spot, a, ring[(i + 1) % ring.size])) }
+    for i, a in ring {
+      least = min(least, distance_to_side(spot, a, ring[(i + 1) % ring.size]))
+    }
   }
 
   least
