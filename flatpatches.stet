@@ -9,6 +9,7 @@ import parallel
 import ./geometry/outlines
 import ./geometry/planes
 import ./stages/borders
+import ./stages/boundaries
 import ./stages/clouds { Cloud }
 import ./stages/creases
 import ./stages/crowds
@@ -26,6 +27,9 @@ pub type Plane = planes.Plane
 
 // A crease runs from `start` to `end`, and `patches` has the indexes of the two that meet there.
 pub type Crease = creases.Crease
+
+// A boundary has an `outer` ring and any `holes`, and each of those is a list of points.
+pub type Boundary = boundaries.Boundary
 
 // Sums of squared distances could overflow if coordinates were much larger.
 pub const max_coordinate = 1e100
@@ -61,10 +65,20 @@ pub data Patch {
   // The corners of the members' convex hull, on the plane. There are at least three, and they go
   // counterclockwise as seen from the side that the normal points to.
   outline: List<Point>,
+
+  // The patch's true shape, with its notches and holes. The outer ring turns the same way as the
+  // outline. The holes turn the other way, and the largest comes first.
+  boundary: Boundary,
 }
 
 // Returns the area inside the outline, which includes any holes and notches in the patch.
 pub fn Patch.area(self) -> F64 { outlines.area(@outline) }
+
+// Returns the area inside the boundary's outer ring, less that of its holes.
+pub fn Patch.net_area(self) -> F64 {
+  outlines.area_about(@plane.normal, @boundary.outer)
+    + @boundary.holes.map(hole => outlines.area_about(@plane.normal, hole)).sum()
+}
 
 pub data Segmentation {
   // The one with the most members comes first.
@@ -145,8 +159,9 @@ pub fn segment(points: [Point], options: Options) -> Segmentation fails InvalidI
     settling.settle(points, cloud, regions, options.distance_tolerance, options.min_patch_size)
   found = settling.regions_of(cloud, settled.flats)
   rims = Rims(cloud, found, options.neighbor_count, options.distance_tolerance)
+  shapes = boundaries.find_boundaries(cloud, found, options.distance_tolerance)
   Segmentation {
-    patches: patches_of(settled.flats, points),
+    patches: patches_of(settled.flats, shapes, points),
     creases: creases.find_creases(cloud, found, rims, options.distance_tolerance),
     leftovers: settled.leftovers,
   }
@@ -182,8 +197,8 @@ internal fn draft(points: [Point], options: Options) -> Draft {
   Draft { cloud, regions }
 }
 
-// Gives each flat its outline. The claims spare the proofs of `segment` a long search.
-fn patches_of(flats: [Flat], points: [Point]) -> List<Patch> {
+// Gives each flat its outline and boundary. The claims spare the proofs of `segment` a long search.
+fn patches_of(flats: [Flat], shapes: [Boundary], points: [Point]) -> List<Patch> {
   claim result.size == flats.size
   claim every at in 0..flats.size {
     identical(result[at].plane, flats[at].plane) and result[at].members == flats[at].members
@@ -194,12 +209,12 @@ fn patches_of(flats: [Flat], points: [Point]) -> List<Patch> {
       == flats.sum(flat => times(flat.members, index))
   }
 
-  parallel.map(flats, flat => outlined(flat, points))
+  parallel.filled_by(flats.size, at => outlined(flats[at], shapes[at], points))
 }
 
-fn outlined(flat: Flat, points: [Point]) -> Patch {
+fn outlined(flat: Flat, boundary: Boundary, points: [Point]) -> Patch {
   outline = outlines.convex_outline(flat.plane, flat.members.map(member => points[member]))
-  Patch { plane: flat.plane, members: flat.members, outline }
+  Patch { plane: flat.plane, members: flat.members, outline, boundary }
 }
 
 fn check_input(points: [Point], options: Options) fails InvalidInput {

@@ -4,7 +4,7 @@ import vectors { vec2 }
 import ./planes { Plane, Point, Spot }
 
 // How far rounding can move a point, as a share of its largest coordinate, with room to spare.
-const rounding = 16.0 * F64.epsilon()
+pub const rounding = 16.0 * F64.epsilon()
 
 // Returns the corners of the convex hull of some points' projections onto a plane, counterclockwise
 // as seen from the normal's side. The projections can't all be on one line.
@@ -28,6 +28,13 @@ pub fn area(outline: [Point]) -> F64 {
     twice += base.length() * base.normalize_or_zero().cross(outline[i] - outline[0]).length()
   }
 
+  twice / 2.0
+}
+
+// Returns the area inside any ring, which is negative if it goes clockwise about a unit normal.
+pub fn area_about(normal: Point, ring: [Point]) -> F64 {
+  var twice = 0.0
+  for i in 2..ring.size { twice += (ring[i - 1] - ring[0]).cross(ring[i] - ring[0]).dot(normal) }
   twice / 2.0
 }
 

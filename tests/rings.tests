@@ -1,6 +1,40 @@
 // A slow, plain check of the rules for a boundary, which shares nothing with the package's own.
 
+import vectors { vec2 }
+import ../flatpatches { Patch, Point }
 import ../geometry/planes { Spot }
+
+// Checks rules 11 and 12 in NOTES.md, and the order of the holes and the net area.
+pub fn expect_sound_boundary(patch: Patch, points: [Point], tolerance: F64) {
+  members = patch.members.map(member => points[member])
+  largest = members.map(point => point.max_abs_component()).max() else panic("no members")
+  rounding = 16.0 * F64.epsilon() * largest
+  vertices = patch.boundary.outer + patch.boundary.holes.flatten()
+  expect vertices.all(vertex => patch.plane.distance_to(vertex) <= 4.0 * rounding)
+
+  rings = rings_of(patch)
+  expect is_valid(rings, rounding / 8.0)
+  for spot in members.map(point => spot_on(patch, point)) {
+    expect is_covered(rings, spot)
+      or distance_to_rings(rings, spot) <= 3.0 * tolerance + 4.0 * rounding
+  }
+
+  areas = rings.map(ring => area_of(ring))
+  expect patch.net_area().is_near(areas.sum(), 1e-9 * areas[0])
+  for i in 2..areas.size { expect -areas[i] <= -areas[i - 1] + rounding * areas[0].sqrt() }
+}
+
+// Returns a patch's outer ring and then its holes, as they're seen from its normal's side.
+pub fn rings_of(patch: Patch) -> List<List<Spot>> {
+  ([patch.boundary.outer] + patch.boundary.holes)
+    .map(ring => ring.map(point => spot_on(patch, point)))
+}
+
+pub fn spot_on(patch: Patch, point: Point) -> Spot {
+  u = patch.plane.normal.unit_perpendicular() else panic("a normal has no length")
+  offset = point - patch.plane.origin
+  vec2(offset.dot(u), offset.dot(patch.plane.normal.cross(u)))
+}
 
 pub fn distance_to_rings(rings: [List<Spot>], spot: Spot) -> F64 {
   var least = F64.infinity()

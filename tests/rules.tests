@@ -7,6 +7,7 @@ import ../stages/clouds { Cloud }
 import ./checks { expect_convex_hull }
 import ./links { Links }
 import ./meetings { expect_creases_at_meetings }
+import ./rings { expect_sound_boundary }
 import ./scenes { cube, dust, east, grid, indexes, north, shaken, turned, up }
 
 type Shape =
@@ -104,6 +105,7 @@ fn expect_rules(points: [Point], options: Options) {
     expect members.all(point => patch.plane.distance_to(point) <= options.distance_tolerance)
     expect_balanced(patch, members)
     expect_convex_hull(patch.outline, patch.plane, members, 1e-9)
+    expect_sound_boundary(patch, points, options.distance_tolerance)
   }
 
   expect_sound_creases(found, links, places)
@@ -160,7 +162,8 @@ test "any coordinates at all are either refused or shared out" (
 ) {
   var rng = random.new(seed)
   points = triples.map(((x, y, z)) => vec3(x, y, z))
-  found = flatpatches.segment(points, any_options(edit rng)) catch :point(index) {
+  options = any_options(edit rng)
+  found = flatpatches.segment(points, options) catch :point(index) {
     expect not points[index].is_finite() or points[index].max_abs_component() > 1e100
     return
   }
@@ -168,6 +171,7 @@ test "any coordinates at all are either refused or shared out" (
   expect found.labels().size == points.size
   for patch in found.patches {
     expect patch.outline.size >= 3 and patch.outline.all(corner => corner.is_finite())
+    expect_sound_boundary(patch, points, options.distance_tolerance)
   }
 }
 
@@ -186,7 +190,7 @@ fn groups_of(points: [Point], options: Options) -> List<List<u64>> {
   patches.map(patch => patch.members.map(member => points[member].x.bits()).sorted()).sorted()
 }
 
-test "a cloud at the limits of a float's range or precision gets sound outlines" (
+test "a cloud at the limits of a float's range or precision gets sound outlines and boundaries" (
   seed: u32,
   shapes: [Shape; 2],
 ) {
@@ -205,6 +209,7 @@ test "a cloud at the limits of a float's range or precision gets sound outlines"
 
   for patch in found.patches {
     expect patch.outline.size >= 3 and patch.outline.all(corner => corner.is_finite())
+    expect_sound_boundary(patch, points, options.distance_tolerance * scale)
   }
 
   expect found.creases.all(crease => crease.start.is_finite() and crease.end.is_finite())

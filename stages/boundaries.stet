@@ -1,0 +1,61 @@
+// Gives each patch its boundary. Whatever is proposed, the rules for one are checked here.
+
+import parallel
+import vectors { vec2 }
+import ../geometry/frames { Frame }
+import ../geometry/outlines
+import ../geometry/planes { Plane, Point, Spot }
+import ../geometry/shapes { Ring, faults, signed_area }
+import ./clouds { Cloud, Site }
+import ./regions { Regions }
+
+// A member may be three tolerances outside a boundary. This leaves some of that for rounding.
+const margin_in_tolerances = 2.95
+
+// Each ring is a list of vertices on a patch's plane, and its last leads back to its first.
+pub data Boundary {
+  // Counterclockwise, as seen from the side that the normal points to.
+  outer: List<Point>,
+
+  // Each goes clockwise, and the largest comes first.
+  holes: List<List<Point>>,
+}
+
+// Returns each region's boundary.
+pub fn find_boundaries(cloud: Cloud, regions: Regions, distance_tolerance: F64) -> List<Boundary> {
+  members = regions.members()
+  parallel.filled_by(members.size, label => {
+    boundary_of(cloud, members[label], regions.planes[label], distance_tolerance)
+  })
+}
+
+fn boundary_of(cloud: Cloud, sites: [Site], plane: Plane, distance_tolerance: F64) -> Boundary {
+  points = sites.map(site => cloud.positions[site])
+  frame = Frame(plane, points)
+  spots = points.map(point => frame.spot_of(point))
+  margin = max(margin_in_tolerances * distance_tolerance * frame.scale, frame.slack)
+  hull = outlines.convex_outline(plane, points).map(point => frame.spot_of(point))
+  placed(frame, [enclosure(hull, spots, margin, frame.slack)])
+}
+
+// Returns the convex hull if that's valid. It may not be for a patch that's only a few times as
+// wide as its coordinates' rounding, which gets a rectangle with room to spare.
+fn enclosure(hull: Ring, spots: [Spot], margin: F64, slack: F64) -> Ring {
+  if faults([hull], spots, margin, slack).is_empty() { return hull }
+
+  var low = spots[0], high = spots[0]
+  for spot in spots { (low, high) = (low.min(spot), high.max(spot)) }
+
+  (low, high) = (low - vec2(slack, slack), high + vec2(slack, slack))
+  rectangle: Ring = [low, vec2(high.x, low.y), high, vec2(low.x, high.y)]
+  if not faults([rectangle], spots, margin, slack).is_empty() { panic("a rectangle is valid") }
+  rectangle
+}
+
+fn placed(frame: Frame, rings: [Ring]) -> Boundary {
+  holes = rings[1..].sorted_by(hole => signed_area(hole))
+  Boundary {
+    outer: rings[0].map(spot => frame.point_at(spot)),
+    holes: holes.map(hole => hole.map(spot => frame.point_at(spot))),
+  }
+}
