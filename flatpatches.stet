@@ -159,7 +159,7 @@ pub fn segment(points: [Point], options: Options) -> Segmentation fails InvalidI
     settling.settle(points, cloud, regions, options.distance_tolerance, options.min_patch_size)
   found = settling.regions_of(cloud, settled.flats)
   rims = Rims(cloud, found, options.neighbor_count, options.distance_tolerance)
-  shapes = boundaries.find_boundaries(cloud, found, options.distance_tolerance)
+  shapes = boundaries.find_boundaries(cloud, found, rims, options.distance_tolerance)
   Segmentation {
     patches: patches_of(settled.flats, shapes, points),
     creases: creases.find_creases(cloud, found, rims, options.distance_tolerance),

@@ -4,9 +4,12 @@ import parallel
 import vectors { vec2 }
 import ../geometry/frames { Frame }
 import ../geometry/outlines
-import ../geometry/planes { Plane, Point, Spot }
+import ../geometry/planes { Point, Spot }
 import ../geometry/shapes { Ring, faults, signed_area }
-import ./clouds { Cloud, Site }
+import ./clouds { Cloud }
+import ./empty_places
+import ./layouts { Layout }
+import ./openings { Rims }
 import ./regions { Regions }
 
 // A member may be three tolerances outside a boundary. This leaves some of that for rounding.
@@ -22,20 +25,27 @@ pub data Boundary {
 }
 
 // Returns each region's boundary.
-pub fn find_boundaries(cloud: Cloud, regions: Regions, distance_tolerance: F64) -> List<Boundary> {
+pub fn find_boundaries(
+  cloud: Cloud,
+  regions: Regions,
+  rims: Rims,
+  distance_tolerance: F64,
+) -> List<Boundary> {
   members = regions.members()
   parallel.filled_by(members.size, label => {
-    boundary_of(cloud, members[label], regions.planes[label], distance_tolerance)
-  })
-}
+    (sites, plane) = (members[label], regions.planes[label])
+    points = sites.map(site => cloud.positions[site])
+    frame = Frame(plane, points)
+    spots = points.map(point => frame.spot_of(point))
+    margin = max(margin_in_tolerances * distance_tolerance * frame.scale, frame.slack)
 
-fn boundary_of(cloud: Cloud, sites: [Site], plane: Plane, distance_tolerance: F64) -> Boundary {
-  points = sites.map(site => cloud.positions[site])
-  frame = Frame(plane, points)
-  spots = points.map(point => frame.spot_of(point))
-  margin = max(margin_in_tolerances * distance_tolerance * frame.scale, frame.slack)
-  hull = outlines.convex_outline(plane, points).map(point => frame.spot_of(point))
-  placed(frame, [enclosure(hull, spots, margin, frame.slack)])
+    layout = Layout(spots, layouts.ovals_of(cloud, regions, rims, sites, frame))
+    rings = empty_places.trace(layout).map(posts => posts.map(post => post.spot))
+    if faults(rings, spots, margin, frame.slack).is_empty() { return placed(frame, rings) }
+
+    hull = outlines.convex_outline(plane, points).map(point => frame.spot_of(point))
+    placed(frame, [enclosure(hull, spots, margin, frame.slack)])
+  })
 }
 
 // Returns the convex hull if that's valid. It may not be for a patch that's only a few times as

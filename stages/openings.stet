@@ -176,13 +176,19 @@ fn longest_links(cloud: Cloud, regions: Regions, site: Int) -> (F64, F64) {
   (narrow_squared.sqrt(), wide_squared.sqrt())
 }
 
-// Returns a site's shortest line link within its own patch, or 0. A longer one may skip a line.
+// Returns the length of a site's shortest line link within its own patch, or 0.
 fn line_spacing(cloud: Cloud, regions: Regions, site: Int) -> F64 {
-  if not cloud.is_on_line[site] { return 0.0 }
+  flank = nearest_flank(cloud, regions, site) else return 0.0
+  (cloud.positions[flank] - cloud.positions[site]).length()
+}
+
+// Returns the end of a site's shortest line link within its own patch. A longer one may skip a line.
+pub fn nearest_flank(cloud: Cloud, regions: Regions, site: Int) -> Site? {
+  if not cloud.is_on_line[site] { return none }
 
   linked =
     cloud.across_lines_from(site).filter(other => regions.labels[other] == regions.labels[site])
-  linked.map(other => (cloud.positions[other] - cloud.positions[site]).length()).min() else 0.0
+  linked.min_by(other => (cloud.positions[other] - cloud.positions[site]).length())
 }
 
 fn block_of(cloud: Cloud, reaches: [Reach], sites: [Site]) -> Block {

@@ -44,3 +44,20 @@ pub fn cube(side: Size) -> List<Point> {
 }
 
 pub fn indexes(from: Int, to: Int) -> List<Int> { List.filled_by(to - from, i => from + i) }
+
+// Returns points at random on the parallelogram with the sides u and v, `density` to a unit of its
+// area. They're off its plane by normal noise, whose standard deviation is `noise`.
+pub fn scattered(
+  edit rng: random.Rng,
+  corner: Point,
+  u: Point,
+  v: Point,
+  density: F64,
+  noise: F64,
+) -> List<Point> {
+  count = (u.cross(v).length() * density).round().to_int() else panic("the density is too high")
+  normal = u.cross(v).normalize_or_zero()
+  List.filled_by(count, _ => {
+    corner + u * rng.float() + v * rng.float() + normal * (rng.normal() * noise)
+  })
+}

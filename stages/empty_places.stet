@@ -1,0 +1,167 @@
+// Traces the rings around a patch's empty places, one of which is the outside.
+//
+// An edge of the mesh is *open* if it's too long to be the ordinary space between two members, and
+// an empty place is some triangles that open edges join. The other edges hold every member in one
+// piece, so each place has a single ring, and no ring crosses another or cuts a member off.
+
+import ../geometry/planes { Spot }
+import ../geometry/shapes
+import ../geometry/triangles { Edge, Vertex, far_vertices, previous }
+import ./layouts { Layout, Oval }
+
+// The least area of a hole, in sizes of the largest oval around it. Among points at random, that's
+// room for about forty.
+const least_hole_in_ovals = 3.0
+
+// How far a ring stands off a vertex that it would otherwise touch, as a share of its shorter side.
+const standoff = 1.0 / 16.0
+
+// A ring's vertex, and the oval of the mesh's vertex that it's at or beside.
+pub data Post { spot: Spot, oval: Oval }
+
+// Returns the outer ring and then the holes, each with the patch on its left.
+pub fn trace(layout: Layout) -> List<List<Post>> {
+  var places = Places(layout)
+  var walks = List<List<Vertex>>(), visits = Map<Vertex, Int>()
+  for triangle in places.empty_triangles(layout) {
+    for edge in 3 * triangle..3 * triangle + 3 {
+      if places.is_passed[edge] { continue }
+      walks.push(places.walk_from(layout, edge))
+      for vertex in walks[walks.size - 1] { visits.increment(vertex) }
+    }
+  }
+
+  walks.map(walk => {
+    List.filled_by(walk.size, i => {
+      spot_at = [i - 1, i, i + 1].map(j => layout.mesh.spots[walk[j.floor_mod(walk.size)]])
+      spot = if visits.get(walk[i]) == 1 { spot_at[1] } else { stood_off(spot_at) }
+      Post { spot, oval: layout.oval_at(walk[i]) }
+    })
+  })
+}
+
+// Moves the middle one of three spots a little way into the empty place on their right. That gives
+// some width to a patch where it's only one vertex or one row of them wide.
+fn stood_off(spots: [Spot]) -> Spot {
+  (before, after) = (spots[1] - spots[0], spots[2] - spots[1])
+  (a, b) = (before.normalize_or_zero(), after.normalize_or_zero())
+  way = (a - b) * a.cross(b).sign() - (a + b).perpendicular()
+  spots[1] + way.normalize_or_zero() * (standoff * min(before.length(), after.length()))
+}
+
+// Sets of triangles (a union-find). `joined` has each triangle that's beside an open edge.
+type Places {
+  parents: List<u32>,
+  joined: List<Int>,
+  is_open: List<Bool>,
+  is_passed: List<Bool>,  // Whether an edge is open, or a walk has been along it.
+}
+
+// The longest edges are opened first. One that has the same place on both sides by then is left
+// shut, since it's the shortest way to some members that would be cut off.
+fn Places.new(layout: Layout) -> Places {
+  mesh = layout.mesh
+  var long = long_edges(layout)
+  long.sort_by(edge => -(mesh.spots[mesh.end(edge)] - mesh.spots[mesh.start(edge)]).length())
+
+  var places = Places {
+    parents: List.filled_by(mesh.edge_count() / 3, triangle => u32(triangle)),
+    joined: [],
+    is_open: List.filled(mesh.edge_count(), false),
+    is_passed: [],
+  }
+
+  for edge in long {
+    twin = mesh.twin(edge)
+    (one, other) = (places.root_of(edge / 3), places.root_of(twin / 3))
+    if one == other and not is_far(layout, edge) { continue }
+
+    places.parents[one] = u32(other)
+    (places.is_open[edge], places.is_open[twin]) = (true, true)
+    places.joined.extend([edge / 3, twin / 3])
+  }
+
+  places.is_passed = places.is_open
+  places
+}
+
+fn is_far(layout: Layout, edge: Edge) -> Bool {
+  min(layout.mesh.start(edge), layout.mesh.end(edge)) < far_vertices
+}
+
+// Returns the edges that go beyond the ovals at both of their ends, without their twins.
+fn long_edges(layout: Layout) -> List<Edge> {
+  mesh = layout.mesh
+  var long = List<Edge>()
+  for edge in 0..mesh.edge_count() {
+    if mesh.twin(edge) < edge { continue }
+
+    (a, b) = (mesh.start(edge), mesh.end(edge))
+    way = mesh.spots[b] - mesh.spots[a]
+    if is_far(layout, edge) or not (layout.oval_at(a).has(way) or layout.oval_at(b).has(way)) {
+      long.push(edge)
+    }
+  }
+
+  long
+}
+
+fn Places.root_of(edit self, triangle: Int) -> Int {
+  var at = triangle
+  while @parents[at] != at {
+    @parents[at] = @parents[@parents[at]]
+    at = @parents[at]
+  }
+
+  at
+}
+
+// What's known of a place: its area, and the size of the largest oval around it.
+data Measure { area: F64 = 0.0, oval_size: F64 = 0.0, is_outside: Bool = false }
+
+// Returns the triangles of the outside, and then those of the places that are large enough for holes.
+fn Places.empty_triangles(edit self, layout: Layout) -> List<Int> {
+  var measures = Map<Int, Measure>(), roots = List<(Int, Int)>()
+  @joined.sort()
+  @joined.dedup()
+  for triangle in copy @joined {
+    root = @root_of(triangle)
+    roots.push((triangle, root))
+    edit measure = measures.get_or_insert(root, Measure {})
+    vertices = [0, 1, 2].map(side => layout.mesh.start(3 * triangle + side))
+    if vertices.any(vertex => vertex < far_vertices) {
+      measure.is_outside = true
+      continue
+    }
+
+    measure.area += shapes.signed_area(vertices.map(vertex => layout.mesh.spots[vertex]))
+    for vertex in vertices {
+      measure.oval_size = max(measure.oval_size, layout.oval_at(vertex).size())
+    }
+  }
+
+  var outside = List<Int>(), holes = List<Int>()
+  for (triangle, root) in roots {
+    measure = measures.get(root) else panic("every root was measured")
+    if measure.is_outside {
+      outside.push(triangle)
+    } else if measure.area > least_hole_in_ovals * measure.oval_size {
+      holes.push(triangle)
+    }
+  }
+
+  outside + holes
+}
+
+// Returns the vertices around the place that's on an edge's left, with the place on their right.
+fn Places.walk_from(edit self, layout: Layout, first: Edge) -> List<Vertex> {
+  var walk = List<Vertex>(), edge = first
+  while not @is_passed[edge] {
+    @is_passed[edge] = true
+    walk.push(layout.mesh.start(edge))
+    edge = previous(edge)
+    while @is_open[edge] { edge = previous(layout.mesh.twin(edge)) }
+  }
+
+  walk
+}

@@ -1,0 +1,82 @@
+// Lays a patch's members out on its plane, and says how finely it's measured at each.
+//
+// A member's *oval* is the ordinary space around it. That's a circle among scattered points, but
+// it's drawn out across scan lines. README.md has the rule.
+
+import parallel
+import vectors { vec2 }
+import ../geometry/frames { Frame }
+import ../geometry/planes { Spot }
+import ../geometry/triangles { Mesh, Vertex, far_vertices }
+import ./clouds { Cloud, Site }
+import ./openings { Rims }
+import ./regions { Regions }
+import ./scan_lines { max_link_in_spaces }
+
+// If this were less, a stretch that's missing from just one line could make a hole.
+const least_width_in_spaces = 0.5
+
+// `length` is the oval's radius along its axis, which is a unit vector, and `width` is across that.
+pub data Oval { axis: Spot, length: F64, width: F64 }
+
+pub fn Oval.round(radius: F64) -> Oval { Oval { axis: vec2(1.0, 0.0), length: radius, width: radius } }
+
+// Whether the oval has a spot that's at some offset from its center.
+pub fn Oval.has(self, offset: Spot) -> Bool {
+  (offset.dot(@axis) / @length).powi(2) + (offset.cross(@axis) / @width).powi(2) <= 1.0
+}
+
+// Returns the area that counts as 1 when an empty place is measured.
+pub fn Oval.size(self) -> F64 { @length * @width }
+
+// Returns each member's own oval, in the frame's units.
+pub fn ovals_of(
+  cloud: Cloud,
+  regions: Regions,
+  rims: Rims,
+  sites: [Site],
+  frame: Frame,
+) -> List<Oval> {
+  parallel.map(sites, site => {
+    // Links are shorter than the space between members, if many of the points there aren't members.
+    linked = cloud.linked_to(site)
+    own = linked.count(other => regions.labels[other] == regions.labels[site])
+    stride = rims.stride_at(site) * (F64(linked.size) / F64(own)).sqrt() * frame.scale
+    radius = max(stride, frame.slack)
+
+    flank = openings.nearest_flank(cloud, regions, site) else return Oval.round(radius)
+    way = frame.spot_of(cloud.positions[flank]) - frame.spot_of(cloud.positions[site])
+    Oval {
+      axis: way.normalize() else return Oval.round(radius),
+      length: max(radius, max_link_in_spaces * way.length()),
+      width: max(radius, least_width_in_spaces * way.length()),
+    }
+  })
+}
+
+// `oval_indexes` says which of the ovals each of the mesh's vertices has.
+pub type Layout { pub readonly mesh: Mesh, ovals: List<Oval>, oval_indexes: List<u32> }
+
+// A member takes the largest oval that reaches it from a neighbor, if that's larger than its own.
+// One beside a denser part has only short links, and some others have by chance.
+pub fn Layout.new(spots: [Spot], take ovals: List<Oval>) -> Layout {
+  mesh = Mesh(spots)
+  var indexes = List.filled_by(mesh.spots.size, vertex => u32(max(vertex - far_vertices, 0)))
+  for edge in 0..mesh.edge_count() {
+    (from, to) = (mesh.start(edge), mesh.end(edge))
+    if from < far_vertices or to < far_vertices { continue }
+
+    offered = ovals[from - far_vertices]
+    if offered.size() > ovals[indexes[to]].size() and offered.has(mesh.spots[to] - mesh.spots[from]) {
+      indexes[to] = from - far_vertices
+    }
+  }
+
+  Layout { mesh, ovals, oval_indexes: indexes }
+}
+
+pub fn Layout.oval_at(self, vertex: Vertex) -> Oval {
+  require vertex >= far_vertices
+
+  @ovals[@oval_indexes[vertex]]
+}
