@@ -11,6 +11,7 @@ import ./empty_places
 import ./layouts { Layout }
 import ./openings { Rims }
 import ./regions { Regions }
+import ./straightening { Limits, Tracing }
 
 // A member may be three tolerances outside a boundary. This leaves some of that for rounding.
 const margin_in_tolerances = 2.95
@@ -40,12 +41,30 @@ pub fn find_boundaries(
     margin = max(margin_in_tolerances * distance_tolerance * frame.scale, frame.slack)
 
     layout = Layout(spots, layouts.ovals_of(cloud, regions, rims, sites, frame))
-    rings = empty_places.trace(layout).map(posts => posts.map(post => post.spot))
-    if faults(rings, spots, margin, frame.slack).is_empty() { return placed(frame, rings) }
+    limits = Limits { margin, slack: frame.slack }
+    var tracings = empty_places.trace(layout).map(posts => Tracing(posts, limits))
+    if mended(edit tracings, spots, limits) is some(rings) { return placed(frame, rings) }
 
     hull = outlines.convex_outline(plane, points).map(point => frame.spot_of(point))
     placed(frame, [enclosure(hull, spots, margin, frame.slack)])
   })
+}
+
+// Loosens the sides that break a rule, until none does. Returns none if that isn't enough, as it may
+// not be where rounding can't tell members apart.
+fn mended(edit tracings: List<Tracing>, spots: [Spot], limits: Limits) -> List<Ring>? {
+  loop {
+    rings = tracings.map(tracing => tracing.ring())
+    places = faults(rings, spots, limits.margin, limits.slack)
+    if places.is_empty() { return rings }
+
+    var has_changed = false
+    for ring, sides in places.group_by(place => place.ring) {
+      has_changed |= tracings[ring].loosen(Set.of(sides.map(place => place.vertex)))
+    }
+
+    if not has_changed { return none }
+  }
 }
 
 // Returns the convex hull if that's valid. It may not be for a patch that's only a few times as

@@ -163,5 +163,7 @@ fn Places.walk_from(edit self, layout: Layout, first: Edge) -> List<Vertex> {
     while @is_open[edge] { edge = previous(layout.mesh.twin(edge)) }
   }
 
-  walk
+  // Where it starts then doesn't depend on how rounding joined the spots.
+  lowest = walk.find_min_by(vertex => vertex) else panic("the first edge wasn't passed")
+  walk[lowest..] + walk[..lowest]
 }

@@ -16,6 +16,9 @@ import ./scan_lines { max_link_in_spaces }
 // If this were less, a stretch that's missing from just one line could make a hole.
 const least_width_in_spaces = 0.5
 
+// Rounding mustn't decide between two equal lengths in a grid, or the order of the points would matter.
+pub const plainly_more = 1.0 + 1e-6
+
 // `length` is the oval's radius along its axis, which is a unit vector, and `width` is across that.
 pub data Oval { axis: Spot, length: F64, width: F64 }
 
@@ -23,7 +26,12 @@ pub fn Oval.round(radius: F64) -> Oval { Oval { axis: vec2(1.0, 0.0), length: ra
 
 // Whether the oval has a spot that's at some offset from its center.
 pub fn Oval.has(self, offset: Spot) -> Bool {
-  (offset.dot(@axis) / @length).powi(2) + (offset.cross(@axis) / @width).powi(2) <= 1.0
+  (offset.dot(@axis) / @length).powi(2) + (offset.cross(@axis) / @width).powi(2) <= plainly_more
+}
+
+// Returns how far the oval extends to each side of a line through its center, along a unit vector.
+pub fn Oval.radius_across(self, way: Spot) -> F64 {
+  vec2(way.cross(@axis) * @length, way.dot(@axis) * @width).length()
 }
 
 // Returns the area that counts as 1 when an empty place is measured.
