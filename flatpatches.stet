@@ -11,6 +11,7 @@ import ./geometry/planes
 import ./stages/borders
 import ./stages/boundaries
 import ./stages/clouds { Cloud }
+import ./stages/corners
 import ./stages/creases
 import ./stages/crowds
 import ./stages/growing
@@ -27,6 +28,9 @@ pub type Plane = planes.Plane
 
 // A crease runs from `start` to `end`, and `patches` has the indexes of the two that meet there.
 pub type Crease = creases.Crease
+
+// A corner has a `position`, and `patches` has the indexes of those that meet there.
+pub type Corner = corners.Corner
 
 // A boundary has an `outer` ring and any `holes`, and each of those is a list of points.
 pub type Boundary = boundaries.Boundary
@@ -87,6 +91,9 @@ pub data Segmentation {
   // In order of their patches. Two patches have several if they meet in several places, as a floor
   // and a wall do on both sides of a doorway.
   creases: List<Crease>,
+
+  // Where three or more patches meet and their creases run together, in order of their patches.
+  corners: List<Corner>,
 
   // The indexes of the points that are in no patch, in ascending order.
   leftovers: List<Int>,
@@ -159,10 +166,12 @@ pub fn segment(points: [Point], options: Options) -> Segmentation fails InvalidI
     settling.settle(points, cloud, regions, options.distance_tolerance, options.min_patch_size)
   found = settling.regions_of(cloud, settled.flats)
   rims = Rims(cloud, found, options.neighbor_count, options.distance_tolerance)
+  meetings = creases.find_creases(cloud, found, rims, options.distance_tolerance)
   shapes = boundaries.find_boundaries(cloud, found, rims, options.distance_tolerance)
   Segmentation {
     patches: patches_of(settled.flats, shapes, points),
-    creases: creases.find_creases(cloud, found, rims, options.distance_tolerance),
+    creases: meetings,
+    corners: corners.find_corners(cloud, found, rims, meetings, options.distance_tolerance),
     leftovers: settled.leftovers,
   }
 }
@@ -182,6 +191,14 @@ pub fn Segmentation.creases_of(self, patch: Int) -> List<Crease> {
   require 0 <= patch < @patches.size
 
   @creases.filter(crease => crease.patches.0 == patch or crease.patches.1 == patch)
+}
+
+// Returns the corners of the patch at an index. Each is a vertex of its boundary, once it's moved
+// square onto the patch's plane.
+pub fn Segmentation.corners_of(self, patch: Int) -> List<Corner> {
+  require 0 <= patch < @patches.size
+
+  @corners.filter(corner => corner.patches.has(patch))
 }
 
 // The points with all of their links, and the regions that are proposed as patches.

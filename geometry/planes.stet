@@ -44,6 +44,23 @@ pub fn intersection(a: Plane, b: Plane, near: Point) -> Line? {
   Line { origin: start - slope * (b.height_of(start) / sine), direction }
 }
 
+// Returns the point with the least sum of squared distances to some planes, which is where they
+// cross if there are three. Returns none if they're all parallel to one line. `near` is any point
+// nearby.
+pub fn nearest_point(planes: [Plane], near: Point) -> Point? {
+  var x = Point.zero(), y = Point.zero(), z = Point.zero(), pull = Point.zero()
+  for plane in planes {
+    normal = plane.normal
+    (x, y, z) = (x + normal * normal.x, y + normal * normal.y, z + normal * normal.z)
+    pull -= normal * plane.height_of(near)
+  }
+
+  // Cramer's rule, for the matrix whose rows are x, y and z.
+  determinant = x.dot(y.cross(z))
+  if determinant < least_sine * least_sine { return none }
+  near + (y.cross(z) * pull.x + z.cross(x) * pull.y + x.cross(y) * pull.z) / determinant
+}
+
 // `direction` has a length of 1.
 pub data Line { origin: Point, direction: Point }
 

@@ -19,3 +19,13 @@ test "a unit vector is neither zero, nor a little short or long, nor NaN" {
   expect is_unit(vec3(0.36, -0.48, 0.8))
   expect not is_unit(vec3(0.0, 0.0, each(0.0, 1.0 - 1e-11, 1.0 + 1e-11, F64.nan(), F64.infinity())))
 }
+
+test "three planes cross in a point, unless they're all parallel to a line" {
+  [x, y, z] = [vec3(1.0, 0.0, 0.0), vec3(0.0, 1.0, 0.0), vec3(0.0, 0.0, 1.0)]
+  walls: List<Plane> = [Plane { origin: x * 2.0, normal: x }, Plane { origin: y * 3.0, normal: y }]
+  expect nearest_point(walls + [Plane { origin: z, normal: z }], near: y) == vec3(2.0, 3.0, 1.0)
+  expect nearest_point(walls + [Plane { origin: z, normal: x * 0.6 + y * 0.8 }], near: y) is none
+
+  floors = [Plane { origin: z, normal: z }, Plane { origin: z * 2.0, normal: z }]
+  expect nearest_point(walls + floors, near: y) == vec3(2.0, 3.0, 1.5)
+}

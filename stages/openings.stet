@@ -82,6 +82,28 @@ pub fn Rims.depth_at(self, site: Site) -> F64 { max_rim_depth_in_reaches * @reac
 
 pub fn Rims.stride_at(self, site: Site) -> F64 { @reaches[site].stride }
 
+// Returns a patch's reach near a point, if it comes within some number of those of the point. That's
+// the longest of the members that are within twice as many of their own. The leftovers that they're
+// linked to show that the place isn't empty as well as they do, and a tip often has some.
+pub fn Rims.reach_up_to(self, cloud: Cloud, patch: Label, point: Point, count: F64) -> F64? {
+  stretch = max(2.0 * count / max_rim_depth_in_reaches, 1.0)
+  var reach = 0.0, nearest = F64.infinity()
+  for block in @blocks[patch] {
+    if (block.center - point).length() > stretch * block.radius { continue }
+    for site in block.sites {
+      distance = (cloud.positions[site] - point).length()
+      if distance > 2.0 * count * @reaches[site].whole { continue }
+
+      (reach, nearest) = (max(reach, @reaches[site].whole), min(nearest, distance))
+      for other in cloud.linked_to(site) {
+        if @labels[other] is none { nearest = min(nearest, (cloud.positions[other] - point).length()) }
+      }
+    }
+  }
+
+  if nearest <= count * reach { reach } else { none }
+}
+
 // Returns a patch's openings along a line. `touching` has its sites that are linked across the
 // line, and only the range that they cover is searched. A site within `blur` may be on the line.
 pub fn Rims.openings(

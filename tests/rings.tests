@@ -1,7 +1,7 @@
 // A slow, plain check of the rules for a boundary, which shares nothing with the package's own.
 
 import vectors { vec2 }
-import ../flatpatches { Patch, Point }
+import ../flatpatches { Patch, Point, Segmentation }
 import ../geometry/planes { Spot }
 
 // Checks rules 11 and 12 in NOTES.md, and the order of the holes and the net area.
@@ -22,6 +22,24 @@ pub fn expect_sound_boundary(patch: Patch, points: [Point], tolerance: F64) {
   areas = rings.map(ring => area_of(ring))
   expect patch.net_area().is_near(areas.sum(), 1e-9 * areas[0])
   for i in 2..areas.size { expect -areas[i] <= -areas[i - 1] + rounding * areas[0].sqrt() }
+}
+
+// Checks the corners' order, and that each is on its patches' planes and has their creases.
+pub fn expect_sound_corners(found: Segmentation, tolerance: F64) {
+  for i, corner in found.corners {
+    expect i == 0 or found.corners[i - 1].patches < corner.patches
+    expect corner.patches.size >= 3 and corner.patches == Set.of(corner.patches).keys().sorted()
+
+    rounding = 1e-9 + 1e-14 * corner.position.max_abs_component()
+    for index in corner.patches {
+      limit = if corner.patches.size == 3 { rounding } else { tolerance }
+      expect found.patches[index].plane.distance_to(corner.position) <= limit
+      expect found.corners_of(index).has(corner)
+      expect found.creases_of(index).any(crease => {
+        corner.patches.has(crease.patches.0) and corner.patches.has(crease.patches.1)
+      })
+    }
+  }
 }
 
 // Returns a patch's outer ring and then its holes, as they're seen from its normal's side.

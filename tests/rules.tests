@@ -7,7 +7,7 @@ import ../stages/clouds { Cloud }
 import ./checks { expect_convex_hull }
 import ./links { Links }
 import ./meetings { expect_creases_at_meetings }
-import ./rings { expect_sound_boundary }
+import ./rings { expect_sound_boundary, expect_sound_corners }
 import ./scenes { cube, dust, east, grid, indexes, north, shaken, turned, up }
 
 type Shape =
@@ -110,6 +110,7 @@ fn expect_rules(points: [Point], options: Options) {
 
   expect_sound_creases(found, links, places)
   expect_creases_at_meetings(found, cloud, options)
+  expect_sound_corners(found, options.distance_tolerance)
 }
 
 // The residuals of a least-squares plane add up to nothing, and would turn it neither way.

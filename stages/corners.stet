@@ -1,0 +1,158 @@
+// Finds the corners, where the creases of three or more patches run together.
+
+import graph { UnionFind }
+import math { pi }
+import parallel
+import ../geometry/kd_tree { Tree }
+import ../geometry/planes { Point }
+import ./clouds { Cloud }
+import ./creases { Crease }
+import ./openings { Rims }
+import ./regions { Label, Regions }
+
+// A patch comes up to a place if a member is within this many reaches of it. Among points at
+// random, a square corner is that empty about one time in a million.
+const max_shortfall_in_reaches = 1.5
+
+// How far a crease's end may be from its corner. Both patches have to come up to the way there, which
+// is tried at every reach, or at `max_steps` places if one patch is far denser than the other.
+const max_gap_in_reaches = 4.0
+const max_steps = 16
+
+// Two creases are taken to be parallel within 5 degrees, since noise would decide where they met.
+const least_sine = 0.087
+
+pub data Corner {
+  // Where three patches' planes cross. For more, it's within the distance tolerance of them all.
+  position: Point,
+
+  // Indexes into the patches, in ascending order.
+  patches: List<Int>,
+}
+
+// One end of a crease. Crease i has the ends 2i and 2i + 1, and `outward` leads away from the other.
+// The reaches are those of its two patches there.
+data End {
+  patches: (Int, Int),
+  point: Point,
+  outward: Point,
+  length: F64,
+  least_reach: F64,
+  most_reach: F64,
+}
+
+// Two ends that run together, and how far they are from their corner in all.
+data Pair { ends: (Int, Int), corner: Corner, gap: F64 }
+
+// Returns the corners in order of their patches.
+pub fn find_corners(
+  cloud: Cloud,
+  regions: Regions,
+  rims: Rims,
+  creases: [Crease],
+  distance_tolerance: F64,
+) -> List<Corner> {
+  ends = parallel.filled_by(2 * creases.size, at => end_of(cloud, rims, creases[at / 2], at % 2))
+
+  // The nearest go first, or two creases could run on past a narrow bevel to the edge that it replaced.
+  var sets = UnionFind.new(), corner_of = List<Corner?>.filled(ends.size, none)
+  var end_with = Map<List<Int>, Int>()
+  for pair in pairs_of(cloud, regions, rims, ends).sorted_by(pair => pair.gap) {
+    twin = end_with.get(pair.corner.patches) else pair.ends.0
+    roots = [pair.ends.0, pair.ends.1, twin].map(end => sets.find(end))
+    earlier = roots.filter_map(root => corner_of[root])
+    corner = merged(regions, pair.corner, earlier, distance_tolerance) else continue
+    for root in roots {
+      corner_of[root] = none
+      _ = sets.union(root, twin)
+    }
+
+    corner_of[sets.find(twin)] = corner
+    end_with[pair.corner.patches] = twin
+  }
+
+  corner_of.filter_map(corner => corner).sorted_by(corner => corner.patches)
+}
+
+fn end_of(cloud: Cloud, rims: Rims, crease: Crease, which: Int) -> End {
+  (point, other) = if which == 0 { (crease.start, crease.end) } else { (crease.end, crease.start) }
+  reaches = [crease.patches.0, crease.patches.1].map(patch => {
+    rims.reach_up_to(cloud, Label(patch), point, max_shortfall_in_reaches) else 0.0
+  })
+
+  End {
+    patches: crease.patches,
+    point,
+    outward: (point - other).normalize_or_zero(),
+    length: (point - other).length(),
+    least_reach: min(reaches[0], reaches[1]),
+    most_reach: max(reaches[0], reaches[1]),
+  }
+}
+
+fn pairs_of(cloud: Cloud, regions: Regions, rims: Rims, ends: [End]) -> List<Pair> {
+  tree = Tree(ends.map(end => end.point))
+  found = parallel.filled_by(ends.size, one => {
+    // Of two ends, the one that reaches farther finds the other.
+    tree.find_within(ends[one].point, 2.0 * max_gap_in_reaches * ends[one].most_reach)
+      .map(index => tree.sources[index])
+      .filter(other => (ends[other].most_reach, other) < (ends[one].most_reach, one))
+      .filter_map(other => {
+        corner = try corner_between(cloud, regions, rims, ends[one], ends[other])
+        gap = ends[one].gap_to(corner.position).abs() + ends[other].gap_to(corner.position).abs()
+        some(Pair { ends: (one, other), corner, gap })
+      })
+  })
+
+  found.flatten()
+}
+
+// Returns how far a crease stops short of a place on its line, which is negative if it runs past.
+fn End.gap_to(self, place: Point) -> F64 { (place - @point).dot(@outward) }
+
+// Returns the corner of two creases that have a patch in common, if they run together.
+fn corner_between(cloud: Cloud, regions: Regions, rims: Rims, a: End, b: End) -> Corner? {
+  var patches = [a.patches.0, a.patches.1, b.patches.0, b.patches.1].sorted()
+  patches.dedup()
+  sine = a.outward.cross(b.outward).length()
+  if patches.size != 3 or sine < least_sine { return none }
+
+  position = try planes.nearest_point(patches.map(patch => regions.planes[patch]), near: a.point)
+
+  // A sharp tip has room for few points, and loses some to the patches beside it.
+  angle = sine.atan2(a.outward.dot(b.outward))
+  shortfall = max_shortfall_in_reaches * max(pi / 2.0 / angle, 1.0)
+  if a.runs_to(cloud, rims, position, shortfall) and b.runs_to(cloud, rims, position, shortfall) {
+    Corner { position, patches }
+  } else {
+    none
+  }
+}
+
+// Whether this is the nearer end to a place on its line, and both patches come up to that place and
+// to the way there.
+fn End.runs_to(self, cloud: Cloud, rims: Rims, place: Point, shortfall: F64) -> Bool {
+  gap = @gap_to(place)
+  if not (gap.abs() <= max_gap_in_reaches * @most_reach and gap >= -@length / 2.0) { return false }
+
+  steps = (gap / @least_reach).ceil().to_int_clamped(1, max_steps)
+  List.filled_by(steps, step => place.mix(@point, F64(step) / F64(steps))).all(point => {
+    [@patches.0, @patches.1].all(patch => {
+      rims.reach_up_to(cloud, Label(patch), point, shortfall) is not none
+    })
+  })
+}
+
+// Returns one corner for all of some corners' patches, if a point is near enough to all their planes.
+fn merged(regions: Regions, corner: Corner, others: [Corner], distance_tolerance: F64) -> Corner? {
+  patches = Set.of(corner.patches + others.flat_map(other => other.patches)).keys().sorted()
+  if patches == corner.patches { return corner }
+
+  planes_there = patches.map(patch => regions.planes[patch])
+  position = try planes.nearest_point(planes_there, near: corner.position)
+  if planes_there.all(plane => plane.distance_to(position) <= distance_tolerance) {
+    Corner { position, patches }
+  } else {
+    none
+  }
+}
