@@ -167,11 +167,12 @@ pub fn segment(points: [Point], options: Options) -> Segmentation fails InvalidI
   found = settling.regions_of(cloud, settled.flats)
   rims = Rims(cloud, found, options.neighbor_count, options.distance_tolerance)
   meetings = creases.find_creases(cloud, found, rims, options.distance_tolerance)
-  shapes = boundaries.find_boundaries(cloud, found, rims, options.distance_tolerance)
+  joints = corners.find_corners(cloud, found, rims, meetings, options.distance_tolerance)
+  shapes = boundaries.find_boundaries(cloud, found, rims, joints, options.distance_tolerance)
   Segmentation {
-    patches: patches_of(settled.flats, shapes, points),
+    patches: patches_of(settled.flats, shapes.boundaries, points),
     creases: meetings,
-    corners: corners.find_corners(cloud, found, rims, meetings, options.distance_tolerance),
+    corners: shapes.corners,
     leftovers: settled.leftovers,
   }
 }

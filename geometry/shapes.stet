@@ -16,6 +16,9 @@ pub data Segment { start: Spot, end: Spot }
 
 pub fn Segment.length(self) -> F64 { (@end - @start).length() }
 
+// Returns the unit vector from the start to the end, or zero if they're the same.
+pub fn Segment.way(self) -> Spot { (@end - @start).normalize_or_zero() }
+
 pub fn Segment.nearest_to(self, spot: Spot) -> Spot {
   way = @end - @start
   along = (spot - @start).dot(way)

@@ -4,13 +4,16 @@ import parallel
 import vectors { vec2 }
 import ../geometry/frames { Frame }
 import ../geometry/outlines
-import ../geometry/planes { Point, Spot }
-import ../geometry/shapes { Ring, faults, signed_area }
-import ./clouds { Cloud }
+import ../geometry/planes { Plane, Point, Spot }
+import ../geometry/shapes { Place, Ring, Segment, faults, signed_area }
+import ./clouds { Cloud, Site }
+import ./corners { Corner, Joints }
+import ./creases { Crease }
 import ./empty_places
 import ./layouts { Layout }
 import ./openings { Rims }
 import ./regions { Regions }
+import ./seams { Seams }
 import ./straightening { Limits, Tracing }
 
 // A member may be three tolerances outside a boundary. This leaves some of that for rounding.
@@ -25,29 +28,73 @@ pub data Boundary {
   holes: List<List<Point>>,
 }
 
+// `corners` has those that are a vertex of all their patches' boundaries. One can't be if a patch goes
+// on past it all round.
+pub data Shapes { boundaries: List<Boundary>, corners: List<Corner> }
+
 // Returns each region's boundary.
 pub fn find_boundaries(
   cloud: Cloud,
   regions: Regions,
   rims: Rims,
+  joints: Joints,
   distance_tolerance: F64,
-) -> List<Boundary> {
-  members = regions.members()
-  parallel.filled_by(members.size, label => {
-    (sites, plane) = (members[label], regions.planes[label])
-    points = sites.map(site => cloud.positions[site])
-    frame = Frame(plane, points)
-    spots = points.map(point => frame.spot_of(point))
-    margin = max(margin_in_tolerances * distance_tolerance * frame.scale, frame.slack)
+) -> Shapes {
+  var faces = regions.members().map(sites => Face { sites })
+  for seam in joints.seams {
+    for patch in [seam.patches.0, seam.patches.1] { faces[patch].seams.push(seam) }
+  }
 
-    layout = Layout(spots, layouts.ovals_of(cloud, regions, rims, sites, frame))
-    limits = Limits { margin, slack: frame.slack }
-    var tracings = empty_places.trace(layout).map(posts => Tracing(posts, limits))
-    if mended(edit tracings, spots, limits) is some(rings) { return placed(frame, rings) }
+  for corner in joints.corners {
+    for patch in corner.patches { faces[patch].corners.push(corner) }
+  }
 
-    hull = outlines.convex_outline(plane, points).map(point => frame.spot_of(point))
-    placed(frame, [enclosure(hull, spots, margin, frame.slack)])
+  found = parallel.filled_by(faces.size, label => {
+    boundary_of(cloud, regions, rims, faces[label], regions.planes[label], distance_tolerance)
   })
+
+  var reached = Map<List<Int>, Int>()
+  for label, (_, corners) in found {
+    for corner in corners { reached.increment(faces[label].corners[corner].patches) }
+  }
+
+  Shapes {
+    boundaries: found.map(each => each.0),
+    corners: joints.corners.filter(corner => reached.get(corner.patches) == corner.patches.size),
+  }
+}
+
+data Face { sites: List<Site>, seams: List<Crease> = [], corners: List<Corner> = [] }
+
+// Also returns which of the face's corners are vertices of the boundary.
+fn boundary_of(
+  cloud: Cloud,
+  regions: Regions,
+  rims: Rims,
+  face: Face,
+  plane: Plane,
+  distance_tolerance: F64,
+) -> (Boundary, List<Int>) {
+  points = face.sites.map(site => cloud.positions[site])
+  frame = Frame(plane, points + face.seams.flat_map(seam => [seam.start, seam.end]))
+  spots = points.map(point => frame.spot_of(point))
+  margin = max(margin_in_tolerances * distance_tolerance * frame.scale, frame.slack)
+  limits = Limits { margin, slack: frame.slack }
+
+  var layout = Layout(spots, layouts.ovals_of(cloud, regions, rims, face.sites, frame))
+  segments =
+    face.seams.map(seam => Segment { start: frame.spot_of(seam.start), end: frame.spot_of(seam.end) })
+  seams = Seams(edit layout, segments, margin)
+  var traced = empty_places.trace(layout, seams)
+  seams.attract(layout, edit traced, face.corners.map(corner => frame.spot_of(corner.position)))
+
+  var tracings = traced.map(posts => Tracing(posts, limits))
+  if mended(edit tracings, spots, limits) is some(rings) {
+    return (placed(frame, rings), tracings.flat_map(tracing => tracing.corners()))
+  }
+
+  hull = outlines.convex_outline(plane, points).map(point => frame.spot_of(point))
+  (placed(frame, [enclosure(hull, spots, margin, frame.slack)]), [])
 }
 
 // Loosens the sides that break a rule, until none does. Returns none if that isn't enough, as it may
@@ -58,13 +105,19 @@ fn mended(edit tracings: List<Tracing>, spots: [Spot], limits: Limits) -> List<R
     places = faults(rings, spots, limits.margin, limits.slack)
     if places.is_empty() { return rings }
 
-    var has_changed = false
-    for ring, sides in places.group_by(place => place.ring) {
-      has_changed |= tracings[ring].loosen(Set.of(sides.map(place => place.vertex)))
-    }
-
-    if not has_changed { return none }
+    // A side only leaves its seam if the others can't make way.
+    free = places.filter(place => not tracings[place.ring].is_seam(place.vertex))
+    if not (loosen(edit tracings, free) or loosen(edit tracings, places)) { return none }
   }
+}
+
+fn loosen(edit tracings: List<Tracing>, places: [Place]) -> Bool {
+  var has_changed = false
+  for ring, sides in places.group_by(place => place.ring) {
+    has_changed |= tracings[ring].loosen(Set.of(sides.map(place => place.vertex)))
+  }
+
+  has_changed
 }
 
 // Returns the convex hull if that's valid. It may not be for a patch that's only a few times as

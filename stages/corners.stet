@@ -44,14 +44,16 @@ data End {
 // Two ends that run together, and how far they are from their corner in all.
 data Pair { ends: (Int, Int), corner: Corner, gap: F64 }
 
-// Returns the corners in order of their patches.
+// The corners are in order of their patches. The seams are the creases, with their ends at those.
+pub data Joints { corners: List<Corner>, seams: List<Crease> }
+
 pub fn find_corners(
   cloud: Cloud,
   regions: Regions,
   rims: Rims,
   creases: [Crease],
   distance_tolerance: F64,
-) -> List<Corner> {
+) -> Joints {
   ends = parallel.filled_by(2 * creases.size, at => end_of(cloud, rims, creases[at / 2], at % 2))
 
   // The nearest go first, or two creases could run on past a narrow bevel to the edge that it replaced.
@@ -71,7 +73,16 @@ pub fn find_corners(
     end_with[pair.corner.patches] = twin
   }
 
-  corner_of.filter_map(corner => corner).sorted_by(corner => corner.patches)
+  tips = List.filled_by(ends.size, end => ends[end].drawn_to(corner_of[sets.find(end)]))
+  Joints {
+    corners: corner_of.filter_map(corner => corner).sorted_by(corner => corner.patches),
+    seams: List.filled_by(creases.size, i => Crease { ..creases[i], start: tips[2 * i], end: tips[2 * i + 1] }),
+  }
+}
+
+// A crease that plainly runs on past its corner keeps its own end.
+fn End.drawn_to(self, corner: Corner?) -> Point {
+  if corner is some(found) and @gap_to(found.position) >= -@least_reach { found.position } else { @point }
 }
 
 fn end_of(cloud: Cloud, rims: Rims, crease: Crease, which: Int) -> End {

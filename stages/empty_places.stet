@@ -1,13 +1,14 @@
 // Traces the rings around a patch's empty places, one of which is the outside.
 //
-// An edge of the mesh is *open* if it's too long to be the ordinary space between two members, and
-// an empty place is some triangles that open edges join. The other edges hold every member in one
+// An edge of the mesh is *open* if it's too long to be the ordinary space between two members, or
+// goes from one seam to another. An empty place is some triangles that open edges join. The other edges hold every member in one
 // piece, so each place has a single ring, and no ring crosses another or cuts a member off.
 
 import ../geometry/planes { Spot }
 import ../geometry/shapes
 import ../geometry/triangles { Edge, Vertex, far_vertices, previous }
 import ./layouts { Layout, Oval }
+import ./seams { Seams }
 
 // The least area of a hole, in sizes of the largest oval around it. Among points at random, that's
 // room for about forty.
@@ -16,14 +17,15 @@ const least_hole_in_ovals = 3.0
 // How far a ring stands off a vertex that it would otherwise touch, as a share of its shorter side.
 const standoff = 1.0 / 16.0
 
-// A ring's vertex, and the oval of the mesh's vertex that it's at or beside.
-pub data Post { spot: Spot, oval: Oval }
+// A ring's vertex, which is at or beside one of the mesh's. If it has a `goal`, it should be moved
+// there, onto a seam. `corner` says which of the patch's corners that is, if any.
+pub data Post { vertex: Vertex, spot: Spot, oval: Oval, goal: Spot? = none, corner: Int? = none }
 
 // Returns the outer ring and then the holes, each with the patch on its left.
-pub fn trace(layout: Layout) -> List<List<Post>> {
-  var places = Places(layout)
+pub fn trace(layout: Layout, seams: Seams) -> List<List<Post>> {
+  var places = Places(layout, seams)
   var walks = List<List<Vertex>>(), visits = Map<Vertex, Int>()
-  for triangle in places.empty_triangles(layout) {
+  for triangle in places.empty_triangles(layout, seams) {
     for edge in 3 * triangle..3 * triangle + 3 {
       if places.is_passed[edge] { continue }
       walks.push(places.walk_from(layout, edge))
@@ -35,7 +37,7 @@ pub fn trace(layout: Layout) -> List<List<Post>> {
     List.filled_by(walk.size, i => {
       spot_at = [i - 1, i, i + 1].map(j => layout.mesh.spots[walk[j.floor_mod(walk.size)]])
       spot = if visits.get(walk[i]) == 1 { spot_at[1] } else { stood_off(spot_at) }
-      Post { spot, oval: layout.oval_at(walk[i]) }
+      Post { vertex: walk[i], spot, oval: layout.oval_at(walk[i]) }
     })
   })
 }
@@ -59,9 +61,9 @@ type Places {
 
 // The longest edges are opened first. One that has the same place on both sides by then is left
 // shut, since it's the shortest way to some members that would be cut off.
-fn Places.new(layout: Layout) -> Places {
+fn Places.new(layout: Layout, seams: Seams) -> Places {
   mesh = layout.mesh
-  var long = long_edges(layout)
+  var long = long_edges(layout, seams)
   long.sort_by(edge => -(mesh.spots[mesh.end(edge)] - mesh.spots[mesh.start(edge)]).length())
 
   var places = Places {
@@ -89,8 +91,8 @@ fn is_far(layout: Layout, edge: Edge) -> Bool {
   min(layout.mesh.start(edge), layout.mesh.end(edge)) < far_vertices
 }
 
-// Returns the edges that go beyond the ovals at both of their ends, without their twins.
-fn long_edges(layout: Layout) -> List<Edge> {
+// Returns the edges that go beyond the ovals at both of their ends or span two seams, without their twins.
+fn long_edges(layout: Layout, seams: Seams) -> List<Edge> {
   mesh = layout.mesh
   var long = List<Edge>()
   for edge in 0..mesh.edge_count() {
@@ -98,7 +100,7 @@ fn long_edges(layout: Layout) -> List<Edge> {
 
     (a, b) = (mesh.start(edge), mesh.end(edge))
     way = mesh.spots[b] - mesh.spots[a]
-    if is_far(layout, edge) or not (layout.oval_at(a).has(way) or layout.oval_at(b).has(way)) {
+    if is_far(layout, edge) or not (layout.oval_at(a).has(way) or layout.oval_at(b).has(way)) or seams.are_spanned(layout, a, b) {
       long.push(edge)
     }
   }
@@ -116,11 +118,12 @@ fn Places.root_of(edit self, triangle: Int) -> Int {
   at
 }
 
-// What's known of a place: its area, and the size of the largest oval around it.
-data Measure { area: F64 = 0.0, oval_size: F64 = 0.0, is_outside: Bool = false }
+// What's known of a place: its area, the size of the largest oval around it, and whether it has seams
+// all round.
+data Measure { area: F64 = 0.0, oval_size: F64 = 0.0, is_outside: Bool = false, is_on_seams: Bool = true, spans_seams: Bool = false }
 
-// Returns the triangles of the outside, and then those of the places that are large enough for holes.
-fn Places.empty_triangles(edit self, layout: Layout) -> List<Int> {
+// Returns the triangles of the outside, and then those of the places that are holes.
+fn Places.empty_triangles(edit self, layout: Layout, seams: Seams) -> List<Int> {
   var measures = Map<Int, Measure>(), roots = List<(Int, Int)>()
   @joined.sort()
   @joined.dedup()
@@ -135,8 +138,10 @@ fn Places.empty_triangles(edit self, layout: Layout) -> List<Int> {
     }
 
     measure.area += shapes.signed_area(vertices.map(vertex => layout.mesh.spots[vertex]))
-    for vertex in vertices {
+    for i, vertex in vertices {
       measure.oval_size = max(measure.oval_size, layout.oval_at(vertex).size())
+      measure.is_on_seams &= seams.has(layout, vertex)
+      measure.spans_seams |= seams.are_plainly_spanned(layout, vertex, vertices[(i + 1) % 3])
     }
   }
 
@@ -145,7 +150,7 @@ fn Places.empty_triangles(edit self, layout: Layout) -> List<Int> {
     measure = measures.get(root) else panic("every root was measured")
     if measure.is_outside {
       outside.push(triangle)
-    } else if measure.area > least_hole_in_ovals * measure.oval_size {
+    } else if (measure.is_on_seams and measure.spans_seams) or measure.area > least_hole_in_ovals * measure.oval_size {
       holes.push(triangle)
     }
   }

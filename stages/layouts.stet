@@ -46,10 +46,7 @@ pub fn ovals_of(
   frame: Frame,
 ) -> List<Oval> {
   parallel.map(sites, site => {
-    // Links are shorter than the space between members, if many of the points there aren't members.
-    linked = cloud.linked_to(site)
-    own = linked.count(other => regions.labels[other] == regions.labels[site])
-    stride = rims.stride_at(site) * (F64(linked.size) / F64(own)).sqrt() * frame.scale
+    stride = rims.stride_at(site) * dilution_at(cloud, regions, site).sqrt() * frame.scale
     radius = max(stride, frame.slack)
 
     flank = openings.nearest_flank(cloud, regions, site) else return Oval.round(radius)
@@ -62,8 +59,25 @@ pub fn ovals_of(
   })
 }
 
+// Links are shorter than the space between members if other points are mixed in with those, as on a
+// rough face. Returns how many of a site's links stay on its surface, for each that's in its patch.
+fn dilution_at(cloud: Cloud, regions: Regions, site: Site) -> F64 {
+  label = regions.labels[site] else panic("it's a member")
+  var own = 0, mixed_in = 0
+  for other in cloud.linked_to(site) {
+    theirs = regions.labels[other]
+    if theirs == label {
+      own += 1
+    } else if not (theirs is some(patch) and not regions.face_the_same_way(label, patch)) {
+      mixed_in += 1
+    }
+  }
+
+  F64(own + mixed_in) / F64(own)
+}
+
 // `oval_indexes` says which of the ovals each of the mesh's vertices has.
-pub type Layout { pub readonly mesh: Mesh, ovals: List<Oval>, oval_indexes: List<u32> }
+pub type Layout { pub readonly mesh: Mesh, member_count: Int, ovals: List<Oval>, oval_indexes: List<u32> }
 
 // A member takes the largest oval that reaches it from a neighbor, if that's larger than its own.
 // One beside a denser part has only short links, and some others have by chance.
@@ -80,11 +94,27 @@ pub fn Layout.new(spots: [Spot], take ovals: List<Oval>) -> Layout {
     }
   }
 
-  Layout { mesh, ovals, oval_indexes: indexes }
+  Layout { mesh, member_count: spots.size, ovals, oval_indexes: indexes }
 }
 
 pub fn Layout.oval_at(self, vertex: Vertex) -> Oval {
   require vertex >= far_vertices
 
   @ovals[@oval_indexes[vertex]]
+}
+
+// Adds a vertex that isn't a member, unless there's one at the spot already, and returns it and
+// its distance from the nearest member. Its oval is a circle that's as long as that member's, and
+// at least reaches it.
+pub fn Layout.add(edit self, spot: Spot) -> (Vertex, F64) {
+  first = @mesh.add(spot)
+  around = @mesh.fan(first).map(edge => @mesh.end(edge)).filter(vertex => vertex >= far_vertices)
+  nearest = around.min_by(vertex => {
+    (vertex >= far_vertices + @member_count, (@mesh.spots[vertex] - spot).length())
+  }) else panic("the members are joined to each other")
+
+  distance = (@mesh.spots[nearest] - spot).length()
+  @oval_indexes.push(u32(@ovals.size))
+  @ovals.push(Oval.round(max(@oval_at(nearest).length, distance)))
+  (@mesh.start(first), distance)
 }

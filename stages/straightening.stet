@@ -24,6 +24,9 @@ const max_excess_in_ovals = 1.0
 // How far two sides may be drawn out to meet, beyond a short one between them.
 const max_extension_in_ovals = 0.6
 
+// How far a side may be from a seam that it runs along, as a share of the margin.
+const max_off_seam_in_margins = 0.01
+
 // Always splitting a long stretch near one end, as a comb's edge would be, takes quadratic time.
 const long_stretch = 1000
 
@@ -50,41 +53,65 @@ pub fn Tracing.new(take posts: List<Post>, limits: Limits) -> Tracing {
 
 pub fn Tracing.ring(self) -> Ring { @keys.map(key => key.spot) }
 
-// Brings some sides back toward the ring that was traced, and returns whether any could be.
+// Returns which of the patch's corners are vertices of the ring.
+pub fn Tracing.corners(self) -> List<Int> { @keys.filter_map(key => @posts[key.post].corner) }
+
+// Whether both ends of a side are on seams.
+pub fn Tracing.is_seam(self, side: Int) -> Bool {
+  @is_on_seam(@keys[side]) and @is_on_seam(@keys[(side + 1) % @keys.size])
+}
+
+// Brings some sides back toward the ring that was traced, and returns whether any could be. Each is
+// split in two, or if it stands for no other posts, its ends go back to where they were traced.
 pub fn Tracing.loosen(edit self, sides: Set<Int>) -> Bool {
-  var keys = List<Key>()
-  for i, key in @keys {
-    next = @keys[(i + 1) % @keys.size]
-    count = @posts_between(key, next)
-    is_bare = (sides.has(i) and count == 0)
-      or (sides.has((i - 1).floor_mod(@keys.size))
-        and @posts_between(@keys[(i - 1).floor_mod(@keys.size)], key) == 0)
-    start = if is_bare { @key_at(key.post) } else { key }
-    if sides.has(i) and count > 0 {
-      middle = @key_at(key.post + (count + 1) / 2)
-      keys += @keys_from(start, middle) + @keys_from(middle, next)
-    } else {
-      keys.push(start)
+  before = copy @keys
+  for side in sides {
+    ends = [side, (side + 1) % @keys.size]
+    if @posts_between(@keys[ends[0]], @keys[ends[1]]) > 0 { continue }
+    for end in ends {
+      post = @keys[end].post
+      @posts[post] = Post { ..@posts[post], goal: none, corner: none }
+      @keys[end] = @key_at(post)
     }
   }
 
-  replace(edit @keys, keys) != @keys
+  var keys = List<Key>()
+  for side, key in @keys {
+    next = @keys[(side + 1) % @keys.size]
+    count = @posts_between(key, next)
+    if sides.has(side) and count > 0 {
+      middle = @key_at(key.post + (count + 1) / 2)
+      keys += @keys_from(key, middle) + @keys_from(middle, next)
+    } else {
+      keys.push(key)
+    }
+  }
+
+  @keys = keys
+  @keys != before
 }
 
 fn Tracing.key_at(self, post: Int) -> Key {
-  Key { post: post % @posts.size, spot: @posts[post % @posts.size].spot }
+  Key { post: post % @posts.size, spot: aim_of(@posts[post % @posts.size]) }
 }
+
+fn aim_of(post: Post) -> Spot { post.goal else post.spot }
+fn Tracing.is_corner(self, key: Key) -> Bool { @posts[key.post].corner is not none }
+fn Tracing.is_on_seam(self, key: Key) -> Bool { @posts[key.post].goal is not none }
 
 fn Tracing.posts_between(self, from: Key, to: Key) -> Int {
   (to.post - from.post - 1).floor_mod(@posts.size)
 }
 
-// Returns three posts that are far apart, in order.
+// Returns the corners in order, with three posts that are far apart if there are fewer than that.
 fn Tracing.first_keys(self) -> List<Key> {
+  var keys = List.filled_by(@posts.size, post => @key_at(post)).filter(key => @is_corner(key))
+  if keys.size >= 3 { return keys }
+
   a = @farthest(spot => spot.length())
   b = @farthest(spot => (spot - a.spot).length())
-  c = @farthest(spot => Segment { start: a.spot, end: b.spot }.distance_to(spot))
-  var keys = [a, b, c].sorted_by(key => key.post)
+  keys += [a, b, @farthest(spot => Segment { start: a.spot, end: b.spot }.distance_to(spot))]
+  keys.sort_by(key => key.post)
   keys.dedup()
   keys
 }
@@ -120,13 +147,13 @@ fn Tracing.worst_post(self, from: Key, to: Key) -> Int? {
   if count == 0 { return none }
 
   side = Segment { start: from.spot, end: to.spot }
-  way = (side.end - side.start).normalize_or_zero()
+  way = side.way()
   skipped = if count > long_stretch { count / 8 } else { 0 }
   var worst = from.post + 1 + skipped, most = (false, 0.0), fits = true
   var last = side.start, excess = 0.0, run = 0.0
   for step in 1..=count + 1 {
     post = @posts[(from.post + step) % @posts.size]
-    spot = if step > count { side.end } else { post.spot }
+    spot = if step > count { side.end } else { aim_of(post) }
     depth = way.cross(last.mix(spot, 0.5) - side.start)
     radius = post.oval.radius_across(way)
     allowed = min(max_mean_dent_in_ovals * radius, @max_mean_dent)
@@ -149,7 +176,14 @@ fn Tracing.worst_post(self, from: Key, to: Key) -> Int? {
 }
 
 fn Tracing.is_near(self, post: Post, side: Segment) -> Bool {
-  radius = post.oval.radius_across((side.end - side.start).normalize_or_zero())
+  // Noise mixes up the order of the posts around a seam's end.
+  if post.goal is some(goal) {
+    blur = min(@limits.margin, post.oval.length)
+    return side.distance_to(goal) <= max_off_seam_in_margins * blur + @limits.slack
+      or min((goal - side.start).length(), (goal - side.end).length()) <= blur
+  }
+
+  radius = post.oval.radius_across(side.way())
   limit = if side.turn_to(post.spot) > 0.0 {
     max_dent_in_ovals * radius
   } else {
@@ -169,12 +203,13 @@ fn Tracing.drop_spare_keys(edit self) {
     while keys.size > 3 and idle < keys.size {
       [a, b, c] = arrays.map([0, 1, 2], _ => keys.pop_front() else panic("there are four"))
       d = keys[0]
-      if @worst_post(a, c) is none {
+      is_spare = not (@is_corner(b) or @is_corner(c))
+      if not @is_corner(b) and @worst_post(a, c) is none {
         idle = 0
         keys.push_front(c)
-      } else if keys.size >= 2 and @worst_post(a, d) is none {
+      } else if is_spare and keys.size >= 2 and @worst_post(a, d) is none {
         idle = 0
-      } else if may_extend and @meeting(a, b, c, d) is some(key) {
+      } else if is_spare and may_extend and @meeting(a, b, c, d) is some(key) {
         idle = 0
         keys.push_front(key)
       } else {
@@ -197,7 +232,7 @@ fn Tracing.meeting(self, a: Key, b: Key, c: Key, d: Key) -> Key? {
   if short.length() * plainly_more > min(before.length(), after.length()) { return none }
 
   spot = crossing(b.spot, before, c.spot, after)
-  radius = @posts[b.post].oval.radius_across((c.spot - b.spot).normalize_or_zero())
+  radius = @posts[b.post].oval.radius_across(short.way())
   if not short.distance_to(spot) <= max_extension_in_ovals * radius { return none }
 
   between = List.filled_by(@posts_between(b, c) + 2, step => @key_at(b.post + step))
@@ -210,7 +245,7 @@ fn Tracing.meeting(self, a: Key, b: Key, c: Key, d: Key) -> Key? {
 fn Tracing.deepen_inside_corners(edit self) {
   for i in 0..@keys.size {
     (a, b, c) = (@keys[(i - 1).floor_mod(@keys.size)], @keys[i], @keys[(i + 1) % @keys.size])
-    if Segment { start: a.spot, end: b.spot }.turn_to(c.spot) >= 0.0 { continue }
+    if @is_on_seam(b) or Segment { start: a.spot, end: b.spot }.turn_to(c.spot) >= 0.0 { continue }
 
     (before, after) = (@swung_in(a, b, 1), @swung_in(c, b, -1))
     key = Key { ..b, spot: crossing(a.spot, before, c.spot, after) }
@@ -224,7 +259,8 @@ fn Tracing.swung_in(self, from: Key, to: Key, step: Int) -> Spot {
   count = if step > 0 { @posts_between(from, to) } else { @posts_between(to, from) }
   var way: Spot? = none
   for i in 1..=count {
-    Post { spot, oval } = @posts[(from.post + i * step).floor_mod(@posts.size)]
+    post = @posts[(from.post + i * step).floor_mod(@posts.size)]
+    (spot, oval) = (aim_of(post), post.oval)
     if oval.has((spot - from.spot) * 2.0) or oval.has(spot - to.spot) { continue }
     if way is some(best) and F64(step) * best.cross(spot - from.spot) >= 0.0 { continue }
     way = spot - from.spot

@@ -4,7 +4,7 @@ import flatpatches { Options, Point, Segmentation }
 import math { tau }
 import random
 import vectors { vec3 }
-import ./rings { expect_sound_boundary, expect_sound_corners }
+import ./rings { distance_to_rings, expect_sound_boundary, expect_sound_corners, rings_of, spot_on }
 import ./scenes { cube, east, grid, north, scattered, shaken, turned, up }
 
 const on_grids = Options {
@@ -61,6 +61,9 @@ test "a noisy cube has eight corners, however it's turned" (seed: u32) {
   found = checked(points[8..], on_grids)
   expect_corners(found, points[..8], 0.15)
   expect found.corners_of(each(0, 5)).size == 4
+  expect found.patches.all(
+    patch => patch.boundary.outer.size == 4 and patch.boundary.holes.is_empty()
+  )
 }
 
 test "a corner that's broken off is no corner" {
@@ -109,4 +112,57 @@ test "a bevel has its own two corners, and none where the edge would have been" 
     + grid(east * 4.0, slope / 2.0, 10, north * 0.5, 24)
     + grid(Point.zero(), east, 16, up, 16).filter(point => point.x + point.z > 4.0)
   expect_corners(checked(points, on_grids), [east * 4.0, up * 4.0], 0.01)
+}
+
+// Returns a floor and the four faces of a column on it, which has a corner at (x, y).
+fn column_on_floor(
+  edit rng: random.Rng,
+  x: F64,
+  y: F64,
+  side: F64,
+  is_hollow: Bool,
+) -> List<Point> {
+  var points = scattered(edit rng, Point.zero(), east, north, 900.0, 0.002)
+  points.retain(point => not (is_hollow and x < point.x < x + side and y < point.y < y + side))
+  near = vec3(x, y, 0.0)
+  for (corner, way) in [
+    (near, east),
+    (near, north),
+    (near + north * side, east),
+    (near + east * side, north),
+  ] {
+    points += scattered(edit rng, corner, way * side, up * 0.2, 20_000.0, 0.001)
+  }
+
+  points
+}
+
+test "a column makes a hole in a floor that's too sparse to show one" {
+  var rng = random.new(each(1..=3))
+  found = checked(column_on_floor(edit rng, 0.4, 0.4, 0.15, is_hollow: true), on_scans)
+  expect found.corners.size == 4 and found.patches[0].boundary.holes.map(hole => hole.size) == [4]
+}
+
+test "a corner has to be on every boundary, so there's none where the floor goes on under it" {
+  var rng = random.new(1)
+  found = checked(column_on_floor(edit rng, 0.3, 0.3, 0.3, is_hollow: false), on_scans)
+  expect found.creases.size == 8 and found.corners.is_empty()
+  expect found.patches.all(patch => patch.boundary.holes.is_empty())
+}
+
+test "two faces join along their crease, though noise takes members across it" (seed: u32) {
+  var rng = random.new(seed)
+  slope = F64(rng.between(30, 90)).to_radians()
+  faces = grid(Point.zero(), east, 10, north, 20)
+    + grid(Point.zero(), up * slope.sin() - east * slope.cos(), 10, north, 20)
+  found = checked(shaken(edit rng, faces + grid(-0.5 * east, east, 1, north, 20), 0.08), on_grids)
+  [crease] = found.creases else panic("not one crease")
+  for patch in found.patches {
+    for share in [0.03, 0.3, 0.6, 0.97] {
+      spot = spot_on(patch, crease.start.mix(crease.end, share))
+      expect distance_to_rings(rings_of(patch), spot) < 0.005
+    }
+
+    expect patch.boundary.outer.size <= 8
+  }
 }

@@ -24,7 +24,7 @@ pub fn expect_sound_boundary(patch: Patch, points: [Point], tolerance: F64) {
   for i in 2..areas.size { expect -areas[i] <= -areas[i - 1] + rounding * areas[0].sqrt() }
 }
 
-// Checks the corners' order, and that each is on its patches' planes and has their creases.
+// Checks the corners' order, and that each is on its patches' planes, boundaries and creases.
 pub fn expect_sound_corners(found: Segmentation, tolerance: F64) {
   for i, corner in found.corners {
     expect i == 0 or found.corners[i - 1].patches < corner.patches
@@ -34,6 +34,9 @@ pub fn expect_sound_corners(found: Segmentation, tolerance: F64) {
     for index in corner.patches {
       limit = if corner.patches.size == 3 { rounding } else { tolerance }
       expect found.patches[index].plane.distance_to(corner.position) <= limit
+      boundary = found.patches[index].boundary
+      on_plane = found.patches[index].plane.project(corner.position)
+      expect (boundary.outer + boundary.holes.flatten()).any(vertex => (vertex - on_plane).length() <= rounding)
       expect found.corners_of(index).has(corner)
       expect found.creases_of(index).any(crease => {
         corner.patches.has(crease.patches.0) and corner.patches.has(crease.patches.1)
