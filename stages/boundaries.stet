@@ -17,7 +17,7 @@ import ./seams { Seams }
 import ./straightening { Limits, Tracing }
 
 // A member may be three tolerances outside a boundary. This leaves some of that for rounding.
-const margin_in_tolerances = 2.95
+const margin_in_tolerances = 2.99
 
 // Each ring is a list of vertices on a patch's plane, and its last leads back to its first.
 pub data Boundary {
@@ -86,7 +86,7 @@ fn boundary_of(
     face.seams.map(seam => Segment { start: frame.spot_of(seam.start), end: frame.spot_of(seam.end) })
   seams = Seams(edit layout, segments, margin)
   var traced = empty_places.trace(layout, seams)
-  seams.attract(layout, edit traced, face.corners.map(corner => frame.spot_of(corner.position)))
+  seams.attract(edit traced, face.corners.map(corner => frame.spot_of(corner.position)))
 
   var tracings = traced.map(posts => Tracing(posts, limits))
   if mended(edit tracings, spots, limits) is some(rings) {
@@ -107,14 +107,21 @@ fn mended(edit tracings: List<Tracing>, spots: [Spot], limits: Limits) -> List<R
 
     // A side only leaves its seam if the others can't make way.
     free = places.filter(place => not tracings[place.ring].is_seam(place.vertex))
-    if not (loosen(edit tracings, free) or loosen(edit tracings, places)) { return none }
+    if loosen(edit tracings, free, 0) { continue }
+
+    // The side that's nearest to a member needn't be the one that cut it off.
+    var spread = 0
+    while not loosen(edit tracings, places, spread) {
+      if places.all(place => spread >= rings[place.ring].size) { return none }
+      spread = 2 * spread + 1
+    }
   }
 }
 
-fn loosen(edit tracings: List<Tracing>, places: [Place]) -> Bool {
+fn loosen(edit tracings: List<Tracing>, places: [Place], spread: Int) -> Bool {
   var has_changed = false
   for ring, sides in places.group_by(place => place.ring) {
-    has_changed |= tracings[ring].loosen(Set.of(sides.map(place => place.vertex)))
+    has_changed |= tracings[ring].loosen(sides.map(place => place.vertex), spread)
   }
 
   has_changed

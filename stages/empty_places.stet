@@ -19,7 +19,7 @@ const standoff = 1.0 / 16.0
 
 // A ring's vertex, which is at or beside one of the mesh's. If it has a `goal`, it should be moved
 // there, onto a seam. `corner` says which of the patch's corners that is, if any.
-pub data Post { vertex: Vertex, spot: Spot, oval: Oval, goal: Spot? = none, corner: Int? = none }
+pub data Post { vertex: Vertex, vertex_spot: Spot, spot: Spot, oval: Oval, goal: Spot? = none, corner: Int? = none }
 
 // Returns the outer ring and then the holes, each with the patch on its left.
 pub fn trace(layout: Layout, seams: Seams) -> List<List<Post>> {
@@ -37,7 +37,7 @@ pub fn trace(layout: Layout, seams: Seams) -> List<List<Post>> {
     List.filled_by(walk.size, i => {
       spot_at = [i - 1, i, i + 1].map(j => layout.mesh.spots[walk[j.floor_mod(walk.size)]])
       spot = if visits.get(walk[i]) == 1 { spot_at[1] } else { stood_off(spot_at) }
-      Post { vertex: walk[i], spot, oval: layout.oval_at(walk[i]) }
+      Post { vertex: walk[i], vertex_spot: spot_at[1], spot, oval: layout.oval_at(walk[i]) }
     })
   })
 }

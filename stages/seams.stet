@@ -108,7 +108,7 @@ fn Seams.offset_from(self, seam: Int, layout: Layout, vertex: Vertex) -> F64 {
 
 // Gives a goal on its seam to each post where the patch ends at one, and then gives each corner to
 // the nearest post on a seam, if one's oval has it.
-pub fn Seams.attract(self, layout: Layout, edit rings: [List<Post>], corners: [Spot]) {
+pub fn Seams.attract(self, edit rings: [List<Post>], corners: [Spot]) {
   // How far the rings go along each seam. That's next to nothing if the patch goes on past it.
   var travels = List.filled(@segments.size, 0.0), places = List<(Int, Int)>()
   for index, posts in rings {
@@ -127,9 +127,8 @@ pub fn Seams.attract(self, layout: Layout, edit rings: [List<Post>], corners: [S
     if travels[seam].abs() < min(segment.length() / 4.0, 2.0 * @margin) { continue }
 
     // Where a patch is no wider than the row itself, only one of its sides can be on the seam.
-    spot = layout.mesh.spots[post.vertex]
-    if post.spot != spot and @travel(seam, post, next) * travels[seam] < 0.0 { continue }
-    rings[index][i].goal = segment.nearest_to(spot)
+    if post.spot != post.vertex_spot and @travel(seam, post, next) * travels[seam] < 0.0 { continue }
+    rings[index][i].goal = segment.nearest_to(post.vertex_spot)
   }
 
   pin(edit rings, places, corners)

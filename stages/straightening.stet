@@ -61,9 +61,14 @@ pub fn Tracing.is_seam(self, side: Int) -> Bool {
   @is_on_seam(@keys[side]) and @is_on_seam(@keys[(side + 1) % @keys.size])
 }
 
-// Brings some sides back toward the ring that was traced, and returns whether any could be. Each is
+// Brings some sides back toward the ring that was traced, with `spread` more before and after each, and returns whether any could be. Each is
 // split in two, or if it stands for no other posts, its ends go back to where they were traced.
-pub fn Tracing.loosen(edit self, sides: Set<Int>) -> Bool {
+pub fn Tracing.loosen(edit self, blamed: [Int], spread: Int) -> Bool {
+  var sides = Set<Int>()
+  for side in blamed {
+    for near in side - spread..=side + spread { sides.add(near.floor_mod(@keys.size)) }
+  }
+
   before = copy @keys
   for side in sides {
     ends = [side, (side + 1) % @keys.size]
@@ -176,8 +181,12 @@ fn Tracing.worst_post(self, from: Key, to: Key) -> Int? {
 }
 
 fn Tracing.is_near(self, post: Post, side: Segment) -> Bool {
-  // Noise mixes up the order of the posts around a seam's end.
   if post.goal is some(goal) {
+    if side.turn_to(post.vertex_spot) <= 0.0 and side.distance_to(post.vertex_spot) > @limits.margin {
+      return false
+    }
+
+    // Noise mixes up the order of the posts around a seam's end.
     blur = min(@limits.margin, post.oval.length)
     return side.distance_to(goal) <= max_off_seam_in_margins * blur + @limits.slack
       or min((goal - side.start).length(), (goal - side.end).length()) <= blur
