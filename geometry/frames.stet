@@ -5,7 +5,8 @@ import ./outlines { rounding }
 import ./planes { Plane, Point, Spot }
 import ./triangles { max_coordinate }
 
-// Seen from the side that the plane's normal points to, y is a quarter turn counterclockwise from x.
+// Seen from the side that the plane's normal points to, y is a quarter turn counterclockwise from
+// x.
 pub type Frame {
   origin: Point,
   x_axis: Point,
@@ -14,11 +15,8 @@ pub type Frame {
   pub readonly slack: F64,  // How far rounding can move a spot, with room to spare.
 }
 
-// Returns a frame that some points fit in. They can't all be at the plane's origin.
-pub fn Frame.new(plane: Plane, points: [Point]) -> Frame {
-  var extent = 0.0
-  for point in points { extent = max(extent, (point - plane.origin).max_abs_component()) }
-
+// Returns a frame for the points that are within `extent` of the plane's origin along each axis.
+pub fn Frame.new(plane: Plane, extent: F64) -> Frame {
   x_axis = plane.normal.unit_perpendicular() else panic("a normal has a length of 1")
   scale = max_coordinate / (2.0 * extent)
   slack = (plane.origin.max_abs_component() + extent) * scale * rounding

@@ -34,7 +34,10 @@ pub fn area(outline: [Point]) -> F64 {
 // Returns the area inside any ring, which is negative if it goes clockwise about a unit normal.
 pub fn area_about(normal: Point, ring: [Point]) -> F64 {
   var twice = 0.0
-  for i in 2..ring.size { twice += (ring[i - 1] - ring[0]).cross(ring[i] - ring[0]).dot(normal) }
+  for i in 2..ring.size {
+    twice += (ring[i - 1] - ring[0]).cross(ring[i] - ring[0]).dot(normal)
+  }
+
   twice / 2.0
 }
 

@@ -5,7 +5,7 @@ import ./planes { Spot }
 
 const leaf_size = 4
 
-// How many spots are tried together, before they're tried one by one.
+// How many spots share one search for the sides that are near them.
 const batch_size = 24
 
 // A closed path, whose last vertex leads back to its first. A shape's first ring is the outer one,
@@ -58,14 +58,12 @@ pub fn faults(rings: [Ring], spots: [Spot], margin: F64, slack: F64) -> List<Pla
   if found.is_empty() {
     for hole in 1..rings.size {
       spot = rings[hole][0]
-      if not sides.surround(spot, without: hole) { found.push(sides.nearest(spot, without: hole)) }
+      if not sides.surround(spot, hole) { found.push(sides.nearest(spot, without: hole)) }
     }
   }
 
   if found.is_empty() {
-    for batch in spots.chunks(batch_size) {
-      found += sides.left_out(batch, margin).map(spot => sides.nearest(spot))
-    }
+    found = sides.left_out(spots, margin).map(spot => sides.nearest(spot))
   }
 
   found.map(side => side.place)
@@ -195,27 +193,47 @@ fn Segment.folds_onto(self, next: Segment, slack: F64) -> Bool {
   next.distance_to(@start) <= slack or @distance_to(next.end) <= slack
 }
 
-// Whether a spot is inside the outer ring and in no hole, going by the sides that are due east of
-// it. `without` is a ring to ignore.
-fn Sides.surround(self, spot: Spot, without: Int? = none) -> Bool {
+// Whether a spot is inside the outer ring and in no other hole, going by the sides due east of it.
+fn Sides.surround(self, spot: Spot, hole: Int) -> Bool {
   ray = Area { low: spot, high: Spot { ..spot, x: F64.infinity() } }
   var windings = 0
   for Side { place, segment } in @near(ray, 0.0) {
     rise = Int(segment.end.y > spot.y) - Int(segment.start.y > spot.y)
-    if place.ring != without and F64(rise) * segment.turn_to(spot) > 0.0 { windings += rise }
+    if place.ring != hole and F64(rise) * segment.turn_to(spot) > 0.0 { windings += rise }
   }
 
   windings == 1
 }
 
-// Returns the spots that are outside the shape by more than a margin.
+// Returns the spots that are outside a valid shape by more than a margin. It walks from outside to
+// each spot in turn, and counts the sides that it crosses.
 fn Sides.left_out(self, spots: [Spot], margin: F64) -> List<Spot> {
-  area = Area.around(spots)
-  (center, radius) = (area.low.mix(area.high, 0.5), (area.high - area.low).length() / 2.0)
-  near = @near(area, margin).filter(side => side.segment.distance_to(center) <= radius + margin)
-  if near.is_empty() and @surround(spots[0]) { return [] }
+  whole = @nodes[0].area
+  var last = whole.high * 2.0 - whole.low, is_inside = false, found = List<Spot>()
+  for batch in spots.chunks(batch_size) {
+    own = Area.around(batch)
+    area = Area { low: own.low.min(last), high: own.high.max(last) }
+    (center, radius) = (area.low.mix(area.high, 0.5), (area.high - area.low).length() / 2.0)
+    near = @near(area, margin).filter(side => side.segment.distance_to(center) <= radius + margin)
+    for spot in batch {
+      if near.any(side => side.segment.distance_to(spot) <= margin) { continue }
 
-  spots.filter(spot => {
-    not (near.any(side => side.segment.distance_to(spot) <= margin) or @surround(spot))
-  })
+      step = Segment { start: last, end: spot }
+      if near.count(side => step.is_crossed_by(side.segment)) % 2 == 1 { is_inside = not is_inside }
+      if not is_inside { found.push(spot) }
+      last = spot
+    }
+  }
+
+  found
+}
+
+// The other segment has to be clear of this one's ends. If rounding decides which side of this one
+// a ring's vertex is on, it does so alike for both of the segments that end there.
+fn Segment.is_crossed_by(self, other: Segment) -> Bool {
+  (first, second) = (@turn_to(other.start), @turn_to(other.end))
+  if (first > 0.0) == (second > 0.0) { return false }
+
+  crossing = other.start.mix(other.end, first / (first - second))
+  (crossing - @start).dot(crossing - @end) < 0.0
 }

@@ -57,3 +57,15 @@ test "the check agrees with a plain one, on rings that are nearly right" (seed: 
   expect faults(rings, spots, 0.5, 1e-9).size
     == spots.count(spot => not is_covered(rings, spot) and distance_to_rings(rings, spot) > 0.5)
 }
+
+test "spots that are in a row with a shape's sides and vertices are told apart too" (seed: u32) {
+  var rng = random.new(seed)
+  turn = vec2(0.6, 0.8)
+  rings = [square(0, 0, 12), hole(2, 2, 4), hole(7, 6, 3)].map(
+    each => each.map(spot => spot.rotate(turn))
+  )
+  spots =
+    List.filled_by(100, _ => vec2(F64(rng.between(-1, 13)), F64(rng.between(-1, 13))).rotate(turn))
+  expect faults(rings, spots, 1e-9, 1e-9).size
+    == spots.count(spot => not is_covered(rings, spot) and distance_to_rings(rings, spot) > 1e-9)
+}

@@ -28,8 +28,8 @@ pub data Boundary {
   holes: List<List<Point>>,
 }
 
-// `corners` has those that are a vertex of all their patches' boundaries. One can't be if a patch goes
-// on past it all round.
+// `corners` has those that are a vertex of all their patches' boundaries. One can't be if a patch
+// goes on past it all round.
 pub data Shapes { boundaries: List<Boundary>, corners: List<Corner> }
 
 // Returns each region's boundary.
@@ -75,30 +75,49 @@ fn boundary_of(
   plane: Plane,
   distance_tolerance: F64,
 ) -> (Boundary, List<Int>) {
-  points = face.sites.map(site => cloud.positions[site])
-  frame = Frame(plane, points + face.seams.flat_map(seam => [seam.start, seam.end]))
-  spots = points.map(point => frame.spot_of(point))
+  frame = frame_of(cloud, face, plane)
   margin = max(margin_in_tolerances * distance_tolerance * frame.scale, frame.slack)
   limits = Limits { margin, slack: frame.slack }
 
-  var layout = Layout(spots, layouts.ovals_of(cloud, regions, rims, face.sites, frame))
-  segments =
-    face.seams.map(seam => Segment { start: frame.spot_of(seam.start), end: frame.spot_of(seam.end) })
+  var layout = Layout(
+    face.sites.map(site => frame.spot_of(cloud.positions[site])),
+    layouts.ovals_of(cloud, regions, rims, face.sites, frame),
+  )
+  segments = face.seams.map(seam => Segment {
+    start: frame.spot_of(seam.start),
+    end: frame.spot_of(seam.end),
+  })
+
   seams = Seams(edit layout, segments, margin)
   var traced = empty_places.trace(layout, seams)
   seams.attract(edit traced, face.corners.map(corner => frame.spot_of(corner.position)))
 
+  spots = layout.member_spots()
   var tracings = traced.map(posts => Tracing(posts, limits))
   if mended(edit tracings, spots, limits) is some(rings) {
     return (placed(frame, rings), tracings.flat_map(tracing => tracing.corners()))
   }
 
+  points = face.sites.map(site => cloud.positions[site])
   hull = outlines.convex_outline(plane, points).map(point => frame.spot_of(point))
   (placed(frame, [enclosure(hull, spots, margin, frame.slack)]), [])
 }
 
-// Loosens the sides that break a rule, until none does. Returns none if that isn't enough, as it may
-// not be where rounding can't tell members apart.
+fn frame_of(cloud: Cloud, face: Face, plane: Plane) -> Frame {
+  var extent = Point.zero()
+  for site in face.sites {
+    extent = extent.max((cloud.positions[site] - plane.origin).abs())
+  }
+
+  for seam in face.seams {
+    extent = extent.max((seam.start - plane.origin).abs()).max((seam.end - plane.origin).abs())
+  }
+
+  Frame(plane, extent.max_abs_component())
+}
+
+// Loosens the sides that break a rule, until none does. Returns none if that isn't enough, as it
+// may not be where rounding can't tell members apart.
 fn mended(edit tracings: List<Tracing>, spots: [Spot], limits: Limits) -> List<Ring>? {
   loop {
     rings = tracings.map(tracing => tracing.ring())

@@ -14,8 +14,9 @@ import ./regions { Label, Regions }
 // random, a square corner is that empty about one time in a million.
 const max_shortfall_in_reaches = 1.5
 
-// How far a crease's end may be from its corner. Both patches have to come up to the way there, which
-// is tried at every reach, or at `max_steps` places if one patch is far denser than the other.
+// How far a crease's end may be from its corner. Both patches have to come up to the way there,
+// which is tried at every reach, or at `max_steps` places if one patch is far denser than the
+// other.
 const max_gap_in_reaches = 4.0
 const max_steps = 16
 
@@ -30,8 +31,8 @@ pub data Corner {
   patches: List<Int>,
 }
 
-// One end of a crease. Crease i has the ends 2i and 2i + 1, and `outward` leads away from the other.
-// The reaches are those of its two patches there.
+// One end of a crease. Crease i has the ends 2i and 2i + 1, and `outward` leads away from the
+// other. The reaches are those of its two patches there.
 data End {
   patches: (Int, Int),
   point: Point,
@@ -56,7 +57,8 @@ pub fn find_corners(
 ) -> Joints {
   ends = parallel.filled_by(2 * creases.size, at => end_of(cloud, rims, creases[at / 2], at % 2))
 
-  // The nearest go first, or two creases could run on past a narrow bevel to the edge that it replaced.
+  // The nearest go first, or two creases could run on past a narrow bevel to the edge that it
+  // replaced.
   var sets = UnionFind.new(), corner_of = List<Corner?>.filled(ends.size, none)
   var end_with = Map<List<Int>, Int>()
   for pair in pairs_of(cloud, regions, rims, ends).sorted_by(pair => pair.gap) {
@@ -76,13 +78,21 @@ pub fn find_corners(
   tips = List.filled_by(ends.size, end => ends[end].drawn_to(corner_of[sets.find(end)]))
   Joints {
     corners: corner_of.filter_map(corner => corner).sorted_by(corner => corner.patches),
-    seams: List.filled_by(creases.size, i => Crease { ..creases[i], start: tips[2 * i], end: tips[2 * i + 1] }),
+    seams: List.filled_by(creases.size, i => Crease {
+      ..creases[i],
+      start: tips[2 * i],
+      end: tips[2 * i + 1],
+    }),
   }
 }
 
 // A crease that plainly runs on past its corner keeps its own end.
 fn End.drawn_to(self, corner: Corner?) -> Point {
-  if corner is some(found) and @gap_to(found.position) >= -@least_reach { found.position } else { @point }
+  if corner is some(found) and @gap_to(found.position) >= -@least_reach {
+    found.position
+  } else {
+    @point
+  }
 }
 
 fn end_of(cloud: Cloud, rims: Rims, crease: Crease, which: Int) -> End {
@@ -154,7 +164,8 @@ fn End.runs_to(self, cloud: Cloud, rims: Rims, place: Point, shortfall: F64) -> 
   })
 }
 
-// Returns one corner for all of some corners' patches, if a point is near enough to all their planes.
+// Returns one corner for all of some corners' patches, if a point is near enough to all their
+// planes.
 fn merged(regions: Regions, corner: Corner, others: [Corner], distance_tolerance: F64) -> Corner? {
   patches = Set.of(corner.patches + others.flat_map(other => other.patches)).keys().sorted()
   if patches == corner.patches { return corner }

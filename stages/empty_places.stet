@@ -1,8 +1,9 @@
 // Traces the rings around a patch's empty places, one of which is the outside.
 //
 // An edge of the mesh is *open* if it's too long to be the ordinary space between two members, or
-// goes from one seam to another. An empty place is some triangles that open edges join. The other edges hold every member in one
-// piece, so each place has a single ring, and no ring crosses another or cuts a member off.
+// goes from one seam to another. An empty place is some triangles that open edges join. The other
+// edges hold every member in one piece, so each place has a single ring, and no ring crosses
+// another or cuts a member off.
 
 import ../geometry/planes { Spot }
 import ../geometry/shapes
@@ -19,7 +20,14 @@ const standoff = 1.0 / 16.0
 
 // A ring's vertex, which is at or beside one of the mesh's. If it has a `goal`, it should be moved
 // there, onto a seam. `corner` says which of the patch's corners that is, if any.
-pub data Post { vertex: Vertex, vertex_spot: Spot, spot: Spot, oval: Oval, goal: Spot? = none, corner: Int? = none }
+pub data Post {
+  vertex: Vertex,
+  vertex_spot: Spot,
+  spot: Spot,
+  oval: Oval,
+  goal: Spot? = none,
+  corner: Int? = none,
+}
 
 // Returns the outer ring and then the holes, each with the patch on its left.
 pub fn trace(layout: Layout, seams: Seams) -> List<List<Post>> {
@@ -91,7 +99,8 @@ fn is_far(layout: Layout, edge: Edge) -> Bool {
   min(layout.mesh.start(edge), layout.mesh.end(edge)) < far_vertices
 }
 
-// Returns the edges that go beyond the ovals at both of their ends or span two seams, without their twins.
+// Returns the edges that go beyond the ovals at both of their ends or span two seams, without their
+// twins.
 fn long_edges(layout: Layout, seams: Seams) -> List<Edge> {
   mesh = layout.mesh
   var long = List<Edge>()
@@ -100,7 +109,9 @@ fn long_edges(layout: Layout, seams: Seams) -> List<Edge> {
 
     (a, b) = (mesh.start(edge), mesh.end(edge))
     way = mesh.spots[b] - mesh.spots[a]
-    if is_far(layout, edge) or not (layout.oval_at(a).has(way) or layout.oval_at(b).has(way)) or seams.are_spanned(layout, a, b) {
+    if is_far(layout, edge)
+        or not (layout.oval_at(a).has(way) or layout.oval_at(b).has(way))
+        or seams.are_spanned(layout, a, b) {
       long.push(edge)
     }
   }
@@ -118,9 +129,15 @@ fn Places.root_of(edit self, triangle: Int) -> Int {
   at
 }
 
-// What's known of a place: its area, the size of the largest oval around it, and whether it has seams
-// all round.
-data Measure { area: F64 = 0.0, oval_size: F64 = 0.0, is_outside: Bool = false, is_on_seams: Bool = true, spans_seams: Bool = false }
+// What's known of a place: its area, the size of the largest oval around it, and whether it has
+// seams all round.
+data Measure {
+  area: F64 = 0.0,
+  oval_size: F64 = 0.0,
+  is_outside: Bool = false,
+  is_on_seams: Bool = true,
+  spans_seams: Bool = false,
+}
 
 // Returns the triangles of the outside, and then those of the places that are holes.
 fn Places.empty_triangles(edit self, layout: Layout, seams: Seams) -> List<Int> {
@@ -150,7 +167,8 @@ fn Places.empty_triangles(edit self, layout: Layout, seams: Seams) -> List<Int> 
     measure = measures.get(root) else panic("every root was measured")
     if measure.is_outside {
       outside.push(triangle)
-    } else if (measure.is_on_seams and measure.spans_seams) or measure.area > least_hole_in_ovals * measure.oval_size {
+    } else if (measure.is_on_seams and measure.spans_seams)
+        or measure.area > least_hole_in_ovals * measure.oval_size {
       holes.push(triangle)
     }
   }

@@ -16,13 +16,16 @@ import ./scan_lines { max_link_in_spaces }
 // If this were less, a stretch that's missing from just one line could make a hole.
 const least_width_in_spaces = 0.5
 
-// Rounding mustn't decide between two equal lengths in a grid, or the order of the points would matter.
+// Rounding mustn't decide between two equal lengths in a grid, or the order of the points would
+// matter.
 pub const plainly_more = 1.0 + 1e-6
 
 // `length` is the oval's radius along its axis, which is a unit vector, and `width` is across that.
 pub data Oval { axis: Spot, length: F64, width: F64 }
 
-pub fn Oval.round(radius: F64) -> Oval { Oval { axis: vec2(1.0, 0.0), length: radius, width: radius } }
+pub fn Oval.round(radius: F64) -> Oval {
+  Oval { axis: vec2(1.0, 0.0), length: radius, width: radius }
+}
 
 // Whether the oval has a spot that's at some offset from its center.
 pub fn Oval.has(self, offset: Spot) -> Bool {
@@ -77,7 +80,12 @@ fn dilution_at(cloud: Cloud, regions: Regions, site: Site) -> F64 {
 }
 
 // `oval_indexes` says which of the ovals each of the mesh's vertices has.
-pub type Layout { pub readonly mesh: Mesh, member_count: Int, ovals: List<Oval>, oval_indexes: List<u32> }
+pub type Layout {
+  pub readonly mesh: Mesh,
+  member_count: Int,
+  ovals: List<Oval>,
+  oval_indexes: List<u32>,
+}
 
 // A member takes the largest oval that reaches it from a neighbor, if that's larger than its own.
 // One beside a denser part has only short links, and some others have by chance.
@@ -89,12 +97,17 @@ pub fn Layout.new(spots: [Spot], take ovals: List<Oval>) -> Layout {
     if from < far_vertices or to < far_vertices { continue }
 
     offered = ovals[from - far_vertices]
-    if offered.size() > ovals[indexes[to]].size() and offered.has(mesh.spots[to] - mesh.spots[from]) {
+    if offered.size() > ovals[indexes[to]].size()
+        and offered.has(mesh.spots[to] - mesh.spots[from]) {
       indexes[to] = from - far_vertices
     }
   }
 
   Layout { mesh, member_count: spots.size, ovals, oval_indexes: indexes }
+}
+
+pub fn Layout.member_spots(self) -> [Spot] {
+  @mesh.spots[far_vertices..far_vertices + @member_count]
 }
 
 pub fn Layout.oval_at(self, vertex: Vertex) -> Oval {

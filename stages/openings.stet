@@ -82,9 +82,9 @@ pub fn Rims.depth_at(self, site: Site) -> F64 { max_rim_depth_in_reaches * @reac
 
 pub fn Rims.stride_at(self, site: Site) -> F64 { @reaches[site].stride }
 
-// Returns a patch's reach near a point, if it comes within some number of those of the point. That's
-// the longest of the members that are within twice as many of their own. The leftovers that they're
-// linked to show that the place isn't empty as well as they do, and a tip often has some.
+// Returns a patch's reach near a point, if it comes within some number of those of the point.
+// That's the longest of the members that are within twice as many of their own. The leftovers that
+// they're linked to show that the place isn't empty as well as they do, and a tip often has some.
 pub fn Rims.reach_up_to(self, cloud: Cloud, patch: Label, point: Point, count: F64) -> F64? {
   stretch = max(2.0 * count / max_rim_depth_in_reaches, 1.0)
   var reach = 0.0, nearest = F64.infinity()
@@ -96,7 +96,9 @@ pub fn Rims.reach_up_to(self, cloud: Cloud, patch: Label, point: Point, count: F
 
       (reach, nearest) = (max(reach, @reaches[site].whole), min(nearest, distance))
       for other in cloud.linked_to(site) {
-        if @labels[other] is none { nearest = min(nearest, (cloud.positions[other] - point).length()) }
+        if @labels[other] is none {
+          nearest = min(nearest, (cloud.positions[other] - point).length())
+        }
       }
     }
   }
@@ -204,7 +206,8 @@ fn line_spacing(cloud: Cloud, regions: Regions, site: Int) -> F64 {
   (cloud.positions[flank] - cloud.positions[site]).length()
 }
 
-// Returns the end of a site's shortest line link within its own patch. A longer one may skip a line.
+// Returns the end of a site's shortest line link within its own patch. A longer one may skip a
+// line.
 pub fn nearest_flank(cloud: Cloud, regions: Regions, site: Int) -> Site? {
   if not cloud.is_on_line[site] { return none }
 

@@ -1,8 +1,8 @@
 // Fits a patch's traced rings to its *seams*, which are its creases, drawn out to their corners.
 //
 // A row of vertices is added to the mesh along each seam, so the patch fills the strip between that
-// and its last members. Noise puts a few members beyond the row, and a ring that goes round those is
-// pulled back onto the seam.
+// and its last members. Noise puts a few members beyond the row, and a ring that goes round those
+// is pulled back onto the seam.
 
 import vectors { vec3 }
 import ../geometry/kd_tree { Tree }
@@ -103,7 +103,8 @@ inline fn Seams.span(self, layout: Layout, a: Vertex, b: Vertex) -> F64 {
 
 // Returns how far a vertex is from a seam, in units that make it flush up to 1.
 fn Seams.offset_from(self, seam: Int, layout: Layout, vertex: Vertex) -> F64 {
-  @segments[seam].distance_to(layout.mesh.spots[vertex]) / flush_limit(layout.oval_at(vertex), @margin)
+  @segments[seam].distance_to(layout.mesh.spots[vertex])
+    / flush_limit(layout.oval_at(vertex), @margin)
 }
 
 // Gives a goal on its seam to each post where the patch ends at one, and then gives each corner to
@@ -127,7 +128,10 @@ pub fn Seams.attract(self, edit rings: [List<Post>], corners: [Spot]) {
     if travels[seam].abs() < min(segment.length() / 4.0, 2.0 * @margin) { continue }
 
     // Where a patch is no wider than the row itself, only one of its sides can be on the seam.
-    if post.spot != post.vertex_spot and @travel(seam, post, next) * travels[seam] < 0.0 { continue }
+    if post.spot != post.vertex_spot and @travel(seam, post, next) * travels[seam] < 0.0 {
+      continue
+    }
+
     rings[index][i].goal = segment.nearest_to(post.vertex_spot)
   }
 
@@ -146,8 +150,12 @@ fn pin(edit rings: [List<Post>], places: [(Int, Int)], corners: [Spot]) {
   for corner, spot in corners {
     near = tree.find_within(vec3(spot.x, spot.y, 0.0), reach).map(found => tree.sources[found])
     nearest = near
-      .filter(at => rings[places[at].0][places[at].1].corner is none and posts[at].oval.has(spot - posts[at].spot))
-      .min_by(at => (spot - posts[at].spot).length()) else continue
+        .filter(
+          at => rings[places[at].0][places[at].1].corner is none
+            and posts[at].oval.has(spot - posts[at].spot)
+        )
+        .min_by(at => (spot - posts[at].spot).length())
+      else continue
     edit post = rings[places[nearest].0][places[nearest].1]
     (post.goal, post.corner) = (spot, corner)
   }

@@ -9,13 +9,14 @@ import ../geometry/shapes { Ring, Segment, signed_area }
 import ./empty_places { Post }
 import ./layouts { plainly_more }
 
-// These are shares of the radius of a post's oval, measured square to the side. Among points at random, the dents
-// along a straight edge are about an eighth of it deep on average.
+// These are shares of the radius of a post's oval, measured square to the side. Among points at
+// random, the dents along a straight edge are about an eighth of it deep on average.
 const max_cut_in_ovals = 0.15
 const max_dent_in_ovals = 1.25
 const max_mean_dent_in_ovals = 0.25
 
-// Nor may the dents add up to more than this share of a ring's area, or a small one would lose its shape.
+// Nor may the dents add up to more than this share of a ring's area, or a small one would lose its
+// shape.
 const max_dented_share = 0.12
 
 // How much more than the mean allows a side may span along any stretch, in squares of that radius.
@@ -40,12 +41,16 @@ pub type Tracing { posts: List<Post>, limits: Limits, max_mean_dent: F64, keys: 
 
 pub fn Tracing.new(take posts: List<Post>, limits: Limits) -> Tracing {
   spots = posts.map(post => post.spot)
-  perimeter = List.filled_by(spots.size, i => (spots[(i + 1) % spots.size] - spots[i]).length()).sum()
+  perimeter =
+    List.filled_by(spots.size, i => (spots[(i + 1) % spots.size] - spots[i]).length()).sum()
   max_mean_dent = max_dented_share * signed_area(spots).abs() / perimeter
 
   var tracing = Tracing { posts, limits, max_mean_dent, keys: [] }
   first = tracing.first_keys()
-  for i, key in first { tracing.keys += tracing.keys_from(key, first[(i + 1) % first.size]) }
+  for i, key in first {
+    tracing.keys += tracing.keys_from(key, first[(i + 1) % first.size])
+  }
+
   tracing.drop_spare_keys()
   tracing.deepen_inside_corners()
   tracing
@@ -61,8 +66,9 @@ pub fn Tracing.is_seam(self, side: Int) -> Bool {
   @is_on_seam(@keys[side]) and @is_on_seam(@keys[(side + 1) % @keys.size])
 }
 
-// Brings some sides back toward the ring that was traced, with `spread` more before and after each, and returns whether any could be. Each is
-// split in two, or if it stands for no other posts, its ends go back to where they were traced.
+// Brings some sides back toward the ring that was traced, with `spread` more before and after each,
+// and returns whether any could be. Each is split in two, or if it stands for no other posts, its
+// ends go back to where they were traced.
 pub fn Tracing.loosen(edit self, blamed: [Int], spread: Int) -> Bool {
   var sides = Set<Int>()
   for side in blamed {
@@ -124,7 +130,9 @@ fn Tracing.first_keys(self) -> List<Key> {
 fn Tracing.farthest(self, distance_to: fn(Spot) -> F64) -> Key {
   var farthest = 0, most = 0.0
   for i, post in @posts {
-    if distance_to(post.spot) > most * plainly_more { (farthest, most) = (i, distance_to(post.spot)) }
+    if distance_to(post.spot) > most * plainly_more {
+      (farthest, most) = (i, distance_to(post.spot))
+    }
   }
 
   @key_at(farthest)
@@ -166,7 +174,10 @@ fn Tracing.worst_post(self, from: Key, to: Key) -> Int? {
     (last, excess, run) = (spot, excess + gained, max(run + gained, 0.0))
 
     // A short side may span just one dent, so it's allowed for as if it were an oval longer.
-    if step == 1 { excess -= allowed * 2.0 * post.oval.radius_across(way.perpendicular()) }
+    if step == 1 {
+      excess -= allowed * 2.0 * post.oval.radius_across(way.perpendicular())
+    }
+
     if run > max_excess_in_ovals * radius * radius { fits = false }
     if step > count { break }
 
@@ -182,7 +193,8 @@ fn Tracing.worst_post(self, from: Key, to: Key) -> Int? {
 
 fn Tracing.is_near(self, post: Post, side: Segment) -> Bool {
   if post.goal is some(goal) {
-    if side.turn_to(post.vertex_spot) <= 0.0 and side.distance_to(post.vertex_spot) > @limits.margin {
+    if side.turn_to(post.vertex_spot) <= 0.0
+        and side.distance_to(post.vertex_spot) > @limits.margin {
       return false
     }
 
@@ -202,8 +214,8 @@ fn Tracing.is_near(self, post: Post, side: Segment) -> Bool {
   side.distance_to(post.spot) <= limit
 }
 
-// Goes round the ring until a whole lap finds nothing to drop. Sides are only drawn out to meet once
-// they're as long as they can be.
+// Goes round the ring until a whole lap finds nothing to drop. Sides are only drawn out to meet
+// once they're as long as they can be.
 fn Tracing.drop_spare_keys(edit self) {
   var keys = Deque<Key>()
   for key in @keys { keys.push_back(key) }

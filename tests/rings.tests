@@ -21,7 +21,9 @@ pub fn expect_sound_boundary(patch: Patch, points: [Point], tolerance: F64) {
 
   areas = rings.map(ring => area_of(ring))
   expect patch.net_area().is_near(areas.sum(), 1e-9 * areas[0])
-  for i in 2..areas.size { expect -areas[i] <= -areas[i - 1] + rounding * areas[0].sqrt() }
+  for i in 2..areas.size {
+    expect -areas[i] <= -areas[i - 1] + rounding * areas[0].sqrt()
+  }
 }
 
 // Checks the corners' order, and that each is on its patches' planes, boundaries and creases.
@@ -36,7 +38,9 @@ pub fn expect_sound_corners(found: Segmentation, tolerance: F64) {
       expect found.patches[index].plane.distance_to(corner.position) <= limit
       boundary = found.patches[index].boundary
       on_plane = found.patches[index].plane.project(corner.position)
-      expect (boundary.outer + boundary.holes.flatten()).any(vertex => (vertex - on_plane).length() <= rounding)
+      expect (boundary.outer + boundary.holes.flatten()).any(
+        vertex => (vertex - on_plane).length() <= rounding
+      )
       expect found.corners_of(index).has(corner)
       expect found.creases_of(index).any(crease => {
         corner.patches.has(crease.patches.0) and corner.patches.has(crease.patches.1)
@@ -47,8 +51,9 @@ pub fn expect_sound_corners(found: Segmentation, tolerance: F64) {
 
 // Returns a patch's outer ring and then its holes, as they're seen from its normal's side.
 pub fn rings_of(patch: Patch) -> List<List<Spot>> {
-  ([patch.boundary.outer] + patch.boundary.holes)
-    .map(ring => ring.map(point => spot_on(patch, point)))
+  ([patch.boundary.outer] + patch.boundary.holes).map(
+    ring => ring.map(point => spot_on(patch, point))
+  )
 }
 
 pub fn spot_on(patch: Patch, point: Point) -> Spot {
