@@ -1,5 +1,6 @@
 // Checks that some rings on a plane make a valid shape, and that it covers some spots.
 
+import parallel
 import sorted
 import ./planes { Spot }
 
@@ -7,6 +8,9 @@ const leaf_size = 4
 
 // How many spots share one search for the sides that are near them.
 const batch_size = 24
+
+// How many spots a core takes at a time.
+const part_size = 32_768
 
 // A closed path, whose last vertex leads back to its first. A shape's first ring is the outer one,
 // and goes counterclockwise. The rest are holes, and go clockwise.
@@ -49,7 +53,8 @@ pub fn faults(rings: [Ring], spots: [Spot], margin: F64, slack: F64) -> List<Pla
   require not rings.is_empty() and rings.all(ring => not ring.is_empty())
 
   sides = Sides(rings)
-  var found = sides.all.filter(side => sides.is_touched(side, rings[side.place.ring].size, slack))
+  var found =
+    parallel.filter(sides.all, side => sides.is_touched(side, rings[side.place.ring].size, slack))
   if found.is_empty() {
     is_reversed = List.filled_by(rings.size, i => (signed_area(rings[i]) > 0.0) != (i == 0))
     found = sides.all.filter(side => is_reversed[side.place.ring])
@@ -63,7 +68,8 @@ pub fn faults(rings: [Ring], spots: [Spot], margin: F64, slack: F64) -> List<Pla
   }
 
   if found.is_empty() {
-    found = sides.left_out(spots, margin).map(spot => sides.nearest(spot))
+    parts = parallel.map(spots.chunks(part_size).list(), part => sides.left_out(part, margin))
+    found = parts.flatten().map(spot => sides.nearest(spot))
   }
 
   found.map(side => side.place)

@@ -93,7 +93,7 @@ fn boundary_of(
   seams.attract(edit traced, face.corners.map(corner => frame.spot_of(corner.position)))
 
   spots = layout.member_spots()
-  var tracings = traced.map(posts => Tracing(posts, limits))
+  var tracings = parallel.map(traced, posts => Tracing(posts, limits))
   if mended(edit tracings, spots, limits) is some(rings) {
     return (placed(frame, rings), tracings.flat_map(tracing => tracing.corners()))
   }

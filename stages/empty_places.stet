@@ -5,6 +5,7 @@
 // edges hold every member in one piece, so each place has a single ring, and no ring crosses
 // another or cuts a member off.
 
+import parallel
 import ../geometry/planes { Spot }
 import ../geometry/shapes
 import ../geometry/triangles { Edge, Vertex, far_vertices, previous }
@@ -17,6 +18,9 @@ const least_hole_in_ovals = 3.0
 
 // How far a ring stands off a vertex that it would otherwise touch, as a share of its shorter side.
 const standoff = 1.0 / 16.0
+
+// How many edges a core takes at a time.
+const batch_size = 16_384
 
 // A ring's vertex, which is at or beside one of the mesh's. If it has a `goal`, it should be moved
 // there, onto a seam. `corner` says which of the patch's corners that is, if any.
@@ -99,24 +103,28 @@ fn is_far(layout: Layout, edge: Edge) -> Bool {
   min(layout.mesh.start(edge), layout.mesh.end(edge)) < far_vertices
 }
 
-// Returns the edges that go beyond the ovals at both of their ends or span two seams, without their
-// twins.
+// Returns the edges that may be opened, without their twins.
 fn long_edges(layout: Layout, seams: Seams) -> List<Edge> {
   mesh = layout.mesh
-  var long = List<Edge>()
-  for edge in 0..mesh.edge_count() {
-    if mesh.twin(edge) < edge { continue }
-
-    (a, b) = (mesh.start(edge), mesh.end(edge))
-    way = mesh.spots[b] - mesh.spots[a]
-    if is_far(layout, edge)
-        or not (layout.oval_at(a).has(way) or layout.oval_at(b).has(way))
-        or seams.are_spanned(layout, a, b) {
-      long.push(edge)
+  batches = parallel.filled_by(mesh.edge_count().ceil_div(batch_size), batch => {
+    var long = List<Edge>()
+    for edge in batch * batch_size..min((batch + 1) * batch_size, mesh.edge_count()) {
+      if mesh.twin(edge) >= edge and is_long(layout, seams, edge) { long.push(edge) }
     }
-  }
 
-  long
+    long
+  })
+
+  batches.flatten()
+}
+
+// Whether an edge goes beyond the ovals at both of its ends, or from one seam to another.
+fn is_long(layout: Layout, seams: Seams, edge: Edge) -> Bool {
+  (a, b) = (layout.mesh.start(edge), layout.mesh.end(edge))
+  way = layout.mesh.spots[b] - layout.mesh.spots[a]
+  is_far(layout, edge)
+    or not (layout.oval_at(a).has(way) or layout.oval_at(b).has(way))
+    or seams.are_spanned(layout, a, b)
 }
 
 fn Places.root_of(edit self, triangle: Int) -> Int {

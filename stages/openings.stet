@@ -30,6 +30,7 @@ const min_opening_in_strides = 2.5
 const usual_neighbor_count = 16.0
 
 const block_size = 128
+const blocks_in_a_district = 64
 
 // A range of a line, and the longer stride of the two sites at its ends.
 pub data Opening { from: F64, to: F64, stride: F64 }
@@ -37,13 +38,16 @@ pub data Opening { from: F64, to: F64, stride: F64 }
 // Some sites that are close together. None is near enough to be on a rim that's beyond the radius.
 data Block { sites: List<Site>, center: Point, radius: F64 }
 
+// Some blocks that are close together, and a ball that has all of theirs inside it.
+data District { blocks: List<Block>, center: Point, radius: F64 }
+
 // A gap beside a site is judged by `stride`, which is its reach without what thinning has added.
 // It leaves out line links too, since a line shows an opening as finely as its own points do.
 data Reach { whole: F64, stride: F64 }
 
-// Has each site's reach and each patch's blocks. The blocks save searching a whole floor for each
+// Has each site's reach and each patch's districts. Those save searching a whole floor for each
 // thing that stands on it.
-pub type Rims { labels: [Label?], reaches: List<Reach>, blocks: List<List<Block>> }
+pub type Rims { labels: [Label?], reaches: List<Reach>, districts: List<List<District>> }
 
 pub fn Rims.new(
   cloud: Cloud,
@@ -70,11 +74,12 @@ pub fn Rims.new(
   })
 
   // Sites are numbered in the order of a k-d tree, so consecutive ones are close together.
-  blocks = parallel.map(regions.members(), sites => {
-    sites.chunks(block_size).map(chunk => block_of(cloud, reaches, chunk))
+  districts = parallel.map(regions.members(), sites => {
+    blocks = sites.chunks(block_size).map(chunk => block_of(cloud, reaches, chunk))
+    blocks.chunks(blocks_in_a_district).map(chunk => district_of(chunk))
   })
 
-  Rims { labels: regions.labels, reaches, blocks }
+  Rims { labels: regions.labels, reaches, districts }
 }
 
 // Returns how far from a line a site may be, and still be on the rim along it.
@@ -87,23 +92,29 @@ pub fn Rims.stride_at(self, site: Site) -> F64 { @reaches[site].stride }
 // they're linked to show that the place isn't empty as well as they do, and a tip often has some.
 pub fn Rims.reach_up_to(self, cloud: Cloud, patch: Label, point: Point, count: F64) -> F64? {
   stretch = max(2.0 * count / max_rim_depth_in_reaches, 1.0)
-  var reach = 0.0, nearest = F64.infinity()
-  for block in @blocks[patch] {
-    if (block.center - point).length() > stretch * block.radius { continue }
-    for site in block.sites {
-      distance = (cloud.positions[site] - point).length()
-      if distance > 2.0 * count * @reaches[site].whole { continue }
-
-      (reach, nearest) = (max(reach, @reaches[site].whole), min(nearest, distance))
-      for other in cloud.linked_to(site) {
-        if @labels[other] is none {
-          nearest = min(nearest, (cloud.positions[other] - point).length())
-        }
+  var near = List<Site>(), reach = 0.0
+  for block in @blocks_where(
+    patch,
+    (center, radius) => (center - point).length() <= stretch * radius,
+  ) {
+    for site in block {
+      if (cloud.positions[site] - point).length_squared()
+          > (2.0 * count * @reaches[site].whole).powi(2) {
+        continue
       }
+
+      near.push(site)
+      reach = max(reach, @reaches[site].whole)
     }
   }
 
-  if nearest <= count * reach { reach } else { none }
+  limit = (count * reach).powi(2)
+  comes_up = near.any(site => (cloud.positions[site] - point).length_squared() <= limit)
+    or near.any(site => cloud.linked_to(site).any(other => {
+      @labels[other] is none and (cloud.positions[other] - point).length_squared() <= limit
+    }))
+
+  if comes_up { reach } else { none }
 }
 
 // Returns a patch's openings along a line. `touching` has its sites that are linked across the
@@ -167,16 +178,31 @@ fn Rims.flanks_off(self, line: Line, blur: F64, cloud: Cloud, site: Site) -> Lis
 fn Rims.sites_along(self, cloud: Cloud, patch: Label, touching: [Site], line: Line) -> List<Site> {
   (low, high) = range_of(touching.map(site => line.position_of(cloud.positions[site])))
   var sites = Set.of(touching).keys()
-  for block in @blocks[patch] {
-    nearest = line.at(line.position_of(block.center).clamp(low, high))
-    if (block.center - nearest).length() > block.radius { continue }
-    sites += block.sites.filter(site => {
+  blocks = @blocks_where(patch, (center, radius) => {
+    (center - line.at(line.position_of(center).clamp(low, high))).length() <= radius
+  })
+
+  for block in blocks {
+    sites += block.filter(site => {
       point = cloud.positions[site]
       low <= line.position_of(point) <= high and line.distance_to(point) <= @depth_at(site)
     })
   }
 
   sites
+}
+
+// Returns the sites of each block whose ball is wanted. Any ball around a wanted one has to be too.
+fn Rims.blocks_where(self, patch: Label, is_wanted: fn(Point, F64) -> Bool) -> List<[Site]> {
+  var found = List<[Site]>()
+  for district in @districts[patch] {
+    if not is_wanted(district.center, district.radius) { continue }
+    for block in district.blocks {
+      if is_wanted(block.center, block.radius) { found.push(block.sites) }
+    }
+  }
+
+  found
 }
 
 // Returns the least and the greatest of some positions.
@@ -225,4 +251,14 @@ fn block_of(cloud: Cloud, reaches: [Reach], sites: [Site]) -> Block {
   }
 
   Block { sites: copy sites, center, radius }
+}
+
+fn district_of(blocks: [Block]) -> District {
+  center = blocks[blocks.size / 2].center
+  var radius = 0.0
+  for block in blocks {
+    radius = max(radius, (block.center - center).length() + block.radius)
+  }
+
+  District { blocks: copy blocks, center, radius }
 }
