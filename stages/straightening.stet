@@ -28,6 +28,9 @@ const max_extension_in_ovals = 0.6
 // How far a side may be from a seam that it runs along, as a share of the margin.
 const max_off_seam_in_margins = 0.01
 
+// Enough tries for a line to settle on the posts that it touches.
+const tangent_rounds = 3
+
 // Always splitting a long stretch near one end, as a comb's edge would be, takes quadratic time.
 const long_stretch = 1000
 
@@ -53,6 +56,7 @@ pub fn Tracing.new(take posts: List<Post>, limits: Limits) -> Tracing {
 
   tracing.drop_spare_keys()
   tracing.deepen_inside_corners()
+  tracing.drop_spare_keys()
   tracing
 }
 
@@ -67,39 +71,44 @@ pub fn Tracing.is_seam(self, side: Int) -> Bool {
 }
 
 // Brings some sides back toward the ring that was traced, with `spread` more before and after each,
-// and returns whether any could be. Each is split in two, or if it stands for no other posts, its
-// ends go back to where they were traced.
+// and returns whether any could be. A side's ends go back to their posts if they were moved.
+// Otherwise it's split in two, or if it stands for no other posts, its ends leave their seams.
 pub fn Tracing.loosen(edit self, blamed: [Int], spread: Int) -> Bool {
   var sides = Set<Int>()
   for side in blamed {
     for near in side - spread..=side + spread { sides.add(near.floor_mod(@keys.size)) }
   }
 
-  before = copy @keys
+  var ends = copy @keys
   for side in sides {
-    ends = [side, (side + 1) % @keys.size]
-    if @posts_between(@keys[ends[0]], @keys[ends[1]]) > 0 { continue }
-    for end in ends {
+    pair = [side, (side + 1) % @keys.size]
+    is_bare = @posts_between(@keys[pair[0]], @keys[pair[1]]) == 0
+      and pair.all(end => @keys[end] == @key_at(@keys[end].post))
+    for end in pair {
       post = @keys[end].post
-      @posts[post] = Post { ..@posts[post], goal: none, corner: none }
-      @keys[end] = @key_at(post)
+      if is_bare {
+        @posts[post] = Post { ..@posts[post], goal: none, corner: none }
+      }
+
+      ends[end] = @key_at(post)
     }
   }
 
   var keys = List<Key>()
-  for side, key in @keys {
-    next = @keys[(side + 1) % @keys.size]
-    count = @posts_between(key, next)
-    if sides.has(side) and count > 0 {
+  for side, key in ends {
+    after = (side + 1) % ends.size
+    count = @posts_between(key, ends[after])
+    if (key, ends[after]) != (@keys[side], @keys[after]) {
+      keys += @keys_from(key, ends[after])
+    } else if sides.has(side) and count > 0 {
       middle = @key_at(key.post + (count + 1) / 2)
-      keys += @keys_from(key, middle) + @keys_from(middle, next)
+      keys += @keys_from(key, middle) + @keys_from(middle, ends[after])
     } else {
       keys.push(key)
     }
   }
 
-  @keys = keys
-  @keys != before
+  replace(edit @keys, keys) != @keys
 }
 
 fn Tracing.key_at(self, post: Int) -> Key {
@@ -225,10 +234,10 @@ fn Tracing.drop_spare_keys(edit self) {
       [a, b, c] = arrays.map([0, 1, 2], _ => keys.pop_front() else panic("there are four"))
       d = keys[0]
       is_spare = not (@is_corner(b) or @is_corner(c))
-      if not @is_corner(b) and @worst_post(a, c) is none {
+      if not @is_corner(b) and @fits(a, c) {
         idle = 0
         keys.push_front(c)
-      } else if is_spare and keys.size >= 2 and @worst_post(a, d) is none {
+      } else if is_spare and keys.size >= 2 and @fits(a, d) {
         idle = 0
       } else if is_spare and may_extend and @meeting(a, b, c, d) is some(key) {
         idle = 0
@@ -248,57 +257,67 @@ fn Tracing.drop_spare_keys(edit self) {
 
 // Returns a key that can stand for b and c, where the sides before and after them meet.
 fn Tracing.meeting(self, a: Key, b: Key, c: Key, d: Key) -> Key? {
-  (before, after) = (b.spot - a.spot, d.spot - c.spot)
+  (before, after) = (Segment { start: a.spot, end: b.spot }, Segment { start: c.spot, end: d.spot })
   short = Segment { start: b.spot, end: c.spot }
   if short.length() * plainly_more > min(before.length(), after.length()) { return none }
 
-  spot = crossing(b.spot, before, c.spot, after)
+  spot = crossing(before, after)
   radius = @posts[b.post].oval.radius_across(short.way())
   if not short.distance_to(spot) <= max_extension_in_ovals * radius { return none }
 
   between = List.filled_by(@posts_between(b, c) + 2, step => @key_at(b.post + step))
-  key = Key { post: (try between.min_by(each => (each.spot - spot).length())).post, spot }
-  if @fits_between(a, key, d) { key } else { none }
+  nearest = try between.min_by(each => (each.spot - spot).length())
+  @key_between(a, nearest.post, spot, d)
 }
 
 // A traced ring cuts across an inside corner, so a key there is often some way along one side, and
-// skews the other. This swings both sides in until they touch the posts.
+// skews the other. This moves it to where the posts on both sides lead.
 fn Tracing.deepen_inside_corners(edit self) {
   for i in 0..@keys.size {
     (a, b, c) = (@keys[(i - 1).floor_mod(@keys.size)], @keys[i], @keys[(i + 1) % @keys.size])
     if @is_on_seam(b) or Segment { start: a.spot, end: b.spot }.turn_to(c.spot) >= 0.0 { continue }
 
-    (before, after) = (@swung_in(a, b, 1), @swung_in(c, b, -1))
-    key = Key { ..b, spot: crossing(a.spot, before, c.spot, after) }
-    if @posts[b.post].oval.has(key.spot - b.spot) and @fits_between(a, key, c) { @keys[i] = key }
+    (before, after) = (@line_along(a, b), @line_along(b, c))
+    spot = crossing(before, after)
+    if @posts[b.post].oval.has(spot - b.spot) { @keys[i] = @key_between(a, b.post, spot, c) else b }
   }
 }
 
-// Returns the way from a key that just clears the posts on the way to the next key, or to the one
-// before if `step` is -1. The posts that are near either may be cutting a corner, and don't count.
-fn Tracing.swung_in(self, from: Key, to: Key, step: Int) -> Spot {
-  count = if step > 0 { @posts_between(from, to) } else { @posts_between(to, from) }
-  var way: Spot? = none
-  for i in 1..=count {
-    post = @posts[(from.post + i * step).floor_mod(@posts.size)]
-    (spot, oval) = (aim_of(post), post.oval)
-    if oval.has((spot - from.spot) * 2.0) or oval.has(spot - to.spot) { continue }
-    if way is some(best) and F64(step) * best.cross(spot - from.spot) >= 0.0 { continue }
-    way = spot - from.spot
+// Returns a line that just clears the posts between two keys, and touches each half of them. Those
+// that are near either key may be cutting a corner, and don't count.
+fn Tracing.line_along(self, from: Key, to: Key) -> Segment {
+  spots = List
+    .filled_by(@posts_between(from, to), step => @posts[(from.post + 1 + step) % @posts.size])
+    .filter(post => [from, to].all(key => not post.oval.has((aim_of(post) - key.spot) * 1.5)))
+    .map(post => aim_of(post))
+
+  var line = Segment { start: from.spot, end: to.spot }
+  for _ in 0..tangent_rounds {
+    line = Segment {
+      start: spots[..spots.size / 2].min_by(spot => line.turn_to(spot)) else break,
+      end: spots[spots.size / 2..].min_by(spot => line.turn_to(spot)) else break,
+    }
   }
 
-  way else (to.spot - from.spot)
+  line
 }
 
-// Whether the sides to and from a key fit their posts, and one of them fits the key's own.
-fn Tracing.fits_between(self, before: Key, key: Key, after: Key) -> Bool {
-  @worst_post(before, key) is none
-    and @worst_post(key, after) is none
-    and (@is_near(@posts[key.post], Segment { start: before.spot, end: key.spot })
-      or @is_near(@posts[key.post], Segment { start: key.spot, end: after.spot }))
+// Returns a key at a spot near a post, if the sides to and from it fit. The post may suit either.
+fn Tracing.key_between(self, before: Key, post: Int, spot: Spot, after: Key) -> Key? {
+  for key in [Key { post, spot }, Key { post: (post - 1).floor_mod(@posts.size), spot }] {
+    if key.post != before.post and @fits(before, key) and @fits(key, after) { return key }
+  }
+
+  none
 }
 
-// Returns where two lines cross, given a spot on each and its way. That's not finite if they don't.
-fn crossing(a: Spot, a_way: Spot, b: Spot, b_way: Spot) -> Spot {
-  a + a_way * ((b - a).cross(b_way) / a_way.cross(b_way))
+// A side also stands for the post of the key that it ends at, which may have been moved away.
+fn Tracing.fits(self, from: Key, to: Key) -> Bool {
+  @worst_post(from, to) is none
+    and (@is_corner(to) or @is_near(@posts[to.post], Segment { start: from.spot, end: to.spot }))
+}
+
+// Returns where two segments' lines cross, which isn't finite if they're parallel.
+fn crossing(a: Segment, b: Segment) -> Spot {
+  a.end + a.way() * ((b.start - a.end).cross(b.way()) / a.way().cross(b.way()))
 }

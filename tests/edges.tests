@@ -69,3 +69,12 @@ test "a long, shallow recess isn't taken for the dents between points" {
     .filter(point => not (60.0 < point.x < 90.0 and point.y < 2.0))
   expect only_patch(points, 0.01).net_area().is_near(149.0 * 11.0 - 62.0, 8.0)
 }
+
+test "a rectangular hole in a grid has its four corners, if it's seven points wide or more" {
+  (width, height) = (F64(each(7, 10, 15)), F64(each(7, 9, 10)))
+  points = square(Point.zero(), 25)
+    .filter(point => not (5.0 < point.x < 5.0 + width and 5.0 < point.y < 5.0 + height))
+  patch = only_patch(points, 0.01)
+  expect patch.boundary.holes.map(hole => hole.size) == [4]
+  expect patch.net_area().is_near(24.0 * 24.0 - (width + 1.0) * (height + 1.0), 1e-9)
+}
