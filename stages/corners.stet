@@ -10,9 +10,10 @@ import ./creases { Crease }
 import ./openings { Rims }
 import ./regions { Label, Regions }
 
-// A patch comes up to a place if a member is within this many reaches of it. Among points at
-// random, a square corner is that empty about one time in a million.
-const max_shortfall_in_reaches = 1.5
+// A patch comes up to a place if it's within this many reaches of it. Among points at random,
+// that's about six times the space between them. If it were 1.5, one corner in 2,000 would be lost
+// by chance.
+const max_shortfall_in_reaches = 1.9
 
 // How far a crease's end may be from its corner. Both patches have to come up to the way there,
 // which is tried at every reach, or at `max_steps` places if one patch is far denser than the

@@ -14,7 +14,7 @@ import ./seams { Seams }
 
 // The least area of a hole, in sizes of the largest oval around it. Among points at random, that's
 // room for about forty.
-const least_hole_in_ovals = 3.0
+const least_hole_in_ovals = 3.5
 
 // How far a ring stands off a vertex that it would otherwise touch, as a share of its shorter side.
 const standoff = 1.0 / 16.0

@@ -13,6 +13,10 @@ import ./openings { Rims }
 import ./regions { Regions }
 import ./scan_lines { max_link_in_spaces }
 
+// All of a sparse point's links are about as long as each other, if they lead to a dense line
+// nearby.
+const least_radius_in_links = 2.5
+
 // If this were less, a stretch that's missing from just one line could make a hole.
 const least_width_in_spaces = 0.5
 
@@ -49,8 +53,9 @@ pub fn ovals_of(
   frame: Frame,
 ) -> List<Oval> {
   parallel.map(sites, site => {
-    stride = rims.stride_at(site) * dilution_at(cloud, regions, site).sqrt() * frame.scale
-    radius = max(stride, frame.slack)
+    stride = rims.stride_at(site) * dilution_at(cloud, regions, site).sqrt()
+    least = least_radius_in_links * shortest_link(cloud, site)
+    radius = max(max(stride, least) * frame.scale, frame.slack)
 
     flank = openings.nearest_flank(cloud, regions, site) else return Oval.round(radius)
     way = frame.spot_of(cloud.positions[flank]) - frame.spot_of(cloud.positions[site])
@@ -77,6 +82,15 @@ fn dilution_at(cloud: Cloud, regions: Regions, site: Site) -> F64 {
   }
 
   F64(own + mixed_in) / F64(own)
+}
+
+fn shortest_link(cloud: Cloud, site: Site) -> F64 {
+  var least = F64.infinity()
+  for other in cloud.linked_to(site) {
+    least = min(least, (cloud.positions[other] - cloud.positions[site]).length_squared())
+  }
+
+  least.sqrt()
 }
 
 // `oval_indexes` says which of the ovals each of the mesh's vertices has.

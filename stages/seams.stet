@@ -20,10 +20,13 @@ const max_flush_in_ovals = 0.25
 // In those limits, how far apart two seams have to be for there to be a hole between them.
 const least_plain_span = 3.0
 
+// Noise can take a member farther beyond a seam than its oval is long, if the patch is dense.
+const max_stray_in_ovals = 4.0
+
 // Otherwise a row would never get past a member that's right on it, if the tolerance were 0.
 const least_step_in_ovals = 0.01
 
-// `seam_of` has the nearest seam to each vertex, if that's within its oval and the margin.
+// `seam_of` has the nearest seam to each vertex, if that's within the margin and a few ovals.
 pub type Seams { segments: List<Segment>, margin: F64, seam_of: List<u32?> }
 
 // Adds the seams' rows to a layout. `margin` is how far outside the boundary a member may be.
@@ -66,7 +69,7 @@ fn Seams.claim_near(edit self, layout: Layout, edge_from: [u32], seam: Int, row:
   while pending.pop() is some(vertex) {
     spot = layout.mesh.spots[vertex]
     distance = @segments[seam].distance_to(spot)
-    if distance > min(@margin, layout.oval_at(vertex).length) { continue }
+    if distance > min(@margin, max_stray_in_ovals * layout.oval_at(vertex).length) { continue }
 
     if not (@seam_of[vertex] is some(other) and @segments[other].distance_to(spot) <= distance) {
       @seam_of[vertex] = u32(seam)
@@ -132,7 +135,12 @@ pub fn Seams.attract(self, edit rings: [List<Post>], corners: [Spot]) {
       continue
     }
 
-    rings[index][i].goal = segment.nearest_to(post.vertex_spot)
+    goal = segment.nearest_to(post.vertex_spot)
+    is_beyond = segment.turn_to(post.vertex_spot) * travels[seam] < 0.0
+    is_abreast = goal != segment.start and goal != segment.end
+    if (is_beyond and is_abreast) or (goal - post.vertex_spot).length() <= post.oval.length {
+      rings[index][i].goal = goal
+    }
   }
 
   pin(edit rings, places, corners)

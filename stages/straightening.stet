@@ -22,8 +22,10 @@ const max_dented_share = 0.12
 // How much more than the mean allows a side may span along any stretch, in squares of that radius.
 const max_excess_in_ovals = 1.0
 
-// How far two sides may be drawn out to meet, beyond a short one between them.
+// How far two sides may be drawn out to meet, beyond a short one between them, if they turn by
+// about 60 degrees or more. Any that turn less may be on a curve, and only go as far as a cut does.
 const max_extension_in_ovals = 0.6
+const max_sharp_cosine = 0.55
 
 // How far a side may be from a seam that it runs along, as a share of the margin.
 const max_off_seam_in_margins = 0.01
@@ -263,7 +265,9 @@ fn Tracing.meeting(self, a: Key, b: Key, c: Key, d: Key) -> Key? {
 
   spot = crossing(before, after)
   radius = @posts[b.post].oval.radius_across(short.way())
-  if not short.distance_to(spot) <= max_extension_in_ovals * radius { return none }
+  is_sharp = before.way().dot(after.way()) <= max_sharp_cosine
+  limit = if is_sharp { max_extension_in_ovals } else { max_cut_in_ovals }
+  if not short.distance_to(spot) <= limit * radius { return none }
 
   between = List.filled_by(@posts_between(b, c) + 2, step => @key_at(b.post + step))
   nearest = try between.min_by(each => (each.spot - spot).length())

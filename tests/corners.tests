@@ -166,3 +166,23 @@ test "two faces join along their crease, though noise takes members across it" (
     expect patch.boundary.outer.size <= 8
   }
 }
+
+// Returns a cube's faces at random, with noise in every direction.
+fn rough_cube(edit rng: random.Rng, side: F64, density: F64) -> List<Point> {
+  var points = List<Point>()
+  for (u, v, across) in [(east, north, up), (north, up, east), (up, east, north)] {
+    for corner in [Point.zero(), across * side] {
+      points += scattered(edit rng, corner, u * side, v * side, density, 0.0)
+    }
+  }
+
+  points.map(point => point + vec3(rng.normal(), rng.normal(), rng.normal()) * 0.002)
+}
+
+test "a cube closes up, though chance leaves a corner bare or the noise is as large as the spacing" {
+  (seed, side, density) = each((46, 1.0, 2500.0), (170, 0.4, 20_000.0), (21, 0.15, 200_000.0))
+  var rng = random.new(seed)
+  found = flatpatches.segment(rough_cube(edit rng, side, density), on_scans)
+  expect_corners(found, corners_of_cube(side), 0.006)
+  expect found.patches.all(patch => patch.boundary.outer.size == 4)
+}

@@ -103,3 +103,10 @@ test "holes come largest first, and an opening at the edge is a notch" {
   expect large.all(vertex => vertex.x > 19.0) and small.all(vertex => vertex.x < 14.0)
   expect not covers(patch, vec3(25.0, 45.0, 0.0)) and patch.area().is_near(49.0 * 49.0, 1e-9)
 }
+
+test "the sparse points between dense lines leave no hole" {
+  var rng = random.new(each(1, 9, 14))
+  sparse = plate(edit rng, Point.zero(), 1.5, 200.0)
+  lines = grid(Point.zero(), east * 0.005, 300, north * (0.1 + rng.float() * 0.3), 4)
+  expect only_patch(sparse + lines).boundary.holes.is_empty()
+}
