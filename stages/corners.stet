@@ -77,14 +77,35 @@ pub fn find_corners(
   }
 
   tips = List.filled_by(ends.size, end => ends[end].drawn_to(corner_of[sets.find(end)]))
-  Joints {
-    corners: corner_of.filter_map(corner => corner).sorted_by(corner => corner.patches),
-    seams: List.filled_by(creases.size, i => Crease {
-      ..creases[i],
-      start: tips[2 * i],
-      end: tips[2 * i + 1],
-    }),
+  seams = List.filled_by(creases.size, i => Crease {
+    ..creases[i],
+    start: tips[2 * i],
+    end: tips[2 * i + 1],
+  })
+
+  corners = corner_of.filter_map(corner => corner).sorted_by(corner => corner.patches)
+  Joints { corners, seams: seams + closing_seams(cloud, rims, creases, corners) }
+}
+
+// A face's last scan line may be too far from an end wall for the two to have a crease. They get a
+// seam if they share two corners, and both come up to the line between those.
+fn closing_seams(cloud: Cloud, rims: Rims, creases: [Crease], corners: [Corner]) -> List<Crease> {
+  var shared = Map<(Int, Int), List<Point>>()
+  for corner in corners {
+    for i, patch in corner.patches {
+      for lower in corner.patches[..i] {
+        shared.get_or_insert((lower, patch), []).push(corner.position)
+      }
+    }
   }
+
+  creased = Set.of(creases.map(crease => crease.patches))
+  shared
+    .filter_map((patches, places) => {
+      [start, end] = places else return none
+      if creased.has(patches) { none } else { some(Crease { patches, start, end }) }
+    })
+    .filter(seam => come_up_to(cloud, rims, seam, max_steps, max_shortfall_in_reaches))
 }
 
 // A crease that plainly runs on past its corner keeps its own end.
@@ -158,11 +179,18 @@ fn End.runs_to(self, cloud: Cloud, rims: Rims, place: Point, shortfall: F64) -> 
   if not (gap.abs() <= max_gap_in_reaches * @most_reach and gap >= -@length / 2.0) { return false }
 
   steps = (gap / @least_reach).ceil().to_int_clamped(1, max_steps)
-  List.filled_by(steps, step => place.mix(@point, F64(step) / F64(steps))).all(point => {
-    [@patches.0, @patches.1].all(patch => {
-      rims.reach_up_to(cloud, Label(patch), point, shortfall) is not none
+  come_up_to(cloud, rims, Crease { patches: @patches, start: place, end: @point }, steps, shortfall)
+}
+
+// Whether both of a stretch's patches come up to its start, and to each step from there to its end.
+fn come_up_to(cloud: Cloud, rims: Rims, stretch: Crease, steps: Int, shortfall: F64) -> Bool {
+  List
+    .filled_by(steps, step => stretch.start.mix(stretch.end, F64(step) / F64(steps)))
+    .all(point => {
+      [stretch.patches.0, stretch.patches.1].all(patch => {
+        rims.reach_up_to(cloud, Label(patch), point, shortfall) is not none
+      })
     })
-  })
 }
 
 // Returns one corner for all of some corners' patches, if a point is near enough to all their

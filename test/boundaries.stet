@@ -4,7 +4,7 @@
 import flatpatches { Options, Patch, Point, Segmentation }
 import random
 import vectors { vec3 }
-import ./rooms { hall, options }
+import ./rooms { Room, hall, options }
 
 data WrongAnswers { count: Int }
 
@@ -166,6 +166,15 @@ fn scanned_hall(seed: Int) -> Report {
   report
 }
 
+// In the second draw, a wall's last scan line gives it no crease with the far end.
+fn long_corridor(seed: Int) -> Report {
+  room = Room { size: vec3(26.0, 3.2, 2.5), tripod: vec3(4.0, 1.05, 1.33), step: 0.5 }
+  var report = Report(rooms.scan(room, [], seed))
+  report.check_corners(corners_of_box(room.size))
+  for face in faces_of_box(room.size)[1..] { report.check_rectangle(face) }
+  report
+}
+
 fn bore(edit rng: random.Rng) -> Report {
   plate = Face { corner: Point.zero(), u: east * 40.0, v: north * 30.0 }
   center = vec3(20.0, 15.0, 0.0)
@@ -212,7 +221,15 @@ fn pyramid(edit rng: random.Rng) -> Report {
   report
 }
 
-type Scene = door_and_window | surveyed | l_shaped_room | hall | bore | broken_corner | pyramid
+type Scene =
+  | door_and_window
+  | surveyed
+  | l_shaped_room
+  | hall
+  | corridor
+  | bore
+  | broken_corner
+  | pyramid
 
 fn faults_in(scene: Scene, seed: Int) -> List<Text> {
   var rng = random.new(seed)
@@ -221,6 +238,7 @@ fn faults_in(scene: Scene, seed: Int) -> List<Text> {
     :surveyed => door_and_window(edit rng, vec3(512_345.0, 5_412_345.0, 230.0))
     :l_shaped_room => l_shaped_room(edit rng)
     :hall => scanned_hall(seed)
+    :corridor => long_corridor(seed)
     :bore => bore(edit rng)
     :broken_corner => broken_corner(edit rng)
     :pyramid => pyramid(edit rng)
