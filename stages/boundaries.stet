@@ -10,7 +10,7 @@ import ./clouds { Cloud, Site }
 import ./corners { Corner, Joints }
 import ./creases { Crease }
 import ./empty_places
-import ./layouts { Layout }
+import ./layouts
 import ./openings { Rims }
 import ./regions { Regions }
 import ./seams { Seams }
@@ -79,19 +79,20 @@ fn boundary_of(
   margin = max(margin_in_tolerances * distance_tolerance * frame.scale, frame.slack)
   limits = Limits { margin, slack: frame.slack }
 
-  var layout = Layout(
-    face.sites.map(site => frame.spot_of(cloud.positions[site])),
-    layouts.ovals_of(cloud, regions, rims, face.sites, frame),
-  )
   segments = face.seams.map(seam => Segment {
     start: frame.spot_of(seam.start),
     end: frame.spot_of(seam.end),
   })
 
-  seams = Seams(edit layout, segments, margin)
-  var traced = empty_places.trace(layout, seams)
-  seams.attract(edit traced, face.corners.map(corner => frame.spot_of(corner.position)))
+  var layout = layouts.layout_of(cloud, regions, rims, face.sites, frame)
+  var seams = Seams(edit layout, segments, margin), traced = empty_places.trace(layout, seams)
+  if seams.without_sills(layout, traced) is some(pieces) {
+    layout = layouts.layout_of(cloud, regions, rims, face.sites, frame)
+    seams = Seams(edit layout, pieces, margin)
+    traced = empty_places.trace(layout, seams)
+  }
 
+  seams.attract(edit traced, face.corners.map(corner => frame.spot_of(corner.position)))
   spots = layout.member_spots()
   var tracings = parallel.map(traced, posts => Tracing(posts, limits))
   if mended(edit tracings, spots, limits) is some(rings) {

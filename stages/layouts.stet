@@ -44,8 +44,13 @@ pub fn Oval.radius_across(self, way: Spot) -> F64 {
 // Returns the area that counts as 1 when an empty place is measured.
 pub fn Oval.size(self) -> F64 { @length * @width }
 
+pub fn layout_of(cloud: Cloud, regions: Regions, rims: Rims, sites: [Site], frame: Frame) -> Layout {
+  spots = sites.map(site => frame.spot_of(cloud.positions[site]))
+  Layout(spots, ovals_of(cloud, regions, rims, sites, frame))
+}
+
 // Returns each member's own oval, in the frame's units.
-pub fn ovals_of(
+fn ovals_of(
   cloud: Cloud,
   regions: Regions,
   rims: Rims,
@@ -103,7 +108,7 @@ pub type Layout {
 
 // A member takes the largest oval that reaches it from a neighbor, if that's larger than its own.
 // One beside a denser part has only short links, and some others have by chance.
-pub fn Layout.new(spots: [Spot], take ovals: List<Oval>) -> Layout {
+fn Layout.new(spots: [Spot], take ovals: List<Oval>) -> Layout {
   mesh = Mesh(spots)
   var indexes = List.filled_by(mesh.spots.size, vertex => u32(max(vertex - far_vertices, 0)))
   for edge in 0..mesh.edge_count() {
@@ -124,6 +129,8 @@ pub fn Layout.member_spots(self) -> [Spot] {
   @mesh.spots[far_vertices..far_vertices + @member_count]
 }
 
+pub fn Layout.is_member(self, vertex: Vertex) -> Bool { far_vertices <= vertex < far_vertices + @member_count }
+
 pub fn Layout.oval_at(self, vertex: Vertex) -> Oval {
   require vertex >= far_vertices
 
@@ -137,7 +144,7 @@ pub fn Layout.add(edit self, spot: Spot) -> (Vertex, F64) {
   first = @mesh.add(spot)
   around = @mesh.fan(first).map(edge => @mesh.end(edge)).filter(vertex => vertex >= far_vertices)
   nearest = around.min_by(vertex => {
-    (vertex >= far_vertices + @member_count, (@mesh.spots[vertex] - spot).length())
+    (not @is_member(vertex), (@mesh.spots[vertex] - spot).length())
   }) else panic("the members are joined to each other")
 
   distance = (@mesh.spots[nearest] - spot).length()

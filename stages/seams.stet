@@ -11,6 +11,7 @@ import ../geometry/shapes { Segment }
 import ../geometry/triangles { Vertex, far_vertices }
 import ./empty_places { Post }
 import ./layouts { Layout, Oval }
+import ./openings { range_of }
 
 // A member is only taken to be right on a seam if it's within both of these. One of a narrow face's
 // own rows could be any farther.
@@ -48,8 +49,7 @@ pub fn Seams.new(edit layout: Layout, take segments: List<Segment>, margin: F64)
 fn add_row(edit layout: Layout, segment: Segment, margin: F64) -> List<Vertex> {
   var row = List<Vertex>(), at = 0.0
   while at < segment.length() {
-    spot = segment.start.mix(segment.end, at / segment.length()).map(x => x.round())
-    (vertex, clearance) = layout.add(spot)
+    (vertex, clearance) = layout.add(spot_along(segment, at))
     oval = layout.oval_at(vertex)
     least_step = max(flush_limit(oval, margin), least_step_in_ovals * oval.length)
     row.push(vertex)
@@ -110,17 +110,52 @@ fn Seams.offset_from(self, seam: Int, layout: Layout, vertex: Vertex) -> F64 {
     / flush_limit(layout.oval_at(vertex), @margin)
 }
 
+// A crease may run across a doorway that's only a few points wide, and its row then closes that off
+// as a hole. Returns the seams without their stretches beside such holes, if there are any.
+pub fn Seams.without_sills(self, layout: Layout, rings: [List<Post>]) -> List<Segment>? {
+  travels = @travels(rings)
+  var sills = List.filled(@segments.size, List<(F64, F64)>())
+  for hole in rings[1..] {
+    on_rows = hole.filter(post => not layout.is_member(post.vertex))
+    for seam in Set.of(on_rows.filter_map(post => @seam_of[post.vertex])) {
+      segment = @segments[seam]
+      near = hole.filter(post => segment.distance_to(post.spot) <= post.oval.length)
+
+      // A column's hole is on the other side of the seam from the patch.
+      if near.map(post => segment.turn_to(post.spot)).sum() * travels[seam] > 0.0 {
+        sills[seam].push(range_of(near.map(post => (post.spot - segment.start).dot(segment.way()))))
+      }
+    }
+  }
+
+  if sills.all(ranges => ranges.is_empty()) { return none }
+  List.filled_by(sills.size, seam => pieces_of(@segments[seam], sills[seam])).flatten()
+}
+
+// Returns what's left of a segment without some ranges along it. Its ends stay, as they may be corners.
+fn pieces_of(segment: Segment, ranges: [(F64, F64)]) -> List<Segment> {
+  var pieces = List<Segment>(), start = segment.start, reached = 0.0
+  for (from, to) in ranges.sorted_by(range => range) {
+    if pieces.is_empty() or from > reached { pieces.push(Segment { start, end: spot_along(segment, from) }) }
+    reached = max(reached, to)
+    start = spot_along(segment, reached)
+  }
+
+  pieces + [Segment { start, end: segment.end }]
+}
+
+fn spot_along(segment: Segment, distance: F64) -> Spot {
+  segment.nearest_to(segment.start + segment.way() * distance).map(x => x.round())
+}
+
 // Gives a goal on its seam to each post where the patch ends at one, and then gives each corner to
 // the nearest post on a seam, if one's oval has it.
 pub fn Seams.attract(self, edit rings: [List<Post>], corners: [Spot]) {
-  // How far the rings go along each seam. That's next to nothing if the patch goes on past it.
-  var travels = List.filled(@segments.size, 0.0), places = List<(Int, Int)>()
+  travels = @travels(rings)
+  var places = List<(Int, Int)>()
   for index, posts in rings {
     for i, post in posts {
-      seam = @seam_of[post.vertex] else continue
-      next = posts[(i + 1) % posts.size]
-      if @seam_of[next.vertex] == seam { travels[seam] += @travel(seam, post, next) }
-      places.push((index, i))
+      if @seam_of[post.vertex] is not none { places.push((index, i)) }
     }
   }
 
@@ -144,6 +179,21 @@ pub fn Seams.attract(self, edit rings: [List<Post>], corners: [Spot]) {
   }
 
   pin(edit rings, places, corners)
+}
+
+// Returns how far the rings go along each seam, which is positive if the patch is on its left. It's
+// next to nothing if the patch goes on past it.
+fn Seams.travels(self, rings: [List<Post>]) -> List<F64> {
+  var travels = List.filled(@segments.size, 0.0)
+  for posts in rings {
+    for i, post in posts {
+      seam = @seam_of[post.vertex] else continue
+      next = posts[(i + 1) % posts.size]
+      if @seam_of[next.vertex] == seam { travels[seam] += @travel(seam, post, next) }
+    }
+  }
+
+  travels
 }
 
 fn Seams.travel(self, seam: Int, from: Post, to: Post) -> F64 {

@@ -110,3 +110,40 @@ test "the sparse points between dense lines leave no hole" {
   lines = grid(Point.zero(), east * 0.005, 300, north * (0.1 + rng.float() * 0.3), 4)
   expect only_patch(sparse + lines).boundary.holes.is_empty()
 }
+
+test "a doorway is a notch, even if it's narrow enough for the crease to run across" {
+  (width, creases) = each((5.0, 1), (6.0, 1), (12.0, 2))
+  wall = grid(Point.zero(), east, 30, up, 20)
+    .filter(point => not (10.0 < point.x < 10.0 + width and point.z < 15.0))
+  points = wall + grid(Point.zero(), east, 30, north, 10)
+  found = flatpatches.segment(points, options)
+  expect found.creases.size == creases
+
+  patch = found.patches[0]
+  expect_sound_boundary(patch, points, options.distance_tolerance)
+  expect patch.boundary.holes.is_empty() and not covers(patch, vec3(12.5, 0.0, 0.1))
+  expect covers(patch, vec3(9.0, 0.0, 0.1)) and covers(patch, vec3(12.0 + width, 0.0, 0.1))
+}
+
+test "a boundary doesn't depend on the order of the points, or on where they are" (seed: u32) {
+  // Moving an exact grid changes how rounding breaks the ties among each point's neighbors.
+  far = vec3(512_345.0, 5_412_345.0, 230.0)
+  (noise, shift) = each((0.0, Point.zero()), (0.03, Point.zero()), (0.03, far))
+  var rng = random.new(seed)
+  wall = grid(Point.zero(), east, 16, up, 14)
+    .filter(point => not (4.0 < point.x < 11.0 and 4.0 < point.z < 11.0))
+  var points =
+    turned(edit rng, shaken(edit rng, wall + grid(Point.zero(), east, 16, north, 8), noise))
+  chosen = Options { ..options, distance_tolerance: 0.1 }
+  before = flatpatches.segment(points, chosen).patches.map(patch => patch.boundary)
+  expect before.map(boundary => boundary.holes.size) == [1, 0]
+
+  rng.shuffle(edit points)
+  after = flatpatches.segment(points.map(point => point + shift), chosen).patches
+  for i, patch in after {
+    vertices = patch.boundary.outer + patch.boundary.holes.flatten()
+    earlier = before[i].outer + before[i].holes.flatten()
+    expect vertices.size == earlier.size
+    expect vertices.all(vertex => earlier.any(other => (vertex - shift - other).length() < 1e-6))
+  }
+}
