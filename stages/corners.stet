@@ -76,20 +76,25 @@ pub fn find_corners(
     end_with[pair.corner.patches] = twin
   }
 
-  tips = List.filled_by(ends.size, end => ends[end].drawn_to(corner_of[sets.find(end)]))
+  corners = corner_of.filter_map(corner => corner).sorted_by(corner => corner.patches)
+  shared = shared_corners(corners)
+  tips = List.filled_by(ends.size, at => {
+    ends[at].drawn_to(corner_of[sets.find(at)]?.position else ends[at].corner_among(cloud, rims, shared))
+  })
+
   seams = List.filled_by(creases.size, i => Crease {
     ..creases[i],
     start: tips[2 * i],
     end: tips[2 * i + 1],
   })
 
-  corners = corner_of.filter_map(corner => corner).sorted_by(corner => corner.patches)
-  Joints { corners, seams: seams + closing_seams(cloud, rims, creases, corners) }
+  Joints { corners, seams: seams + closing_seams(cloud, rims, creases, shared) }
 }
 
-// A face's last scan line may be too far from an end wall for the two to have a crease. They get a
-// seam if they share two corners, and both come up to the line between those.
-fn closing_seams(cloud: Cloud, rims: Rims, creases: [Crease], corners: [Corner]) -> List<Crease> {
+// The positions of the corners that each two patches have in common.
+type Shared = Map<(Int, Int), List<Point>>
+
+fn shared_corners(corners: [Corner]) -> Shared {
   var shared = Map<(Int, Int), List<Point>>()
   for corner in corners {
     for i, patch in corner.patches {
@@ -99,6 +104,12 @@ fn closing_seams(cloud: Cloud, rims: Rims, creases: [Crease], corners: [Corner])
     }
   }
 
+  shared
+}
+
+// A face's last scan line may be too far from an end wall for the two to have a crease. They get a
+// seam if they share two corners, and both come up to the line between those.
+fn closing_seams(cloud: Cloud, rims: Rims, creases: [Crease], shared: Shared) -> List<Crease> {
   creased = Set.of(creases.map(crease => crease.patches))
   shared
     .filter_map((patches, places) => {
@@ -108,13 +119,15 @@ fn closing_seams(cloud: Cloud, rims: Rims, creases: [Crease], corners: [Corner])
     .filter(seam => come_up_to(cloud, rims, seam, max_steps, max_shortfall_in_reaches))
 }
 
+// Returns a corner that this crease runs to, though only other creases showed that it's there.
+fn End.corner_among(self, cloud: Cloud, rims: Rims, shared: Shared) -> Point? {
+  nearest = try (try shared.get(@patches)).min_by(place => @gap_to(place).abs())
+  if @runs_to(cloud, rims, nearest, max_shortfall_in_reaches) { nearest } else { none }
+}
+
 // A crease that plainly runs on past its corner keeps its own end.
-fn End.drawn_to(self, corner: Corner?) -> Point {
-  if corner is some(found) and @gap_to(found.position) >= -@least_reach {
-    found.position
-  } else {
-    @point
-  }
+fn End.drawn_to(self, corner: Point?) -> Point {
+  if corner is some(place) and @gap_to(place) >= -@least_reach { place } else { @point }
 }
 
 fn end_of(cloud: Cloud, rims: Rims, crease: Crease, which: Int) -> End {

@@ -186,3 +186,21 @@ test "a cube closes up, though chance leaves a corner bare or the noise is as la
   expect_corners(found, corners_of_cube(side), 0.006)
   expect found.patches.all(patch => patch.boundary.outer.size == 4)
 }
+
+test "a wedge closes up, though its sharp ends lose points to the faces beside them" {
+  var rng = random.new(each(1, 2, 28))
+  (base, back, height) = (east * 1.0, north * 0.5, up * 0.4)
+  var points = List<Point>()
+  for (corner, u) in [(Point.zero(), base), (base, back), (Point.zero(), base + back)] {
+    points += scattered(edit rng, corner, u, height, 2500.0, 0.002)
+  }
+
+  for corner in [Point.zero(), height] {
+    points += scattered(edit rng, corner, base, back, 2500.0, 0.002)
+      .filter(point => 2.0 * point.y < point.x)
+  }
+
+  found = checked(points, on_scans)
+  expect found.corners.size == 6
+  expect found.patches.map(patch => patch.boundary.outer.size).sorted() == [3, 3, 4, 4, 4]
+}
