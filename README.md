@@ -11,12 +11,13 @@ import local/flatpatches { Options, Point }
 import vectors { vec3 }
 
 fn main() {
-  // A floor, a wall and a speck of dust.
+  // A floor, a plain wall, a wall with a window and a speck of dust.
   var points: List<Point> = [vec3(5.0, 5.0, 5.0)]
-  for a in 0..10 {
-    for b in 1..=10 {
-      points.push(vec3(F64(b), F64(a), 0.0))
+  for a in 1..=20 {
+    for b in 1..=20 {
+      points.push(vec3(F64(a), F64(b), 0.0))
       points.push(vec3(0.0, F64(a), F64(b)))
+      if not (6 < a < 15 and 6 < b < 15) { points.push(vec3(F64(a), 0.0, F64(b))) }
     }
   }
 
@@ -24,8 +25,12 @@ fn main() {
   found = flatpatches.segment(points, options)
 
   for index, patch in found.patches {
-    Console.print("{patch.members.size} points, {patch.outline.size} corners, area {patch.area()}")
+    // The net areas are 400, 400 and 319, and all three patches have a corner at (0, 0, 0).
+    Console.print("{patch.members.size} points, net area {patch.net_area().to_fixed(0)}")
+    Console.print("  boundary {patch.boundary.outer}")
+    for hole in patch.boundary.holes { Console.print("  hole {hole}") }
     for crease in found.creases_of(index) { Console.print("  {crease.start} to {crease.end}") }
+    for corner in found.corners_of(index) { Console.print("  corner at {corner.position}") }
   }
 
   Console.print("left over: {found.leftovers}")  // [0]

@@ -7,7 +7,8 @@ test "the demo runs" {
   var stdout = FakeStdout.new()
   code = with Console = edit stdout, Log = FakeLog.new() { main() }
   expect code == 0
-  expect stdout.out.utf8_lossy().starts_with("17952 points: 8 patches, 12 creases")
+  expect stdout.out.utf8_lossy().starts_with("17952 points: 8 patches, 12 creases, 8 corners")
+  expect stdout.out.utf8_lossy().contains("20.0 m² net")
 }
 
 const options = Options {
