@@ -69,3 +69,8 @@ test "spots that are in a row with a shape's sides and vertices are told apart t
   expect faults(rings, spots, 1e-9, 1e-9).size
     == spots.count(spot => not is_covered(rings, spot) and distance_to_rings(rings, spot) > 1e-9)
 }
+
+test "no spot is overlooked when there are enough to share between cores" {
+  spots = List.filled_by(3 * part_size, i => vec2(if i % 10_000 == 0 { 3.0 } else { 1.0 }, 4.0))
+  expect faults([square(0, 0, 9), hole(2, 2, 4)], spots, 0.5, 1e-9).size == 10
+}

@@ -79,7 +79,9 @@ pub fn find_corners(
   corners = corner_of.filter_map(corner => corner).sorted_by(corner => corner.patches)
   shared = shared_corners(corners)
   tips = List.filled_by(ends.size, at => {
-    ends[at].drawn_to(corner_of[sets.find(at)]?.position else ends[at].corner_among(cloud, rims, shared))
+    ends[at].drawn_to(
+      corner_of[sets.find(at)]?.position else ends[at].corner_among(cloud, rims, shared)
+    )
   })
 
   seams = List.filled_by(creases.size, i => Crease {

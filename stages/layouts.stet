@@ -44,19 +44,19 @@ pub fn Oval.radius_across(self, way: Spot) -> F64 {
 // Returns the area that counts as 1 when an empty place is measured.
 pub fn Oval.size(self) -> F64 { @length * @width }
 
-pub fn layout_of(cloud: Cloud, regions: Regions, rims: Rims, sites: [Site], frame: Frame) -> Layout {
-  spots = sites.map(site => frame.spot_of(cloud.positions[site]))
-  Layout(spots, ovals_of(cloud, regions, rims, sites, frame))
-}
-
-// Returns each member's own oval, in the frame's units.
-fn ovals_of(
+pub fn layout_of(
   cloud: Cloud,
   regions: Regions,
   rims: Rims,
   sites: [Site],
   frame: Frame,
-) -> List<Oval> {
+) -> Layout {
+  spots = sites.map(site => frame.spot_of(cloud.positions[site]))
+  Layout(spots, ovals_of(cloud, regions, rims, sites, frame))
+}
+
+// Returns each member's own oval, in the frame's units.
+fn ovals_of(cloud: Cloud, regions: Regions, rims: Rims, sites: [Site], frame: Frame) -> List<Oval> {
   parallel.map(sites, site => {
     stride = rims.stride_at(site) * dilution_at(cloud, regions, site).sqrt()
     least = least_radius_in_links * shortest_link(cloud, site)
@@ -129,7 +129,9 @@ pub fn Layout.member_spots(self) -> [Spot] {
   @mesh.spots[far_vertices..far_vertices + @member_count]
 }
 
-pub fn Layout.is_member(self, vertex: Vertex) -> Bool { far_vertices <= vertex < far_vertices + @member_count }
+pub fn Layout.is_member(self, vertex: Vertex) -> Bool {
+  far_vertices <= vertex < far_vertices + @member_count
+}
 
 pub fn Layout.oval_at(self, vertex: Vertex) -> Oval {
   require vertex >= far_vertices

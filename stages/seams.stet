@@ -132,11 +132,15 @@ pub fn Seams.without_sills(self, layout: Layout, rings: [List<Post>]) -> List<Se
   List.filled_by(sills.size, seam => pieces_of(@segments[seam], sills[seam])).flatten()
 }
 
-// Returns what's left of a segment without some ranges along it. Its ends stay, as they may be corners.
+// Returns what's left of a segment without some ranges along it. Its ends stay, as they may be
+// corners.
 fn pieces_of(segment: Segment, ranges: [(F64, F64)]) -> List<Segment> {
   var pieces = List<Segment>(), start = segment.start, reached = 0.0
   for (from, to) in ranges.sorted_by(range => range) {
-    if pieces.is_empty() or from > reached { pieces.push(Segment { start, end: spot_along(segment, from) }) }
+    if pieces.is_empty() or from > reached {
+      pieces.push(Segment { start, end: spot_along(segment, from) })
+    }
+
     reached = max(reached, to)
     start = spot_along(segment, reached)
   }

@@ -52,7 +52,10 @@ fn main() {
 
   // The dust is a fiftieth of the points, and a few more are beyond the tolerance.
   try_cloud(edit times, "room", room.scan(seed: 1, density: 11_200, noise: 0.003), found => {
-    found.patches.size == 8 and found.creases.size == 12 and found.leftovers.size < million / 45
+    found.patches.size == 8
+      and found.creases.size == 12
+      and found.corners.size == 8
+      and found.leftovers.size < million / 45
   })
 
   var rng = random.new(1)
@@ -111,7 +114,32 @@ fn main() {
   })
 
   // The studs that the edge cuts short are too small to be patches.
-  try_cloud(edit times, "studded plate", studded, found => found.patches.size == 1 + 66 * 66)
+  try_cloud(edit times, "studded plate", studded, found => {
+    found.patches.size == 1 + 66 * 66 and found.patches[0].boundary.holes.size == 66 * 66
+  })
+
+  // This boundary has thousands of teeth, each as long as the rest.
+  var other = random.new(2)
+  comb = List
+    .filled_by(2 * million, _ => vec3(other.float() * 40_000.0, other.float() * 50.0, 0.0))
+    .filter(point => point.y < 12.0 or point.x - (point.x / 30.0).floor() * 30.0 < 12.0)
+  try_cloud(edit times, "comb", comb, found => {
+    found.patches[0].net_area().is_near(F64(comb.size), 0.05 * F64(comb.size))
+  })
+
+  // One floor here has four creases and four corners for each of 900 boxes.
+  var boxes = List
+    .filled_by(760 * 760, i => vec3(F64(i % 760) + 0.5, F64(i / 760) + 0.5, 0.0))
+    .filter(point => [point.x, point.y].any(at => at - (at / 25.0).floor() * 25.0 < 15.0))
+  boxes += List.filled_by(900 * 400, i => {
+    (box, side, along, height) = (i / 400, i / 100 % 4, F64(i % 10) + 0.5, F64(i / 10 % 10) + 0.5)
+    (x, y) = [(along, 0.0), (along, 10.0), (0.0, along), (10.0, along)][side]
+    vec3(F64(box % 30 * 25 + 15) + x, F64(box / 30 * 25 + 15) + y, height)
+  })
+
+  try_cloud(edit times, "boxes", boxes, found => {
+    found.corners.size == 4 * 900 and found.patches[0].boundary.holes.size == 900
+  })
 
   // Every point here looks across its line for flanks, and in the bundle it finds hundreds.
   lines = List.filled_by(
