@@ -18,9 +18,13 @@ pub type Frame {
 // Returns a frame for the points that are within `extent` of the plane's origin along each axis.
 pub fn Frame.new(plane: Plane, extent: F64) -> Frame {
   x_axis = plane.normal.unit_perpendicular() else panic("a normal has a length of 1")
+  y_axis = plane.normal.cross(x_axis)
   scale = max_coordinate / (2.0 * extent)
-  slack = (plane.origin.max_abs_component() + extent) * scale * rounding
-  Frame { origin: plane.origin, x_axis, y_axis: plane.normal.cross(x_axis), scale, slack }
+
+  // A level face's height has no part in where its points are on it.
+  largest = (plane.origin * x_axis.abs().max(y_axis.abs())).max_abs_component()
+  slack = (largest + extent) * scale * rounding
+  Frame { origin: plane.origin, x_axis, y_axis, scale, slack }
 }
 
 // Returns where a point is, seen square to the plane.

@@ -120,6 +120,8 @@ fn frame_of(cloud: Cloud, face: Face, plane: Plane) -> Frame {
 // Loosens the sides that break a rule, until none does. Returns none if that isn't enough, as it
 // may not be where rounding can't tell members apart.
 fn mended(edit tracings: List<Tracing>, spots: [Spot], limits: Limits) -> List<Ring>? {
+  claim if result is some(rings) { faults(rings, spots, limits.margin, limits.slack).is_empty() }
+
   loop {
     rings = tracings.map(tracing => tracing.ring())
     places = faults(rings, spots, limits.margin, limits.slack)
@@ -150,6 +152,8 @@ fn loosen(edit tracings: List<Tracing>, places: [Place], spread: Int) -> Bool {
 // Returns the convex hull if that's valid. It may not be for a patch that's only a few times as
 // wide as its coordinates' rounding, which gets a rectangle with room to spare.
 fn enclosure(hull: Ring, spots: [Spot], margin: F64, slack: F64) -> Ring {
+  claim faults([result], spots, margin, slack).is_empty()
+
   if faults([hull], spots, margin, slack).is_empty() { return hull }
 
   var low = spots[0], high = spots[0]

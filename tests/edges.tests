@@ -78,3 +78,11 @@ test "a rectangular hole in a grid has its four corners, if it's seven points wi
   expect patch.boundary.holes.map(hole => hole.size) == [4]
   expect patch.net_area().is_near(24.0 * 24.0 - (width + 1.0) * (height + 1.0), 1e-9)
 }
+
+test "a level face keeps its shape, however small it is beside its height" {
+  (scale, height) = each((1.0, 1e17), (1e-140, 1e100))
+  points = square(Point.zero(), 11).map(point => point * scale + up * height)
+  options = Options { distance_tolerance: 0.0, angle_tolerance_degrees: 15.0, min_patch_size: 100 }
+  [patch] = flatpatches.segment(points, options).patches else panic("not one patch")
+  expect patch.boundary.outer.size == 4 and (patch.net_area() / scale / scale).is_near(100.0, 1e-9)
+}
