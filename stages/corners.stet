@@ -21,6 +21,9 @@ const max_shortfall_in_reaches = 1.9
 const max_gap_in_reaches = 4.0
 const max_steps = 16
 
+// With no crease to go by, two patches have to come nearer than that, or a recess could be closed off.
+const max_closing_in_reaches = 1.0
+
 // Two creases are taken to be parallel within 5 degrees, since noise would decide where they met.
 const least_sine = 0.087
 
@@ -118,7 +121,7 @@ fn closing_seams(cloud: Cloud, rims: Rims, creases: [Crease], shared: Shared) ->
       [start, end] = places else return none
       if creased.has(patches) { none } else { some(Crease { patches, start, end }) }
     })
-    .filter(seam => come_up_to(cloud, rims, seam, max_steps, max_shortfall_in_reaches))
+    .filter(seam => come_up_to(cloud, rims, seam, max_steps, max_closing_in_reaches))
 }
 
 // Returns a corner that this crease runs to, though only other creases showed that it's there.

@@ -204,3 +204,17 @@ test "a wedge closes up, though its sharp ends lose points to the faces beside t
   expect found.corners.size == 6
   expect found.patches.map(patch => patch.boundary.outer.size).sorted() == [3, 3, 4, 4, 4]
 }
+
+test "a floor goes round a box that stands at its edge" {
+  floor = grid(Point.zero(), east, 30, north, 25)
+    .filter(point => not (10.0 < point.x < 20.0 and point.y < 10.0))
+  sides = [
+    (east * 10.0, east),
+    (east * 10.0, north),
+    (east * 20.0, north),
+    (vec3(10.0, 10.0, 0.0), east),
+  ]
+  found =
+    checked(floor + sides.flat_map(((corner, way)) => grid(corner, way, 10, up, 10)), on_grids)
+  expect found.corners.size == 4 and found.patches[0].boundary.holes.is_empty()
+}
