@@ -21,7 +21,8 @@ const max_shortfall_in_reaches = 1.9
 const max_gap_in_reaches = 4.0
 const max_steps = 16
 
-// With no crease to go by, two patches have to come nearer than that, or a recess could be closed off.
+// With no crease to go by, two patches have to come nearer than that, or a recess could be closed
+// off.
 const max_closing_in_reaches = 1.0
 
 // Two creases are taken to be parallel within 5 degrees, since noise would decide where they met.

@@ -35,11 +35,13 @@ const blocks_in_a_district = 64
 // A range of a line, and the longer stride of the two sites at its ends.
 pub data Opening { from: F64, to: F64, stride: F64 }
 
-// Some sites that are close together. None is near enough to be on a rim that's beyond the radius.
-data Block { sites: List<Site>, center: Point, radius: F64 }
+// Where some sites are. None is near enough to be on a rim that's beyond the radius, and none has a
+// longer reach than `reach`.
+data Ball { center: Point, radius: F64, reach: F64 }
 
-// Some blocks that are close together, and a ball that has all of theirs inside it.
-data District { blocks: List<Block>, center: Point, radius: F64 }
+// Some sites that are close together, and some blocks that are.
+data Block { sites: List<Site>, ball: Ball }
+data District { blocks: List<Block>, ball: Ball }
 
 // A gap beside a site is judged by `stride`, which is its reach without what thinning has added.
 // It leaves out line links too, since a line shows an opening as finely as its own points do.
@@ -76,7 +78,9 @@ pub fn Rims.new(
   // Sites are numbered in the order of a k-d tree, so consecutive ones are close together.
   districts = parallel.map(regions.members(), sites => {
     blocks = sites.chunks(block_size).map(chunk => block_of(cloud, reaches, chunk))
-    blocks.chunks(blocks_in_a_district).map(chunk => district_of(chunk))
+    blocks.chunks(blocks_in_a_district).map(chunk => {
+      District { blocks: copy chunk, ball: ball_around(chunk.map(block => block.ball)) }
+    })
   })
 
   Rims { labels: regions.labels, reaches, districts }
@@ -91,20 +95,19 @@ pub fn Rims.stride_at(self, site: Site) -> F64 { @reaches[site].stride }
 // That's the longest of the members that are within twice as many of their own. The leftovers that
 // they're linked to show that the place isn't empty as well as they do, and a tip often has some.
 pub fn Rims.reach_up_to(self, cloud: Cloud, patch: Label, point: Point, count: F64) -> F64? {
-  stretch = max(2.0 * count / max_rim_depth_in_reaches, 1.0)
-  var near = List<Site>(), reach = 0.0
-  for block in @blocks_where(
-    patch,
-    (center, radius) => (center - point).length() <= stretch * radius,
-  ) {
-    for site in block {
-      if (cloud.positions[site] - point).length_squared()
-          > (2.0 * count * @reaches[site].whole).powi(2) {
-        continue
-      }
+  beyond_rim = max(2.0 * count - max_rim_depth_in_reaches, 0.0)
+  blocks = @blocks_where(patch, ball => {
+    (ball.center - point).length() <= ball.radius + beyond_rim * ball.reach
+  })
 
-      near.push(site)
-      reach = max(reach, @reaches[site].whole)
+  var near = List<Site>(), reach = 0.0
+  for block in blocks {
+    for site in block {
+      own = @reaches[site].whole
+      if (cloud.positions[site] - point).length_squared() <= (2.0 * count * own).powi(2) {
+        near.push(site)
+        reach = max(reach, own)
+      }
     }
   }
 
@@ -178,8 +181,8 @@ fn Rims.flanks_off(self, line: Line, blur: F64, cloud: Cloud, site: Site) -> Lis
 fn Rims.sites_along(self, cloud: Cloud, patch: Label, touching: [Site], line: Line) -> List<Site> {
   (low, high) = range_of(touching.map(site => line.position_of(cloud.positions[site])))
   var sites = Set.of(touching).keys()
-  blocks = @blocks_where(patch, (center, radius) => {
-    (center - line.at(line.position_of(center).clamp(low, high))).length() <= radius
+  blocks = @blocks_where(patch, ball => {
+    (ball.center - line.at(line.position_of(ball.center).clamp(low, high))).length() <= ball.radius
   })
 
   for block in blocks {
@@ -193,12 +196,12 @@ fn Rims.sites_along(self, cloud: Cloud, patch: Label, touching: [Site], line: Li
 }
 
 // Returns the sites of each block whose ball is wanted. Any ball around a wanted one has to be too.
-fn Rims.blocks_where(self, patch: Label, is_wanted: fn(Point, F64) -> Bool) -> List<[Site]> {
+fn Rims.blocks_where(self, patch: Label, is_wanted: fn(Ball) -> Bool) -> List<[Site]> {
   var found = List<[Site]>()
   for district in @districts[patch] {
-    if not is_wanted(district.center, district.radius) { continue }
+    if not is_wanted(district.ball) { continue }
     for block in district.blocks {
-      if is_wanted(block.center, block.radius) { found.push(block.sites) }
+      if is_wanted(block.ball) { found.push(block.sites) }
     }
   }
 
@@ -243,22 +246,20 @@ pub fn nearest_flank(cloud: Cloud, regions: Regions, site: Int) -> Site? {
 }
 
 fn block_of(cloud: Cloud, reaches: [Reach], sites: [Site]) -> Block {
-  center = cloud.positions[sites[sites.size / 2]]
-  var radius = 0.0
-  for site in sites {
-    depth = max_rim_depth_in_reaches * reaches[site].whole
-    radius = max(radius, (cloud.positions[site] - center).length() + depth)
-  }
+  balls = sites.map(site => {
+    reach = reaches[site].whole
+    Ball { center: cloud.positions[site], radius: max_rim_depth_in_reaches * reach, reach }
+  })
 
-  Block { sites: copy sites, center, radius }
+  Block { sites: copy sites, ball: ball_around(balls) }
 }
 
-fn district_of(blocks: [Block]) -> District {
-  center = blocks[blocks.size / 2].center
-  var radius = 0.0
-  for block in blocks {
-    radius = max(radius, (block.center - center).length() + block.radius)
+fn ball_around(balls: [Ball]) -> Ball {
+  var around = balls[balls.size / 2]
+  for ball in balls {
+    around.radius = max(around.radius, (ball.center - around.center).length() + ball.radius)
+    around.reach = max(around.reach, ball.reach)
   }
 
-  District { blocks: copy blocks, center, radius }
+  around
 }

@@ -42,3 +42,19 @@ test "the blocks hide no site that's near a line" (seed: u32) {
 
   expect Set.of(rims.sites_along(cloud, 0, touching, line)) == Set.of(touching + expected)
 }
+
+test "nor do the blocks and districts hide one that's near a point" {
+  var rng = random.new(1)
+  (cloud, regions) =
+    proposed([dust(edit rng, 9000, 95.0).map(point => vec3(point.x, point.y, 0.0))])
+  rims = Rims(cloud, regions, 16, 0.01)
+  for place in dust(edit rng, 60, 130.0).map(point => vec3(point.x - 15.0, point.y - 15.0, 0.0)) {
+    gaps = cloud.site_of.map(
+      site => ((cloud.positions[site] - place).length(), rims.reaches[site].whole)
+    )
+    near = gaps.filter(((gap, reach)) => gap <= 6.0 * reach)
+    longest = near.map(each => each.1).max() else 0.0
+    expected = if near.any(each => each.0 <= 3.0 * longest) { some(longest) } else { none }
+    expect rims.reach_up_to(cloud, 0, place, 3.0) == expected
+  }
+}
