@@ -68,3 +68,11 @@ Rules 11 and 12 come ahead of these, which hold within README.md's limits:
   get the blur too, on top of their 1.25 reaches.
 - A member isn't on a rim if it's within both the blur and a quarter of its reach of the line. It fits
   both planes, and may be a piece of a doorway's floor that went to the wall.
+- A boundary may cut inside the outermost members by 0.15 of an oval's radius, up to three tolerances. Two
+  sides that turn by about 60 degrees or more are drawn out to meet, so a vertex needn't be at a member.
+- A floor's boundary takes no notice of a wall that stands in the middle of it, if it goes on behind.
+- A boundary leaves a crease where that runs across an opening that the boundary's own rule finds.
+- Two patches that share two corners but have no crease are joined along the line between those, if both
+  come within one reach of it all the way.
+- Two creases are enough for a corner. One that could end at several takes the nearest.
+- A ring may start at any vertex, and holes of equal area may be in either order.

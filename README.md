@@ -1,8 +1,8 @@
 # flatpatches
 
 Separates three-dimensional points, such as a scan of a room or a part, into connected flat patches.
-Each patch gets a plane, a convex outline and the creases where it meets its neighbors. The points
-that fit no patch are returned as leftovers.
+Each patch gets a plane, a convex outline, its true boundary with any holes, and the creases and corners
+where it meets its neighbors. The points that fit no patch are returned as leftovers.
 
 Add it to a Stet program with `stet add PATH/TO/THIS/FOLDER local/flatpatches`, and then:
 
@@ -49,8 +49,10 @@ demo/main.stet does the same for a noisy room. Build it with `stet build demo/ma
 
 | Result | Meaning |
 |-|-|
-| `patches` | Largest first. Each has `members` (indexes into your points), their least-squares `plane`, an `outline` and its `area()`. |
+| `patches` | Largest first. Each has `members` (indexes into your points), their least-squares `plane`, a convex `outline` and its `area()`, and a `boundary` and its `net_area()`. |
+| A `boundary` | An `outer` ring, which turns the same way as the outline, and any `holes`, which turn the other way, largest first. A ring is a list of points on the plane. |
 | `creases` | Segments from `start` to `end`, each with the indexes of its two `patches`. `creases_of(index)` returns one patch's. |
+| `corners` | Each has a `position` and the indexes of its `patches`, in ascending order. They're in order of those. `corners_of(index)` returns one patch's. |
 | `leftovers` | The indexes of the other points. |
 | `labels()` | Each point's patch, or none. |
 
@@ -121,6 +123,45 @@ links to are on it instead. A line link only counts as across if both of its end
 no line link from the rim to another member spans it. Any other gap is taken for the space between
 points or lines, and the crease runs across it.
 
+## Boundaries
+A boundary is always a valid shape, and every member is inside it or within three tolerances of it. Where
+the patch ends at a crease, it runs along that crease and on to any corner. Elsewhere it follows the
+outermost members, and spans the dents between them with straight sides.
+
+A member's **oval** is the ordinary space around it. That's a circle whose radius is its stride, or 2.5
+times its shortest link if that's more. Among even points, that's about three times the distance between
+them. The stride is scaled up where leftovers or another layer are mixed in with the members. If the
+member is linked to a flank, the oval is drawn out to 2.25 times the distance to the nearest one across its
+line, and half that distance along it. A member takes the largest oval that reaches it from a member next
+to it, if that's larger than its own.
+
+The members are joined up into triangles on their plane (a Delaunay triangulation). A gap between two
+is **open** if it goes beyond the ovals of both, and an **empty place** is some triangles that open gaps
+join. **An empty place is a hole if its area is over 3.5 times the product of the two radii of the largest
+oval around it.** So is one with creases all round it, such as a column's foot. One that's open to the outside,
+or comes up to a crease from the patch's side, is a notch. It's kept if it's over 1.25 radii deep, or if it's
+wide enough to be plainly more than a dent.
+
+So these openings can be missed, going by their sparser side:
+
+| Among | A hole that's under about | A slot that's narrower than about |
+|-|-|-|
+| Points on a grid | 6 points across | 4 times their distance apart |
+| Points at random | 12 times their distance apart. Nine in ten are found at 8 | 5 times that |
+| Scan lines | 4 squares of the space between them in area, or in only one line | 2.25 spaces if it runs along the lines. If it crosses them, half a space or 6 steps, whichever is more |
+| Points as close as the noise is large | 8 tolerances across | |
+
+## Corners
+Two creases of one patch run together if they're over 5 degrees from parallel, each ends within four
+reaches of where the three planes cross, and their patches come up to that place and to the way there. **A
+patch comes up to a place if it has a member within 1.9 reaches of it,** going by the longest reach nearby. A
+leftover that's linked to such a member counts too. At a tip that's sharper than a right angle, the limit
+grows in proportion. Corners that share a crease's end are one corner, if the least-squares point of all
+their planes is within the tolerance of each.
+
+A corner is a vertex of each of its patches' boundaries, once it's moved square onto that patch's plane. So
+there's none where a patch goes on past it all round, as a floor does if it was measured under a box.
+
 ## Getting good results
 There's no need to thin a dense scan first. These limits remain:
 
@@ -178,15 +219,29 @@ There's no need to thin a dense scan first. These limits remain:
 - A stretch between an opening and a corner, or between two openings, may have no crease if it's under
   about three spacings long.
 - Anywhere that the scanner missed is an opening too, such as the floor under a tripod by a wall.
+- A corner that's broken off may be put back if the break goes less than about seven times the distance
+  between points from it, or 3.5 times the space between scan lines, or twelve tolerances where the noise
+  is as large as the spacing. At a sharper tip it can be up to twice that.
+- A member that's over three tolerances beyond a crease gives the boundary two or three more vertices, which
+  go round it. That's common at a fold of about 20 degrees, and happens at about 1 in 300 corners that
+  jut into a room.
+- Points that are left over beside a dense spot can leave a false hole, as on 1 in 500 faces
+  with three spots. Chance leaves one for about every 50 million points at random, and far more often if
+  `neighbor_count` is under 6.
+- Where a patch is only one point or one line wide, its boundary goes round it in a thin strip.
+- If a patch is only a few times as wide as the rounding of its coordinates, its boundary is its convex
+  outline or a rectangle around that, and it has no corners.
 - A face that slopes less than about four tolerances away from its neighbor's plane may be merged with
   it, or meet it in the wrong place. Its far end may then be left over.
 - A curved surface comes back as facets, and a few percent of it may be left over. Most of it is, if it
   bends by more than the tolerance from one scan line to the next.
 
-On four cores, a million points take about 1.5 s. Rough or curved surfaces take up to three times as
+On four cores, a million points take about 1.7 s. Rough or curved surfaces take up to three times as
 long, and a cloud that's all far-apart scan lines takes over half as much memory again. The demo's room
-with twenty million points took 48 s and 7.6 GB. Memory grows with
-`neighbor_count`, and time with up to its square.
+with twenty million points took about a minute and 8 GB. Memory grows with
+`neighbor_count`, and time with up to its square. Boundaries and corners add under a fifth to a room's time, about
+a third to that of one large face, and over half if that's all teeth. A patch's triangles are numbered in 32
+bits, so one of over 700 million points would panic.
 
 ## What's proved and what's tested
 Proved of every call of `segment` that returns or fails:
@@ -202,6 +257,9 @@ Proved of every call of `segment` that returns or fails:
 Checked on every call:
 - A normal's squared length is within 1e-12 of 1, so that the measure above is a true distance. A call
   would panic rather than return any other normal. That none gets past the check is proved.
+- Each boundary is a valid shape, and has every member inside it or within three tolerances, apart from
+  rounding. Sides that fail the check go back toward the members until it passes. That no rings get past it
+  is proved. The check itself, and moving points onto the plane and back, are only tested.
 - Indexes and integer sums that aren't proved.
 
 None of those says that any patch is found. The rest is only tested, on known scenes and generated ones:
@@ -215,7 +273,10 @@ None of those says that any patch is found. The rest is only tested, on known sc
 - Each crease lies in both of its planes and ends at an opening or where its patches stop touching, and
   none is missing where they touch along more than a link. Within the limits above, it crosses no
   opening, however the rest of its line is measured, and isn't cut up where its points thin out.
-- The order of the patches, members, creases and leftovers.
+- Holes, notches and corners are found within the limits above, and the space between points is none.
+  Straight edges take a few vertices, curves keep their shape, and the faces of a room close up.
+- Each corner is on its patches' planes and boundaries, and each net area is that of its rings.
+- The order of the patches, members, holes, creases, corners and leftovers.
 - A call ends, and doesn't panic. No large test cloud takes over twelve times as long as a room.
 
 ## How it works
@@ -229,3 +290,6 @@ The stages run in this order, and geometry/ has the mathematics that they use.
 | merging, borders, folds, strips | Merge regions that agree, move their borders to where the planes meet, and clear up blurred borders, false bevels and cables. |
 | settling | Trims and splits regions until they keep the rules. The proofs rest on this stage, whatever the earlier ones propose. |
 | creases, openings | Find where the finished patches meet, and where either has an opening. |
+| corners | Finds where the creases run together, and draws them out to there. |
+| layouts, seams, empty_places | Triangulate each patch with its creases, and trace the rings around its empty places. |
+| straightening, boundaries | Give the rings a few long sides, and check the result. |
