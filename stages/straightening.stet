@@ -3,7 +3,6 @@
 // A side may cut a little way inside the outermost members, or span the dents between them. It goes
 // by the Douglas-Peucker method, and then drops the vertices that turn out not to be needed.
 
-import arrays
 import ../geometry/planes { Spot }
 import ../geometry/shapes { Ring, Segment, signed_area }
 import ./empty_places { Post }
@@ -233,8 +232,8 @@ fn Tracing.drop_spare_keys(edit self) {
   for may_extend in [false, true] {
     var idle = 0
     while keys.size > 3 and idle < keys.size {
-      [a, b, c] = arrays.map([0, 1, 2], _ => keys.pop_front() else panic("there are four"))
-      d = keys[0]
+      (a, b, c, d) = (keys[0], keys[1], keys[2], keys[3])
+      for _ in 0..3 { _ = keys.pop_front() }
       is_spare = not (@is_corner(b) or @is_corner(c))
       if not @is_corner(b) and @fits(a, c) {
         idle = 0
