@@ -1,7 +1,11 @@
 # Notes
 
 ## Open questions about the spec
-None.
+- **What if a face is within the snap angle, but too long for a level or upright plane to hold it?** A floor
+  of 10 m that slopes by 0.3 degrees has ends 26 mm off level. At a tolerance of 10 mm, snapping it would
+  break rule 2, or else rule 5 by leaving most of it over. Those rules come first, so it keeps its fitted
+  plane. Where snapping only puts a little noise beyond the tolerance, the patch is snapped and those points
+  are left over. README.md has the limit, which is the 2% that a merge may lose. Is that the right one?
 
 ## Rules that must always hold
 1. No point is lost or counted twice: each is in exactly one patch, or in the leftovers.
@@ -36,6 +40,12 @@ Rules 11 and 12 come ahead of these, which hold within README.md's limits:
     There's none where the points plainly show that the place is empty, or where the planes cross far
     from the patches or in no one point.
 
+These are for the snap angle. Rules 1 to 5 come ahead of snapping a patch:
+
+16. With the snap angle left out or 0, no plane is snapped, and the option changes nothing in the answer.
+17. No plane is turned by more than the snap angle from the least-squares plane of its members, apart from
+    rounding. Its origin is still their mean.
+
 ## Other rules that a user would notice
 - Copies of a point always go together, and each counts as a member, in the size and in the fit.
 - The order of the points doesn't change which go together, unless rounding decides a borderline case.
@@ -58,6 +68,8 @@ Rules 11 and 12 come ahead of these, which hold within README.md's limits:
 - A strip that stands on one face is taken for a cable if the rest of its points are on one line.
 - A patch follows its scan lines beyond the ones beside them, for as long as they stay near its plane.
 - A normal's largest component is positive. It doesn't say which side is outside.
+- Patches are found and merged by their fitted planes, and snapped afterward. So snapping never joins two,
+  and no leftover becomes a member by it.
 - Patches of equal size are in order of their lowest member.
 - Patches have no crease if they only touch at a corner, or if their planes cross away from where
   they touch, as at a step. So a crease is longer than the longest link across its line, or else than
