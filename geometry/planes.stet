@@ -1,6 +1,6 @@
 // Points, planes and lines in three dimensions.
 
-import vectors
+import vectors { vec3 }
 
 // Planes are taken to be parallel if the sine of their angle is less than this. Rounding would
 // point their line anywhere, even out of both planes.
@@ -29,6 +29,24 @@ pub fn Plane.distance_to(self, point: Point) -> F64 { @height_of(point).abs() }
 
 // Returns the point of the plane that's nearest to the given one.
 pub fn Plane.project(self, point: Point) -> Point { point - @normal * @height_of(point) }
+
+// Returns the plane turned about its origin to be exactly level or upright, if it's within an angle
+// of that. An angle of 0 leaves every plane as it is.
+pub fn Plane.snapped(self, angle_degrees: F64) -> Plane {
+  if angle_degrees == 0.0 { return self }
+
+  sine = angle_degrees.to_radians().sin()
+  run = @normal.x.hypot(@normal.y)
+  if run <= sine {
+    return Plane { origin: @origin, normal: vec3(0.0, 0.0, 1.0) }
+  }
+
+  if @normal.z.abs() > sine { return self }
+
+  normal = vec3(@normal.x / run, @normal.y / run, 0.0)
+  if not is_unit(normal) { panic("a wall's normal was divided by its length") }
+  Plane { origin: @origin, normal }
+}
 
 // Returns the line that's in both planes, or none if they're parallel. Its origin is the point of
 // it that's nearest to `near`.

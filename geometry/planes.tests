@@ -1,3 +1,4 @@
+import random
 import vectors { vec3 }
 
 test "two planes cross in a line, which starts near the given point" {
@@ -28,4 +29,46 @@ test "three planes cross in a point, unless they're all parallel to a line" {
 
   floors = [Plane { origin: z, normal: z }, Plane { origin: z * 2.0, normal: z }]
   expect nearest_point(walls + floors, near: y) == vec3(2.0, 3.0, 1.5)
+}
+
+// Returns a plane that slopes by some degrees, and faces a bearing in radians.
+fn sloping(degrees: F64, bearing: F64) -> Plane {
+  (run, rise) = (degrees.to_radians().sin(), degrees.to_radians().cos())
+  Plane {
+    origin: vec3(1.0, 2.0, 3.0),
+    normal: vec3(run * bearing.cos(), run * bearing.sin(), rise),
+  }
+}
+
+test "a plane is snapped if it's within the angle of level or upright, and not otherwise" (
+  seed: u32,
+) {
+  var rng = random.new(seed)
+  (angle, bearing) = (10.0.pow(1.0 - 7.0 * rng.float()), 7.0 * rng.float())
+  within = angle * each(-0.999, -0.3, 0.0, 0.999)
+  floor = sloping(within, bearing)
+  expect floor.snapped(angle) == Plane { ..floor, normal: vec3(0.0, 0.0, 1.0) }
+
+  wall = sloping(90.0 + within, bearing).snapped(angle)
+  expect wall.origin == floor.origin and wall.normal.z.bits() == 0
+  expect (wall.normal - sloping(90.0, bearing).normal).length() < 1e-15
+
+  for slope in [1.001 * angle, 45.0, 90.0 - 1.001 * angle, 90.0 + 1.001 * angle] {
+    expect sloping(slope, bearing).snapped(angle) == sloping(slope, bearing)
+  }
+}
+
+test "an angle of 0 doesn't even round a normal" {
+  normal = each(vec3(0.6, 0.8 + 1e-15, 0.0), vec3(0.0, 0.0, 1.0 - 1e-15), vec3(1e-200, 0.0, 1.0))
+  expect Plane { origin: Point.zero(), normal }.snapped(0.0).normal == normal
+}
+
+test "a diagonal wall's largest component stays the largest, if only by its last bit" {
+  for step in 0..=3000 {
+    z = F64(step) * 5e-5
+    x = ((1.0 - z * z) / 2.0).sqrt()
+    leaning = Plane { origin: Point.zero(), normal: vec3(-x, F64.from_bits(x.bits() + 1), z) }
+    normal = leaning.snapped(10.0).normal
+    expect normal.y > -normal.x > 0.0 and normal.z == 0.0
+  }
 }
