@@ -56,11 +56,15 @@ pub data Options {
   // How many neighbors give a point its surface direction and its links. Raise it if points come
   // in wide clumps. Lower it to find narrow faces. Under 6, scan lines get no line links.
   neighbor_count: Int = 16,
+
+  // How far a patch may be turned to make it exactly level or upright, with z pointing up, from 0
+  // to 10. At 0, none is. A patch that the turned plane wouldn't hold keeps its fitted one.
+  snap_angle_degrees: F64 = 0.0,
 }
 
 pub data Patch {
-  // The least-squares plane of the members. Its origin is their mean, and its normal's largest
-  // component is positive.
+  // The least-squares plane of the members, unless that was snapped to level or upright. Its origin
+  // is their mean, and its normal's largest component is positive.
   plane: Plane,
 
   // Indexes into the points, in ascending order.
@@ -104,6 +108,7 @@ pub type InvalidInput =
   | angle_tolerance
   | min_patch_size
   | neighbor_count
+  | snap_angle
   | too_many_points
   | point(Int)
 
@@ -114,6 +119,7 @@ pub InvalidInput is Shown {
       :angle_tolerance => "angle_tolerance_degrees has to be from 0 to 90"
       :min_patch_size => "min_patch_size can't be negative"
       :neighbor_count => "neighbor_count has to be 2 or more"
+      :snap_angle => "snap_angle_degrees has to be from 0 to 10"
       :too_many_points => "there are more than {max_points} points"
       :point(index) => "point {index} has a coordinate that's NaN or beyond ±{max_coordinate}"
     }
@@ -162,8 +168,10 @@ pub fn segment(points: [Point], options: Options) -> Segmentation fails InvalidI
 
   check_input(points, options)
   Draft { cloud, regions } = draft(points, options)
-  settled =
-    settling.settle(points, cloud, regions, options.distance_tolerance, options.min_patch_size)
+  settled = settling.settle(
+    points, cloud, regions, options.distance_tolerance, options.min_patch_size,
+    options.snap_angle_degrees,
+  )
   found = settling.regions_of(cloud, settled.flats)
   rims = Rims(cloud, found, options.neighbor_count, options.distance_tolerance)
   meetings = creases.find_creases(cloud, found, rims, options.distance_tolerance)
@@ -240,6 +248,7 @@ fn check_input(points: [Point], options: Options) fails InvalidInput {
   if not 0.0 <= options.angle_tolerance_degrees <= 90.0 { fail :angle_tolerance }
   if options.min_patch_size < 0 { fail :min_patch_size }
   if options.neighbor_count < 2 { fail :neighbor_count }
+  if not 0.0 <= options.snap_angle_degrees <= 10.0 { fail :snap_angle }
   if points.size > max_points { fail :too_many_points }
   if points.find_where(point => not is_in_range(point)) is some(index) { fail :point(index) }
 }
@@ -257,6 +266,7 @@ spec fn is_valid_input(points: [Point], options: Options) -> Bool {
     and 0.0 <= options.angle_tolerance_degrees <= 90.0
     and options.min_patch_size >= 0
     and options.neighbor_count >= 2
+    and 0.0 <= options.snap_angle_degrees <= 10.0
     and points.size < 1 << 32
     and every point in points {
       -1e100 <= point.x <= 1e100 and -1e100 <= point.y <= 1e100 and -1e100 <= point.z <= 1e100

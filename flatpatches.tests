@@ -137,6 +137,12 @@ test "bad options are refused" {
   expect segment([], Options { ..usual, neighbor_count: 1 }) fails :neighbor_count
 }
 
+test "a bad snap angle is refused, with or without points" {
+  options = Options { ..usual, snap_angle_degrees: each(-0.1, 10.5, F64.infinity(), F64.nan()) }
+  expect segment(square(Point.zero(), each(0, 6)), options) fails :snap_angle
+  expect "{InvalidInput.snap_angle}" == "snap_angle_degrees has to be from 0 to 10"
+}
+
 test "a bad point is refused by its index" {
   bad = each(F64.nan(), F64.infinity(), -2e100)
   point = each(vec3(bad, 0.0, 0.0), vec3(0.0, bad, 0.0), vec3(0.0, 0.0, bad))

@@ -19,6 +19,7 @@ pub fn settle(
   regions: Regions,
   distance: F64,
   min_size: Int,
+  snap_degrees: F64 = 0.0,
 ) -> Settled {
   claim every index: Int {
     result.flats.sum(flat => times(flat.members, index)) + times(result.leftovers, index)
@@ -61,6 +62,14 @@ pub fn settle(
 
     pieces = splitter.pieces(cloud, members)
     if pieces.size > 1 { pending.append(pieces) } else { flats.push(Flat { plane, members }) }
+  }
+
+  for edit flat in flats {
+    plane = flat.plane.snapped(snap_degrees)
+    if plane != flat.plane
+        and flat.members.all(member => plane.distance_to(points[member]) <= distance) {
+      flat.plane = plane
+    }
   }
 
   flats.sort_by(flat => (-flat.members.size, flat.members[0]))
