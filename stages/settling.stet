@@ -6,13 +6,18 @@ import ../geometry/planes { Plane, Point }
 import ./clouds { Cloud, Site }
 import ./regions { Label, Regions, is_flat_when_thinned }
 
-// Members and leftovers are indexes into the caller's points, in ascending order. The largest flat
-// comes first.
+// Noise puts some members at the very edge of the tolerance, so snapping a plane loses a few. It
+// may lose this share of a patch, or this many if that's more, since chance counts for more in a
+// small one.
+const max_lost_share = 0.02
+const few_members = 3.0
+
+// Members and leftovers are indexes into the caller's points. `settle` returns them in ascending
+// order, and the largest flat first.
 pub data Flat { plane: Plane, members: List<Int> }
 pub data Settled { flats: List<Flat>, leftovers: List<Int> }
 
-// Trims and splits each region until it's one piece and all near its own plane, or is too small.
-// Dropping a point moves the plane and may cut a link, so whatever changes is examined again.
+// Turns regions into flats, and then snaps those that can be made level or upright.
 pub fn settle(
   points: [Point],
   cloud: Cloud,
@@ -29,15 +34,88 @@ pub fn settle(
   claim every flat in result.flats { is_sound(flat, points, distance, min_size) }
   claim every flat in result.flats { is_one_piece(cloud, flat.members) }
 
-  var pending = points_by_region(points.size, cloud, regions)
-  var leftovers = pending.pop() else panic("the last group has the points that are in no region")
-  var flats = List<Flat>(), splitter = Splitter(cloud)
-  while pending.pop() is some(members) {
+  var groups = points_by_region(points.size, cloud, regions)
+  var leftovers = groups.pop() else panic("the last group has the points that are in no region")
+  var splitter = Splitter(cloud)
+  fitted = trimmed(points, cloud, groups, distance, min_size, snap_degrees: 0.0, edit splitter)
+  leftovers.extend(fitted.leftovers)
+
+  var flats = List<Flat>()
+  for at, flat in fitted.flats {
     invariant every index: Int {
-      pending.sum(group => times(group, index))
-          + flats.sum(flat => times(flat.members, index))
+      fitted.flats[at..].sum(each => times(each.members, index))
+          + flats.sum(each => times(each.members, index))
           + times(leftovers, index)
         == Int(0 <= index < points.size)
+    }
+
+    invariant every each in flats { is_sound(each, points, distance, min_size) }
+    invariant every each in flats { is_one_piece(cloud, each.members) }
+
+    (kept, lost) = snapped(points, cloud, flat, distance, min_size, snap_degrees, edit splitter)
+    flats.push(kept)
+    leftovers.extend(lost)
+  }
+
+  flats.sort_by(flat => (-flat.members.size, flat.members[0]))
+  leftovers.sort()
+  Settled { flats, leftovers }
+}
+
+// Returns a flat with its plane snapped, and the members that it loses by that. It stays as it is
+// if it would fall apart, get too small, or lose more than a little noise.
+fn snapped(
+  points: [Point],
+  cloud: Cloud,
+  flat: Flat,
+  distance: F64,
+  min_size: Int,
+  snap_degrees: F64,
+  edit splitter: Splitter,
+) -> (Flat, List<Int>) {
+  plane = flat.plane.snapped(snap_degrees)
+  if plane == flat.plane
+      or flat.members.all(member => plane.distance_to(points[member]) <= distance) {
+    return (Flat { ..flat, plane }, [])
+  }
+
+  Settled { flats, leftovers: lost } =
+    trimmed(points, cloud, [flat.members], distance, min_size, snap_degrees, edit splitter)
+  [rest] = flats else return (flat, [])
+
+  // A member is only lost to its noise if the fitted plane is still within the tolerance there.
+  // Counting wouldn't show that a whole end had gone, where that's measured sparsely.
+  is_noise = F64(lost.size) <= max(max_lost_share * F64(flat.members.size), few_members)
+    and lost.all(member => rest.plane.distance_to(flat.plane.project(points[member])) <= distance)
+  if is_noise { (rest, lost) } else { (flat, []) }
+}
+
+// Trims and splits each group until it's one piece and all near its own plane, or is too small.
+// Dropping a point moves the plane and may cut a link, so whatever changes is examined again.
+fn trimmed(
+  points: [Point],
+  cloud: Cloud,
+  take groups: List<List<Int>>,
+  distance: F64,
+  min_size: Int,
+  snap_degrees: F64,
+  edit splitter: Splitter,
+) -> Settled {
+  claim every index: Int {
+    result.flats.sum(flat => times(flat.members, index)) + times(result.leftovers, index)
+      == (old groups).sum(group => times(group, index))
+  }
+
+  claim every flat in result.flats { is_sound(flat, points, distance, min_size) }
+  claim every flat in result.flats { is_one_piece(cloud, flat.members) }
+
+  var flats = List<Flat>(), leftovers = List<Int>()
+  while groups.pop() is some(members) {
+    invariant every index: Int {
+      groups.sum(group => times(group, index))
+          + flats.sum(flat => times(flat.members, index))
+          + times(leftovers, index)
+        == (old groups).sum(group => times(group, index))
     }
 
     invariant every flat in flats { is_sound(flat, points, distance, min_size) }
@@ -47,7 +125,7 @@ pub fn settle(
     plane = if members.size >= min_size
         and fit is some(found)
         and is_sheet(cloud, members, found, distance) {
-      found.plane
+      found.plane.snapped(snap_degrees)
     } else {
       leftovers.extend(members)
       continue
@@ -56,24 +134,14 @@ pub fn settle(
     if not members.all(member => plane.distance_to(points[member]) <= distance) {
       sides = grouped(members, 2, member => Int(plane.distance_to(points[member]) <= distance))
       leftovers.extend(sides[0])
-      pending.push(sides[1])
+      groups.push(sides[1])
       continue
     }
 
     pieces = splitter.pieces(cloud, members)
-    if pieces.size > 1 { pending.append(pieces) } else { flats.push(Flat { plane, members }) }
+    if pieces.size > 1 { groups.append(pieces) } else { flats.push(Flat { plane, members }) }
   }
 
-  for edit flat in flats {
-    plane = flat.plane.snapped(snap_degrees)
-    if plane != flat.plane
-        and flat.members.all(member => plane.distance_to(points[member]) <= distance) {
-      flat.plane = plane
-    }
-  }
-
-  flats.sort_by(flat => (-flat.members.size, flat.members[0]))
-  leftovers.sort()
   Settled { flats, leftovers }
 }
 

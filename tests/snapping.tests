@@ -1,10 +1,12 @@
 // Faces that are nearly level or upright come back exactly so, if a snap angle allows it.
 
 import flatpatches { Options, Point, Segmentation }
+import random
 import vectors { vec3 }
+import ../demo/room
 import ./checks { expect_convex_hull }
 import ./rings { expect_sound_boundary, expect_sound_corners }
-import ./scenes { east, grid, north, up }
+import ./scenes { east, grid, north, scattered, up }
 
 const plain = Options {
   distance_tolerance: 0.01,
@@ -112,4 +114,32 @@ test "a face stays whole and unsnapped if snapping would put its ends beyond the
 
   found = checked(points)
   expect found.leftovers.is_empty() and found == checked(points, plain)
+}
+
+test "a dense spot doesn't let snapping cut off the sparse end of a floor" {
+  spot = surface(10, 10, (x, y) => vec3(x, y, 0.005 * x)).repeat(300)
+  points = spot + surface(60, 10, (x, y) => vec3(x, y, 0.005 * x))
+  found = flatpatches.segment(points, snapping)
+  expect found.leftovers.is_empty() and found == flatpatches.segment(points, plain)
+}
+
+test "every face of a noisy room is snapped, though some members are at the very tolerance" {
+  for seed in 0..8 {
+    points = room.scan(seed, density: 200, noise: 0.004)
+    (before, found) = (flatpatches.segment(points, plain), checked(points))
+    expect (found.patches.size, found.creases.size, found.corners.size) == (8, 12, 8)
+    expect found.patches.count(patch => patch.plane.normal == up) == 4
+    expect found.patches.count(patch => patch.plane.normal.z == 0.0) == 4
+    expect 0 < found.leftovers.size - before.leftovers.size < points.size / 500
+  }
+}
+
+test "a noisy floor stays whole at any slope, and is level if the slope is small" (seed: u32) {
+  var rng = random.new(seed)
+  rise = each(0.005 * rng.float(), 0.03 * rng.float())
+  points = scattered(edit rng, Point.zero(), vec3(4.0, 0.0, rise), north, 400.0, 0.003)
+  [floor] = flatpatches.segment(points, snapping).patches else panic("not one patch")
+  expect 100 * floor.members.size >= 97 * points.size and floor.boundary.holes.is_empty()
+  expect floor.net_area() > 3.6
+  expect floor.plane.normal == up or rise > 0.005
 }
