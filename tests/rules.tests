@@ -2,7 +2,9 @@
 
 import random
 import vectors { vec3 }
-import ../flatpatches { Options, Patch, Point, Segmentation }
+import ../flatpatches { Options, Point, Segmentation }
+import ../geometry/fitting { Moments }
+import ../geometry/planes { Plane }
 import ../stages/clouds { Cloud }
 import ./checks { expect_convex_hull }
 import ./links { Links }
@@ -103,7 +105,12 @@ fn expect_rules(points: [Point], options: Options) {
     members = patch.members.map(member => points[member])
     expect patch.members.is_sorted() and members.size >= options.min_patch_size
     expect members.all(point => patch.plane.distance_to(point) <= options.distance_tolerance)
-    expect_balanced(patch, members)
+    if options.snap_angle_degrees == 0.0 {
+      expect_balanced(patch.plane, members)
+    } else {
+      expect_fitted_or_snapped(patch.plane, members, options)
+    }
+
     expect_convex_hull(patch.outline, patch.plane, members, 1e-9)
     expect_sound_boundary(patch, points, options.distance_tolerance)
   }
@@ -114,17 +121,42 @@ fn expect_rules(points: [Point], options: Options) {
 }
 
 // The residuals of a least-squares plane add up to nothing, and would turn it neither way.
-fn expect_balanced(patch: Patch, members: [Point]) {
+fn expect_balanced(plane: Plane, members: [Point]) {
   var offsets = Point.zero(), torque = Point.zero()
   for point in members {
-    offsets += point - patch.plane.origin
-    torque += (point - patch.plane.origin).cross(patch.plane.normal) * patch.plane.height_of(point)
+    offsets += point - plane.origin
+    torque += (point - plane.origin).cross(plane.normal) * plane.height_of(point)
   }
 
-  expect patch.plane.normal.length().is_near(1.0, 1e-14)
-  expect patch.plane.normal.component(patch.plane.normal.dominant_axis()) > 0.0
+  expect plane.normal.length().is_near(1.0, 1e-14)
+  expect plane.normal.component(plane.normal.dominant_axis()) > 0.0
   expect offsets.length() < 1e-9 and torque.length() < 1e-9
 }
+
+fn expect_fitted_or_snapped(plane: Plane, members: [Point], options: Options) {
+  fitted = Moments.of(members, point => point).fit()?.plane else panic("the members have no plane")
+  expect_balanced(fitted, members)
+  expect plane.origin == fitted.origin
+    and plane.normal.component(plane.normal.dominant_axis()) > 0.0
+
+  limit = options.snap_angle_degrees
+  expect degrees_between(plane.normal, fitted.normal) <= limit + 1e-9
+
+  slope = degrees_between(up, fitted.normal * 1.0.copysign(fitted.normal.z))
+  target = if slope < 45.0 { up } else { Point.of(fitted.normal.xy(), 0.0).normalize_or_zero() }
+  if plane.normal == up or plane.normal.z == 0.0 {
+    expect (plane.normal - target).length() < 1e-14
+  } else {
+    // It's only left as it is if it's beyond the angle, or if snapping would have lost a member.
+    expect plane == fitted
+    expect min(slope, 90.0 - slope) > limit - 1e-9
+      or members.any(
+        point => (point - plane.origin).dot(target).abs() > options.distance_tolerance - 1e-9
+      )
+  }
+}
+
+fn degrees_between(a: Point, b: Point) -> F64 { a.cross(b).length().atan2(a.dot(b)).to_degrees() }
 
 fn expect_sound_creases(found: Segmentation, links: Links, places: [List<Int>]) {
   expect found.creases.is_sorted_by(crease => crease.patches)
@@ -144,6 +176,27 @@ test "the rules hold for a jumble of shapes" (seed: u32, shapes: [Shape; 5]) {
   var rng = random.new(seed)
   points = jumble(edit rng, shapes)
   expect_rules(points, any_options(edit rng))
+}
+
+test "the rules hold for a jumble that's nearly level or upright, at any snap angle" (
+  seed: u32,
+  shapes: [Shape; 4],
+) {
+  var rng = random.new(seed)
+  (tilt, is_on_end) = ([0.001, 0.03, 0.2][rng.below(3)] * rng.float(), rng.chance(0.5))
+  points = jumble(edit rng, shapes).map(point => {
+    height = point.z + tilt * point.x
+    if is_on_end { vec3(height, point.y, point.x) } else { vec3(point.x, point.y, height) }
+  })
+
+  options = Options { ..any_options(edit rng), snap_angle_degrees: [0.5, 3.0, 10.0][rng.below(3)] }
+  expect_rules(points, options)
+
+  // Snapping costs no patch its place, and gives none a new member.
+  before = flatpatches.segment(points, Options { ..options, snap_angle_degrees: 0.0 }).patches
+  after = flatpatches.segment(points, options).patches
+  expect after.size == before.size
+  expect before.all(was => after.any(patch => Set.of(was.members).has_all(Set.of(patch.members))))
 }
 
 type Step = Int where 0 <= it <= 3
@@ -206,6 +259,7 @@ test "a cloud at the limits of a float's range or precision gets sound outlines 
   found = flatpatches.segment(points, Options {
     ..options,
     distance_tolerance: options.distance_tolerance * scale,
+    snap_angle_degrees: each(0.0, 10.0),
   })
 
   for patch in found.patches {
