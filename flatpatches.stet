@@ -17,7 +17,7 @@ import ./stages/crowds
 import ./stages/growing
 import ./stages/openings { Rims }
 import ./stages/regions { Regions, Tolerance }
-import ./stages/settling { Flat, is_one_piece, times }
+import ./stages/settling { Flat, is_fitted, is_one_piece, times }
 
 // This is std's `vectors.Vec3<F64>`, so make one with `vectors.vec3(x, y, z)`.
 pub type Point = planes.Point
@@ -157,6 +157,14 @@ pub fn segment(points: [Point], options: Options) -> Segmentation fails InvalidI
 
   claim if succeeds {
     every patch in result.patches { patch.members.size >= options.min_patch_size }
+  }
+
+  // Each plane is fitted to the members that are returned, and only a snap angle turns it from
+  // there.
+  claim if succeeds {
+    every patch in result.patches {
+      is_fitted(patch.plane, patch.members, points, options.snap_angle_degrees)
+    }
   }
 
   // Each patch is held together by links between its own members.

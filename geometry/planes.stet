@@ -33,6 +33,10 @@ pub fn Plane.project(self, point: Point) -> Point { point - @normal * @height_of
 // Returns the plane turned about its origin to be exactly level or upright, if it's within an angle
 // of that. An angle of 0 leaves every plane as it is.
 pub fn Plane.snapped(self, angle_degrees: F64) -> Plane {
+  claim identical(result.origin, @origin)
+  claim if angle_degrees == 0.0 { identical(result, self) }
+  claim if is_unit(@normal) { is_unit(result.normal) }
+
   if angle_degrees == 0.0 { return self }
 
   sine = angle_degrees.to_radians().sin()

@@ -33,6 +33,7 @@ pub fn settle(
 
   claim every flat in result.flats { is_sound(flat, points, distance, min_size) }
   claim every flat in result.flats { is_one_piece(cloud, flat.members) }
+  claim every flat in result.flats { is_fitted(flat.plane, flat.members, points, snap_degrees) }
 
   var groups = points_by_region(points.size, cloud, regions)
   var leftovers = groups.pop() else panic("the last group has the points that are in no region")
@@ -51,6 +52,7 @@ pub fn settle(
 
     invariant every each in flats { is_sound(each, points, distance, min_size) }
     invariant every each in flats { is_one_piece(cloud, each.members) }
+    invariant every each in flats { is_fitted(each.plane, each.members, points, snap_degrees) }
 
     (kept, lost) = snapped(points, cloud, flat, distance, min_size, snap_degrees, edit splitter)
     flats.push(kept)
@@ -73,6 +75,19 @@ fn snapped(
   snap_degrees: F64,
   edit splitter: Splitter,
 ) -> (Flat, List<Int>) {
+  claim every index: Int {
+    times(result.0.members, index) + times(result.1, index) == times(flat.members, index)
+  }
+
+  claim if is_sound(flat, points, distance, min_size) {
+    is_sound(result.0, points, distance, min_size)
+  }
+
+  claim if is_one_piece(cloud, flat.members) { is_one_piece(cloud, result.0.members) }
+  claim if is_fitted(flat.plane, flat.members, points, 0.0) {
+    is_fitted(result.0.plane, result.0.members, points, snap_degrees)
+  }
+
   plane = flat.plane.snapped(snap_degrees)
   if plane == flat.plane
       or flat.members.all(member => plane.distance_to(points[member]) <= distance) {
@@ -108,6 +123,7 @@ fn trimmed(
 
   claim every flat in result.flats { is_sound(flat, points, distance, min_size) }
   claim every flat in result.flats { is_one_piece(cloud, flat.members) }
+  claim every flat in result.flats { is_fitted(flat.plane, flat.members, points, snap_degrees) }
 
   var flats = List<Flat>(), leftovers = List<Int>()
   while groups.pop() is some(members) {
@@ -120,8 +136,9 @@ fn trimmed(
 
     invariant every flat in flats { is_sound(flat, points, distance, min_size) }
     invariant every flat in flats { is_one_piece(cloud, flat.members) }
+    invariant every flat in flats { is_fitted(flat.plane, flat.members, points, snap_degrees) }
 
-    fit = Moments.of(members, member => points[member]).fit()
+    fit = fit_of(points, members)
     plane = if members.size >= min_size
         and fit is some(found)
         and is_sheet(cloud, members, found, distance) {
@@ -155,6 +172,10 @@ pub fn regions_of(cloud: Cloud, flats: [Flat]) -> Regions {
   Regions { labels, planes: flats.map(flat => flat.plane) }
 }
 
+fn fit_of(points: [Point], members: [Int]) -> Fit? {
+  Moments.of(members, member => points[member]).fit()
+}
+
 fn is_sheet(cloud: Cloud, members: [Int], fit: Fit, distance: F64) -> Bool {
   fit.is_flat()
     or is_flat_when_thinned(
@@ -173,6 +194,15 @@ pub spec fn is_sound(flat: Flat, points: [Point], distance: F64, min_size: Int) 
     and every member in flat.members {
       0 <= member < points.size and flat.plane.distance_to(points[member]) <= distance
     }
+}
+
+// Whether a plane is the fit of just these members, as it is or snapped once.
+pub spec fn is_fitted(plane: Plane, members: [Int], points: [Point], snap_degrees: F64) -> Bool {
+  if fit_of(points, members) returns found {
+    found is some(fit)
+      and (identical(plane, fit.plane)
+        or (snap_degrees != 0.0 and identical(plane, fit.plane.snapped(snap_degrees))))
+  }
 }
 
 // Whether there's no way to part some points in two without cutting a link between them.
