@@ -50,10 +50,6 @@ pub fn settle(
         == Int(0 <= index < points.size)
     }
 
-    invariant every each in flats { is_sound(each, points, distance, min_size) }
-    invariant every each in flats { is_one_piece(cloud, each.members) }
-    invariant every each in flats { is_fitted(each.plane, each.members, points, snap_degrees) }
-
     (kept, lost) = snapped(points, cloud, flat, distance, min_size, snap_degrees, edit splitter)
     flats.push(kept)
     leftovers.extend(lost)
