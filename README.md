@@ -46,10 +46,11 @@ demo/main.stet does the same for a noisy room. Build it with `stet build demo/ma
 | `angle_tolerance_degrees` | How far the surface may turn before a patch stops spreading or merging, from 0 to 90. Try 10 to 20. |
 | `min_patch_size` | The fewest members that a patch may have. |
 | `neighbor_count` | How many neighbors give a point its direction and its links. The default is 16. |
+| `snap_angle_degrees` | How far a patch may be turned to make it exactly level or upright, from 0 to 10. The default is 0, which snaps nothing. See [Snapping](#snapping). |
 
 | Result | Meaning |
 |-|-|
-| `patches` | Largest first. Each has `members` (indexes into your points), their least-squares `plane`, a convex `outline` and its `area()`, and a `boundary` and its `net_area()`. |
+| `patches` | Largest first. Each has `members` (indexes into your points), their least-squares `plane` (unless it's snapped), a convex `outline` and its `area()`, and a `boundary` and its `net_area()`. |
 | A `boundary` | An `outer` ring, which turns the same way as the outline, and any `holes`, which turn the other way, largest first. A ring is a list of points on the plane. |
 | `creases` | Segments from `start` to `end`, each with the indexes of its two `patches`. `creases_of(index)` returns one patch's. |
 | `corners` | Each has a `position` and the indexes of its `patches`, in ascending order. They're in order of those. `corners_of(index)` returns one patch's. |
@@ -58,6 +59,32 @@ demo/main.stet does the same for a noisy room. Build it with `stet build demo/ma
 
 `segment` fails with an `InvalidInput` if an option is out of range, there are 2³² points or more, or
 a coordinate is NaN or beyond ±1e100. So filter out a scanner's missing returns first.
+
+## Snapping
+If your scan is leveled, with z pointing up, set `snap_angle_degrees` to get level floors and plumb walls, as
+in `Options { ..options, snap_angle_degrees: 0.5 }`.
+
+- A patch whose least-squares plane is within that angle of level gets the normal (0, 0, 1).
+- One that's within it of upright gets a normal whose z is 0, and seen from above it runs the way that it did.
+  Walls aren't squared to each other or to the axes.
+- Any other keeps its plane. Rounding may decide one that's just at the angle.
+
+A snapped plane's origin is still its members' mean, and its normal's largest component is still positive.
+Outlines, boundaries, areas, creases and corners all go by the planes that are returned. So a level floor's
+vertices have one height, and the crease between two upright walls is vertical.
+
+Every member is still within the distance tolerance of its plane. So a few noisy points that snapping puts
+beyond it are left over, with any that only those linked to the patch, and the plane is fitted to the rest
+and snapped again. **A patch keeps its fitted plane and all its members if snapping would cost it more than
+that,** which is if it would:
+
+- lose a member at a place where the fitted plane is itself over the tolerance from the snapped one,
+- lose over 2% of its members, and more than three, or
+- fall apart, or no longer be a patch, as when it drops under `min_patch_size`.
+
+So a face is snapped if that moves its ends by under about half the tolerance, or by nearly all of it if there's
+little noise. At a tolerance of 1 cm, that's a slope of 0.15 to 0.28 degrees for a floor of 4 m. To snap a longer
+or steeper one, raise the tolerance. To tell whether a patch is level or upright, look at its normal.
 
 ## Links
 A patch is held together by links between its members, so surfaces with no link between them stay
@@ -233,6 +260,8 @@ There's no need to thin a dense scan first. These limits remain:
   outline or a rectangle around that, and it has no corners.
 - A face that slopes less than about four tolerances away from its neighbor's plane may be merged with
   it, or meet it in the wrong place. Its far end may then be left over.
+- Snapping a face moves a crease sideways by as much as the face moves there, over the sine of their angle. So at
+  a shallow fold, the crease may move far enough to be lost. Two faces that are snapped parallel have none.
 - A curved surface comes back as facets, and a few percent of it may be left over. Most of it is, if it
   bends by more than the tolerance from one scan line to the next.
 
@@ -240,8 +269,8 @@ On four cores, a million points take about 1.7 s. Rough or curved surfaces take 
 long, and a cloud that's all far-apart scan lines takes over half as much memory again. The demo's room
 with twenty million points took about a minute and 8 GB. Memory grows with
 `neighbor_count`, and time with up to its square. Boundaries and corners add under a fifth to a room's time, about
-a third to that of one large face, and over half if that's all teeth. A patch's triangles are numbered in 32
-bits, so one of over 700 million points would panic.
+a third to that of one large face, and over half if that's all teeth. Snapping adds a few percent.
+A patch's triangles are numbered in 32 bits, so one of over 700 million points would panic.
 
 ## What's proved and what's tested
 Proved of every call of `segment` that returns or fails:
@@ -252,6 +281,9 @@ Proved of every call of `segment` that returns or fails:
 - Each patch is held together by links between its own members, so surfaces with no link between
   them stay separate. The proof takes the links that were found as given. Finding them, and telling
   which points are copies, is only tested.
+- Each plane is the one that's fitted to just the members that are returned, either as it is or snapped once.
+  With a snap angle of 0 it's never snapped, and snapping never moves its origin. The fit itself, and
+  which way and how far snapping turns a plane, are only tested.
 - It fails exactly when its input is invalid.
 
 Checked on every call:
@@ -269,7 +301,9 @@ None of those says that any patch is found. The rest is only tested, on known sc
   agree are merged, and a gentle slope is told from the floor around it.
 - So are faces of scan lines, with their gaps and creases. A cable is left over, a sharp edge gets no
   bevel, and a real bevel stays.
-- Each plane is the least-squares fit, and each outline is the convex hull of its members.
+- The fit is the least-squares plane, and each outline is the convex hull of its members.
+- A plane that's within the snap angle comes back exactly level or upright, within the limits above, and
+  none is turned by more than that angle. Snapping loses no patch, and cuts no end off a face.
 - Each crease lies in both of its planes and ends at an opening or where its patches stop touching, and
   none is missing where they touch along more than a link. Within the limits above, it crosses no
   opening, however the rest of its line is measured, and isn't cut up where its points thin out.
@@ -288,7 +322,7 @@ The stages run in this order, and geometry/ has the mathematics that they use.
 | growing | Grows regions from the flattest seeds, and then from pairs of scan lines. |
 | plain_faces, crowds | Grow again, by wide links, where crowded points gave no plain face. |
 | merging, borders, folds, strips | Merge regions that agree, move their borders to where the planes meet, and clear up blurred borders, false bevels and cables. |
-| settling | Trims and splits regions until they keep the rules. The proofs rest on this stage, whatever the earlier ones propose. |
+| settling | Trims and splits regions until they keep the rules, and snaps their planes. The proofs rest on this stage, whatever the earlier ones propose. |
 | creases, openings | Find where the finished patches meet, and where either has an opening. |
 | corners | Finds where the creases run together, and draws them out to there. |
 | layouts, seams, empty_places | Triangulate each patch with its creases, and trace the rings around its empty places. |
