@@ -1,0 +1,66 @@
+# Reviews
+
+## 2027-01-09, of 204a14b
+I called `segment` from a built program, and checked the answers with separate code. I tried:
+- rooms, stairs and pyramids with known answers, and simulated tripod scans of up to 1.3 million points
+- 5,000 jumbles with ties, rounded coordinates, extreme scales and extreme options
+- 2,500 tilted scenes with and without snapping, and 36 timings of awkward clouds and options
+- the same scan several times over, both as exact copies and as fresh readings
+
+Nothing panicked or was slow, no boundary was invalid, and I found no bug in snapping.
+
+### Bugs, worst first
+Lengths are in metres. All use a tolerance of 0.01, an angle tolerance of 15 degrees, a minimum size of 100 and
+the defaults otherwise. Ranges include both ends. Rule numbers are those of NOTES.md.
+
+1. **A solid floor loses most of its net area if each point is measured five times.**
+   - Input: (x, y, 0.0002k), for x and y from 0 to 2 in steps of 0.02, and k from 0 to 4.
+   - Right: one patch with no hole and a net area of 4, as with four readings or five exact copies. The ordinary
+     space between points is no hole (rule 13), and README.md says that there's no need to thin a scan. Its limit
+     on clumps is for those over three tolerances across, and these are under a tenth of one.
+   - Got: one patch of all 51,005 points, with a hole of 13,611 vertices and **a net area of 0.68**. With y in steps
+     of 0.1, the net area is 0.05. Random noise of 0.001 in place of the 0.0002k gives 0.81. A `neighbor_count`
+     of 24 gives 4 for the first input.
+2. **The space between fine scan lines comes back as holes.**
+   - Input: (x, y, 0), for x from 0 to 2 in steps of 0.001, and y from 0 to 2 in steps of 0.05. No point is repeated.
+   - Right: one patch with no hole and a net area of 4, as with x in steps of 0.002. README.md says that lines
+     within about eight tolerances are joined, and the space between lines is no hole (rule 13).
+   - Got: one patch of all 82,041 points, with 36 holes and **a net area of 0.86**. With y in steps of 0.08 it's
+     0.09, or about 1.5 with noise of 0.001.
+3. **A face of scan lines is lost, or breaks up, if the scan is repeated.**
+   - Input: (x, y, 0.0002k), for x from 0 to 2 in steps of 0.02, y from 0 to 2 in steps of 0.2, and k from 0 to 4.
+   - Right: one patch of all 5,555, as with one reading or four. The lines are ten times as far apart as the
+     places along them, and measuring a face more densely mustn't break it up (rules 5 and 9). README.md's exact
+     rule for a step counts each reading, but none of its limits warns that repeating a scan loses faces.
+   - Got: two patches of about 500 points at the floor's ends, and **4,528 leftovers**. With y in steps of 0.4,
+     three readings are enough to leave every point over.
+   - A scanner that stands still and adds up its frames gives such points. I simulated one at (2.2, 1.7, 1.2) in a
+     room of 6 by 4 by 2.7, with beams every 2 degrees from −44 to 44, a reading every 0.4 degrees, and range
+     noise of 0.003. One frame gave 6 patches and 8 corners, five gave 12 and 3, and ten gave 77 and 2.
+4. **Points at random get false holes if each is measured three times.**
+   - Input: 6,400 places at random on a level square of 4 by 4. Each is given three times, with fresh Gaussian noise
+     of 0.001 on each coordinate.
+   - Right: no hole, as with one reading (rule 13). README.md allows one for about every 50 million points.
+   - Got: **5 to 15 holes in each of ten draws**, and a net area of about 15.3 where one reading gives 15.8. Two
+     readings gave holes in three draws of five. A room that's measured this way at a spacing of 0.08 had its 12
+     creases cut into 19 or 20.
+5. **Opposite faces of a pyramid get a crease, though they only touch at its tip.**
+   - Input: (x, y, −0.3 max(|x|, |y|)), for x and y from −0.99 to 0.99 in steps of 0.02.
+   - Right: four creases. NOTES.md says that patches have none if they only touch at a corner.
+   - Got: a fifth, from (−0.03, 0, 0) to (0.03, 0, 0), which is in the air above the other two faces. With points at
+     random and noise of 0.003, 3 draws of 100 had one.
+
+### Known limits, for the owner to decide
+README.md or NOTES.md names each of these. I saw each happen, and nothing in the answer warns of it.
+- **A low step vanishes.** A floor of 4 by 2 with a step of 15 mm across its middle is one tilted patch. With a snap
+  angle of 0.5 it's one exactly level floor, at a height that neither half has.
+- **Snapping moves a shallow crease.** A floor that's tipped by 0.26 degrees meets a ramp of 3 in 100. Snapping the
+  floor moved one end of their crease by 18 cm, and added 3% to the ramp's net area.
+- **A long floor isn't snapped.** One of 10 m that slopes by 0.14 degrees stays sloped at a snap angle of 0.5. That's
+  the open question in NOTES.md.
+- **Both sides of a sheet are lost.** Two grids with a spacing of 5 cm, 6 cm apart, are all left over.
+- **A railing is a solid wall.** Six bars that are 20 cm apart are one patch of 3 m², with no hole.
+- **Small openings are closed.** With points 15 cm apart, a crease runs across a doorway of 90 cm. With points 5 cm
+  apart, a hole of 25 cm is missed, and a cube's corner that's broken off to 22 cm is put back.
+- **Rounded heights turn a slope into stairs.** A slope of 1 in 10 with points 2 mm apart, and heights rounded to
+  8 mm, is seven level patches.
