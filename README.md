@@ -279,22 +279,23 @@ Proved of every call of `segment` that returns or fails:
   returned normal.
 - No patch has fewer members than the minimum.
 - Each patch is held together by links between its own members, so surfaces with no link between
-  them stay separate. The proof takes the links that were found as given. Finding them, and telling
-  which points are copies, is only tested.
-- Each plane is the one that's fitted to just the members that are returned, either as it is or snapped once.
-  With a snap angle of 0 it's never snapped, and snapping never moves its origin. The fit itself, and
-  which way and how far snapping turns a plane, are only tested.
+  them stay separate. Finding the links, and telling which points are copies, is only tested.
+- Each plane is fitted to exactly its patch's members, and then either kept or snapped. With a snap
+  angle of 0 it's never snapped, and snapping never moves its origin. The fit itself, which planes are
+  snapped, and which way and how far they turn, are only tested.
 - It fails exactly when its input is invalid.
 
 Checked on every call:
-- A normal's squared length is within 1e-12 of 1, so that the measure above is a true distance. A call
-  would panic rather than return any other normal. That none gets past the check is proved.
+- Each normal has a length of 1 (its square is within 1e-12 of that), so distances along it are true.
+  It's proved that a call would panic rather than return any other.
 - Each boundary is a valid shape, and has every member inside it or within three tolerances, apart from
-  rounding. Sides that fail the check go back toward the members until it passes. That no rings get past it
-  is proved. The check itself, and moving points onto the plane and back, are only tested.
-- Indexes and integer sums that aren't proved.
+  rounding. One that fails the check is redrawn until it passes. It's proved that the redrawing only gives
+  rings that pass. The check itself, that it's given all the members and the right distance, and that
+  those rings are the ones returned, are only tested.
+- An index that's out of range, or an integer that overflows, is a panic and never a wrong answer.
 
-None of those says that any patch is found. The rest is only tested, on known scenes and generated ones:
+None of those says that any patch is found, or that a boundary has its face's true shape and area. Those
+and the rest are only tested, on known scenes and generated ones. REVIEWS.md has cases that the tests miss.
 - Every link is one of those that are defined above, and no close link is missing. A brute-force
   search checks that on clouds of a few hundred points. It finds just the same line links, too.
 - Flat faces are found whole, however densely they're measured, within the limits above. Those that
