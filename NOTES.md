@@ -1,11 +1,7 @@
 # Notes
 
 ## Open questions about the spec
-- **What if a face is within the snap angle, but too long for a level or upright plane to hold it?** A floor
-  of 10 m that slopes by 0.3 degrees has ends 26 mm off level. At a tolerance of 10 mm, snapping it would
-  break rule 2, or else rule 5 by leaving most of it over. Those rules come first, so it keeps its fitted
-  plane. Where snapping only puts a little noise beyond the tolerance, the patch is snapped and those points
-  are left over. README.md has the limit, which is the 2% that a merge may lose. Is that the right one?
+None.
 
 ## Rules that must always hold
 1. No point is lost or counted twice: each is in exactly one patch, or in the leftovers.

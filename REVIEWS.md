@@ -56,8 +56,8 @@ README.md or NOTES.md names each of these. I saw each happen, and nothing in the
   angle of 0.5 it's one exactly level floor, at a height that neither half has.
 - **Snapping moves a shallow crease.** A floor that's tipped by 0.26 degrees meets a ramp of 3 in 100. Snapping the
   floor moved one end of their crease by 18 cm, and added 3% to the ramp's net area.
-- **A long floor isn't snapped.** One of 10 m that slopes by 0.14 degrees stays sloped at a snap angle of 0.5. That's
-  the open question in NOTES.md.
+- **A long floor isn't snapped.** One of 10 m that slopes by 0.14 degrees stays sloped at a snap angle of 0.5. The
+  owner has since confirmed that limit.
 - **Both sides of a sheet are lost.** Two grids with a spacing of 5 cm, 6 cm apart, are all left over.
 - **A railing is a solid wall.** Six bars that are 20 cm apart are one patch of 3 m², with no hole.
 - **Small openings are closed.** With points 15 cm apart, a crease runs across a doorway of 90 cm. With points 5 cm
