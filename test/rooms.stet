@@ -28,7 +28,7 @@ pub fn scan(room: Room, doorways: [Range], seed: Int) -> List<Point> {
     for column in 0..steps_in(360.0, room) {
       around = (F64(column) * room.step + 0.013).to_radians()
       above = (F64(row) * room.step - 60.0).to_radians()
-      ray = vec3(above.cos() * around.cos(), above.cos() * around.sin(), above.sin())
+      ray = ray_at(around, above)
       hit = room.tripod + ray * distance_along(ray, room)
       error = rng.normal() * 0.002
       is_in_doorway =
@@ -40,11 +40,28 @@ pub fn scan(room: Room, doorways: [Range], seed: Int) -> List<Point> {
   points
 }
 
+// The elevations that a scanner measures at each of its bearings, in degrees.
+pub data Fan { lowest: F64, highest: F64, step: F64 }
+
+// Returns the directions of a scanner that turns by the room's step.
+pub fn rays(room: Room, fan: Fan) -> List<Point> {
+  columns = steps_in(360.0, room)
+  rows = steps_in(fan.highest - fan.lowest, Room { ..room, step: fan.step }) + 1
+  List.filled_by(rows * columns, i => {
+    around = F64(i % columns) * room.step + 0.013
+    ray_at(around.to_radians(), (fan.lowest + F64(i / columns) * fan.step).to_radians())
+  })
+}
+
+fn ray_at(around: F64, above: F64) -> Point {
+  vec3(above.cos() * around.cos(), above.cos() * around.sin(), above.sin())
+}
+
 fn steps_in(degrees: F64, room: Room) -> Int {
   (degrees / room.step).round().to_int() else panic("the step is too small")
 }
 
-fn distance_along(ray: Point, room: Room) -> F64 {
+pub fn distance_along(ray: Point, room: Room) -> F64 {
   var distance = F64.infinity()
   for axis in 0..3 {
     (along, start) = (ray.component(axis), room.tripod.component(axis))

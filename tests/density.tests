@@ -5,7 +5,7 @@ import flatpatches { Options, Point }
 import math { tau }
 import random
 import vectors { vec3 }
-import ./scenes { cube, east, grid, indexes, north, shaken, square, turned, up }
+import ./scenes { between, cube, east, grid, indexes, north, shaken, square, turned, up }
 
 const options = Options {
   distance_tolerance: 1.0,
@@ -15,8 +15,6 @@ const options = Options {
 
 type Pattern = fine_grid | scattered | scan_lines | rings | passes
 type Noise = exact | in_height | in_all_directions
-
-fn between(edit rng: random.Rng, low: F64, high: F64) -> F64 { low + (high - low) * rng.float() }
 
 // Returns the places at which a level face is measured.
 fn places(edit rng: random.Rng, pattern: Pattern) -> List<Point> {

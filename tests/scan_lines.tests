@@ -5,7 +5,7 @@ import flatpatches { Options, Point, Segmentation }
 import math { pi }
 import random
 import vectors { vec3 }
-import ./scenes { east, grid, north, turned, up }
+import ./scenes { between, east, grid, north, turned, up }
 
 const options = Options {
   distance_tolerance: 0.006,
@@ -92,8 +92,6 @@ test "lines that are each other's neighbors keep a gap of one missing line" {
   faces = [0.0, 13.0].map(first => lines(north * (first * apart), north * apart, 12, 200))
   expect_separate(faces.map(face => noisy(edit rng, face.map(point => point * 4.0), up)))
 }
-
-fn between(edit rng: random.Rng, low: F64, high: F64) -> F64 { low + (high - low) * rng.float() }
 
 // How a face is measured. `step` is the distance between the points of a line, and `apart` that
 // between the lines. `noise` has a standard deviation for each of x, y and the face's normal.

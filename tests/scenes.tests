@@ -61,3 +61,21 @@ pub fn scattered(
     corner + u * rng.float() + v * rng.float() + normal * (rng.normal() * noise)
   })
 }
+
+// Returns a level grid with a point at zero, and at each step from there up to x = y = `side`.
+pub fn stepped(side: F64, x_step: F64, y_step: F64) -> List<Point> {
+  [columns, rows] = [x_step, y_step].map(step => (side / step + 1.5).to_int() else panic("no step"))
+    else panic("there are two")
+  grid(vec3(x_step, y_step, 0.0) / -2.0, east * x_step, columns, north * y_step, rows)
+}
+
+pub fn moved(points: [Point], shift: Point) -> List<Point> { points.map(point => point + shift) }
+
+pub fn between(edit rng: random.Rng, low: F64, high: F64) -> F64 {
+  low + (high - low) * rng.float()
+}
+
+// Adds normal noise, with a standard deviation for each axis.
+pub fn blurred(edit rng: random.Rng, points: [Point], noise: Point) -> List<Point> {
+  points.map(point => point + vec3(rng.normal(), rng.normal(), rng.normal()) * noise)
+}

@@ -1,0 +1,65 @@
+// Runs scans that are merged, repeated or very fine through the built package, at full size and
+// with three draws of noise. More measuring mustn't give a worse answer.
+
+import flatpatches { Options, Point, Segmentation }
+import random
+import vectors { vec3 }
+import ./rooms { Fan, Room, distance_along, rays }
+
+data WrongAnswers { count: Int }
+
+const options = Options {
+  distance_tolerance: 0.01,
+  angle_tolerance_degrees: 15.0,
+  min_patch_size: 100,
+}
+
+const room_size: Point = vec3(6.0, 4.0, 2.7)
+
+// `noise` is the standard deviation of each range.
+fn scan(edit rng: random.Rng, room: Room, fan: Fan, noise: F64) -> List<Point> {
+  rays(room, fan).map(ray => room.tripod + ray * (distance_along(ray, room) + rng.normal() * noise))
+}
+
+fn net_area(found: Segmentation) -> F64 { found.patches.map(patch => patch.net_area()).sum() }
+
+// Whether it's a closed box, whose floor and ceiling each have some holes.
+fn is_a_room(found: Segmentation, area: F64, holes: Int) -> Bool {
+  (found.patches.size, found.creases.size, found.corners.size) == (6, 12, 8)
+    and net_area(found).is_near(area, 0.02 * area)
+    and found.patches.all(patch => {
+      patch.boundary.holes.size == if patch.plane.normal.z > 0.9 { holes } else { 0 }
+    })
+}
+
+fn two_stations(edit rng: random.Rng) -> Bool {
+  var points = List<Point>()
+  for tripod in [vec3(2.2, 1.7, 1.4), vec3(4.0, 2.3, 1.4)] {
+    room = Room { size: room_size, tripod, step: 2.0 }
+    points += scan(edit rng, room, Fan { lowest: -60.0, highest: 90.0, step: 0.2 }, 0.002)
+  }
+
+  points.size == 270_360 and is_a_room(flatpatches.segment(points, options), 102.0, holes: 0)
+}
+
+type Case = two_stations
+
+fn is_right(case: Case, seed: Int) -> Bool {
+  var rng = random.new(seed)
+  match case {
+    :two_stations => two_stations(edit rng)
+  }
+}
+
+fn main() {
+  var wrong = 0
+  for case in Case.all {
+    for seed in 1..=3 {
+      verdict = is_right(case, seed)
+      Console.print("{case.name}, draw {seed}: {if verdict { "right" } else { "WRONG" }}")
+      wrong += Int(not verdict)
+    }
+  }
+
+  if wrong > 0 { fail WrongAnswers { count: wrong } }
+}
