@@ -18,7 +18,8 @@ None.
    opening that the points beside it plainly show, however the rest of its line is measured.
 8. An unbroken edge between two patches isn't cut up or cut short because its points thin out.
 9. A flat face doesn't break up, or lose its creases, because its scan lines spread out, while they're
-   up to twenty times as far apart as the points along them. A lone line or cable is left over.
+   up to twenty times as far apart as the points along them. Nor does it when a second scan's lines fall
+   between the first's, and it keeps its area. A lone line or cable is left over.
 10. A sharp edge doesn't gain a patch that isn't there. A bevel whose points stand off both faces by more
     than the tolerance stays a patch.
 11. A boundary is a valid shape. It lies in its patch's plane, no ring crosses or touches itself or

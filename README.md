@@ -112,7 +112,8 @@ scan keeps its small faces and narrow gaps, however wide the tolerance is.
 
 ### Line links
 Roughly, parallel lines are linked if they're within 45 times the distance between their points, and
-the gap between them is no more than 2.25 times the space between the lines on one side of it. Exactly:
+the gap between them is no more than 2.25 times the space between the lines on one side of it. So are
+groups of lines, such as several scans give, if there are three side by side. Exactly:
 
 1. A point's **run** is itself and all the neighbors that it has close links to, if those are at least
    six and the run is in a row. Otherwise it's itself and the nearest six of them, if that's in a row.
@@ -134,6 +135,26 @@ the gap between them is no more than 2.25 times the space between the lines on o
    the two ends, or 1.8 times if that's under six of the point's steps. It's linked to a second flank if
    the way is at most 1.5 times the narrower. Either way, at least one end has to have a space.
 
+These link a gap between groups. They apply to an edge point, and to one that has a first flank that rule 6
+doesn't link it to.
+
+7. A point with no run, and close links to *n* of its neighbors, is an **edge point** if *n* is at least six
+   and the following hold. Its step is the distance to the farthest of those, over √*n*. With them, its
+   variance is over 1.3 times as great along their least-squares line as across that in their plane, and its
+   standard deviation across is at most 1.5 steps. Its own line is the parallel through it, and on one side
+   none of them is over a step from that, in their plane. Those within half a step stand in for its run below.
+8. Take the points that are within 45 steps of it, within two along its line and over one from that line,
+   and part them into sides as in rule 3. Going outward by distance from the point, a side's **rows** are those
+   that are over a step from each earlier row, seen along the line. The point itself is a row too. Ways are
+   as in rule 4, but only go by the run of an edge point or of one that rule 2 leaves free to have flanks.
+9. The **gap** is the way to a side's first row. Go outward from each of its ends, passing over any row that's
+   within half a step of the last, until the way from one row to the next turns 60 degrees or more from the gap's. Part the rows wherever the gap is at most 1.7 times
+   that way. A part is a **group** if it has up to three rows, or up to five if those are uneven (one space is
+   over 1.3 times another) and their spaces add up to at least 0.6 of the gap. One of its rows also has to
+   be a point whose run counts in rule 8, with its line within 30 degrees of the point's own.
+10. The point is linked to that first row if the parts at both ends of the gap are groups, and so is the next
+    part beyond either, unless the row is one of its closely linked neighbors.
+
 ## Creases
 A crease runs along the line where two patches' planes cross, as far as both patches are linked across
 that line. It stops at each side of an opening in either patch, such as a doorway.
@@ -142,7 +163,8 @@ A member's **reach** is its longest close, surface or wide link within its own p
 an even grid, that's about three times the distance between points. If `neighbor_count` is under 16, the
 reach is multiplied by √(16 / `neighbor_count`). Its **stride** is the same, except that a wide link then
 counts for three tolerances less. If it's linked to a flank of its own, its reach is at least 1.8 times
-its shortest line link within the patch. A patch's **rim** is its members that are within 1.25 reaches of
+its **line space.** That's its shortest line link within the patch, or the shortest that's over a right angle
+from that one, if this is over 2.1 times as long. A patch's **rim** is its members that are within 1.25 reaches of
 the line or are linked across it, apart from those right on the line. The members that those have line
 links to are on it instead. A line link only counts as across if both of its ends are within 1.25 reaches.
 
@@ -158,8 +180,8 @@ outermost members, and spans the dents between them with straight sides.
 A member's **oval** is the ordinary space around it. That's a circle whose radius is its stride, or 2.5
 times its shortest link if that's more. Among even points, that's about three times the distance between
 them. The stride is scaled up where leftovers or another layer are mixed in with the members. If the
-member is linked to a flank, the oval is drawn out to 2.25 times the distance to the nearest one across its
-line, and half that distance along it. A member takes the largest oval that reaches it from a member next
+member is linked to a flank, the oval is drawn out to 2.25 times its line space across its
+line, and half that space along it. A member takes the largest oval that reaches it from a member next
 to it, if that's larger than its own.
 
 The members are joined up into triangles on their plane (a Delaunay triangulation). A gap between two
@@ -200,6 +222,12 @@ There's no need to thin a dense scan first. These limits remain:
   within about eight tolerances, where wide links join them. Raise `neighbor_count` to stretch that.
 - **Three or more lines that are side by side in a plane, and within that reach, are a face.** So a
   railing or a grating comes back as one patch, if each bar is measured by one line. One line is left over.
+- **So are three or more groups of up to three lines.** The points can't tell those from the lines of several
+  scans, so slats that are up to three lines or points wide may come back as one solid patch, and two such bars in
+  a wall of scan lines may close the pane between them. Even slats that are four wide stay separate, and so do
+  those that are six points wide at random.
+- Two scans' lines make one face wherever they fall, but more may still break it up where four or more lines
+  bunch together. In a simulated room, a wall was cut in 1 layout of 15 from three places, and 2 of 6 from four.
 - A face of scan lines needs three of them, each about a dozen points long. Two are nearly always enough
   between other faces of lines, as on a bevel, if they're over six steps apart.
 - A gap of 2.5 spaces parts a face. One missing line doesn't, unless the lines are under six steps apart.
@@ -319,7 +347,7 @@ The stages run in this order, and geometry/ has the mathematics that they use.
 
 | In stages/ | What it does |
 |-|-|
-| clouds, scan_lines | Link neighbors and scan lines, estimate the surface direction at each point, and pick the anchors. |
+| clouds, scan_lines, line_groups | Link neighbors and scan lines, estimate the surface direction at each point, and pick the anchors. |
 | growing | Grows regions from the flattest seeds, and then from pairs of scan lines. |
 | plain_faces, crowds | Grow again, by wide links, where crowded points gave no plain face. |
 | merging, borders, folds, strips | Merge regions that agree, move their borders to where the planes meet, and clear up blurred borders, false bevels and cables. |

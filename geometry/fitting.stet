@@ -10,6 +10,9 @@ const least_variance_ratio = 1e-12
 // Below this, products of offsets underflow, and the points can't be told from a line either.
 const least_variance = 1e-290
 
+// If the two greatest variances were nearer than this, chance would decide their directions.
+const least_long_ratio = 1.3
+
 // Jacobi's method converges quadratically, and a 3 by 3 matrix needs about five sweeps.
 const max_sweeps = 20
 
@@ -113,6 +116,13 @@ pub fn Moments.line_fit(self) -> LineFit? {
   [least, middle, most] = principal_axes(@squares / @count, @products / @count)
   (length, offset) = (most.variance.sqrt(), max(least.variance + middle.variance, 0.0).sqrt())
   if 3.0 * offset <= length { LineFit { direction: most.direction, length, offset } } else { none }
+}
+
+// Returns the directions in which the points spread most and next most, if the first is plain.
+pub fn Moments.long_axes(self) -> (Point, Point)? {
+  [_, middle, most] = principal_axes(@squares / @count, @products / @count)
+  if most.variance <= least_long_ratio * middle.variance { return none }
+  (most.direction, middle.direction)
 }
 
 data Axis { variance: F64, direction: Point }

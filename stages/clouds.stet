@@ -87,10 +87,10 @@ pub fn Cloud.new(points: [Point], neighbor_count: Int, distance_tolerance: F64) 
   cloud.add_links(cloud.links_into_denser_parts(nearest, distance_tolerance))
   cloud.first_line_links = cloud.link_counts()
 
-  on_lines = scan_lines.line_sites(tree, nearest, distance_tolerance)
+  on_lines = scan_lines.line_sites(tree, nearest, cloud.surfaces, distance_tolerance)
   cloud.add_links(on_lines.map(each => Bundle { from: [each.site], to: each.flanks }))
   for each in on_lines {
-    cloud.surfaces[each.site] = each.surface
+    cloud.surfaces[each.site] = each.fit.map(fit => Surface.of(fit))
     cloud.is_on_line[each.site] = not each.flanks.is_empty()
   }
 

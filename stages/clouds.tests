@@ -37,7 +37,21 @@ test "the line links are those that the README describes" (seed: u32) {
     points += shaken(edit rng, grid(start, along, 20, Point.zero(), 1), 0.02 + rng.float().powi(3))
   }
 
-  points += dust(edit rng, 10, 30.0)
+  expect_true_line_links(points + dust(edit rng, 10, 30.0))
+}
+
+test "so are the links between groups of lines" (seed: u32) {
+  var rng = random.new(seed), points = List<Point>(), y = 0.0
+  for _ in 0..9 {
+    y += if rng.chance(0.6) { 0.5 + 3.0 * rng.float() } else { 4.0 + 8.0 * rng.float() }
+    start = vec3(rng.float(), y, if rng.chance(0.1) { 5.0 * rng.normal() } else { 0.0 })
+    points += shaken(edit rng, grid(start, east, 12, Point.zero(), 1), 0.02 + 0.2 * rng.float())
+  }
+
+  expect_true_line_links(points)
+}
+
+fn expect_true_line_links(points: [Point]) {
   (count, tolerance) = each((16, 0.1), (16, 1.0), (7, 1.0))
   cloud = Cloud(points, count, tolerance)
   links = Links(points, count, tolerance)

@@ -62,7 +62,7 @@ fn ovals_of(cloud: Cloud, regions: Regions, rims: Rims, sites: [Site], frame: Fr
     least = least_radius_in_links * shortest_link(cloud, site)
     radius = max(max(stride, least) * frame.scale, frame.slack)
 
-    flank = openings.nearest_flank(cloud, regions, site) else return Oval.round(radius)
+    flank = openings.telling_flank(cloud, regions, site) else return Oval.round(radius)
     way = frame.spot_of(cloud.positions[flank]) - frame.spot_of(cloud.positions[site])
     Oval {
       axis: way.normalize() else return Oval.round(radius),

@@ -25,6 +25,10 @@ const max_on_line_in_reaches = 0.25
 // If this were 2, points at random would now and then leave an opening by chance.
 const min_opening_in_strides = 2.5
 
+// A gap between groups of lines is over this many times the space inside one. That of one missing
+// line isn't.
+const least_gap_in_spaces = 2.1
+
 // The limits above suit the links of this many neighbors. Fewer give shorter links, though the gaps
 // between points stay as wide, so reaches are scaled up to match.
 const usual_neighbor_count = 16.0
@@ -229,20 +233,35 @@ fn longest_links(cloud: Cloud, regions: Regions, site: Int) -> (F64, F64) {
   (narrow_squared.sqrt(), wide_squared.sqrt())
 }
 
-// Returns the length of a site's shortest line link within its own patch, or 0.
+// Returns how far apart a site's lines are, or 0.
 fn line_spacing(cloud: Cloud, regions: Regions, site: Int) -> F64 {
-  flank = nearest_flank(cloud, regions, site) else return 0.0
+  flank = telling_flank(cloud, regions, site) else return 0.0
   (cloud.positions[flank] - cloud.positions[site]).length()
 }
 
-// Returns the end of a site's shortest line link within its own patch. A longer one may skip a
-// line.
-pub fn nearest_flank(cloud: Cloud, regions: Regions, site: Int) -> Site? {
+// Returns the flank that shows how far apart a site's lines are. That's the nearest in its own
+// patch, since a longer link may skip a line, unless the site is on the outer side of a group.
+pub fn telling_flank(cloud: Cloud, regions: Regions, site: Int) -> Site? {
   if not cloud.is_on_line[site] { return none }
 
-  linked =
-    cloud.across_lines_from(site).filter(other => regions.labels[other] == regions.labels[site])
-  linked.min_by(other => (cloud.positions[other] - cloud.positions[site]).length())
+  nearest = try nearest_flank(cloud, regions, site, _ => true)
+  way = cloud.positions[nearest] - cloud.positions[site]
+  opposite = nearest_flank(cloud, regions, site, other => other.dot(way) < 0.0) else return nearest
+  gap = (cloud.positions[opposite] - cloud.positions[site]).length()
+  if gap > least_gap_in_spaces * way.length() { opposite } else { nearest }
+}
+
+// Returns the end of a site's shortest line link within its own patch, of those that go some way.
+fn nearest_flank(cloud: Cloud, regions: Regions, site: Int, is_wanted: fn(Point) -> Bool) -> Site? {
+  var nearest: Site? = none, least = F64.infinity()
+  for other in cloud.across_lines_from(site) {
+    way = cloud.positions[other] - cloud.positions[site]
+    if regions.labels[other] == regions.labels[site] and way.length() < least and is_wanted(way) {
+      (nearest, least) = (other, way.length())
+    }
+  }
+
+  nearest
 }
 
 fn block_of(cloud: Cloud, reaches: [Reach], sites: [Site]) -> Block {

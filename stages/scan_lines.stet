@@ -3,6 +3,8 @@
 // A site's *run* is the stretch of line that it's on. Its *flanks* are the nearest sites on each
 // side of that line, which are on the next lines if it's part of a face. README.md has the rule.
 
+part line_groups
+
 import parallel
 import ../geometry/fitting { Fit, Moments }
 import ../geometry/kd_tree { Slab, Tree }
@@ -51,33 +53,38 @@ data Side { first: Site? = none, second: Site? = none }
 // What a site sees from its line.
 data Outlook { run: Run, sides: [Side; 2] }
 
-// `index_of` says where each site's outlook is, if it looks for flanks. In most clouds, few do.
+// Why a site looks for flanks, if it does. In most clouds, few do.
+type Stance = in_a_run | on_an_edge | inside
+
+// `index_of` says where each site's outlook is, and `edge_index_of` where its edge is.
 type Lines {
+  tree: read Tree,
   positions: [Point],
   nearest: read Nearest,
   distance_tolerance: F64,
   index_of: List<u32?>,
   outlooks: List<Outlook>,
+  edge_index_of: List<u32?>,
+  edges: List<Run>,
 }
 
-// A site on a line, the flanks that it's linked to, and the surface that those show.
-pub data LineSite { site: Site, flanks: List<Site>, surface: Surface? }
+// A site on a line, the flanks that it's linked to, and the plane that those show.
+pub data LineSite { site: Site, flanks: List<Site>, fit: Fit? }
 
 // Returns the sites that have line links, and those whose neighbors are all on their own line, and
 // so only show how the noise fell.
-pub fn line_sites(tree: Tree, nearest: Nearest, distance_tolerance: F64) -> List<LineSite> {
-  looks = parallel.filled_by(tree.points.size, site => {
-    neighbors = nearest.of(site)
-    run_at(tree.points, Site(site), neighbors, distance_tolerance) is some(run)
-      and not run.is_hemmed_in(tree.points, neighbors[run.size..])
+pub fn line_sites(
+  tree: Tree,
+  nearest: Nearest,
+  surfaces: [Surface?],
+  distance_tolerance: F64,
+) -> List<LineSite> {
+  stances = parallel.filled_by(tree.points.size, site => {
+    stance_at(tree.points, Site(site), nearest.of(site), surfaces[site], distance_tolerance)
   })
 
-  var sites = List<Site>(), index_of = List<u32?>.filled(looks.size, none)
-  for site, does_look in looks {
-    if not does_look { continue }
-    index_of[site] = u32(sites.size)
-    sites.push(Site(site))
-  }
+  (sites, index_of) = sites_with(stances, :in_a_run)
+  (on_edges, edge_index_of) = sites_with(stances, :on_an_edge)
 
   // Finding the runs again takes less memory than gathering them above.
   outlooks = parallel.map(sites, site => {
@@ -86,13 +93,54 @@ pub fn line_sites(tree: Tree, nearest: Nearest, distance_tolerance: F64) -> List
     Outlook { run, sides: sides_of(tree, run, neighbors[..run.size]) }
   })
 
-  lines = Lines { positions: tree.points, nearest, distance_tolerance, index_of, outlooks }
+  edges = parallel.map(on_edges, site => {
+    edge_at(tree.points, site, nearest.of(site), surfaces[site]) else panic("it was on an edge")
+  })
+
+  lines = Lines {
+    tree,
+    positions: tree.points,
+    nearest,
+    distance_tolerance,
+    index_of,
+    outlooks,
+    edge_index_of,
+    edges,
+  }
+
   var found = parallel.map(lines.outlooks, outlook => lines.line_site(outlook))
   found.retain(
     each => not each.flanks.is_empty()
       or lines.run_of(each.site)?.size == nearest.of(each.site).size
   )
+  found.append(parallel.map(lines.edges, run => lines.edge_site(run)).filter_map(each => each))
   found
+}
+
+fn stance_at(
+  positions: [Point],
+  site: Site,
+  neighbors: [Site],
+  surface: Surface?,
+  distance_tolerance: F64,
+) -> Stance {
+  if run_at(positions, site, neighbors, distance_tolerance) is some(run) {
+    return if run.is_hemmed_in(positions, neighbors[run.size..]) { :inside } else { :in_a_run }
+  }
+
+  if edge_at(positions, site, neighbors, surface) is none { :inside } else { :on_an_edge }
+}
+
+// Returns the sites that have a stance, and where each site is among those.
+fn sites_with(stances: [Stance], wanted: Stance) -> (List<Site>, List<u32?>) {
+  var sites = List<Site>(), index_of = List<u32?>.filled(stances.size, none)
+  for site, stance in stances {
+    if stance != wanted { continue }
+    index_of[site] = u32(sites.size)
+    sites.push(Site(site))
+  }
+
+  (sites, index_of)
 }
 
 fn run_at(positions: [Point], site: Site, neighbors: [Site], distance_tolerance: F64) -> Run? {
@@ -130,6 +178,15 @@ fn run_with(positions: [Point], site: Site, others: [Site], distance_tolerance: 
 // Returns an offset as it's seen along the line.
 fn Run.across(self, offset: Point) -> Point { offset - @direction * offset.dot(@direction) }
 
+// Whether two offsets are over a step apart, seen along the line.
+fn Run.are_apart(self, a: Point, b: Point) -> Bool {
+  @across(a - b).length_squared() > @step * @step
+}
+
+fn Run.is_parallel_to(self, other: Run) -> Bool {
+  other.direction.cross(@direction).length() <= max_parallel_sine
+}
+
 // Whether a site's other neighbors are on both sides of its line, so that it needs no more links.
 fn Run.is_hemmed_in(self, positions: [Point], others: [Site]) -> Bool {
   ways = others
@@ -141,7 +198,7 @@ fn Run.is_hemmed_in(self, positions: [Point], others: [Site]) -> Bool {
 // A site that's level with another, and its offset from that one.
 data Candidate { site: Site, offset: Point }
 
-fn sides_of(tree: Tree, run: Run, members: [Site]) -> [Side; 2] {
+fn level_with(tree: Tree, run: Run, members: [Site]) -> List<Candidate> {
   center = tree.points[run.site]
   slab = Slab {
     center,
@@ -150,11 +207,14 @@ fn sides_of(tree: Tree, run: Run, members: [Site]) -> [Side; 2] {
     depth: max_lead_in_steps * run.step,
   }
 
-  level = tree.find_in(slab).filter_map(other => {
+  tree.find_in(slab).filter_map(other => {
     if other == run.site or members.has(Site(other)) { return none }
     some(Candidate { site: Site(other), offset: tree.points[other] - center })
   })
+}
 
+fn sides_of(tree: Tree, run: Run, members: [Site]) -> [Side; 2] {
+  level = level_with(tree, run, members)
   toward = run.across(nearest_of(level, _ => true)?.offset else Point.zero())
   [
     run.side_among(level, offset => offset.dot(toward) > 0.0),
@@ -164,10 +224,7 @@ fn sides_of(tree: Tree, run: Run, members: [Site]) -> [Side; 2] {
 
 fn Run.side_among(self, level: [Candidate], is_on_side: fn(Point) -> Bool) -> Side {
   first = nearest_of(level, is_on_side) else return Side {}
-  second = nearest_of(level, offset => {
-    is_on_side(offset) and @across(offset - first.offset).length_squared() > @step * @step
-  })
-
+  second = nearest_of(level, offset => is_on_side(offset) and @are_apart(offset, first.offset))
   Side { first: first.site, second: second?.site }
 }
 
@@ -204,8 +261,7 @@ fn Lines.space_behind(self, site: Site, other: Moments) -> F64? {
   for side in sides {
     next = @run_of(side.first else continue) else continue
     way = run.way_to(next.moments)
-    is_parallel = next.direction.cross(run.direction).length() <= max_parallel_sine
-    if is_parallel and way.dot(run.way_to(other)) < 0.0 {
+    if run.is_parallel_to(next) and way.dot(run.way_to(other)) < 0.0 {
       space = max(space else 0.0, way.length())
     }
   }
@@ -238,10 +294,20 @@ fn Lines.linked_flanks(self, run: Run, side: Side) -> List<Site> {
 
 fn Lines.line_site(self, outlook: Outlook) -> LineSite {
   Outlook { run, sides } = outlook
-  (left, right) = (@linked_flanks(run, sides[0]), @linked_flanks(run, sides[1]))
+  var left = @linked_flanks(run, sides[0]), right = @linked_flanks(run, sides[1])
+  if sides[0].first is some(nearest)
+      and (not left.has(nearest) or (sides[1].first is some(first) and not right.has(first))) {
+    center = @positions[run.site]
+    toward = run.across(@positions[nearest] - center)
+    for flank in @flanks_across_gaps(run) {
+      edit side = if toward.dot(@positions[flank] - center) > 0.0 { left } else { right }
+      side.push_unique(flank)
+    }
+  }
+
   fits = left.flat_map(a => right.filter_map(b => @fit_across(run, a, b)))
   flattest = fits.min_by(fit => fit.thickness / fit.width)
-  LineSite { site: run.site, flanks: left + right, surface: flattest.map(fit => Surface.of(fit)) }
+  LineSite { site: run.site, flanks: left + right, fit: flattest }
 }
 
 // Returns the plane of a run and a flank on each side, if they're in one. Any two parallel lines

@@ -22,7 +22,16 @@ data View { run: Run, firsts: List<Int>, seconds: List<Int>, has_tie: Bool }
 data Candidate { index: Int, is_sure: Bool }
 
 // A point has several views or means only if there's a tie.
-type Scan { points: [Point], views: List<List<View>>, means: List<List<Point>> }
+// `stands` has each run or edge that it may look for flanks from, and none if it may not look.
+type Scan {
+  points: [Point],
+  neighbors: [Neighbors],
+  views: List<List<View>> = [],
+  means: List<List<Point>> = [],
+  stands: List<List<Stand?>> = [],
+}
+
+data Stand { run: Run, is_edge: Bool }
 
 // Returns each point and flank that may be linked.
 pub fn possible_line_links(
@@ -30,11 +39,12 @@ pub fn possible_line_links(
   neighbors: [Neighbors],
   tolerance: F64,
 ) -> Set<(Int, Int)> {
-  var scan = Scan { points, views: [], means: [] }
+  var scan = Scan { points, neighbors }
   for a, own in neighbors {
     runs = possible_runs(points, a, own, tolerance)
     scan.views.push(runs.filter_map(run => run).flat_map(run => views_from(points, a, own, run)))
     scan.means.push(runs.map(run => run?.mean else points[a]))
+    scan.stands.push(possible_stands(points, a, own, runs))
   }
 
   var links = Set<(Int, Int)>()
@@ -48,6 +58,8 @@ pub fn possible_line_links(
         if scan.may_link(a, view, b, is_first: false) { links.add((a, b)) }
       }
     }
+
+    for b in scan.possibly_across_gaps(a) { links.add((a, b)) }
   }
 
   links
@@ -80,16 +92,17 @@ fn runs_among(points: [Point], a: Int, neighbors: Neighbors, tolerance: F64) -> 
     return [none]
   }
 
-  var choices: List<List<Int>> = [copy possible[..sure]]
-  for tied in possible[sure..] {
-    choices += choices.filter(chosen => chosen.size < most).map(chosen => chosen + [tied])
+  neighbors.choices()
+    .map(chosen => if chosen.size < 6 { none } else { run_of(points, chosen + [a], tolerance) })
+}
+
+fn Neighbors.choices(self) -> List<List<Int>> {
+  var choices: List<List<Int>> = [copy @possible[..@sure]]
+  for tied in @possible[@sure..] {
+    choices += choices.filter(chosen => chosen.size < @most).map(chosen => chosen + [tied])
   }
 
-  choices.map(chosen => if chosen.size < 6 {
-    none
-  } else {
-    run_of(points, chosen + [a], tolerance)
-  })
+  choices
 }
 
 fn run_of(points: [Point], members: List<Int>, tolerance: F64) -> Run? {
@@ -144,13 +157,16 @@ fn is_hemmed_in(points: [Point], a: Int, neighbors: [Int], run: Run, slack: F64)
   ways.any(one => ways.any(other => one.dot(other) < slack))
 }
 
-fn view_from(points: [Point], a: Int, run: Run) -> View {
+fn possibly_level(points: [Point], a: Int, run: Run) -> List<Candidate> {
   others = indexes(0, points.size).filter(b => not run.members.has(b))
-  level = narrowed(others.map(index => Candidate { index, is_sure: true }), b => {
+  narrowed(others.map(index => Candidate { index, is_sure: true }), b => {
     offset = (points[b] - points[a]) / run.step
     min(2.0 - offset.dot(run.direction).abs(), 45.0 - offset.length())
   })
+}
 
+fn view_from(points: [Point], a: Int, run: Run) -> View {
+  level = possibly_level(points, a, run)
   all_nearest = possibly_nearest(points, a, level)
   var view = View { run, firsts: [], seconds: [], has_tie: all_nearest.size > 1 }
   for nearest in all_nearest {
@@ -205,4 +221,132 @@ fn Scan.spaces_beside(self, view: View, away_from: Int) -> List<F64?> {
   has_tie = view.has_tie or (view.firsts + [away_from]).any(b => @means[b].size > 1)
   if has_tie or spaces.is_empty() { spaces.push(none) }
   spaces
+}
+
+fn possible_stands(points: [Point], a: Int, neighbors: Neighbors, runs: [Run?]) -> List<Stand?> {
+  var stands = List<Stand?>()
+  for run in runs.filter_map(run => run) {
+    if is_hemmed_in(points, a, neighbors.possible, run, rounding) { stands.push(none) }
+    if not is_hemmed_in(points, a, neighbors.possible[..neighbors.sure], run, -rounding) {
+      stands.push(Stand { run, is_edge: false })
+    }
+  }
+
+  if runs.has(none) { stands += possible_edges(points, a, neighbors) }
+
+  // Neighbors that are equally far away may be just at any limit, so the point counts as a tie.
+  lengths = neighbors.possible.map(b => (points[b] - points[a]).length())
+  if indexes(0, lengths.size).any(i => i > 0 and lengths[i] <= lengths[i - 1] * (1.0 + 1e-11)) {
+    stands.push(none)
+  }
+
+  stands
+}
+
+fn possible_edges(points: [Point], a: Int, neighbors: Neighbors) -> List<Stand?> {
+  Neighbors { possible, sure, most } = neighbors
+  if min(possible.size, most) < 6 { return [none] }
+
+  // No choice helps if the sure ones are already too wide.
+  reach = (points[possible[possible.size - 1]] - points[a]).length()
+  if Moments.of(possible[..sure] + [a], b => points[b]).fit() is some(fit)
+      and fit.width * F64(sure).sqrt() > (1.5 + rounding) * reach {
+    return [none]
+  }
+
+  neighbors.choices().map(chosen => edge_of(points, a, chosen))
+}
+
+fn edge_of(points: [Point], a: Int, chosen: [Int]) -> Stand? {
+  if chosen.size < 6 { return none }
+
+  moments = Moments.of(chosen + [a], b => points[b])
+  fit = try moments.fit()
+  step = (try chosen.map(b => (points[b] - points[a]).length()).max()) / F64(chosen.size).sqrt()
+  if fit.width > (1.5 + rounding) * step or fit.length <= 1.3.sqrt() * fit.width { return none }
+
+  direction = (try moments.long_axes()).0
+  offsets = chosen.map(b => (points[b] - points[a]).dot(direction.cross(fit.plane.normal)) / step)
+  if min(try offsets.max(), -(try offsets.min())) > 1.0 + rounding { return none }
+
+  own = indexes(0, chosen.size).filter(i => offsets[i].abs() <= 0.5).map(i => chosen[i])
+  mean = Moments.of(own + [a], b => points[b]).mean
+  Stand { run: Run { members: [a], mean, direction, step }, is_edge: true }
+}
+
+// Returns the points that one may be linked to across a gap between groups. The groups are only
+// counted if there's no tie among the points that they depend on.
+fn Scan.possibly_across_gaps(self, a: Int) -> List<Int> {
+  var found = List<Int>()
+  for Stand { run, is_edge } in @stands[a].filter_map(stand => stand) {
+    all = possibly_level(@points, a, Run { ..run, members: [a] })
+    level = narrowed(all, b => run.seen(@points[b] - @points[a]).length() - 1.0)
+    has_tie = @stands[a].size > 1 or all.any(each => @stands[each.index].size > 1)
+    is_fully_linked =
+      @views[a].all(view => view.firsts.all(b => @may_link(a, view, b, is_first: true)))
+    if is_fully_linked and not (is_edge or has_tie) { continue }
+
+    for nearest in possibly_nearest(@points, a, level) {
+      toward = run.seen(@points[nearest] - @points[a])
+      sides = [toward, -toward].map(
+        way => narrowed(level, b => run.seen(@points[b] - @points[a]).dot(way))
+      )
+      for i, side in sides {
+        for b in possibly_nearest(@points, a, side) {
+          if @neighbors[a].possible[..@neighbors[a].sure].has(b) { continue }
+          if has_tie or @are_three_groups(a, run, side, sides[1 - i]) { found.push(b) }
+        }
+      }
+    }
+  }
+
+  found
+}
+
+// The way to a row is in steps.
+data Row { way: Point, is_parallel: Bool }
+
+fn Scan.are_three_groups(self, a: Int, run: Run, ahead: [Candidate], behind: [Candidate]) -> Bool {
+  theirs = @rows_among(a, run, ahead)
+  ours = [Row { way: Point.zero(), is_parallel: true }] + @rows_among(a, run, behind)
+  gap = theirs[0].way
+  (near, far) = (leading_groups(ours, -gap), leading_groups(theirs, gap))
+  near >= 1 and far >= 1 and near + far >= 3
+}
+
+fn Scan.rows_among(self, a: Int, run: Run, side: [Candidate]) -> List<Row> {
+  var firsts = List<Int>()
+  for b in side.map(each => each.index).sorted_by(b => (@points[b] - @points[a]).length()) {
+    if firsts.all(first => run.seen(@points[b] - @points[first]).length() > 1.0) { firsts.push(b) }
+  }
+
+  firsts.map(b => {
+    stand = @stands[b][0]
+      else return Row { way: run.seen(@points[b] - run.mean), is_parallel: false }
+    sine = stand.run.direction.cross(run.direction).length()
+    Row { way: run.seen(stand.run.mean - run.mean), is_parallel: sine <= 0.5 }
+  })
+}
+
+// Returns how many groups there are before the first set of rows that isn't one.
+fn leading_groups(rows: [Row], gap: Point) -> Int {
+  var sets: List<List<Row>> = [[rows[0]]]
+  var last = rows[0]
+  for row in rows[1..] {
+    space = row.way - last.way
+    if space.length() <= 0.5 { continue }
+    if space.normalize_or_zero().dot(gap.normalize_or_zero()) <= 0.5 { break }
+    if gap.length() <= 1.7 * space.length() { sets.push([]) }
+    sets[sets.size - 1].push(row)
+    last = row
+  }
+
+  are_groups = sets.map(set => {
+    spaces = indexes(1, set.size).map(i => (set[i].way - set[i - 1].way).length())
+    is_uneven = (spaces.max() else 0.0) > 1.3 * (spaces.min() else 0.0)
+    set.any(row => row.is_parallel)
+      and (set.size <= 3 or (set.size <= 5 and is_uneven and spaces.sum() >= 0.6 * gap.length()))
+  })
+
+  are_groups.find(false) else sets.size
 }

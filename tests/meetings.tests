@@ -102,20 +102,29 @@ fn touches_from(
 // Returns a member's reach and its stride. `own` has its patch's sites.
 fn reach_of(site: Site, own: Set<Site>, cloud: Cloud, options: Options) -> (F64, F64) {
   scale = (16.0 / F64(min(options.neighbor_count, 16))).sqrt()
-  var reach = 0.0, stride = 0.0, line_links = List<F64>()
+  var reach = 0.0, stride = 0.0, line_links = List<Point>()
   for place, other in cloud.linked_to(site) {
     if not own.has(other) { continue }
     length = (cloud.positions[other] - cloud.positions[site]).length()
     kind = cloud.kind_of_link(site, place)
     if kind is :line {
-      if cloud.is_on_line[site] { line_links.push(length) }
+      if cloud.is_on_line[site] {
+        line_links.push(cloud.positions[other] - cloud.positions[site])
+      }
     } else {
       excess = if kind is :wide { 3.0 * options.distance_tolerance } else { 0.0 }
       (reach, stride) = (max(reach, length * scale), max(stride, length * scale - excess))
     }
   }
 
-  (max(reach, 1.8 * (line_links.min() else 0.0)), stride)
+  (max(reach, 1.8 * line_space(line_links).length()), stride)
+}
+
+// Returns the shortest of a member's line links, or the shortest on the other side if that's a gap.
+fn line_space(ways: [Point]) -> Point {
+  shortest = ways.min_by(way => way.length()) else return Point.zero()
+  other = ways.filter(way => way.dot(shortest) < 0.0).min_by(way => way.length()) else shortest
+  if other.length() > 2.1 * shortest.length() { other } else { shortest }
 }
 
 fn sure(touches: [Touch]) -> List<Touch> { touches.filter(touch => touch.excess < -rounding) }
