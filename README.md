@@ -148,8 +148,8 @@ doesn't link it to.
    that are over a step from each earlier row, seen along the line. The point itself is a row too. Ways are
    as in rule 4, but only go by the run of an edge point or of one that rule 2 leaves free to have flanks.
 9. The **gap** is the way to a side's first row. Go outward from each of its ends, passing over any row that's
-   within half a step of the last, until the way from one row to the next turns 60 degrees or more from the gap's. Part the rows wherever the gap is at most 1.7 times
-   that way. A part is a **group** if it has up to three rows, or up to five if those are uneven (one space is
+   within half a step of the last, until the way from one row to the next turns 60 degrees or more from the gap's. Part the rows wherever the gap, measured along that way, is at most 1.7 times
+   as long. A part is a **group** if it has up to three rows, or up to five if those are uneven (one space is
    over 1.3 times another) and their spaces add up to at least 0.6 of the gap. One of its rows also has to
    be a point whose run counts in rule 8, with its line within 30 degrees of the point's own.
 10. The point is linked to that first row if the parts at both ends of the gap are groups, and so is the next
@@ -164,7 +164,9 @@ an even grid, that's about three times the distance between points. If `neighbor
 reach is multiplied by √(16 / `neighbor_count`). Its **stride** is the same, except that a wide link then
 counts for three tolerances less. If it's linked to a flank of its own, its reach is at least 1.8 times
 its **line space.** That's its shortest line link within the patch, or the shortest that's over a right angle
-from that one, if this is over 2.1 times as long. A patch's **rim** is its members that are within 1.25 reaches of
+from that one, if this is over 2.1 times as long. Its reach is also at least 0.8 times the sum of its line space
+and the shortest line link that leads onward from there. If it has no line link within the patch, it takes the most that this gives
+any member that it has a close or surface link to. A patch's **rim** is its members that are within 1.25 reaches of
 the line or are linked across it, apart from those right on the line. The members that those have line
 links to are on it instead. A line link only counts as across if both of its ends are within 1.25 reaches.
 

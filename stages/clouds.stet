@@ -134,6 +134,11 @@ pub fn Cloud.kind_of_link(self, site: Int, place: Int) -> LinkKind {
   }
 }
 
+// Returns the sites that this one has close or surface links to.
+pub fn Cloud.narrow_links_from(self, site: Int) -> [Site] {
+  @linked_to(site)[..@first_line_links[site]]
+}
+
 // Returns the sites that this one has line links to.
 pub fn Cloud.across_lines_from(self, site: Int) -> [Site] {
   @linked_to(site)[@first_line_links[site]..@first_wide_links[site]]

@@ -101,7 +101,9 @@ fn Lines.groups_among(
 
       // Lines that turn away by 60 degrees are on the next face.
       if 2.0 * space.dot(gap) <= space.length() * gap.length() { break }
-      if max_gap_in_partings * space.length() >= gap.length() {
+
+      // A gap that goes round an edge only counts for its length on this face.
+      if max_gap_in_partings * space.length_squared() >= space.dot(gap) {
         if count == 1 or not is_group(rows, gap) { break }
         count += 1
         rows.clear()

@@ -71,10 +71,7 @@ pub fn Rims.new(
 
     (narrow, wide) = longest_links(cloud, regions, site)
     Reach {
-      whole: max(
-        scale * max(narrow, wide),
-        reach_in_line_links * line_spacing(cloud, regions, site),
-      ),
+      whole: max(scale * max(narrow, wide), reach_across_lines(cloud, regions, site)),
       stride: max(scale * narrow, scale * wide - added),
     }
   })
@@ -233,10 +230,24 @@ fn longest_links(cloud: Cloud, regions: Regions, site: Int) -> (F64, F64) {
   (narrow_squared.sqrt(), wide_squared.sqrt())
 }
 
-// Returns how far apart a site's lines are, or 0.
-fn line_spacing(cloud: Cloud, regions: Regions, site: Int) -> F64 {
-  flank = telling_flank(cloud, regions, site) else return 0.0
-  (cloud.positions[flank] - cloud.positions[site]).length()
+// Returns a site's reach across its scan line, or 0. The last line of a group may only have flanks
+// on the next face, and then it goes by the line beside it.
+fn reach_across_lines(cloud: Cloud, regions: Regions, site: Int) -> F64 {
+  if not cloud.is_on_line[site] { return 0.0 }
+  if reach_by_flank(cloud, regions, site) is some(reach) { return reach }
+
+  beside =
+    cloud.narrow_links_from(site).filter(other => regions.labels[other] == regions.labels[site])
+  beside.filter_map(other => reach_by_flank(cloud, regions, other)).max() else 0.0
+}
+
+// Where two scans' lines are mixed, the next could be as far off as the two spaces behind together.
+fn reach_by_flank(cloud: Cloud, regions: Regions, site: Int) -> F64? {
+  flank = try telling_flank(cloud, regions, site)
+  way = cloud.positions[flank] - cloud.positions[site]
+  next = nearest_flank(cloud, regions, flank, onward => onward.dot(way) > 0.0) else flank
+  both = way.length() + (cloud.positions[next] - cloud.positions[flank]).length()
+  max(reach_in_line_links * way.length(), both / max_rim_depth_in_reaches)
 }
 
 // Returns the flank that shows how far apart a site's lines are. That's the nearest in its own

@@ -336,7 +336,7 @@ fn leading_groups(rows: [Row], gap: Point) -> Int {
     space = row.way - last.way
     if space.length() <= 0.5 { continue }
     if space.normalize_or_zero().dot(gap.normalize_or_zero()) <= 0.5 { break }
-    if gap.length() <= 1.7 * space.length() { sets.push([]) }
+    if gap.dot(space.normalize_or_zero()) <= 1.7 * space.length() { sets.push([]) }
     sets[sets.size - 1].push(row)
     last = row
   }

@@ -102,29 +102,38 @@ fn touches_from(
 // Returns a member's reach and its stride. `own` has its patch's sites.
 fn reach_of(site: Site, own: Set<Site>, cloud: Cloud, options: Options) -> (F64, F64) {
   scale = (16.0 / F64(min(options.neighbor_count, 16))).sqrt()
-  var reach = 0.0, stride = 0.0, line_links = List<Point>()
+  var reach = 0.0, stride = 0.0
   for place, other in cloud.linked_to(site) {
-    if not own.has(other) { continue }
-    length = (cloud.positions[other] - cloud.positions[site]).length()
     kind = cloud.kind_of_link(site, place)
-    if kind is :line {
-      if cloud.is_on_line[site] {
-        line_links.push(cloud.positions[other] - cloud.positions[site])
-      }
-    } else {
-      excess = if kind is :wide { 3.0 * options.distance_tolerance } else { 0.0 }
-      (reach, stride) = (max(reach, length * scale), max(stride, length * scale - excess))
-    }
+    if not own.has(other) or kind is :line { continue }
+    length = (cloud.positions[other] - cloud.positions[site]).length()
+    excess = if kind is :wide { 3.0 * options.distance_tolerance } else { 0.0 }
+    (reach, stride) = (max(reach, length * scale), max(stride, length * scale - excess))
   }
 
-  (max(reach, 1.8 * line_space(line_links).length()), stride)
+  if not cloud.is_on_line[site] { return (reach, stride) }
+
+  beside = cloud.narrow_links_from(site).filter(other => own.has(other) and cloud.is_on_line[other])
+  across = line_reach(site, own, cloud)
+    else beside.filter_map(other => line_reach(other, own, cloud)).max()
+  (max(reach, across else 0.0), stride)
 }
 
-// Returns the shortest of a member's line links, or the shortest on the other side if that's a gap.
-fn line_space(ways: [Point]) -> Point {
-  shortest = ways.min_by(way => way.length()) else return Point.zero()
-  other = ways.filter(way => way.dot(shortest) < 0.0).min_by(way => way.length()) else shortest
-  if other.length() > 2.1 * shortest.length() { other } else { shortest }
+fn line_reach(site: Site, own: Set<Site>, cloud: Cloud) -> F64? {
+  flanks = flanks_of(site, own, cloud)
+  shortest = try flanks.first()
+  other = flanks.first_where(each => each.1.dot(shortest.1) < 0.0) else shortest
+  (end, way) = if other.1.length() > 2.1 * shortest.1.length() { other } else { shortest }
+  next = flanks_of(end, own, cloud).first_where(each => each.1.dot(way) > 0.0)
+  max(1.8 * way.length(), 0.8 * (way.length() + (next.map(each => each.1.length()) else 0.0)))
+}
+
+// Returns the members that one has line links to, and the way to each, shortest first.
+fn flanks_of(site: Site, own: Set<Site>, cloud: Cloud) -> List<(Site, Point)> {
+  cloud.across_lines_from(site)
+    .filter(other => own.has(other))
+    .map(other => (other, cloud.positions[other] - cloud.positions[site]))
+    .sorted_by(each => each.1.length())
 }
 
 fn sure(touches: [Touch]) -> List<Touch> { touches.filter(touch => touch.excess < -rounding) }

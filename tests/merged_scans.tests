@@ -75,6 +75,14 @@ test "two such faces stay separate across a gap that's plain in either scan" (se
   })
 }
 
+test "a wall keeps its crease if its last two lines are close, and far from the edge" {
+  lines = moved(stepped(1.4, 0.01, 0.14), north * each(0.06, 0.09))
+  face = lines + moved(lines, north * each(0.02, 0.035, 0.048))
+  found = flatpatches.segment(face + face.map(point => east * point.x + up * point.y), options)
+  expect found.patches.size == 2 and found.creases.size == 1
+  expect (found.creases[0].end - found.creases[0].start).length() > 1.3
+}
+
 test "slats of four even lines or more stay separate, however many there are" {
   (lines, steps_apart, gap) = (each(4, 5, 8), each(1.0, 5.0), each(5.0, 10.0))
   apart = north * (0.02 * steps_apart)
