@@ -42,12 +42,42 @@ fn two_stations(edit rng: random.Rng) -> Bool {
   points.size == 270_360 and is_a_room(flatpatches.segment(points, options), 102.0, holes: 0)
 }
 
-type Case = two_stations
+// Returns a floor of 2 by 2, with a point at each step.
+fn floor(x_step: F64, y_step: F64) -> List<Point> {
+  [columns, rows] = [x_step, y_step].map(step => (2.0 / step + 1.5).to_int() else panic("no step"))
+    else panic("there are two")
+  List.filled_by(
+    columns * rows,
+    i => vec3(F64(i % columns) * x_step, F64(i / columns) * y_step, 0.0),
+  )
+}
+
+// Takes out the points that are strictly inside a square of 0.6.
+fn pierced(points: [Point]) -> List<Point> {
+  points.filter(point => max((point.x - 1.0).abs(), (point.y - 1.0).abs()) > 0.2999)
+}
+
+fn is_one_face(points: [Point], holes: Int, area: F64) -> Bool {
+  found = flatpatches.segment(points, options)
+  [patch] = found.patches else return false
+  found.leftovers.is_empty()
+    and patch.boundary.holes.size == holes
+    and patch.net_area().is_near(area, 0.02 * area)
+}
+
+fn fine_lines() -> Bool {
+  is_one_face(floor(0.001, 0.05), holes: 0, area: 4.0)
+    and is_one_face(floor(0.001, 0.08), holes: 0, area: 4.0)
+    and is_one_face(pierced(floor(0.001, 0.05)), holes: 1, area: 3.64)
+}
+
+type Case = two_stations | fine_lines
 
 fn is_right(case: Case, seed: Int) -> Bool {
   var rng = random.new(seed)
   match case {
     :two_stations => two_stations(edit rng)
+    :fine_lines => fine_lines()
   }
 }
 
