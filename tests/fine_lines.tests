@@ -1,0 +1,39 @@
+// The space between scan lines is part of their face, however close the points along them are.
+
+import flatpatches { Point }
+import random
+import ./faces { expect_solid_face, options }
+import ./scenes { between, blurred, east, grid, north, turned, up }
+
+const length = 0.4
+
+// Returns some lines with from 4 to 20 points to a tolerance, which may be noisy.
+fn fine_lines(edit rng: random.Rng, apart: F64, count: Size) -> List<Point> {
+  columns = (160.0 * 5.0.pow(rng.float().powi(2))).to_int() else panic("no columns")
+  places = grid(Point.zero(), east * (length / F64(columns)), columns, north * apart, count)
+  noise = [Point.zero(), up, east + north + up][rng.below(3)] * between(edit rng, 0.0, 0.002)
+  blurred(edit rng, places, noise)
+}
+
+fn expect_solid_lines(edit rng: random.Rng, apart: F64) {
+  lines = fine_lines(edit rng, apart, 8)
+  expect_solid_face(
+    if rng.chance(0.5) { lines } else { turned(edit rng, lines) },
+    length * 7.0 * apart,
+  )
+}
+
+test "fine lines that are a few tolerances apart are one solid face" (seed: u32) {
+  var rng = random.new(seed)
+  expect_solid_lines(edit rng, apart: between(edit rng, 0.04, 0.08))
+}
+
+test "an opening in such lines is still a hole" (seed: u32) {
+  var rng = random.new(seed)
+  apart = between(edit rng, 0.02, 0.04)
+  lines = fine_lines(edit rng, apart, 12)
+    .filter(point => not (0.08 < point.x < 0.32 and 3.0 < point.y / apart < 9.0))
+  [patch] =
+    flatpatches.segment(turned(edit rng, lines), options).patches else panic("not one patch")
+  expect patch.boundary.holes.size == 1
+}
