@@ -30,7 +30,8 @@ None.
 Rules 11 and 12 come ahead of these, which hold within README.md's limits:
 
 13. An empty place that the members beside it plainly show is a hole or a notch, whatever the rest of the
-    patch is like. The ordinary space between points or scan lines is neither.
+    patch is like. The ordinary space between points or scan lines is neither, however close the points
+    along the lines are.
 14. A boundary runs along a crease where its patch ends at one, and elsewhere follows the outermost
     members. A straight edge takes a few vertices, and a curved one keeps its shape.
 15. A corner is within the tolerance of all its patches' planes, and is a vertex of each one's boundary.

@@ -181,8 +181,9 @@ outermost members, and spans the dents between them with straight sides.
 
 A member's **oval** is the ordinary space around it. That's a circle whose radius is its stride, or 2.5
 times its shortest link if that's more. Among even points, that's about three times the distance between
-them. The stride is scaled up where leftovers or another layer are mixed in with the members. If the
-member is linked to a flank, the oval is drawn out to 2.25 times its line space across its
+them. The stride is scaled up where leftovers or another layer are mixed in with the members. Among wide
+links, the radius is at least 1.25 times the gap that the points of three quarters of the anchors nearby are
+beside, up to the member's reach. That takes in the space between fine lines or clumps. If the member is linked to a flank, the oval is drawn out to 2.25 times its line space across its
 line, and half that space along it. A member takes the largest oval that reaches it from a member next
 to it, if that's larger than its own.
 

@@ -144,6 +144,10 @@ pub fn Cloud.across_lines_from(self, site: Int) -> [Site] {
   @linked_to(site)[@first_line_links[site]..@first_wide_links[site]]
 }
 
+pub fn Cloud.has_wide_links(self, site: Int) -> Bool {
+  @first_wide_links[site] < @linked_to(site).size
+}
+
 pub fn Cloud.is_anchor(self, site: Int) -> Bool { @anchor_of[site] == site }
 
 pub fn Cloud.set_surface(edit self, site: Int, surface: Surface?) { @surfaces[site] = surface }

@@ -17,6 +17,9 @@ import ./scan_lines { max_link_in_spaces }
 // nearby.
 const least_radius_in_links = 2.5
 
+// This allows for lines that spread out, and for gaps that go across at a slant.
+const least_radius_in_spaces = 1.25
+
 // If this were less, a stretch that's missing from just one line could make a hole.
 const least_width_in_spaces = 0.5
 
@@ -51,16 +54,56 @@ pub fn layout_of(
   sites: [Site],
   frame: Frame,
 ) -> Layout {
-  spots = sites.map(site => frame.spot_of(cloud.positions[site]))
-  Layout(spots, ovals_of(cloud, regions, rims, sites, frame))
+  mesh = Mesh(sites.map(site => frame.spot_of(cloud.positions[site])))
+  spaces = spaces_by_anchor(cloud, sites, mesh)
+  Layout(mesh, ovals_of(cloud, regions, rims, sites, frame, spaces))
+}
+
+// Where wide links join lines or clumps, a stride may be shorter than the space between those.
+// Returns that space, which is the gap that three quarters of the pools nearby are beside. Too few
+// are beside a hole for that to count.
+fn spaces_by_anchor(cloud: Cloud, sites: [Site], mesh: Mesh) -> Map<Site, F64> {
+  var gaps = Map<Site, F64>()
+  if not sites.any(site => cloud.has_wide_links(site)) { return gaps }
+
+  var longest_squared = List.filled(mesh.spots.size, 0.0)
+  for edge in 0..mesh.edge_count() {
+    (from, to) = (mesh.start(edge), mesh.end(edge))
+    if to < far_vertices { continue }
+    edit longest = longest_squared[from]
+    longest = max(longest, (mesh.spots[to] - mesh.spots[from]).length_squared())
+  }
+
+  for at, site in sites {
+    if not cloud.has_wide_links(site) { continue }
+    edit gap = gaps.get_or_insert(cloud.anchor_of[site], 0.0)
+    gap = max(gap, longest_squared[far_vertices + at].sqrt())
+  }
+
+  spaces = parallel.map(gaps.keys(), anchor => {
+    others = Set.of(cloud.linked_to(anchor).filter(other => cloud.is_anchor(other)))
+    nearby = others.filter_map(other => gaps.get(other)).sorted_by(gap => gap)
+    (anchor, nearby.get(nearby.size / 4) else 0.0)
+  })
+
+  Map.of_pairs(spaces)
 }
 
 // Returns each member's own oval, in the frame's units.
-fn ovals_of(cloud: Cloud, regions: Regions, rims: Rims, sites: [Site], frame: Frame) -> List<Oval> {
+fn ovals_of(
+  cloud: Cloud,
+  regions: Regions,
+  rims: Rims,
+  sites: [Site],
+  frame: Frame,
+  spaces: Map<Site, F64>,
+) -> List<Oval> {
   parallel.map(sites, site => {
     stride = rims.stride_at(site) * dilution_at(cloud, regions, site).sqrt()
     least = least_radius_in_links * shortest_link(cloud, site)
-    radius = max(max(stride, least) * frame.scale, frame.slack)
+    space = spaces.get(cloud.anchor_of[site]) else 0.0
+    spanned = min(least_radius_in_spaces * space, rims.reach_at(site) * frame.scale)
+    radius = max(max(max(stride, least) * frame.scale, spanned), frame.slack)
 
     flank = openings.telling_flank(cloud, regions, site) else return Oval.round(radius)
     way = frame.spot_of(cloud.positions[flank]) - frame.spot_of(cloud.positions[site])
@@ -108,8 +151,7 @@ pub type Layout {
 
 // A member takes the largest oval that reaches it from a neighbor, if that's larger than its own.
 // One beside a denser part has only short links, and some others have by chance.
-fn Layout.new(spots: [Spot], take ovals: List<Oval>) -> Layout {
-  mesh = Mesh(spots)
+fn Layout.new(take mesh: Mesh, take ovals: List<Oval>) -> Layout {
   var indexes = List.filled_by(mesh.spots.size, vertex => u32(max(vertex - far_vertices, 0)))
   for edge in 0..mesh.edge_count() {
     (from, to) = (mesh.start(edge), mesh.end(edge))
@@ -122,7 +164,7 @@ fn Layout.new(spots: [Spot], take ovals: List<Oval>) -> Layout {
     }
   }
 
-  Layout { mesh, member_count: spots.size, ovals, oval_indexes: indexes }
+  Layout { mesh, member_count: ovals.size, ovals, oval_indexes: indexes }
 }
 
 pub fn Layout.member_spots(self) -> [Spot] {

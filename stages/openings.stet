@@ -90,6 +90,7 @@ pub fn Rims.new(
 // Returns how far from a line a site may be, and still be on the rim along it.
 pub fn Rims.depth_at(self, site: Site) -> F64 { max_rim_depth_in_reaches * @reaches[site].whole }
 
+pub fn Rims.reach_at(self, site: Site) -> F64 { @reaches[site].whole }
 pub fn Rims.stride_at(self, site: Site) -> F64 { @reaches[site].stride }
 
 // Returns a patch's reach near a point, if it comes within some number of those of the point.
