@@ -106,8 +106,9 @@ neighbors than that, it's the last. Two points are **linked** if they have any o
   tolerances. The anchors and the points that nobody claimed make up a *thinned cloud*. Each claimed
   point is linked to its anchor, and to each of the anchor's neighbors in the thinned cloud that's no
   farther from the anchor than three times that neighbor's own spacing there.
+  It also has a line link to each flank that the anchor is linked to there, by the rules below.
 
-Wide links are a fallback. They're only followed where the other links find no plain face, so a clean
+Links through the thinned cloud are a fallback. They're only followed where the other links find no plain face, so a clean
 scan keeps its small faces and narrow gaps, however wide the tolerance is.
 
 ### Line links
@@ -221,8 +222,9 @@ There's no need to thin a dense scan first. These limits remain:
   seven points wide, so lower `neighbor_count` for narrower faces. Both sides of a sheet are lost if
   they're two spacings apart or less, and too far apart to pass for one noisy face.
 - Scan lines need no tuning if they're up to twenty steps apart, a step being the distance between a
-  line's points. Line links reach 45 steps. Lines that are farther apart are left over, unless they're
-  within about eight tolerances, where wide links join them. Raise `neighbor_count` to stretch that.
+  line's points. Line links reach 45 steps. A step of under 1.5 tolerances counts for at least that, since
+  the line is thinned, so the finest lines are joined up to about 60 tolerances apart. Lines that are farther apart are
+  left over, though a face's first and last few points along them may make false patches.
 - **Three or more lines that are side by side in a plane, and within that reach, are a face.** So a
   railing or a grating comes back as one patch, if each bar is measured by one line. One line is left over.
 - **So are three or more groups of up to three lines.** The points can't tell those from the lines of several

@@ -7,7 +7,7 @@ import parallel
 import ../geometry/fitting { Fit, Moments }
 import ../geometry/kd_tree { Neighbor, Tree }
 import ../geometry/planes { Point }
-import ./scan_lines
+import ./scan_lines { LineSite }
 
 // A link is at most this many times the spacing at each of its ends. On an evenly sampled surface,
 // that reaches all the nearest points. But a stray point or a small cluster isn't linked to a
@@ -88,14 +88,21 @@ pub fn Cloud.new(points: [Point], neighbor_count: Int, distance_tolerance: F64) 
   cloud.first_line_links = cloud.link_counts()
 
   on_lines = scan_lines.line_sites(tree, nearest, cloud.surfaces, distance_tolerance)
-  cloud.add_links(on_lines.map(each => Bundle { from: [each.site], to: each.flanks }))
+  cloud.add_line_links(on_lines.map(each => Bundle { from: [each.site], to: each.flanks }))
   for each in on_lines {
     cloud.surfaces[each.site] = each.fit.map(fit => Surface.of(fit))
-    cloud.is_on_line[each.site] = not each.flanks.is_empty()
   }
 
-  cloud.first_wide_links = cloud.link_counts()
   cloud
+}
+
+// Links sites to their flanks. That has to be done before any wide links are added.
+pub fn Cloud.add_line_links(edit self, bundles: [Bundle]) {
+  @add_links(bundles)
+  @first_wide_links = @link_counts()
+  for bundle in bundles {
+    for site in bundle.from { @is_on_line[site] |= not bundle.to.is_empty() }
+  }
 }
 
 fn Cloud.link_counts(self) -> List<u32> {
@@ -153,7 +160,7 @@ pub fn Cloud.is_anchor(self, site: Int) -> Bool { @anchor_of[site] == site }
 pub fn Cloud.set_surface(edit self, site: Int, surface: Surface?) { @surfaces[site] = surface }
 
 // Adds links both ways. One that's there already is then listed twice. Those that are added after
-// `new` has returned are the wide ones.
+// the last line links are the wide ones.
 pub fn Cloud.add_links(edit self, bundles: [Bundle]) {
   if bundles.is_empty() { return }
 
@@ -212,15 +219,33 @@ fn Cloud.links_into_denser_parts(self, nearest: Nearest, distance_tolerance: F64
   batches.flatten()
 }
 
+// The anchors, and which site each point of their tree is.
+pub type Thinned { tree: Tree, sites: List<Site> }
+
+pub fn Cloud.thinned(self) -> Thinned {
+  anchors = List.filled_by(@size(), site => Site(site)).filter(site => @is_anchor(site))
+  tree = Tree(anchors.map(site => @positions[site]))
+  Thinned { sites: tree.sources.map(source => anchors[source]), tree }
+}
+
+// Returns the anchors that are on the thinned cloud's scan lines, with their flanks there.
+pub fn Thinned.line_sites(self, neighbor_count: Int, distance_tolerance: F64) -> List<LineSite> {
+  nearest = Nearest(@tree, neighbor_count)
+  surfaces = parallel.filled_by(@sites.size, at => surface_at(@tree.points, nearest, at))
+  scan_lines.line_sites(@tree, nearest, surfaces, distance_tolerance).map(each => LineSite {
+    site: @sites[each.site],
+    flanks: each.flanks.map(flank => @sites[flank]),
+    fit: each.fit,
+  })
+}
+
 // An anchor, and those of its nearest anchors that it has wide links to.
 pub data WideNeighbors { anchor: Site, others: List<Site> }
 
 // Returns the neighbors that the chosen anchors have in the thinned cloud. Only the spacing at the
 // far end limits these links, so that a dense spot reaches the sparse surface around it.
-pub fn Cloud.wide_neighbors(self, is_chosen: [Bool], neighbor_count: Int) -> List<WideNeighbors> {
-  anchors = List.filled_by(@size(), site => Site(site)).filter(site => @is_anchor(site))
-  tree = Tree(anchors.map(site => @positions[site]))
-  sites = tree.sources.map(source => anchors[source])
+pub fn Thinned.wide_neighbors(self, is_chosen: [Bool], neighbor_count: Int) -> List<WideNeighbors> {
+  Thinned { tree, sites } = self
   width = min(neighbor_count, sites.size - 1)
   chosen = List.filled_by(sites.size, index => index).filter(index => is_chosen[sites[index]])
   parallel.map(chosen, index => {

@@ -73,12 +73,27 @@ test "the anchors and their wide links are those that the README describes" (see
   expect cloud.site_of.map(site => cloud.anchor_of[site])
     == links.anchor_of.map(index => cloud.site_of[index])
 
-  found = cloud.wide_neighbors(cloud.is_crowded, count)
+  found = cloud.thinned().wide_neighbors(cloud.is_crowded, count)
   for a, site in cloud.site_of {
     if not cloud.is_anchor(site) { continue }
     expected = indexes(0, points.size).filter(b => links.is_wide(a, b)).map(b => cloud.site_of[b])
     expect found.filter(each => each.anchor == site).flat_map(each => each.others).sorted()
       == expected.sorted()
+  }
+}
+
+test "the thinned cloud's line links are those that the README describes" (seed: u32) {
+  var rng = random.new(seed)
+  lines = grid(Point.zero(), east * 0.5, 40, north * (7.0 + 30.0 * rng.float()), 4)
+  points = shaken(edit rng, lines, 0.1)
+  cloud = Cloud(points, 16, 1.0)
+  links = Links(points, 16, 1.0)
+  found = cloud.thinned().line_sites(16, 1.0)
+  for a, site in cloud.site_of {
+    if not cloud.is_anchor(site) { continue }
+    expected = indexes(0, points.size).filter(b => links.is_across_thinned_lines(a, b))
+    expect Set.of(found.filter(each => each.site == site).flat_map(each => each.flanks))
+      == Set.of(expected.map(b => cloud.site_of[b]))
   }
 }
 

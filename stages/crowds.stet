@@ -10,10 +10,11 @@
 import parallel
 import ../geometry/fitting { Fit }
 import ../geometry/planes { Plane }
-import ./clouds { Bundle, Cloud, Site, Surface, WideNeighbors }
+import ./clouds { Bundle, Cloud, Site, Surface, Thinned, WideNeighbors }
 import ./growing
 import ./plain_faces
 import ./regions { Regions, Tolerance, moments_of }
+import ./scan_lines
 
 // A wide neighborhood has to be this many distance tolerances wide, as a standard deviation, or the
 // noise could decide its direction.
@@ -25,8 +26,9 @@ const max_anchor_offset = 0.67
 // The sites of some pools, by their anchors.
 type Pools = Map<Site, List<Site>>
 
-// What an anchor's wide neighborhood looks like. It has no fit if it's too narrow.
-data View { anchor: Site, others: List<Site>, fit: Fit? }
+// What an anchor's wide neighborhood looks like. It has no fit if it's too narrow. It has `flanks`
+// if it's on a scan line of the thinned cloud, though there may be none to link it to.
+data View { anchor: Site, others: List<Site>, fit: Fit?, flanks: List<Site>? = none }
 
 // Gives the blurred pools wide links and better surfaces, and grows their sites into new regions.
 pub fn regrow(
@@ -42,9 +44,12 @@ pub fn regrow(
   is_blurred = blurred_anchors(cloud, tolerance, faces)
   if not is_blurred.has(true) { return }
 
-  var neighborhoods = cloud.wide_neighbors(is_blurred, neighbor_count)
+  thinned = cloud.thinned()
+  var neighborhoods = thinned.wide_neighbors(is_blurred, neighbor_count)
   plain_faces.keep_gaps(cloud, faces, edit neighborhoods)
-  views = beside_a_face(cloud, tolerance, views_of(cloud, tolerance, neighborhoods))
+  var all = views_of(cloud, tolerance, neighborhoods)
+  look_across_lines(cloud, thinned, tolerance, neighbor_count, edit all)
+  views = beside_a_face(cloud, tolerance, all)
   if views.is_empty() { return }
 
   pools = pools_of(cloud, views.map(view => view.anchor))
@@ -102,13 +107,40 @@ fn views_of(cloud: Cloud, tolerance: Tolerance, neighborhoods: [WideNeighbors]) 
   })
 }
 
-// Returns the views that show a face, or are next to one that does, as they are along its edges.
+// Lines that are very fine, or measured many times, have steps too short to reach each other. They
+// have ordinary steps once they're thinned.
+fn look_across_lines(
+  cloud: Cloud,
+  thinned: Thinned,
+  tolerance: Tolerance,
+  neighbor_count: Int,
+  edit views: [View],
+) {
+  // That takes a search of the whole thinned cloud, which most scans can be spared.
+  has_lines = views.any(view => {
+    nearest = view.others.first_items(scan_lines.short_run)
+    scan_lines.are_in_a_row(cloud.positions, view.anchor, nearest, tolerance.distance)
+  })
+
+  if not has_lines { return }
+
+  lines = Map.of(thinned.line_sites(neighbor_count, tolerance.distance), each => (each.site, each))
+  for edit view in views {
+    line = lines.get(view.anchor) else continue
+    view.fit = if line.flanks.is_empty() { none } else { line.fit else view.fit }
+    view.flanks = line.flanks
+  }
+}
+
+// Returns the views that show a face or a line, or are next to one that does, as along its edges.
 // Elsewhere there's only clutter, or a part that's too small to be seen in the thinned cloud.
 fn beside_a_face(cloud: Cloud, tolerance: Tolerance, views: [View]) -> List<View> {
   var is_beside = List.filled(cloud.size(), false)
   for view in views {
-    fit = view.fit else continue
-    if fit.thickness <= tolerance.distance and fit.width > 2.0 * fit.thickness {
+    shows_a_face = view.fit is some(fit)
+      and fit.thickness <= tolerance.distance
+      and fit.width > 2.0 * fit.thickness
+    if shows_a_face or view.flanks is not none {
       is_beside[view.anchor] = true
       for other in view.others { is_beside[other] = true }
     }
@@ -136,6 +168,11 @@ fn free_pools(edit cloud: Cloud, pools: Pools, faces: Regions, edit regions: Reg
 // Only the anchors in the middle of the noise get a surface. So regions spread from those and take
 // the other sites, and the fringe of the noise can't grow into a layer of its own.
 fn widen(edit cloud: Cloud, tolerance: Tolerance, views: [View], pools: Pools) {
+  cloud.add_line_links(views.filter_map(view => some(Bundle {
+    from: pools[view.anchor],
+    to: try view.flanks,
+  })))
+
   var bundles = List<Bundle>()
   for view in views {
     for site in pools[view.anchor] { cloud.set_surface(site, none) }

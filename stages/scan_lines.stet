@@ -12,7 +12,7 @@ import ../geometry/planes { Plane, Point }
 import ./clouds { Nearest, Site, Surface }
 
 // Fewer neighbors than this would often be in a row by chance.
-const short_run = 6
+pub const short_run = 6
 
 // A run that's off its line by more than the tolerance has to be this many times as long as that.
 // Otherwise a narrow strip of an even grid would pass for a line.

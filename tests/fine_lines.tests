@@ -3,7 +3,7 @@
 import flatpatches { Point }
 import random
 import ./faces { expect_solid_face, options }
-import ./scenes { between, blurred, east, grid, north, turned, up }
+import ./scenes { between, blurred, east, grid, moved, north, turned, up }
 
 const length = 0.4
 
@@ -28,7 +28,22 @@ test "fine lines that are a few tolerances apart are one solid face" (seed: u32)
   expect_solid_lines(edit rng, apart: between(edit rng, 0.04, 0.08))
 }
 
-test "an opening in such lines is still a hole" (seed: u32) {
+test "so are fine lines that a coarser scan would join" (seed: u32) {
+  var rng = random.new(seed)
+  expect_solid_lines(edit rng, apart: between(edit rng, 0.08, 0.4))
+}
+
+test "two faces of fine lines stay separate across a plain gap" (seed: u32) {
+  var rng = random.new(seed)
+  apart = between(edit rng, 0.08, 0.25)
+  face = fine_lines(edit rng, apart, 5)
+  points = face + moved(face, north * (apart * between(edit rng, 6.5, 10.0)))
+  found = flatpatches.segment(turned(edit rng, points), options)
+  expect found.patches.size == 2
+  expect found.patches.all(patch => 100 * patch.members.size >= 99 * face.size)
+}
+
+test "an opening in fine lines is still a hole" (seed: u32) {
   var rng = random.new(seed)
   apart = between(edit rng, 0.02, 0.04)
   lines = fine_lines(edit rng, apart, 12)

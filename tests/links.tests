@@ -24,9 +24,23 @@ pub type Links {
   thinned_limits: List<Limits>,
   possible_surface_links: Set<(Int, Int)> = Set(),
   line_links: Set<(Int, Int)> = Set(),
+  thinned_line_links: Set<(Int, Int)> = Set(),
 }
 
 pub fn Links.new(points: [Point], neighbor_count: Int, tolerance: F64) -> Links {
+  var links = before_thinned_lines(points, neighbor_count, tolerance)
+  anchors = indexes(0, points.size).filter(index => links.anchor_of[index] == index)
+  thinned = if anchors.size == points.size {
+    links.line_links
+  } else {
+    before_thinned_lines(anchors.map(index => points[index]), neighbor_count, tolerance).line_links
+  }
+
+  links.thinned_line_links = Set.of(thinned.map(((a, b)) => (anchors[a], anchors[b])))
+  links
+}
+
+fn before_thinned_lines(points: [Point], neighbor_count: Int, tolerance: F64) -> Links {
   limits = points.map(point => limits_among(points, point, neighbor_count))
   all = indexes(0, points.size)
   crowded = all.filter(index => limits[index].spacing <= (3.0 * tolerance).powi(2))
@@ -129,6 +143,12 @@ pub fn Links.is_across_lines(self, a: Int, b: Int) -> Bool {
 
 pub fn Links.has_linked_flank(self, a: Int) -> Bool { @line_links.any(link => link.0 == a) }
 
+// Whether a's anchor has a line link to b in the thinned cloud.
+pub fn Links.is_across_thinned_lines(self, a: Int, b: Int) -> Bool {
+  anchor = @anchor_of[a]
+  @limits[anchor].spacing <= (3.0 * @tolerance).powi(2) and @thinned_line_links.has((anchor, b))
+}
+
 // Whether a has a wide link to b.
 pub fn Links.is_wide(self, a: Int, b: Int) -> Bool {
   anchor = @anchor_of[a]
@@ -144,6 +164,8 @@ pub fn Links.may_join(self, a: Int, b: Int) -> Bool {
   a == b
     or @is_close(a, b)
     or @is_across_lines(a, b)
+    or @is_across_thinned_lines(a, b)
+    or @is_across_thinned_lines(b, a)
     or @is_wide(a, b)
     or @is_wide(b, a)
     or @possible_surface_links.has((a, b))

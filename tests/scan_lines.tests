@@ -72,7 +72,10 @@ test "two even grids stay separate across a gap of five spacings" {
 test "lines are a face if there are three within 45 steps, and are left over otherwise" {
   (count, steps, patches) = each((3, 44.0, 1), (8, 46.0, 0), (2, 40.0, 0), (1, 0.0, 0))
   var rng = random.new(1)
-  bars = noisy(edit rng, lines(Point.zero(), north * (0.005 * steps), count, 400), up)
+
+  // These are too coarse to be thinned, which would lengthen their steps.
+  places = lines(Point.zero(), north * (0.005 * steps), count, 400).map(place => place * 4.0)
+  bars = noisy(edit rng, places, up)
   found = flatpatches.segment(bars, options)
   expect found.patches.size == patches
   expect 100 * found.leftovers.size <= bars.size or patches == 0
