@@ -71,13 +71,33 @@ fn fine_lines() -> Bool {
     and is_one_face(pierced(floor(0.001, 0.05)), holes: 1, area: 3.64)
 }
 
-type Case = two_stations | fine_lines
+fn still_scanner(edit rng: random.Rng) -> Bool {
+  room = Room { size: room_size, tripod: vec3(2.2, 1.7, 1.2), step: 0.4 }
+  var points = List<Point>()
+  for _ in 0..10 {
+    points += scan(edit rng, room, Fan { lowest: -44.0, highest: 44.0, step: 2.0 }, 0.003)
+  }
+
+  points.size == 405_000 and is_a_room(flatpatches.segment(points, options), 90.3, holes: 1)
+}
+
+fn grid_read_again(edit rng: random.Rng) -> Bool {
+  grid = floor(0.02, 0.02)
+  layers = List.filled_by(5, k => grid.map(point => point + vec3(0.0, 0.0, 0.0002 * F64(k)))).flatten()
+  noisy = grid.repeat(20).map(point => point + vec3(rng.normal(), rng.normal(), rng.normal()) * 0.001)
+  [layers[..], noisy[..], noisy[..5 * grid.size]].all(points => is_one_face(points, holes: 0, area: 4.0))
+    and is_one_face(pierced(layers), holes: 1, area: 3.64)
+}
+
+type Case = two_stations | fine_lines | still_scanner | grid_read_again
 
 fn is_right(case: Case, seed: Int) -> Bool {
   var rng = random.new(seed)
   match case {
     :two_stations => two_stations(edit rng)
     :fine_lines => fine_lines()
+    :still_scanner => still_scanner(edit rng)
+    :grid_read_again => grid_read_again(edit rng)
   }
 }
 
