@@ -38,6 +38,9 @@ Rules 11 and 12 come ahead of these, which hold within README.md's limits:
     There's none where the points plainly show that the place is empty, or where the planes cross far
     from the patches or in no one point.
 
+18. Measuring the same places again, with noise that's well within the tolerance, gives the faces, creases,
+    corners and holes that one reading does, and about the same areas.
+
 These are for the snap angle. Rules 1 to 5 come ahead of snapping a patch:
 
 16. With the snap angle left out or 0, no plane is snapped, and the option changes nothing in the answer.
@@ -45,7 +48,8 @@ These are for the snap angle. Rules 1 to 5 come ahead of snapping a patch:
     rounding. Its origin is still their mean.
 
 ## Other rules that a user would notice
-- Copies of a point always go together, and each counts as a member, in the size and in the fit.
+- Copies of a point always go together, and each counts as a member, in the size and in the fit. Each repeated
+  reading counts too, so a face that's too small in one frame may be a patch in ten.
 - The order of the points doesn't change which go together, unless rounding decides a borderline case.
 - A patch has to be more than three times as wide as it's thick, in standard deviations. So a line or
   a cable is left over, as is anything too small for floats to square (under about 1e-145 across). It's

@@ -88,7 +88,8 @@ or steeper one, raise the tolerance. To tell whether a patch is level or upright
 
 ## Links
 A patch is held together by links between its members, so surfaces with no link between them stay
-separate. Here "the tolerance" is `distance_tolerance`, and copies of a point count as one. A point's
+separate. Here "the tolerance" is `distance_tolerance`, and copies of a point count as one. So do
+[repeated readings](#repeated-readings) of a place, at their mean. A point's
 **neighbors** are its `neighbor_count` nearest points. Its **spacing** is the distance to the fourth of
 those, or to the one at a quarter of `neighbor_count`, rounded up, if that's farther. If it has fewer
 neighbors than that, it's the last. Two points are **linked** if they have any of these links:
@@ -110,6 +111,20 @@ neighbors than that, it's the last. Two points are **linked** if they have any o
 
 Links through the thinned cloud are a fallback. They're only followed where the other links find no plain face, so a clean
 scan keeps its small faces and narrow gaps, however wide the tolerance is.
+
+### Repeated readings
+Roughly, points are readings of one place if they're within the tolerance or so of each other, the next
+point is twice as far, and most points nearby come that way too. Each still counts as a member, and is left over
+by itself if it's beyond the tolerance. Exactly, going by the distinct points:
+
+1. A point's **mates** are its neighbors up to the last one that's within two tolerances, and is under half as
+   far as the next neighbor. If there's no such one, they're all of its neighbors if those are all within two
+   tolerances, and otherwise it has none.
+2. Points that are joined by being mates are a **clump** if there are at most 64, and each has mates and is within
+   1.5 tolerances of their mean. They're a small thing instead if one has eight mates or more, and with
+   those is over three times as wide as it's thick, in standard deviations.
+3. A clump is **one place** if, counting every neighbor of every neighbor of its points, three quarters are in
+   clumps. But none is if those that would be have under 1% of the points, or if points have under eight neighbors.
 
 ### Line links
 Roughly, parallel lines are linked if they're within 45 times the distance between their points, and
@@ -216,8 +231,13 @@ A corner is a vertex of each of its patches' boundaries, once it's moved square 
 there's none where a patch goes on past it all round, as a floor does if it was measured under a box.
 
 ## Getting good results
-There's no need to thin a dense scan first. These limits remain:
+There's no need to thin a dense scan first, or to average its frames. These limits remain:
 
+- The points can't tell repeated readings from small things. So a thing that's under three tolerances across is
+  taken for one place if it has up to eight points, or up to 64 that are nowhere flat.
+- Readings aren't told apart if their noise is over about a twentieth of the distance between places, or if a place
+  has over 64. They're then a dense scan, with the limits below. Places at random may get a few false holes from
+  three to five such readings.
 - A face is only found if some point's whole neighborhood is on it. By default it has to be about
   seven points wide, so lower `neighbor_count` for narrower faces. Both sides of a sheet are lost if
   they're two spacings apart or less, and too far apart to pass for one noisy face.
@@ -312,7 +332,7 @@ Proved of every call of `segment` that returns or fails:
   returned normal.
 - No patch has fewer members than the minimum.
 - Each patch is held together by links between its own members, so surfaces with no link between
-  them stay separate. Finding the links, and telling which points are copies, is only tested.
+  them stay separate. Finding the links, and telling which points are copies or repeated readings, is only tested.
 - Each plane is fitted to exactly its patch's members, and then either kept or snapped. With a snap
   angle of 0 it's never snapped, and snapping never moves its origin. The fit itself, which planes are
   snapped, and which way and how far they turn, are only tested.
@@ -352,6 +372,7 @@ The stages run in this order, and geometry/ has the mathematics that they use.
 
 | In stages/ | What it does |
 |-|-|
+| readings | Finds the places that were measured more than once. |
 | clouds, scan_lines, line_groups | Link neighbors and scan lines, estimate the surface direction at each point, and pick the anchors. |
 | growing | Grows regions from the flattest seeds, and then from pairs of scan lines. |
 | plain_faces, crowds | Grow again, by wide links, where crowded points gave no plain face. |

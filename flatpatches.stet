@@ -184,7 +184,9 @@ pub fn segment(points: [Point], options: Options) -> Segmentation fails InvalidI
   rims = Rims(cloud, found, options.neighbor_count, options.distance_tolerance)
   meetings = creases.find_creases(cloud, found, rims, options.distance_tolerance)
   joints = corners.find_corners(cloud, found, rims, meetings, options.distance_tolerance)
-  shapes = boundaries.find_boundaries(cloud, found, rims, joints, options.distance_tolerance)
+  shapes = boundaries.find_boundaries(
+    points, settled.flats, cloud, found, rims, joints, options.distance_tolerance,
+  )
   Segmentation {
     patches: patches_of(settled.flats, shapes.boundaries, points),
     creases: meetings,

@@ -14,6 +14,7 @@ import ./layouts
 import ./openings { Rims }
 import ./regions { Regions }
 import ./seams { Seams }
+import ./settling { Flat }
 import ./straightening { Limits, Tracing }
 
 // A member may be three tolerances outside a boundary. This leaves some of that for rounding.
@@ -32,8 +33,10 @@ pub data Boundary {
 // goes on past it all round.
 pub data Shapes { boundaries: List<Boundary>, corners: List<Corner> }
 
-// Returns each region's boundary.
+// Returns each flat's boundary. `regions` has their sites.
 pub fn find_boundaries(
+  points: [Point],
+  flats: [Flat],
   cloud: Cloud,
   regions: Regions,
   rims: Rims,
@@ -41,6 +44,13 @@ pub fn find_boundaries(
   distance_tolerance: F64,
 ) -> Shapes {
   var faces = regions.members().map(sites => Face { sites })
+  for label, flat in flats {
+    for member in flat.members {
+      point = points[member]
+      if point != cloud.positions[cloud.site_of[member]] { faces[label].readings.push(point) }
+    }
+  }
+
   for seam in joints.seams {
     for patch in [seam.patches.0, seam.patches.1] { faces[patch].seams.push(seam) }
   }
@@ -64,7 +74,14 @@ pub fn find_boundaries(
   }
 }
 
-data Face { sites: List<Site>, seams: List<Crease> = [], corners: List<Corner> = [] }
+// `readings` has the members that aren't just at their sites. Rings go round the sites, but they
+// mustn't cut these off either.
+data Face {
+  sites: List<Site>,
+  readings: List<Point> = [],
+  seams: List<Crease> = [],
+  corners: List<Corner> = [],
+}
 
 // Also returns which of the face's corners are vertices of the boundary.
 fn boundary_of(
@@ -93,13 +110,13 @@ fn boundary_of(
   }
 
   seams.attract(edit traced, face.corners.map(corner => frame.spot_of(corner.position)))
-  spots = layout.member_spots()
+  spots = layout.member_spots() + face.readings.map(point => frame.spot_of(point))
   var tracings = parallel.map(traced, posts => Tracing(posts, limits))
   if mended(edit tracings, spots, limits) is some(rings) {
     return (placed(frame, rings), tracings.flat_map(tracing => tracing.corners()))
   }
 
-  points = face.sites.map(site => cloud.positions[site])
+  points = face.sites.map(site => cloud.positions[site]) + face.readings
   hull = outlines.convex_outline(plane, points).map(point => frame.spot_of(point))
   (placed(frame, [enclosure(hull, spots, margin, frame.slack)]), [])
 }
@@ -109,6 +126,8 @@ fn frame_of(cloud: Cloud, face: Face, plane: Plane) -> Frame {
   for site in face.sites {
     extent = extent.max((cloud.positions[site] - plane.origin).abs())
   }
+
+  for point in face.readings { extent = extent.max((point - plane.origin).abs()) }
 
   for seam in face.seams {
     extent = extent.max((seam.start - plane.origin).abs()).max((seam.end - plane.origin).abs())

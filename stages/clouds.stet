@@ -1,12 +1,13 @@
 // Works out which points are neighbors, and which way the surface faces at each.
 //
-// The stages work on *sites*, which are the distinct positions among the caller's points. Otherwise
-// a point that's repeated, as a mesh's vertices are, would have only its own copies for neighbors.
+// The stages work on *sites*, which are the distinct places among the caller's points. Otherwise a
+// point that's repeated or read again would have only its own copies for neighbors.
 
 import parallel
 import ../geometry/fitting { Fit, Moments }
 import ../geometry/kd_tree { Neighbor, Tree }
 import ../geometry/planes { Point }
+import ./readings
 import ./scan_lines { LineSite }
 
 // A link is at most this many times the spacing at each of its ends. On an evenly sampled surface,
@@ -55,12 +56,16 @@ pub type Cloud {
 }
 
 pub fn Cloud.new(points: [Point], neighbor_count: Int, distance_tolerance: F64) -> Cloud {
-  (distinct, distinct_of) = without_repeats(points)
-  tree = Tree(distinct)
-  var site_of_distinct = List.filled(distinct.size, Site(0))
-  for site, source in tree.sources { site_of_distinct[source] = Site(site) }
+  var (tree, site_of) = without_repeats(points)
+  var nearest = Nearest(tree, neighbor_count)
+  if readings.at_their_places(tree.points, nearest, distance_tolerance) is some(places) {
+    (fewer, place_of) = without_repeats(places)
+    tree = fewer
+    site_of = site_of.map(reading => place_of[reading])
+    nearest = Nearest(tree, neighbor_count)
+  }
 
-  nearest = Nearest(tree, neighbor_count)
+  nearest.keep_close(tree.points)
   crowded_squared = (crowded_spacing_in_tolerances * distance_tolerance).powi(2)
   is_crowded = nearest.spacing_squared.map(spacing => spacing <= crowded_squared)
   anchor_radius = anchor_radius_in_tolerances * distance_tolerance
@@ -72,11 +77,11 @@ pub fn Cloud.new(points: [Point], neighbor_count: Int, distance_tolerance: F64) 
   )
 
   var cloud = Cloud {
-    site_of: distinct_of.map(index => site_of_distinct[index]),
+    site_of,
     positions: tree.points,
-    surfaces: parallel.filled_by(distinct.size, site => surface_at(tree.points, nearest, site)),
+    surfaces: surfaces_of(tree.points, nearest),
     is_crowded,
-    is_on_line: List.filled(distinct.size, false),
+    is_on_line: List.filled(tree.points.size, false),
     anchor_of,
     link_starts,
     links,
@@ -230,8 +235,9 @@ pub fn Cloud.thinned(self) -> Thinned {
 
 // Returns the anchors that are on the thinned cloud's scan lines, with their flanks there.
 pub fn Thinned.line_sites(self, neighbor_count: Int, distance_tolerance: F64) -> List<LineSite> {
-  nearest = Nearest(@tree, neighbor_count)
-  surfaces = parallel.filled_by(@sites.size, at => surface_at(@tree.points, nearest, at))
+  var nearest = Nearest(@tree, neighbor_count)
+  nearest.keep_close(@tree.points)
+  surfaces = surfaces_of(@tree.points, nearest)
   scan_lines.line_sites(@tree, nearest, surfaces, distance_tolerance).map(each => LineSite {
     site: @sites[each.site],
     flanks: each.flanks.map(flank => @sites[flank]),
@@ -292,9 +298,9 @@ fn anchors_of(tree: Tree, nearest: Nearest, is_crowded: [Bool], radius: F64) -> 
   anchor_of
 }
 
-// Returns the distinct points, and where each of the given ones is among them. They're sorted, so
-// that the order of the caller's points can't decide any tie in a later stage.
-fn without_repeats(points: [Point]) -> (List<Point>, List<Site>) {
+// Returns a tree of the distinct points, and where each of the given ones is in it. They're sorted
+// first, so that the order of the caller's points can't decide any tie in a later stage.
+fn without_repeats(points: [Point]) -> (Tree, List<Site>) {
   var entries = List.filled_by(points.size, index => (points[index], index))
   parallel.sort_with(edit entries, ((a, _), (b, _)) => (a.x, a.y, a.z) < (b.x, b.y, b.z))
 
@@ -304,11 +310,15 @@ fn without_repeats(points: [Point]) -> (List<Point>, List<Site>) {
     distinct_of[index] = Site(distinct.size - 1)
   }
 
-  (distinct, distinct_of)
+  tree = Tree(distinct)
+  var site_of_distinct = List.filled(distinct.size, Site(0))
+  for site, source in tree.sources { site_of_distinct[source] = Site(site) }
+
+  (tree, distinct_of.map(index => site_of_distinct[index]))
 }
 
 // A table with a row of `width` places for each site. A row's first `counts[site]` places have
-// those of the site's nearest neighbors that are close enough to be linked to it.
+// its nearest neighbors, or after `keep_close`, those that are close enough to be linked to it.
 pub type Nearest { width: Size, rows: List<Site>, counts: List<u32>, spacing_squared: List<F64> }
 
 // A site's spacing is the distance to this neighbor, so that one close pair doesn't set it.
@@ -344,13 +354,20 @@ fn Nearest.new(tree: Tree, neighbor_count: Int) -> Nearest {
     }
   })
 
-  var counts = List.filled(size, u32(0))
-  parallel.each_index(size, site => {
-    counts[site] =
-      keep_within_reach(edit rows.chunk(site, width), site, tree.points, spacing_squared)
-  })
+  Nearest { width, rows, counts: List.filled(size, u32(width)), spacing_squared }
+}
 
-  Nearest { width, rows, counts, spacing_squared }
+// Leaves each site only the neighbors that it has close links to.
+fn Nearest.keep_close(edit self, positions: [Point]) {
+  width = @width
+  if width == 0 { return }
+
+  edit counts = @counts[..]
+  edit rows = @rows[..]
+  parallel.each_index(positions.size, site => {
+    counts[site] =
+      keep_within_reach(edit rows.chunk(site, width), site, positions, @spacing_squared)
+  })
 }
 
 // Moves the neighbors that may be linked to the front of a site's row, and returns their number.
@@ -373,7 +390,7 @@ fn keep_within_reach(
   count
 }
 
-// Returns the neighbors that a site has close links to, nearest first.
+// Returns a site's neighbors, nearest first.
 pub fn Nearest.of(self, site: Int) -> [Site] { @rows[site * @width..site * @width + @counts[site]] }
 
 fn Nearest.unlinked_of(self, site: Int) -> [Site] {
@@ -414,10 +431,12 @@ fn Nearest.links_both_ways(self) -> (List<Int>, List<Site>) {
   (starts, links)
 }
 
-// This uses only the site's own nearest neighbors, and not all of its links. A stray point above a
+// This uses only each site's own nearest neighbors, and not all of its links. A stray point above a
 // surface is linked to many sites, and would tilt them all.
-fn surface_at(positions: [Point], nearest: Nearest, site: Int) -> Surface? {
-  Surface.of(try fit_around(positions, site, nearest.of(site)))
+fn surfaces_of(positions: [Point], nearest: Nearest) -> List<Surface?> {
+  parallel.filled_by(positions.size, site => {
+    fit_around(positions, site, nearest.of(site)).map(fit => Surface.of(fit))
+  })
 }
 
 pub fn fit_around(positions: [Point], site: Int, others: [Site]) -> Fit? {

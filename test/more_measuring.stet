@@ -83,10 +83,13 @@ fn still_scanner(edit rng: random.Rng) -> Bool {
 
 fn grid_read_again(edit rng: random.Rng) -> Bool {
   grid = floor(0.02, 0.02)
-  layers = List.filled_by(5, k => grid.map(point => point + vec3(0.0, 0.0, 0.0002 * F64(k)))).flatten()
-  noisy = grid.repeat(20).map(point => point + vec3(rng.normal(), rng.normal(), rng.normal()) * 0.001)
-  [layers[..], noisy[..], noisy[..5 * grid.size]].all(points => is_one_face(points, holes: 0, area: 4.0))
-    and is_one_face(pierced(layers), holes: 1, area: 3.64)
+  layers =
+    List.filled_by(5, k => grid.map(point => point + vec3(0.0, 0.0, 0.0002 * F64(k)))).flatten()
+  noisy =
+    grid.repeat(20).map(point => point + vec3(rng.normal(), rng.normal(), rng.normal()) * 0.001)
+  [layers[..], noisy[..], noisy[..5 * grid.size]].all(
+    points => is_one_face(points, holes: 0, area: 4.0)
+  ) and is_one_face(pierced(layers), holes: 1, area: 3.64)
 }
 
 type Case = two_stations | fine_lines | still_scanner | grid_read_again

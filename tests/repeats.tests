@@ -35,7 +35,7 @@ type Pattern = even | lines | at_random
 
 // Returns a floor with a hole and a wall that stands on it, whose places are about 1 apart.
 fn scene(edit rng: random.Rng, pattern: Pattern) -> List<Point> {
-  (apart, side) = if pattern is :lines { (between(edit rng, 4.0, 8.0), 40) } else { (1.0, 20) }
+  (apart, side) = if pattern is :lines { (between(edit rng, 4.0, 8.0), 64) } else { (1.0, 20) }
   (rows, width) = if pattern is :lines { (9, 9.0 * apart) } else { (side, F64(side)) }
   var places = List<Point>()
   for (away, count) in [(north, rows), (up, rows / 2)] {

@@ -69,13 +69,30 @@ fn any_options(edit rng: random.Rng) -> Options {
 }
 
 // The proof that a patch is one piece takes the cloud's links on trust, so they're checked here.
-fn expect_true_links(cloud: Cloud, links: Links, distinct: [Point]) {
-  places = cloud.positions.map(point => distinct.find(point) else panic("a point is missing"))
-  for site, a in places {
-    linked = cloud.linked_to(site).map(other => places[other])
-    expect linked.all(b => links.may_join(a, b))
-    expect places.all(b => linked.has(b) or not links.is_surely_close(a, b))
+fn expect_true_links(cloud: Cloud, links: Links) {
+  for site in 0..cloud.size() {
+    linked = cloud.linked_to(site).map(other => Int(other))
+    expect linked.all(other => links.may_join(site, other))
+    expect indexes(0, cloud.size())
+      .all(other => linked.has(other) or not links.is_surely_close(site, other))
     expect cloud.linked_to(site).all(other => cloud.linked_to(other).any(back => back == site))
+  }
+}
+
+// Each site is the copies of one point, or else some readings that are near it and have it for
+// their mean. stages/readings.tests checks just which readings those are.
+fn expect_true_sites(cloud: Cloud, points: [Point], tolerance: F64) {
+  for site, position in cloud.positions {
+    expect cloud.positions.find(position) == site
+
+    var own = List<Point>()
+    for i, point in points {
+      if cloud.site_of[i] == site { own.push_unique(point) }
+    }
+
+    expect own == [position]
+      or (own.size > 1 and (Moments.of(own, point => point).mean - position).length() < 1e-9)
+    expect own.all(point => (point - position).length() <= 1.5 * tolerance)
   }
 }
 
@@ -89,17 +106,11 @@ fn expect_rules(points: [Point], options: Options) {
   labels = found.labels()
   for i, point in points { expect labels[points.find(point) else i] == labels[i] }
 
-  var distinct = List<Point>()
-  for point in points { distinct.push_unique(point) }
-  links = Links(distinct, options.neighbor_count, options.distance_tolerance)
-  places = found.patches.map(patch => {
-    patch.members.map(member => distinct.find(points[member]) else panic("a point is missing"))
-  })
-
   cloud = flatpatches.draft(points, options).cloud
-  expect cloud.site_of.map(site => cloud.positions[site]) == points
-    and cloud.size() == distinct.size
-  expect_true_links(cloud, links, distinct)
+  expect_true_sites(cloud, points, options.distance_tolerance)
+  links = Links(cloud.positions, options.neighbor_count, options.distance_tolerance)
+  places = found.patches.map(patch => patch.members.map(member => Int(cloud.site_of[member])))
+  expect_true_links(cloud, links)
   expect places.all(members => links.reached_from([members[0]], members).size == members.size)
   for patch in found.patches {
     members = patch.members.map(member => points[member])
