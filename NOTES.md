@@ -67,6 +67,8 @@ These are for the snap angle. Rules 1 to 5 come ahead of snapping a patch:
 - A region is dissolved if three quarters of its points each fit a larger patch that they're linked to.
 - A strip is at least twice as long as it's wide. To go to the two faces beside it, those have to be
   larger and beyond the angle from each other, and each the nearer for a quarter of it. So a riser stays.
+- A region of up to 64 anchors that's over a tolerance wide, as a standard deviation, goes to two such faces
+  whatever its shape and their shares. It's a line that bends round their edge.
 - A strip that stands on one face is taken for a cable if the rest of its points are on one line.
 - A patch follows its scan lines beyond the ones beside them, for as long as they stay near its plane.
 - A normal's largest component is positive. It doesn't say which side is outside.

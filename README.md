@@ -187,7 +187,8 @@ the line or are linked across it, apart from those right on the line. The member
 links to are on it instead. A line link only counts as across if both of its ends are within 1.25 reaches.
 
 **A gap in a rim is an opening if it's over 2.5 times the stride of the member on each side of it,** and
-no line link from the rim to another member spans it. Any other gap is taken for the space between
+no line link from the rim to another member spans it. Nor may it all be within both three tolerances and the
+stride of one member of the rim. Any other gap is taken for the space between
 points or lines, and the crease runs across it.
 
 ## Boundaries

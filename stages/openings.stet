@@ -53,7 +53,12 @@ data Reach { whole: F64, stride: F64 }
 
 // Has each site's reach and each patch's districts. Those save searching a whole floor for each
 // thing that stands on it.
-pub type Rims { labels: [Label?], reaches: List<Reach>, districts: List<List<District>> }
+pub type Rims {
+  labels: [Label?],
+  reaches: List<Reach>,
+  districts: List<List<District>>,
+  pool_width: F64,
+}
 
 pub fn Rims.new(
   cloud: Cloud,
@@ -84,7 +89,7 @@ pub fn Rims.new(
     })
   })
 
-  Rims { labels: regions.labels, reaches, districts }
+  Rims { labels: regions.labels, reaches, districts, pool_width: added }
 }
 
 // Returns how far from a line a site may be, and still be on the rim along it.
@@ -141,6 +146,10 @@ pub fn Rims.openings(
   for site in sites {
     at = line.position_of(cloud.positions[site])
     rim.push((at, @reaches[site].stride))
+
+    // Readings that weren't told apart can be a lump with a tiny stride, among ordinary points.
+    near = min(@reaches[site].stride, @pool_width)
+    spans.push((at - near, at + near))
     for other in @flanks_off(line, blur, cloud, site) {
       spans.push(range_of([at, line.position_of(cloud.positions[other])]))
     }
@@ -152,7 +161,7 @@ pub fn Rims.openings(
   for i in 1..rim.size {
     ((from, before), (to, after)) = (rim[i - 1], rim[i])
 
-    // A gap that a line link spans is only the space between two scan lines.
+    // A gap that's spanned is only the space between two scan lines, or two lumps.
     while spans.last() is some((start, end)) and start <= from {
       spanned_to = max(spanned_to, end)
       _ = spans.pop()

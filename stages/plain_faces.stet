@@ -68,10 +68,14 @@ fn is_plain_alone(
   is_broad = breadth > max_ribbon_breadth * tolerance.distance
   if fit.width > max_ribbon_width * tolerance.distance and (is_solid or is_broad) { return true }
 
-  // However small a face is, it's no part of a ribbon if it's compact and stands alone.
-  breadth > fit.length and sites.size >= min_size and sites.all(site => {
-    cloud.linked_to(site).all(other => regions.labels[other] == regions.labels[site])
-  })
+  // However small a face is, it's no part of a ribbon if it's compact and stands alone. A row of
+  // clumps seems broad where they have line links to each other, so its shape counts too.
+  breadth > fit.length
+    and fit.length < 4.0 * fit.width
+    and sites.size >= min_size
+    and sites.all(site => {
+      cloud.linked_to(site).all(other => regions.labels[other] == regions.labels[site])
+    })
 }
 
 // Whether a region has two faces along its sides, as the riser of a low step has. A ribbon only has

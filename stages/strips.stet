@@ -11,6 +11,10 @@ import ./scan_lines
 // This many of a strip's sites are enough to tell a line from a face.
 const sample_size = 100
 
+// A line is also in a plane where it bends round an edge. That makes a region of a neighborhood or
+// two, which has enough points for a patch if they were read several times.
+const max_anchors_in_a_bend = 64
+
 // A site of a strip, and the nearest of the faces beside the strip that it fits, if any.
 data Share { site: Site, face: Label? }
 
@@ -37,7 +41,9 @@ fn shares_if_false(
   sites: [Site],
 ) -> List<Share> {
   fit = moments_of(cloud, sites).fit() else return []
-  if fit.length < 2.0 * fit.width { return [] }
+  is_bend = fit.width > tolerance.distance
+    and sites.count(site => cloud.is_anchor(site)) <= max_anchors_in_a_bend
+  if fit.length < 2.0 * fit.width and not is_bend { return [] }
 
   faces = larger_faces_beside(cloud, regions, sheet_sizes, sites)
   if faces.is_empty() { return [] }
@@ -49,7 +55,7 @@ fn shares_if_false(
     Share { site, face: if fits { face } else { none } }
   })
 
-  is_false = is_false_bevel(tolerance, regions, faces, shares)
+  is_false = is_false_bevel(tolerance, regions, faces, shares, is_bend)
     or is_cable(cloud, tolerance, regions, faces, shares)
   if is_false { shares } else { [] }
 }
@@ -73,12 +79,19 @@ fn larger_faces_beside(
 }
 
 // Whether three quarters of a strip fit two faces that meet at an angle. Each has to have its part,
-// or a wide tolerance would give a clean part's narrow side to its top.
-fn is_false_bevel(tolerance: Tolerance, regions: Regions, faces: [Label], shares: [Share]) -> Bool {
+// or a wide tolerance would give a clean part's narrow side to its top. A bend is too wide for
+// that.
+fn is_false_bevel(
+  tolerance: Tolerance,
+  regions: Regions,
+  faces: [Label],
+  shares: [Share],
+  is_bend: Bool,
+) -> Bool {
   counts = faces.map(label => (shares.count(share => share.face == label), label))
   [(most, a), (next, b), ..] = counts.sorted().reversed() else return false
   4 * (most + next) >= 3 * shares.size
-    and 4 * next >= shares.size
+    and (is_bend or 4 * next >= shares.size)
     and not tolerance.agree(regions.planes[a].normal, regions.planes[b].normal)
 }
 

@@ -38,3 +38,10 @@ test "a cable is freed from the row below it, but a line between two faces isn't
   expect labels_after([floor, strip], 0.1) == only([0, none])
   expect labels_after([floor, square(up * 4.0, 30), strip], 0.1) == only([2])
 }
+
+test "a line that bends round an edge goes to the two faces, however unevenly it's shared" {
+  walls = [grid(up * 0.5, east, 30, up, 30), grid(up * 0.5, north, 30, up, 30)]
+  bend = grid(Point.zero(), east * each(1.0, 0.2), each(8, 40), Point.zero(), 1)
+    + grid(Point.zero(), north, 8, Point.zero(), 1)
+  expect labels_after(walls + [bend], 0.1) == only([0, 1])
+}

@@ -24,10 +24,11 @@ fn height(patch: Patch, point: Point) -> F64 {
 // and `excess` how much too far the link is from the line to count as a meeting.
 data Touch { site: Site, at: F64, length: F64, excess: F64 }
 
-// A member that may be on a rim. `linked` says how far along the line its line links lead.
+// A member that may be on a rim. `linked` says how far along the line its line links lead, and
+// how far it spans a gap by itself.
 data Mark { at: F64, stride: F64, linked: List<F64>, is_sure: Bool }
 
-// Whether one of the member's line links spans a gap.
+// Whether the member or one of its line links spans a gap.
 fn Mark.spans(self, from: F64, to: F64) -> Bool {
   @linked.any(end => min(@at, end) <= from and to <= max(@at, end))
 }
@@ -170,7 +171,8 @@ fn rim_of(
     linked = flanks
       .filter(other => is_off_the_line(cloud.positions[other], reaches[other].0, seam, 0.0))
       .map(other => seam.along(cloud.positions[other]))
-    some(Mark { at: seam.along(cloud.positions[site]), stride, linked, is_sure: answers[1] })
+    (at, near) = (seam.along(cloud.positions[site]), min(stride, 3.0 * options.distance_tolerance))
+    some(Mark { at, stride, linked: linked + [at - near, at + near], is_sure: answers[1] })
   })
 
   marks.sorted_by(mark => mark.at)
