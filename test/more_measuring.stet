@@ -92,7 +92,28 @@ fn grid_read_again(edit rng: random.Rng) -> Bool {
   ) and is_one_face(pierced(layers), holes: 1, area: 3.64)
 }
 
-type Case = two_stations | fine_lines | still_scanner | grid_read_again
+// The column's shadow cuts one scan line off from the rest of the wall at x = 8.
+fn shadow(edit rng: random.Rng) -> Bool {
+  room = Room { size: vec3(8.0, 5.0, 2.7), tripod: vec3(3.5, 2.2, 1.5), step: 0.3 }
+  points = rays(room, Fan { lowest: -60.0, highest: 89.7, step: 0.3 }).map(ray => {
+    (low, high) =
+      ((vec3(6.0, 1.0, 0.0) - room.tripod) / ray, (vec3(6.4, 1.4, 0.0) - room.tripod) / ray)
+    (near, far) = (low.min(high), low.max(high))
+    entry = max(near.x, near.y)
+    column = if 0.0 < entry < min(far.x, far.y) { entry } else { F64.infinity() }
+    room.tripod + ray * (min(column, distance_along(ray, room)) + rng.normal() * 0.005)
+  })
+
+  found = flatpatches.segment(points, Options { ..options, distance_tolerance: 0.015 })
+  points.size == 600_000
+    and found.patches.size == 8
+    and found.patches.all(patch => patch.plane.normal.max_abs_component() >= 1.0.to_radians().cos())
+    and found.corners.all(corner => {
+      (corner.position - corner.position.max(Point.zero()).min(room.size)).length() <= 0.015
+    })
+}
+
+type Case = two_stations | fine_lines | still_scanner | grid_read_again | shadow
 
 fn is_right(case: Case, seed: Int) -> Bool {
   var rng = random.new(seed)
@@ -101,6 +122,7 @@ fn is_right(case: Case, seed: Int) -> Bool {
     :fine_lines => fine_lines()
     :still_scanner => still_scanner(edit rng)
     :grid_read_again => grid_read_again(edit rng)
+    :shadow => shadow(edit rng)
   }
 }
 
