@@ -19,7 +19,8 @@ None.
 8. An unbroken edge between two patches isn't cut up or cut short because its points thin out.
 9. A flat face doesn't break up, or lose its creases, because its scan lines spread out, while they're
    up to twenty times as far apart as the points along them. Nor does it when a second scan's lines fall
-   between the first's, and it keeps its area. A lone line or cable is left over.
+   between the first's, and it keeps its area. A lone line or cable is left over, or goes to a face that it fits.
+   It gives no patch or corner of its own, even beside a face.
 10. A sharp edge doesn't gain a patch that isn't there. A bevel whose points stand off both faces by more
     than the tolerance stays a patch.
 11. A boundary is a valid shape. It lies in its patch's plane, no ring crosses or touches itself or
@@ -69,7 +70,10 @@ These are for the snap angle. Rules 1 to 5 come ahead of snapping a patch:
   larger and beyond the angle from each other, and each the nearer for a quarter of it. So a riser stays.
 - A region of up to 64 anchors that's over a tolerance wide, as a standard deviation, goes to two such faces
   whatever its shape and their shares. It's a line that bends round their edge.
-- A strip that stands on one face is taken for a cable if the rest of its points are on one line.
+- A strip that stands on one face is taken for a cable if the rest of its points are on one line. Faces that
+  only touch its ends, by under a fifth of its points, don't count.
+- A region is one line, and no patch, if three quarters of its points are in a row with the members that they're
+  linked to.
 - A patch follows its scan lines beyond the ones beside them, for as long as they stay near its plane.
 - A normal's largest component is positive. It doesn't say which side is outside.
 - Patches are found and merged by their fitted planes, and snapped afterward. So snapping never joins two,

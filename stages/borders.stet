@@ -165,8 +165,9 @@ fn dissolve_weak_regions(cloud: Cloud, tolerance: Tolerance, min_size: Int, edit
   members = regions.members()
   is_sheet = parallel.map(members, sites => {
     fit = moments_of(cloud, sites).fit() else return false
-    (fit.is_flat() and not plain_faces.is_ribbon(cloud, tolerance, sites, fit))
+    is_flat = (fit.is_flat() and not plain_faces.is_ribbon(cloud, tolerance, sites, fit))
       or is_flat_when_thinned(cloud, sites, fit.plane, tolerance.distance)
+    is_flat and not strips.is_one_line(cloud, tolerance, regions, sites, fit)
   })
 
   sheet_sizes =

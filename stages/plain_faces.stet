@@ -12,7 +12,7 @@ import ./clouds { Cloud, Site, WideNeighbors }
 import ./regions { Label, Regions, Tolerance, moments_of }
 
 // A ribbon is under two distance tolerances across, which bounds its width as a standard deviation.
-const max_ribbon_width = 0.55
+pub const max_ribbon_width = 0.55
 
 // In distance tolerances too. This measure overstates a ribbon that's bent into a ring.
 const max_ribbon_breadth = 3.0

@@ -6,7 +6,7 @@
 part line_groups
 
 import parallel
-import ../geometry/fitting { Fit, Moments }
+import ../geometry/fitting { Fit, LineFit, Moments }
 import ../geometry/kd_tree { Slab, Tree }
 import ../geometry/planes { Plane, Point }
 import ./clouds { Nearest, Site, Surface }
@@ -158,12 +158,21 @@ pub fn are_in_a_row(
   run_with(positions, site, others, distance_tolerance) is not none
 }
 
+// Returns the line of some points, however few, if they're in a row.
+pub fn row_fit(moments: Moments, distance_tolerance: F64) -> LineFit? {
+  fit = try moments.line_fit()
+  if fit.offset <= max(distance_tolerance, fit.length / least_length_in_offsets) {
+    fit
+  } else {
+    none
+  }
+}
+
 fn run_with(positions: [Point], site: Site, others: [Site], distance_tolerance: F64) -> Run? {
   if others.size < short_run { return none }
 
   moments = clouds.moments_around(positions, site, others)
-  fit = try moments.line_fit()
-  if fit.offset > max(distance_tolerance, fit.length / least_length_in_offsets) { return none }
+  fit = try row_fit(moments, distance_tolerance)
 
   var low = 0.0, high = 0.0
   for other in others {

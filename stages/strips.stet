@@ -4,7 +4,9 @@
 // region that's as flat as any face, and so can a cable and the scan line below it.
 
 import parallel
+import ../geometry/fitting { Fit }
 import ./clouds { Cloud, Site }
+import ./plain_faces { max_ribbon_width }
 import ./regions { Label, Regions, Tolerance, moments_of }
 import ./scan_lines
 
@@ -104,13 +106,21 @@ fn is_cable(
   faces: [Label],
   shares: [Share],
 ) -> Bool {
-  ground = regions.planes[faces[0]]
-  if not faces.all(label => tolerance.is_near(ground, regions.planes[label].origin)) {
+  // A floor and a ceiling only touch an upright strip's ends, and it doesn't stand on those.
+  along = faces.filter(label => {
+    beside = shares.count(
+      share => cloud.linked_to(share.site).any(other => regions.labels[other] == label)
+    )
+    5 * beside >= shares.size
+  })
+
+  grounds = if along.is_empty() { faces } else { along[..] }
+  ground = regions.planes[grounds[0]]
+  if not grounds.all(label => tolerance.is_near(ground, regions.planes[label].origin)) {
     return false
   }
 
-  rest = shares.filter(share => share.face is none)
-  sample = rest.chunks(rest.size / sample_size + 1).map(chunk => chunk[0].site)
+  sample = sample_of(shares.filter(share => share.face is none).map(share => share.site))
   on_a_line = sample.count(site => {
     around = cloud.linked_to(site).filter(other => {
       regions.labels[other] == regions.labels[site]
@@ -123,4 +133,31 @@ fn is_cable(
   })
 
   2 * on_a_line > sample.size
+}
+
+// Whether three quarters of a region's sites are in a row with all that they're linked to in it.
+// Noise in the ranges spreads one line into a ribbon, which is flat but may face any way.
+pub fn is_one_line(
+  cloud: Cloud,
+  tolerance: Tolerance,
+  regions: Regions,
+  sites: [Site],
+  fit: Fit,
+) -> Bool {
+  is_narrow = fit.width <= max_ribbon_width * tolerance.distance
+  sample = sample_of(sites)
+  on_a_line = sample.count(site => {
+    around = cloud.linked_to(site).filter(other => regions.labels[other] == regions.labels[site])
+    moments = clouds.moments_around(cloud.positions, site, around)
+
+    // A site and its flanks can be in a row across their lines, but those need room.
+    (is_narrow or not cloud.across_lines_from(site).any(other => around.has(other)))
+      and scan_lines.row_fit(moments, tolerance.distance) is not none
+  })
+
+  4 * on_a_line >= 3 * sample.size
+}
+
+fn sample_of(sites: [Site]) -> List<Site> {
+  sites.chunks(sites.size / sample_size + 1).map(chunk => chunk[0])
 }
