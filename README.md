@@ -186,6 +186,13 @@ any member that it has a close or surface link to. A patch's **rim** is its memb
 the line or are linked across it, apart from those right on the line. The members that those have line
 links to are on it instead. A line link only counts as across if both of its ends are within 1.25 reaches.
 
+A few members that are far from the rest, such as specks on a window's glass, are **strays.** Take a member, and the one
+with the least spacing of it and the members that it's linked to. The limit is 2.25 times the median spacing of
+the points which that one has close or surface links to. If the first member's spacing is over the limit, it and the members that are
+joined to it through others over the limit are a group of strays, provided that there are at most twelve. No group starts from
+a point that has wide links and a spacing of up to three tolerances. A stray is on no rim, and a close, surface or wide link to it adds to
+no reach. Its own reach and stride are the longest of the other members that its group is linked to.
+
 **A gap in a rim is an opening if it's over 2.5 times the stride of the member on each side of it,** and
 no line link from the rim to another member spans it. Nor may it all be within both three tolerances and the
 stride of one member of the rim. Any other gap is taken for the space between
@@ -197,7 +204,7 @@ the patch ends at a crease, it runs along that crease and on to any corner. Else
 outermost members, and spans the dents between them with straight sides.
 
 A member's **oval** is the ordinary space around it. That's a circle whose radius is its stride, or 2.5
-times its shortest link if that's more. Among even points, that's about three times the distance between
+times its shortest link if that's more and it isn't a stray. Among even points, that's about three times the distance between
 them. The stride is scaled up where leftovers or another layer are mixed in with the members. Among wide
 links, the radius is at least 1.25 times the gap that the points of three quarters of the anchors nearby are
 beside, up to the member's reach. That takes in the space between fine lines or clumps. If the member is linked to a flank, the oval is drawn out to 2.25 times its line space across its
@@ -287,6 +294,8 @@ There's no need to thin a dense scan first, or to average its frames. These limi
 - A chain of stray points in the plane of two surfaces links them, as any other points would. A stray
   point in a face's plane may also be a member, stretch its outline, and give it a crease with a face
   beyond. In the demo's room at 100 points per square meter, dust joins the tables in 1 draw of 800.
+- A stray in an opening is a member if it's linked to the face, so the boundary has a dent that goes out to it. More
+  than twelve that are linked together are taken for a thinly measured part of the face, and may close the opening.
 - A few points in a corner may be left over, and its creases then stop a little short of it.
 - A crease may cross an opening that's under about eight spacings wide, going by its sparser side, or
   under about four high. So a doorway of 90 cm needs points about 11 cm apart or closer on both sides.
@@ -379,7 +388,7 @@ The stages run in this order, and geometry/ has the mathematics that they use.
 | plain_faces, crowds | Grow again, by wide links, where crowded points gave no plain face. |
 | merging, borders, folds, strips | Merge regions that agree, move their borders to where the planes meet, and clear up blurred borders, false bevels and cables. |
 | settling | Trims and splits regions until they keep the rules, and snaps their planes. The proofs rest on this stage, whatever the earlier ones propose. |
-| creases, openings | Find where the finished patches meet, and where either has an opening. |
+| creases, openings, strays | Find where the finished patches meet, and where either has an opening, whatever stray points are in it. |
 | corners | Finds where the creases run together, and draws them out to there. |
 | layouts, seams, empty_places | Triangulate each patch with its creases, and trace the rings around its empty places. |
 | straightening, boundaries | Give the rings a few long sides, and check the result. |

@@ -45,6 +45,7 @@ pub type Cloud {
   pub readonly site_of: List<Site>,  // For each of the caller's points. The rest are for each site.
   pub readonly positions: List<Point>,
   pub readonly surfaces: List<Surface?>,  // None if its neighbors give the site no direction.
+  pub readonly spacings: List<F64>,
   pub readonly is_crowded: List<Bool>,
   pub readonly is_on_line: List<Bool>,  // Whether its own flanks gave the site line links.
   pub readonly anchor_of: List<Site>,   // The site itself, unless thinning would remove it.
@@ -80,6 +81,7 @@ pub fn Cloud.new(points: [Point], neighbor_count: Int, distance_tolerance: F64) 
     site_of,
     positions: tree.points,
     surfaces: surfaces_of(tree.points, nearest),
+    spacings: nearest.spacing_squared.map(square => square.sqrt()),
     is_crowded,
     is_on_line: List.filled(tree.points.size, false),
     anchor_of,

@@ -100,7 +100,12 @@ fn ovals_of(
 ) -> List<Oval> {
   parallel.map(sites, site => {
     stride = rims.stride_at(site) * dilution_at(cloud, regions, site).sqrt()
-    least = least_radius_in_links * shortest_link(cloud, site)
+    least = if rims.is_stray[site] {
+      0.0
+    } else {
+      least_radius_in_links * shortest_link(cloud, site)
+    }
+
     space = spaces.get(cloud.anchor_of[site]) else 0.0
     spanned = min(least_radius_in_spaces * space, rims.reach_at(site) * frame.scale)
     radius = max(max(max(stride, least) * frame.scale, spanned), frame.slack)

@@ -10,6 +10,7 @@ import ../geometry/planes { Line, Point }
 import ./clouds { Cloud, Site }
 import ./regions { Label, Regions }
 import ./scan_lines
+import ./strays
 
 // The last scan line before an edge can be a whole reach from it, or a little more if the lines are
 // spreading out.
@@ -51,6 +52,12 @@ data District { blocks: List<Block>, ball: Ball }
 // It leaves out line links too, since a line shows an opening as finely as its own points do.
 data Reach { whole: F64, stride: F64 }
 
+const no_reach = Reach { whole: 0.0, stride: 0.0 }
+
+fn Reach.or_longer(self, other: Reach) -> Reach {
+  Reach { whole: max(@whole, other.whole), stride: max(@stride, other.stride) }
+}
+
 // Has each site's reach and each patch's districts. Those save searching a whole floor for each
 // thing that stands on it.
 pub type Rims {
@@ -58,6 +65,7 @@ pub type Rims {
   reaches: List<Reach>,
   districts: List<List<District>>,
   pool_width: F64,
+  pub readonly is_stray: List<Bool>,
 }
 
 pub fn Rims.new(
@@ -71,15 +79,31 @@ pub fn Rims.new(
   // Thinning lengthens a wide link by up to an anchor's radius at each end. That comes from the
   // tolerance, and says nothing about how finely the patch is measured.
   added = 2.0 * clouds.anchor_radius_in_tolerances * distance_tolerance
-  reaches = parallel.filled_by(cloud.size(), site => {
-    if regions.labels[site] is none { return Reach { whole: 0.0, stride: 0.0 } }
 
-    (narrow, wide) = longest_links(cloud, regions, site)
+  groups = strays.groups_in(cloud, regions)
+  var is_stray = List.filled(cloud.size(), false)
+  for site in groups.flatten() { is_stray[site] = true }
+
+  var reaches = parallel.filled_by(cloud.size(), site => {
+    if regions.labels[site] is none or is_stray[site] { return no_reach }
+
+    (narrow, wide) = longest_links(cloud, regions, is_stray, site)
     Reach {
       whole: max(scale * max(narrow, wide), reach_across_lines(cloud, regions, site)),
       stride: max(scale * narrow, scale * wide - added),
     }
   })
+
+  // Strays go by the ordinary members that their group is linked to.
+  for group in groups {
+    var around = no_reach
+    for other in group.flat_map(site => copy cloud.linked_to(site)) {
+      if is_stray[other] or regions.labels[other] != regions.labels[group[0]] { continue }
+      around = around.or_longer(reaches[other])
+    }
+
+    for site in group { reaches[site] = reaches[site].or_longer(around) }
+  }
 
   // Sites are numbered in the order of a k-d tree, so consecutive ones are close together.
   districts = parallel.map(regions.members(), sites => {
@@ -89,7 +113,7 @@ pub fn Rims.new(
     })
   })
 
-  Rims { labels: regions.labels, reaches, districts, pool_width: added }
+  Rims { labels: regions.labels, reaches, districts, pool_width: added, is_stray }
 }
 
 // Returns how far from a line a site may be, and still be on the rim along it.
@@ -144,6 +168,7 @@ pub fn Rims.openings(
 
   var rim = List<(F64, F64)>(), spans = List<(F64, F64)>()
   for site in sites {
+    if @is_stray[site] { continue }
     at = line.position_of(cloud.positions[site])
     rim.push((at, @reaches[site].stride))
 
@@ -228,11 +253,15 @@ pub fn range_of(positions: [F64]) -> (F64, F64) {
 }
 
 // Returns a site's longest close or surface link within its own patch, and its longest wide one.
-fn longest_links(cloud: Cloud, regions: Regions, site: Int) -> (F64, F64) {
+// Links to strays don't count.
+fn longest_links(cloud: Cloud, regions: Regions, is_stray: [Bool], site: Int) -> (F64, F64) {
   var narrow_squared = 0.0, wide_squared = 0.0
   for place, other in cloud.linked_to(site) {
     kind = cloud.kind_of_link(site, place)
-    if regions.labels[other] != regions.labels[site] or kind is :line { continue }
+    if regions.labels[other] != regions.labels[site] or kind is :line or is_stray[other] {
+      continue
+    }
+
     edit longest = if kind is :wide { wide_squared } else { narrow_squared }
     longest = max(longest, (cloud.positions[other] - cloud.positions[site]).length_squared())
   }

@@ -40,6 +40,7 @@ data Gap { from: F64, to: F64, stride: F64, is_sure: Bool }
 data Span { from: F64, to: F64 }
 
 pub fn expect_creases_at_meetings(found: Segmentation, cloud: Cloud, options: Options) {
+  members = found.patches.map(patch => members_of(patch, cloud, options))
   for j, b in found.patches {
     for i, a in found.patches[..j] {
       creases = found.creases.filter(crease => crease.patches == (i, j))
@@ -51,9 +52,11 @@ pub fn expect_creases_at_meetings(found: Segmentation, cloud: Cloud, options: Op
       seam = Seam { a, b, direction: across / sine, sine, blur }
       spans =
         creases.map(crease => Span { from: seam.along(crease.start), to: seam.along(crease.end) })
-      sides = [touches_from(a, b, seam, cloud, options), touches_from(b, a, seam, cloud, options)]
-      gaps = gaps_in(rim_of(a, sides[0], seam, cloud, options))
-        + gaps_in(rim_of(b, sides[1], seam, cloud, options))
+      sides = [(i, j), (j, i)].map(
+        ((own, other)) => touches_from(members[own], members[other], seam, cloud)
+      )
+      gaps = gaps_in(rim_of(members[i], sides[0], seam, cloud, options))
+        + gaps_in(rim_of(members[j], sides[1], seam, cloud, options))
 
       for next in 1..spans.size { expect spans[next - 1].to < spans[next].from }
       for span in spans { expect_met(span, sides, gaps) }
@@ -62,32 +65,63 @@ pub fn expect_creases_at_meetings(found: Segmentation, cloud: Cloud, options: Op
   }
 }
 
-fn sites_of(patch: Patch, cloud: Cloud) -> Set<Site> {
-  Set.of(patch.members.map(member => cloud.site_of[member]))
+// A patch's sites, with the reach and the stride of each, and those that are strays.
+data Members { reaches: Map<Site, (F64, F64)>, strays: Set<Site> }
+
+fn members_of(patch: Patch, cloud: Cloud, options: Options) -> Members {
+  own = Set.of(patch.members.map(member => cloud.site_of[member]))
+  groups = own.keys().filter_map(site => strays_from(site, own, cloud))
+  strays = Set.of(groups.flatten())
+  var reaches = Map.of(own.keys(), site => {
+    (site, if strays.has(site) { (0.0, 0.0) } else { reach_of(site, own, strays, cloud, options) })
+  })
+
+  for group in groups {
+    for other in group.flat_map(site => copy cloud.linked_to(site)) {
+      if not own.has(other) or strays.has(other) { continue }
+      for site in group {
+        reaches[site] =
+          (max(reaches[site].0, reaches[other].0), max(reaches[site].1, reaches[other].1))
+      }
+    }
+  }
+
+  Members { reaches, strays }
+}
+
+fn strays_from(start: Site, own: Set<Site>, cloud: Cloud) -> List<Site>? {
+  if cloud.is_crowded[start] and cloud.has_wide_links(start) { return none }
+  densest = try ([start] + cloud.linked_to(start).filter(other => own.has(other))).min_by(
+    site => cloud.spacings[site]
+  )
+  around =
+    cloud.narrow_links_from(densest).map(site => cloud.spacings[site]).sorted_by(each => each)
+  limit = 2.25 * (try around.get(around.size / 2))
+  if cloud.spacings[start] <= limit { return none }
+
+  var group: List<Site> = [start]
+  for _ in 0..12 {
+    linked = group.flat_map(site => copy cloud.linked_to(site))
+    group =
+      Set.of(group + linked.filter(site => own.has(site) and cloud.spacings[site] > limit)).keys()
+    if group.size > 12 { return none }
+  }
+
+  group
 }
 
 // Returns the links that may count as a meeting.
-fn touches_from(
-  own: Patch,
-  other: Patch,
-  seam: Seam,
-  cloud: Cloud,
-  options: Options,
-) -> List<Touch> {
-  (ours, theirs) = (sites_of(own, cloud), sites_of(other, cloud))
+fn touches_from(own: Members, other: Members, seam: Seam, cloud: Cloud) -> List<Touch> {
   var touches = List<Touch>()
-  for site in ours {
+  for site in own.reaches.keys() {
     for place, far in cloud.linked_to(site) {
-      if not theirs.has(far) { continue }
+      if not other.reaches.has(far) { continue }
       (one, two) = (cloud.positions[site], cloud.positions[far])
       var length = (two - one).length()
       var excess = seam.distance_to((one + two) / 2.0) - length
       if cloud.kind_of_link(site, place) is :line {
         length = (seam.along(two) - seam.along(one)).abs()
-        for (end, (reach, stride)) in [
-          (one, reach_of(site, ours, cloud, options)),
-          (two, reach_of(far, theirs, cloud, options)),
-        ] {
+        for (end, (reach, stride)) in [(one, own.reaches[site]), (two, other.reaches[far])] {
           (excess, length) =
             (max(excess, seam.distance_to(end) - 1.25 * reach), max(length, stride))
         }
@@ -100,13 +134,19 @@ fn touches_from(
   touches.filter(touch => touch.excess <= rounding)
 }
 
-// Returns a member's reach and its stride. `own` has its patch's sites.
-fn reach_of(site: Site, own: Set<Site>, cloud: Cloud, options: Options) -> (F64, F64) {
+// Returns an ordinary member's reach and its stride. `own` has its patch's sites.
+fn reach_of(
+  site: Site,
+  own: Set<Site>,
+  strays: Set<Site>,
+  cloud: Cloud,
+  options: Options,
+) -> (F64, F64) {
   scale = (16.0 / F64(min(options.neighbor_count, 16))).sqrt()
   var reach = 0.0, stride = 0.0
   for place, other in cloud.linked_to(site) {
     kind = cloud.kind_of_link(site, place)
-    if not own.has(other) or kind is :line { continue }
+    if not own.has(other) or strays.has(other) or kind is :line { continue }
     length = (cloud.positions[other] - cloud.positions[site]).length()
     excess = if kind is :wide { 3.0 * options.distance_tolerance } else { 0.0 }
     (reach, stride) = (max(reach, length * scale), max(stride, length * scale - excess))
@@ -142,18 +182,17 @@ fn sure(touches: [Touch]) -> List<Touch> { touches.filter(touch => touch.excess 
 fn longest(touches: [Touch]) -> F64 { touches.max_by(touch => touch.length)?.length else 0.0 }
 
 fn rim_of(
-  patch: Patch,
+  members: Members,
   touches: [Touch],
   seam: Seam,
   cloud: Cloud,
   options: Options,
 ) -> List<Mark> {
-  own = sites_of(patch, cloud)
-  reaches = Map.of(own.keys(), site => (site, reach_of(site, own, cloud, options)))
+  Members { reaches, strays } = members
   sure_touches = sure(touches)
-  marks = own.keys().filter_map(site => {
+  marks = reaches.keys().filter(site => not strays.has(site)).filter_map(site => {
     (reach, stride) = reaches[site]
-    flanks = cloud.across_lines_from(site).filter(other => own.has(other))
+    flanks = cloud.across_lines_from(site).filter(other => reaches.has(other))
 
     // The first answer is whether it may be on the rim, and the second whether it surely is.
     answers = [(touches, rounding), (sure_touches[..], -rounding)].map(((known, slack)) => {
