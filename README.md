@@ -162,12 +162,12 @@ doesn't link it to.
 8. Take the points that are within 45 steps of it, within two along its line and over one from that line,
    and part them into sides as in rule 3. Going outward by distance from the point, a side's **rows** are those
    that are over a step from each earlier row, seen along the line. The point itself is a row too. Ways are
-   as in rule 4, but only go by the run of an edge point or of one that rule 2 leaves free to have flanks.
+   as in rule 4.
 9. The **gap** is the way to a side's first row. Go outward from each of its ends, passing over any row that's
    within half a step of the last, until the way from one row to the next turns 60 degrees or more from the gap's. Part the rows wherever the gap, measured along that way, is at most 1.7 times
    as long. A part is a **group** if it has up to three rows, or up to five if those are uneven (one space is
    over 1.3 times another) and their spaces add up to at least 0.6 of the gap. One of its rows also has to
-   be a point whose run counts in rule 8, with its line within 30 degrees of the point's own.
+   be an edge point or have a run, with its line within 30 degrees of the point's own.
 10. The point is linked to that first row if the parts at both ends of the gap are groups, and so is the next
     part beyond either, unless the row is one of its closely linked neighbors.
 

@@ -74,8 +74,7 @@ fn Lines.flanks_across_gaps(self, run: Run) -> List<Site> {
 data Row { way: Point, is_parallel: Bool }
 
 fn Lines.row_at(self, run: Run, site: Site) -> Row {
-  theirs = @index_of[site].map(index => @outlooks[index].run)
-    else @edge_index_of[site].map(index => @edges[index])
+  theirs = @edge_index_of[site].map(index => @edges[index]) else @run_of(site)
   Row {
     way: run.across((theirs?.moments.mean else @positions[site]) - run.moments.mean),
     is_parallel: theirs is some(known) and run.is_parallel_to(known),

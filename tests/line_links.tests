@@ -22,7 +22,7 @@ data View { run: Run, firsts: List<Int>, seconds: List<Int>, has_tie: Bool }
 data Candidate { index: Int, is_sure: Bool }
 
 // A point has several views or means only if there's a tie.
-// `stands` has each run or edge that it may look for flanks from, and none if it may not look.
+// `stands` has each run or edge that it may have, and none if it may have neither.
 type Scan {
   points: [Point],
   neighbors: [Neighbors],
@@ -31,7 +31,7 @@ type Scan {
   stands: List<List<Stand?>> = [],
 }
 
-data Stand { run: Run, is_edge: Bool }
+data Stand { run: Run, is_edge: Bool = false, is_hemmed_in: Bool = false }
 
 // Returns each point and flank that may be linked.
 pub fn possible_line_links(
@@ -226,9 +226,12 @@ fn Scan.spaces_beside(self, view: View, away_from: Int) -> List<F64?> {
 fn possible_stands(points: [Point], a: Int, neighbors: Neighbors, runs: [Run?]) -> List<Stand?> {
   var stands = List<Stand?>()
   for run in runs.filter_map(run => run) {
-    if is_hemmed_in(points, a, neighbors.possible, run, rounding) { stands.push(none) }
+    if is_hemmed_in(points, a, neighbors.possible, run, rounding) {
+      stands.push(Stand { run, is_hemmed_in: true })
+    }
+
     if not is_hemmed_in(points, a, neighbors.possible[..neighbors.sure], run, -rounding) {
-      stands.push(Stand { run, is_edge: false })
+      stands.push(Stand { run })
     }
   }
 
@@ -278,13 +281,14 @@ fn edge_of(points: [Point], a: Int, chosen: [Int]) -> Stand? {
 // counted if there's no tie among the points that they depend on.
 fn Scan.possibly_across_gaps(self, a: Int) -> List<Int> {
   var found = List<Int>()
-  for Stand { run, is_edge } in @stands[a].filter_map(stand => stand) {
+  for stand in @stands[a].filter_map(stand => stand).filter(stand => not stand.is_hemmed_in) {
+    run = stand.run
     all = possibly_level(@points, a, Run { ..run, members: [a] })
     level = narrowed(all, b => run.seen(@points[b] - @points[a]).length() - 1.0)
     has_tie = @stands[a].size > 1 or all.any(each => @stands[each.index].size > 1)
     is_fully_linked =
       @views[a].all(view => view.firsts.all(b => @may_link(a, view, b, is_first: true)))
-    if is_fully_linked and not (is_edge or has_tie) { continue }
+    if is_fully_linked and not (stand.is_edge or has_tie) { continue }
 
     for nearest in possibly_nearest(@points, a, level) {
       toward = run.seen(@points[nearest] - @points[a])

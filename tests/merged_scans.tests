@@ -49,7 +49,7 @@ fn measured(edit rng: random.Rng, places: [Point]) -> List<Point> {
   turned(edit rng, noisy)
 }
 
-test "a face is one solid patch, wherever a second scan's lines fall" (seed: u32) {
+fn expect_solid_from_two_scans(seed: u32) {
   var rng = random.new(seed)
   scans = any_two_scans(edit rng)
   (length, width) = (100.0 * scans[0].step, 7.5 * scans[0].apart)
@@ -58,6 +58,14 @@ test "a face is one solid patch, wherever a second scan's lines fall" (seed: u32
 
   last = scans.flat_map(scan => scan.ys(width)).max() else panic("no lines")
   expect_solid_face(measured(edit rng, places), length * last)
+}
+
+test "a face is one solid patch, wherever a second scan's lines fall" (seed: u32) {
+  expect_solid_from_two_scans(seed)
+}
+
+test "a last line joins its face when the group after next is close to lines on both sides" {
+  expect_solid_from_two_scans(20)
 }
 
 test "two such faces stay separate across a gap that's plain in either scan" (seed: u32) {
