@@ -169,7 +169,8 @@ doesn't link it to.
    over 1.3 times another) and their spaces add up to at least 0.6 of the gap. One of its rows also has to
    be an edge point or have a run, with its line within 30 degrees of the point's own.
 10. The point is linked to that first row if the parts at both ends of the gap are groups, and so is the next
-    part beyond either, unless the row is one of its closely linked neighbors.
+    part beyond either, unless the row is one of its closely linked neighbors. The gap also has to be clear: of the
+    points within four steps along the line, none is under a quarter of the gap from its middle, seen along the line.
 
 ## Creases
 A crease runs along the line where two patches' planes cross, as far as both patches are linked across

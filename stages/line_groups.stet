@@ -20,6 +20,10 @@ const large_group = 5
 const least_uneven_ratio = 1.3
 const least_spread_in_gaps = 0.6
 
+// Lines that end near a site are level with it or not by chance, so a gap has to be empty for
+// farther along than that.
+const clear_lead_in_steps = 2.0 * max_lead_in_steps
+
 // Lines that are each other's neighbors have no runs. Returns what stands in for one on their outer
 // side, where a site's neighbors stop within a step of it.
 fn edge_at(positions: [Point], site: Site, neighbors: [Site], surface: Surface?) -> Run? {
@@ -66,8 +70,17 @@ fn Lines.flanks_across_gaps(self, run: Run) -> List<Site> {
     gap = @row_at(run, flank).way
     own = Row { way: Point.zero(), is_parallel: true }
     behind = @groups_among(run, [own], sides[1 - side], -gap)
-    if behind > 0 and behind + @groups_among(run, [], sides[side], gap) >= 3 { flank } else { none }
+    if behind == 0 or behind + @groups_among(run, [], sides[side], gap) < 3 { return none }
+    if @is_clear(run, gap) { flank } else { none }
   })
+}
+
+// Whether the middle half of a gap is empty.
+fn Lines.is_clear(self, run: Run, gap: Point) -> Bool {
+  center = @positions[run.site] + gap / 2.0
+  (width, depth) = (gap.length() / 4.0, clear_lead_in_steps * run.step)
+  @tree.find_in(Slab { center, radius: width + depth, axis: run.direction, depth })
+    .all(other => run.across(@positions[other] - center).length() >= width)
 }
 
 // A line that's level with a site, and the way there.

@@ -315,7 +315,13 @@ fn Scan.are_three_groups(self, a: Int, run: Run, ahead: [Candidate], behind: [Ca
   ours = [Row { way: Point.zero(), is_parallel: true }] + @rows_among(a, run, behind)
   gap = theirs[0].way
   (near, far) = (leading_groups(ours, -gap), leading_groups(theirs, gap))
-  near >= 1 and far >= 1 and near + far >= 3
+  is_blocked = @points.any(point => {
+    offset = point - @points[a]
+    offset.dot(run.direction).abs() < (4.0 - rounding) * run.step
+      and (run.seen(offset) - gap / 2.0).length() < gap.length() / 4.0 - rounding
+  })
+
+  near >= 1 and far >= 1 and near + far >= 3 and not is_blocked
 }
 
 fn Scan.rows_among(self, a: Int, run: Run, side: [Candidate]) -> List<Row> {

@@ -91,6 +91,17 @@ test "a wall keeps its crease if its last two lines are close, and far from the 
   expect (found.creases[0].end - found.creases[0].start).length() > 1.3
 }
 
+// Lines that end at a hole's side are level with some points beside it only by chance. The few that
+// such a point sees mustn't pass for groups.
+test "a hole stays open with only two lines beyond each of its ends" (seed: u32) {
+  var rng = random.new(seed)
+  (step, apart) = (0.02, between(edit rng, 0.08, 0.14))
+  lines = Scan { step, apart, start: 0.0 }.of_face(edit rng, 64.0 * step, 8.5 * apart)
+  places = lines.filter(place => not (16.0 < place.x / step < 48.0 and 1.5 < place.y / apart < 6.5))
+  found = flatpatches.segment(measured(edit rng, places), options)
+  expect found.patches.size == 1 and found.patches[0].boundary.holes.size == 1
+}
+
 test "slats of four even lines or more stay separate, however many there are" {
   (lines, steps_apart, gap) = (each(4, 5, 8), each(1.0, 5.0), each(5.0, 10.0))
   apart = north * (0.02 * steps_apart)
