@@ -117,8 +117,8 @@ Roughly, points are readings of one place if they're within the tolerance or so 
 point is twice as far, and most points nearby come that way too. Each still counts as a member, and is left over
 by itself if it's beyond the tolerance. Exactly, going by the distinct points:
 
-1. A point's **mates** are its neighbors up to the last one that's within two tolerances, and is under half as
-   far as the next neighbor. If there's no such one, they're all of its neighbors if those are all within two
+1. A point's **mates** are its neighbors up to one that's within two tolerances, and is under half as
+   far as the next neighbor. Of several, it's the one with the greatest jump, as a ratio. If there's no such one, they're all of its neighbors if those are all within two
    tolerances, and otherwise it has none.
 2. Points that are joined by being mates are a **clump** if there are at most 64, and each has mates and is within
    1.5 tolerances of their mean. They're a small thing instead if one has eight mates or more, and with

@@ -56,11 +56,15 @@ pub fn at_their_places(points: [Point], nearest: Nearest, distance_tolerance: F6
   places
 }
 
+// The mates end at the greatest jump. The last may lie beyond a second place that's nearby.
 fn count_mates(points: [Point], site: Int, nearest: Nearest, limit: F64) -> u32 {
-  var count = 0, last_squared = 0.0
+  var count = 0, last_squared = 0.0, jump_squared = least_jump * least_jump
   for at, other in nearest.of(site) {
     length_squared = (points[other] - points[site]).length_squared()
-    if length_squared > least_jump * least_jump * last_squared { count = at }
+    if at > 0 and length_squared > jump_squared * last_squared {
+      (count, jump_squared) = (at, length_squared / last_squared)
+    }
+
     if length_squared > limit * limit { return u32(count) }
     last_squared = length_squared
   }

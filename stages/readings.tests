@@ -15,7 +15,8 @@ fn places_of(points: [Point], neighbor_count: Int, tolerance: F64) -> List<List<
     jumps = indexes(1, neighbor_count)
       .filter(i => lengths[i - 1] <= 2.0 * tolerance and lengths[i] > 2.0 * lengths[i - 1])
     are_all_near = lengths.all(length => length <= 2.0 * tolerance)
-    copy neighbors[a][..jumps.last() else if are_all_near { neighbor_count } else { 0 }]
+    greatest = jumps.max_by(i => lengths[i] / lengths[i - 1])
+    copy neighbors[a][..greatest else if are_all_near { neighbor_count } else { 0 }]
   })
 
   var set_of = copy all

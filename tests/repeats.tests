@@ -52,10 +52,7 @@ fn scene(edit rng: random.Rng, pattern: Pattern) -> List<Point> {
   })
 }
 
-test "readings that differ by a little noise give the faces, creases and holes that one does" (
-  seed: u32,
-  pattern: Pattern,
-) {
+fn expect_as_one_reading(seed: u32, pattern: Pattern) {
   var rng = random.new(seed)
   spacing = 0.01 * 15.0.pow(rng.float())
   drawn = scene(edit rng, pattern)
@@ -73,6 +70,17 @@ test "readings that differ by a little noise give the faces, creases and holes t
     expect same.net_area().is_near(patch.net_area(), 0.1 * patch.net_area())
     expect 10 * same.members.size >= 9 * times * patch.members.size
   }
+}
+
+test "readings that differ by a little noise give the faces, creases and holes that one does" (
+  seed: u32,
+  pattern: Pattern,
+) {
+  expect_as_one_reading(seed, pattern)
+}
+
+test "so do those of places that are within two tolerances of each other" {
+  expect_as_one_reading(each(390, 392), :at_random)
 }
 
 test "small clean things aren't taken for readings, however wide the tolerance" {
