@@ -159,6 +159,8 @@ doesn't link it to.
    variance is over 1.3 times as great along their least-squares line as across that in their plane, and its
    standard deviation across is at most 1.5 steps. Its own line is the parallel through it, and on one side
    none of them is over a step from that, in their plane. Those within half a step stand in for its run below.
+   It links no gap itself if five hops lead inward from it, which is toward their mean, seen along its line. A hop
+   needs three closely linked neighbors that are over one step farther inward and at most two, and goes to the nearest.
 8. Take the points that are within 45 steps of it, within two along its line and over one from that line,
    and part them into sides as in rule 3. Going outward by distance from the point, a side's **rows** are those
    that are over a step from each earlier row, seen along the line. The point itself is a row too. Ways are

@@ -20,6 +20,12 @@ const large_group = 5
 const least_uneven_ratio = 1.3
 const least_spread_in_gaps = 0.6
 
+// Rows that are up to this far apart are closer than any gap could part.
+const max_solid_space_in_steps = 2.0
+
+// Fewer could be a line that crosses the edge's own.
+const least_points_in_a_row = 3
+
 // Lines that end near a site are level with it or not by chance, so a gap has to be empty for
 // farther along than that.
 const clear_lead_in_steps = 2.0 * max_lead_in_steps
@@ -53,27 +59,46 @@ fn Lines.edge_site(self, run: Run) -> LineSite? {
   LineSite { site: run.site, flanks, fit }
 }
 
+// Whether an edge has more close rows behind it than any group. Most do, and are spared a search.
+fn Lines.is_backed(self, run: Run) -> Bool {
+  mean = clouds.moments_around(@positions, run.site, @nearest.of(run.site)).mean
+  inward = run.across(mean - @positions[run.site]).normalize_or_zero() / run.step
+  var site = run.site
+  for _ in 0..large_group {
+    from = @positions[site]
+    row = @nearest.of(site).filter(other => {
+      1.0 < (@positions[other] - from).dot(inward) <= max_solid_space_in_steps
+    })
+
+    if row.size < least_points_in_a_row { return false }
+    site = row[0]
+  }
+
+  true
+}
+
 // Returns the nearest site on each side, if the gap to it is one of two between three groups.
 fn Lines.flanks_across_gaps(self, run: Run) -> List<Site> {
   var level = level_with(@tree, run, [])
   level.retain(each => run.are_apart(each.offset, Point.zero()))
   toward = run.across(nearest_of(level, _ => true)?.offset else return [])
-  sides = [
-    level.filter(each => each.offset.dot(toward) > 0.0),
-    level.filter(each => each.offset.dot(toward) <= 0.0),
-  ]
-
-  [0, 1].filter_map(side => {
-    flank = (try nearest_of(sides[side], _ => true)).site
+  [true, false].filter_map(side => {
+    flank = (try nearest_of(level, offset => is_toward(offset, toward) == side)).site
     if @nearest.of(run.site).has(flank) { return none }
 
     gap = @row_at(run, flank).way
     own = Row { way: Point.zero(), is_parallel: true }
-    behind = @groups_among(run, [own], sides[1 - side], -gap)
-    if behind == 0 or behind + @groups_among(run, [], sides[side], gap) < 3 { return none }
-    if @is_clear(run, gap) { flank } else { none }
+    behind =
+      @groups_among(run, [own], level.filter(each => is_toward(each.offset, toward) != side), -gap)
+    if behind == 0 { return none }
+
+    ahead =
+      @groups_among(run, [], level.filter(each => is_toward(each.offset, toward) == side), gap)
+    if behind + ahead >= 3 and @is_clear(run, gap) { flank } else { none }
   })
 }
+
+fn is_toward(offset: Point, way: Point) -> Bool { offset.dot(way) > 0.0 }
 
 // Whether the middle half of a gap is empty.
 fn Lines.is_clear(self, run: Run, gap: Point) -> Bool {

@@ -113,7 +113,8 @@ pub fn line_sites(
     each => not each.flanks.is_empty()
       or lines.run_of(each.site)?.size == nearest.of(each.site).size
   )
-  found.append(parallel.map(lines.edges, run => lines.edge_site(run)).filter_map(each => each))
+  thin_edges = parallel.filter(lines.edges, run => not lines.is_backed(run))
+  found.append(parallel.map(thin_edges, run => lines.edge_site(run)).filter_map(each => each))
   found
 }
 

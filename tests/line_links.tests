@@ -289,6 +289,7 @@ fn Scan.possibly_across_gaps(self, a: Int) -> List<Int> {
     is_fully_linked =
       @views[a].all(view => view.firsts.all(b => @may_link(a, view, b, is_first: true)))
     if is_fully_linked and not (stand.is_edge or has_tie) { continue }
+    if stand.is_edge and not has_tie and @is_backed(a, run) { continue }
 
     for nearest in possibly_nearest(@points, a, level) {
       toward = run.seen(@points[nearest] - @points[a])
@@ -305,6 +306,23 @@ fn Scan.possibly_across_gaps(self, a: Int) -> List<Int> {
   }
 
   found
+}
+
+// With a tie among the neighbors on the way, the point may not be backed.
+fn Scan.is_backed(self, a: Int, run: Run) -> Bool {
+  mean = Moments.of(@neighbors[a].possible + [a], b => @points[b]).mean
+  inward = run.direction.cross(run.seen(mean - @points[a])).normalize_or_zero()
+  var at = a
+  for _ in 0..5 {
+    if @stands[at].size > 1 { return false }
+    row = @neighbors[at].possible.filter(
+      b => run.step < (@points[b] - @points[at]).dot(inward) <= 2.0 * run.step
+    )
+    if row.size < 3 { return false }
+    at = row[0]
+  }
+
+  true
 }
 
 // The way to a row is in steps.
