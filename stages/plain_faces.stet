@@ -24,6 +24,7 @@ pub fn among(cloud: Cloud, tolerance: Tolerance, min_size: Int, regions: Regions
   // These are fitted afresh, since a small region may still have the tilted plane of its seed.
   plain_planes = parallel.map(members, sites => {
     fit = try moments_of(cloud, sites).fit()
+    if are_tacked_ribbons(cloud, tolerance, regions, sites) { return none }
     if is_plain_alone(cloud, tolerance, min_size, regions, sites, fit) { fit.plane } else { none }
   })
 
@@ -38,6 +39,43 @@ pub fn among(cloud: Cloud, tolerance: Tolerance, min_size: Int, regions: Regions
   labels =
     regions.labels.map(label => if label is some(own) and is_face[own] { label } else { none })
   Regions { labels, planes: regions.planes }
+}
+
+// Whether a region is ribbons that a few line links join by chance. Together they seem broad, but
+// most of the space between them would be empty without wide links.
+fn are_tacked_ribbons(cloud: Cloud, tolerance: Tolerance, regions: Regions, sites: [Site]) -> Bool {
+  on_lines = sites.count(site => cloud.is_on_line[site])
+  if on_lines == 0 or 4 * on_lines >= sites.size { return false }
+  if 2 * sites.count(site => cloud.is_crowded[site]) <= sites.size { return false }
+
+  var seen = Set<Site>()
+  for start in sites {
+    if seen.has(start) { continue }
+
+    // A piece is measured each time that it doubles, so that a large face is soon told. Part of a
+    // ribbon may be a little wider than the whole.
+    var piece: List<Site> = [start], at = 0
+    seen.add(start)
+    while at < piece.size {
+      goal = 2 * piece.size
+      while at < piece.size < goal {
+        for other in cloud.narrow_links_from(piece[at]) {
+          if regions.labels[other] == regions.labels[start] and not seen.has(other) {
+            seen.add(other)
+            piece.push(other)
+          }
+        }
+
+        at += 1
+      }
+
+      width = moments_of(cloud, piece).fit()?.width else 0.0
+      slack = if at < piece.size { 2.0 } else { 1.0 }
+      if width > slack * max_ribbon_width * tolerance.distance { return false }
+    }
+  }
+
+  true
 }
 
 // Whether a region is neither a slice of noise, nor one scan line, nor one clump.

@@ -3,7 +3,7 @@
 import flatpatches { Point }
 import random
 import ./faces { expect_solid_face, options }
-import ./scenes { between, blurred, east, grid, moved, north, turned, up }
+import ./scenes { between, blurred, east, grid, moved, north, stepped, turned, up }
 
 const length = 0.4
 
@@ -13,6 +13,14 @@ fn fine_lines(edit rng: random.Rng, apart: F64, count: Size) -> List<Point> {
   places = grid(Point.zero(), east * (length / F64(columns)), columns, north * apart, count)
   noise = [Point.zero(), up, east + north + up][rng.below(3)] * between(edit rng, 0.0, 0.002)
   blurred(edit rng, places, noise)
+}
+
+test "two noisy scans make a solid face, though each line nearly touches the other's" {
+  (step, apart, shift) = each((0.002, 0.08, 0.008), (0.001, 0.05, 0.005))
+  var rng = random.new(each(1..=3))
+  lines = stepped(6.0 * apart, step, apart)
+  points = blurred(edit rng, lines + moved(lines, north * shift), (east + north + up) * step)
+  expect_solid_face(points, 6.0 * apart * (6.0 * apart + shift + 4.0 * step))
 }
 
 fn expect_solid_lines(edit rng: random.Rng, apart: F64) {
