@@ -211,7 +211,8 @@ times its shortest link if that's more and it isn't a stray. Among even points, 
 them. The stride is scaled up where leftovers or another layer are mixed in with the members. Among wide
 links, the radius is at least 1.25 times the gap that the points of three quarters of the anchors nearby are
 beside, up to the member's reach. That takes in the space between fine lines or clumps. If the member is linked to a flank, the oval is drawn out to 2.25 times its line space across its
-line, and half that space along it. A member takes the largest oval that reaches it from a member next
+line, and half that space along it. One with wide links and no flank goes by the nearest anchor of its patch that it's
+linked to and that has one. A member takes the largest oval that reaches it from a member next
 to it, if that's larger than its own.
 
 The members are joined up into triangles on their plane (a Delaunay triangulation). A gap between two

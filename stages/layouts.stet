@@ -110,14 +110,29 @@ fn ovals_of(
     spanned = min(least_radius_in_spaces * space, rims.reach_at(site) * frame.scale)
     radius = max(max(max(stride, least) * frame.scale, spanned), frame.slack)
 
-    flank = openings.telling_flank(cloud, regions, site) else return Oval.round(radius)
-    way = frame.spot_of(cloud.positions[flank]) - frame.spot_of(cloud.positions[site])
+    guide = guide_of(cloud, regions, site)
+    flank = openings.telling_flank(cloud, regions, guide) else return Oval.round(radius)
+    way = frame.spot_of(cloud.positions[flank]) - frame.spot_of(cloud.positions[guide])
     Oval {
       axis: way.normalize() else return Oval.round(radius),
       length: max(radius, max_link_in_spaces * way.length()),
       width: max(radius, least_width_in_spaces * way.length()),
     }
   })
+}
+
+// Returns the site whose flanks a member's oval goes by. The last pools on a fine line have none.
+fn guide_of(cloud: Cloud, regions: Regions, site: Site) -> Site {
+  if cloud.is_on_line[site] or not cloud.has_wide_links(site) { return site }
+
+  cloud.linked_to(site)
+      .filter(
+        other => cloud.is_on_line[other]
+          and cloud.is_anchor(other)
+          and regions.labels[other] == regions.labels[site]
+      )
+      .min_by(other => (cloud.positions[other] - cloud.positions[site]).length_squared())
+    else site
 }
 
 // Links are shorter than the space between members if other points are mixed in with those, as on a

@@ -41,6 +41,11 @@ test "so are fine lines that a coarser scan would join" (seed: u32) {
   expect_solid_lines(edit rng, apart: between(edit rng, 0.08, 0.4))
 }
 
+test "the space between them reaches their ends, though the last anchors have no runs" {
+  var rng = random.new(308)
+  expect_solid_lines(edit rng, apart: between(edit rng, 0.08, 0.4))
+}
+
 test "two faces of fine lines stay separate across a plain gap" (seed: u32) {
   var rng = random.new(seed)
   apart = between(edit rng, 0.08, 0.25)
