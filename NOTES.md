@@ -31,22 +31,21 @@ None.
 
 Rules 11 and 12 come ahead of these, which hold within README.md's limits:
 
-13. An empty place that the members beside it plainly show is a hole or a notch, whatever the rest of the
-    patch is like, and even if a few stray points are in it. The ordinary space between points or scan lines is neither, however close the points
-    along the lines are.
+13. An empty place that the members beside it plainly show is a hole or a notch, whatever the rest
+    of the patch is like, and even if a few stray points are in it. The ordinary space between
+    points or scan lines is neither, however close the points along the lines are.
 14. A boundary runs along a crease where its patch ends at one, and elsewhere follows the outermost
     members. A straight edge takes a few vertices, and a curved one keeps its shape.
 15. A corner is within the tolerance of all its patches' planes, and is a vertex of each one's boundary.
     There's none where the points plainly show that the place is empty, or where the planes cross far
     from the patches or in no one point.
-
-18. Measuring the same places again, with noise that's well within the tolerance, gives the faces, creases,
+16. Measuring the same places again, with noise that's well within the tolerance, gives the faces, creases,
     corners and holes that one reading does, and about the same areas.
 
 These are for the snap angle. Rules 1 to 5 come ahead of snapping a patch:
 
-16. With the snap angle left out or 0, no plane is snapped, and the option changes nothing in the answer.
-17. No plane is turned by more than the snap angle from the least-squares plane of its members, apart from
+17. With the snap angle left out or 0, no plane is snapped, and the option changes nothing in the answer.
+18. No plane is turned by more than the snap angle from the least-squares plane of its members, apart from
     rounding. Its origin is still their mean.
 
 ## Other rules that a user would notice
@@ -75,6 +74,7 @@ These are for the snap angle. Rules 1 to 5 come ahead of snapping a patch:
   only touch its ends, by under a fifth of its points, don't count.
 - A region is one line, and no patch, if three quarters of its points are in a row with the members that they're
   linked to.
+- Dense, noisy lines are still joined by wide links if under a quarter of their points have line links.
 - A patch follows its scan lines beyond the ones beside them, for as long as they stay near its plane.
 - A normal's largest component is positive. It doesn't say which side is outside.
 - Patches are found and merged by their fitted planes, and snapped afterward. So snapping never joins two,

@@ -109,17 +109,18 @@ neighbors than that, it's the last. Two points are **linked** if they have any o
   farther from the anchor than three times that neighbor's own spacing there.
   It also has a line link to each flank that the anchor is linked to there, by the rules below.
 
-Links through the thinned cloud are a fallback. They're only followed where the other links find no plain face, so a clean
-scan keeps its small faces and narrow gaps, however wide the tolerance is.
+Links through the thinned cloud are a fallback. They're only followed where the other links find no
+plain face, so a clean scan keeps its small faces and narrow gaps, however wide the tolerance is.
 
 ### Repeated readings
 Roughly, points are readings of one place if they're within the tolerance or so of each other, the next
 point is twice as far, and most points nearby come that way too. Each still counts as a member, and is left over
 by itself if it's beyond the tolerance. Exactly, going by the distinct points:
 
-1. A point's **mates** are its neighbors up to one that's within two tolerances, and is under half as
-   far as the next neighbor. Of several, it's the one with the greatest jump, as a ratio. If there's no such one, they're all of its neighbors if those are all within two
-   tolerances, and otherwise it has none.
+1. A point's **mates** are its neighbors up to one that's within two tolerances, and is under half
+   as far as the next neighbor. Of several, it's the one with the greatest jump, as a ratio. If
+   there's no such one, they're all of its neighbors if those are all within two tolerances, and
+   otherwise it has none.
 2. Points that are joined by being mates are a **clump** if there are at most 64, and each has mates and is within
    1.5 tolerances of their mean. They're a small thing instead if one has eight mates or more, and with
    those is over three times as wide as it's thick, in standard deviations.
@@ -154,47 +155,55 @@ groups of lines, such as several scans give, if there are three side by side. Ex
 These link a gap between groups. They apply to an edge point, and to one that has a first flank that rule 6
 doesn't link it to.
 
-7. A point with no run, and close links to *n* of its neighbors, is an **edge point** if *n* is at least six
-   and the following hold. Its step is the distance to the farthest of those, over √*n*. With them, its
-   variance is over 1.3 times as great along their least-squares line as across that in their plane, and its
-   standard deviation across is at most 1.5 steps. Its own line is the parallel through it, and on one side
-   none of them is over a step from that, in their plane. Those within half a step stand in for its run below.
-   It links no gap itself if five hops lead inward from it, which is toward their mean, seen along its line. A hop
-   needs three closely linked neighbors that are over one step farther inward and at most two, and goes to the nearest.
+7. A point with no run, and close links to *n* of its neighbors, is an **edge point** if *n* is at
+   least six and the following hold. Its step is the distance to the farthest of those, over √*n*.
+   With them, its variance is over 1.3 times as great along their least-squares line as across that
+   in their plane, and its standard deviation across is at most 1.5 steps. Its own line is the
+   parallel through it, and on one side none of them is over a step from that, in their plane. Those
+   within half a step stand in for its run below. It links no gap itself if five hops lead inward
+   from it, which is toward their mean, seen along its line. A hop needs three closely linked
+   neighbors that are over one step farther inward and at most two, and goes to the nearest.
 8. Take the points that are within 45 steps of it, within two along its line and over one from that line,
    and part them into sides as in rule 3. Going outward by distance from the point, a side's **rows** are those
    that are over a step from each earlier row, seen along the line. The point itself is a row too. Ways are
    as in rule 4.
-9. The **gap** is the way to a side's first row. Go outward from each of its ends, passing over any row that's
-   within half a step of the last, until the way from one row to the next turns 60 degrees or more from the gap's. Part the rows wherever the gap, measured along that way, is at most 1.7 times
-   as long. A part is a **group** if it has up to three rows, or up to five if those are uneven (one space is
-   over 1.3 times another) and their spaces add up to at least 0.6 of the gap. One of its rows also has to
-   be an edge point or have a run, with its line within 30 degrees of the point's own.
-10. The point is linked to that first row if the parts at both ends of the gap are groups, and so is the next
-    part beyond either, unless the row is one of its closely linked neighbors. The gap also has to be clear: of the
-    points within four steps along the line, none is under a quarter of the gap from its middle, seen along the line.
+9. The **gap** is the way to a side's first row. Go outward from each of its ends, passing over any
+   row that's within half a step of the last, until the way from one row to the next turns 60
+   degrees or more from the gap's. Part the rows wherever the gap, measured along that way, is at
+   most 1.7 times as long. A part is a **group** if it has up to three rows, or up to five if those
+   are uneven (one space is over 1.3 times another) and their spaces add up to at least 0.6 of the
+   gap. One of its rows also has to be an edge point or have a run, with its line within 30 degrees
+   of the point's own.
+10. The point is linked to that first row if the parts at both ends of the gap are groups, and so is
+    the next part beyond either, unless the row is one of its closely linked neighbors. The gap also
+    has to be clear: of the points within four steps along the line, none is under a quarter of the
+    gap from its middle, seen along the line.
 
 ## Creases
 A crease runs along the line where two patches' planes cross, as far as both patches are linked across
 that line. It stops at each side of an opening in either patch, such as a doorway.
 
-A member's **reach** is its longest close, surface or wide link within its own patch. Along the edge of
-an even grid, that's about three times the distance between points. If `neighbor_count` is under 16, the
-reach is multiplied by √(16 / `neighbor_count`). Its **stride** is the same, except that a wide link then
-counts for three tolerances less. If it's linked to a flank of its own, its reach is at least 1.8 times
-its **line space.** That's its shortest line link within the patch, or the shortest that's over a right angle
-from that one, if this is over 2.1 times as long. Its reach is also at least 0.8 times the sum of its line space
-and the shortest line link that leads onward from there. If it has no line link within the patch, it takes the most that this gives
-any member that it has a close or surface link to. A patch's **rim** is its members that are within 1.25 reaches of
-the line or are linked across it, apart from those right on the line. The members that those have line
-links to are on it instead. A line link only counts as across if both of its ends are within 1.25 reaches.
+A member's **reach** is its longest close, surface or wide link within its own patch. Along the edge
+of an even grid, that's about three times the distance between points. If `neighbor_count` is under
+16, the reach is multiplied by √(16 / `neighbor_count`). Its **stride** is the same, except that a
+wide link then counts for three tolerances less. If it's linked to a flank of its own, its reach is
+at least 1.8 times its **line space.** That's its shortest line link within the patch, or the
+shortest that's over a right angle from that one, if this is over 2.1 times as long. Its reach is
+also at least 0.8 times the sum of its line space and the shortest line link that leads onward from
+there. If it has no line link within the patch, it takes the most that this gives any member that it
+has a close or surface link to. A patch's **rim** is its members that are within 1.25 reaches of the
+line or are linked across it, apart from those right on the line. The members that those have line
+links to are on it instead. A line link only counts as across if both of its ends are within 1.25
+reaches.
 
-A few members that are far from the rest, such as specks on a window's glass, are **strays.** Take a member, and the one
-with the least spacing of it and the members that it's linked to. The limit is 2.25 times the median spacing of
-the points which that one has close or surface links to. If the first member's spacing is over the limit, it and the members that are
-joined to it through others over the limit are a group of strays, provided that there are at most twelve. No group starts from
-a point that has wide links and a spacing of up to three tolerances. A stray is on no rim, and a close, surface or wide link to it adds to
-no reach. Its own reach and stride are the longest of the other members that its group is linked to.
+A few members that are far from the rest, such as specks on a window's glass, are **strays.** Take a
+member, and the one with the least spacing of it and the members that it's linked to. The limit is
+2.25 times the median spacing of the points which that one has close or surface links to. If the
+first member's spacing is over the limit, it and the members that are joined to it through others
+over the limit are a group of strays, provided that there are at most twelve. No group starts from a
+point that has wide links and a spacing of up to three tolerances. A stray is on no rim, and a
+close, surface or wide link to it adds to no reach. Its own reach and stride are the longest of the
+other members that its group is linked to.
 
 **A gap in a rim is an opening if it's over 2.5 times the stride of the member on each side of it,** and
 no line link from the rim to another member spans it. Nor may it all be within both three tolerances and the
@@ -206,14 +215,15 @@ A boundary is always a valid shape, and every member is inside it or within thre
 the patch ends at a crease, it runs along that crease and on to any corner. Elsewhere it follows the
 outermost members, and spans the dents between them with straight sides.
 
-A member's **oval** is the ordinary space around it. That's a circle whose radius is its stride, or 2.5
-times its shortest link if that's more and it isn't a stray. Among even points, that's about three times the distance between
-them. The stride is scaled up where leftovers or another layer are mixed in with the members. Among wide
-links, the radius is at least 1.25 times the gap that the points of three quarters of the anchors nearby are
-beside, up to the member's reach. That takes in the space between fine lines or clumps. If the member is linked to a flank, the oval is drawn out to 2.25 times its line space across its
-line, and half that space along it. One with wide links and no flank goes by the nearest anchor of its patch that it's
-linked to and that has one. A member takes the largest oval that reaches it from a member next
-to it, if that's larger than its own.
+A member's **oval** is the ordinary space around it. That's a circle whose radius is its stride, or
+2.5 times its shortest link if that's more and it isn't a stray. Among even points, that's about
+three times the distance between them. The stride is scaled up where leftovers or another layer are
+mixed in with the members. Among wide links, the radius is at least 1.25 times the gap that the
+points of three quarters of the anchors nearby are beside, up to the member's reach. That takes in
+the space between fine lines or clumps. If the member is linked to a flank, the oval is drawn out to
+2.25 times its line space across its line, and half that space along it. One with wide links and no
+flank goes by the nearest anchor of its patch that it's linked to and that has one. A member takes
+the largest oval that reaches it from a member next to it, if that's larger than its own.
 
 The members are joined up into triangles on their plane (a Delaunay triangulation). A gap between two
 is **open** if it goes beyond the ovals of both, and an **empty place** is some triangles that open gaps
@@ -249,22 +259,36 @@ There's no need to thin a dense scan first, or to average its frames. These limi
   taken for one place if it has up to eight points, or up to 64 that are nowhere flat.
 - Readings aren't told apart if their noise is over about a twentieth of the distance between places, or if a place
   has over 64. They're then a dense scan, with the limits below. Places at random may get a few false holes from
-  three to five such readings.
+  three to five such readings, and any scan may now and then have a crease cut.
 - A face is only found if some point's whole neighborhood is on it. By default it has to be about
   seven points wide, so lower `neighbor_count` for narrower faces. Both sides of a sheet are lost if
   they're two spacings apart or less, and too far apart to pass for one noisy face.
 - Scan lines need no tuning if they're up to twenty steps apart, a step being the distance between a
-  line's points. Line links reach 45 steps. A step of under 1.5 tolerances counts for at least that, since
-  the line is thinned, so the finest lines are joined up to about 60 tolerances apart. Lines that are farther apart are
-  left over, though a face's first and last few points along them may make false patches.
+  line's points. Line links reach 45 steps. A step of under 1.5 tolerances counts for at least that,
+  since the line is thinned, so the finest lines are joined up to about 60 tolerances apart. Lines
+  that are farther apart are left over, though a face's first and last few points along them may
+  make false patches. Just at the limit, a face may be joined only here and there, and lose area.
 - **Three or more lines that are side by side in a plane, and within that reach, are a face.** So a
-  railing or a grating comes back as one patch, if each bar is measured by one line. One line is left over.
+  railing or a grating comes back as one patch, if each bar is measured by one line. One line is
+  left over. But it can still be a patch if it bends sharply, curves on a radius of up to about
+  twenty tolerances, or is very dense and about a tolerance from a face. A long, dense strip that's
+  under two tolerances wide may be taken for a line.
 - **So are three or more groups of up to three lines.** The points can't tell those from the lines of several
   scans, so slats that are up to three lines or points wide may come back as one solid patch, and two such bars in
   a wall of scan lines may close the pane between them. Even slats that are four wide stay separate, and so do
-  those that are six points wide at random.
-- Two scans' lines make one face wherever they fall, but more may still break it up where four or more lines
-  bunch together. In a simulated room, a wall was cut in 1 layout of 15 from three places, and 2 of 6 from four.
+  those that are six points wide at random. With noise of about half the distance between points, two slats
+  of up to eight are now and then joined.
+- Two scans' lines make one face wherever they fall, but more may still break it up where four or
+  more lines bunch together. In a simulated room, 4 layouts of 15 from three places had a wall cut,
+  or a crease cut or lost, and so did 3 of 6 from four. Their net areas were still right within 2%.
+- Where a gap between two scans' lines is just as wide as a point's neighbors reach, which is about
+  five steps, it may be a false hole. That happened to about 1 in 2,000 drawn faces.
+- Where two sets of scan lines cross at about 48 to 55 degrees, the spaces between them may be false
+  holes. Exact lines that were ten steps apart lost up to 7% of the area that way, and noisy ones
+  had a hole at most.
+- If lines are over twenty steps apart and about as noisy as their step, and a second scan's lie one
+  to two tolerances beside them, each pair is a narrow strip and no line. Such a face may be left
+  over, or lose much of its area.
 - A face of scan lines needs three of them, each about a dozen points long. Two are nearly always enough
   between other faces of lines, as on a bevel, if they're over six steps apart.
 - A gap of 2.5 spaces parts a face. One missing line doesn't, unless the lines are under six steps apart.
@@ -300,6 +324,8 @@ There's no need to thin a dense scan first, or to average its frames. These limi
   beyond. In the demo's room at 100 points per square meter, dust joins the tables in 1 draw of 800.
 - A stray in an opening is a member if it's linked to the face, so the boundary has a dent that goes out to it. More
   than twelve that are linked together are taken for a thinly measured part of the face, and may close the opening.
+- Faces that only touch at a tip, as a pyramid's opposite ones do, may get a false crease there.
+  It's a few spacings long.
 - A few points in a corner may be left over, and its creases then stop a little short of it.
 - A crease may cross an opening that's under about eight spacings wide, going by its sparser side, or
   under about four high. So a doorway of 90 cm needs points about 11 cm apart or closer on both sides.
@@ -332,7 +358,7 @@ There's no need to thin a dense scan first, or to average its frames. These limi
 - A curved surface comes back as facets, and a few percent of it may be left over. Most of it is, if it
   bends by more than the tolerance from one scan line to the next.
 
-On four cores, a million points take about 1.7 s. Rough or curved surfaces take up to three times as
+On four cores, a million points take about 2 s. Rough or curved surfaces take up to three times as
 long, and a cloud that's all far-apart scan lines takes over half as much memory again. The demo's room
 with twenty million points took about a minute and 8 GB. Memory grows with
 `neighbor_count`, and time with up to its square. Boundaries and corners add under a fifth to a room's time, about
@@ -364,11 +390,14 @@ Checked on every call:
 None of those says that any patch is found, or that a boundary has its face's true shape and area. Those
 and the rest are only tested, on known scenes and generated ones. REVIEWS.md has cases that the tests miss.
 - Every link is one of those that are defined above, and no close link is missing. A brute-force
-  search checks that on clouds of a few hundred points. It finds just the same line links, too.
+  search checks that on clouds of a few hundred points. It finds just the same line links too, where there
+  are no ties, and the same repeated readings.
 - Flat faces are found whole, however densely they're measured, within the limits above. Those that
   agree are merged, and a gentle slope is told from the floor around it.
 - So are faces of scan lines, with their gaps and creases. A cable is left over, a sharp edge gets no
-  bevel, and a real bevel stays.
+  bevel, and a real bevel stays. A lone line gives no patch.
+- A second scan, more readings or finer lines leave a face whole, with its creases and its area,
+  within the limits above. A few strays close no window or doorway.
 - The fit is the least-squares plane, and each outline is the convex hull of its members.
 - A plane that's within the snap angle comes back exactly level or upright, within the limits above, and
   none is turned by more than that angle. Snapping loses no patch, and cuts no end off a face.

@@ -13,6 +13,8 @@ Nothing panicked or was slow, no boundary was invalid, and I found no bug in sna
 Lengths are in metres. All use a tolerance of 0.01, an angle tolerance of 15 degrees, a minimum size of 100 and
 the defaults otherwise. Ranges include both ends. Rule numbers are those of NOTES.md.
 
+Bugs 1 to 4 have since been fixed. Bug 5 remains, and README.md's limits name it.
+
 1. **A solid floor loses most of its net area if each point is measured five times.**
    - Input: (x, y, 0.0002k), for x and y from 0 to 2 in steps of 0.02, and k from 0 to 4.
    - Right: one patch with no hole and a net area of 4, as with four readings or five exact copies. The ordinary
@@ -78,6 +80,8 @@ Nothing panicked or was slow. Order and placement changed no count of patches, c
 
 ### Bugs, worst first
 The units, options and rule numbers are as in the review above.
+
+Bugs 1 and 2 have since been fixed. Bug 3 remains from about 48 to 55 degrees, and README.md's limits name it.
 
 1. **Two scans that each give a whole face break it up when they're put together.**
    - Input: (x, y, 0) and (x, y + 0.04, 0), for x from 0 to 2 in steps of 0.02, and y from 0 to 2 in steps of 0.2.
