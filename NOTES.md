@@ -9,14 +9,15 @@ None.
    tolerance doesn't apply to members.
 3. No patch has fewer members than the minimum.
 4. A patch is all one piece, so coplanar surfaces with no neighbor link between them stay separate.
-   README.md has to define a link exactly, and surfaces with a plain gap between them stay separate.
+   README.md has to define a link exactly, and surfaces with a plain gap between them stay separate, even if
+   a cable or two runs along the gap.
 5. A well-sampled flat face comes back as one patch, and not as scraps or leftovers. Measuring it
    more densely, all over or in one spot, doesn't break it up or add patches that aren't there.
    README.md's limits have to account for every known case where the program falls short of this.
 6. An outline is convex, lies in its patch's plane and encloses all of its members.
 7. A crease lies in both of its patches' planes, and only where the two meet. It never crosses an
    opening that the points beside it plainly show, however the rest of its line is measured, and even if a few
-   stray points are in it.
+   stray points or a bar or two are in it.
 8. An unbroken edge between two patches isn't cut up or cut short because its points thin out.
 9. A flat face doesn't break up, or lose its creases, because its scan lines spread out, while they're
    up to twenty times as far apart as the points along them. Nor does it when a second scan's lines fall
@@ -32,7 +33,8 @@ None.
 Rules 11 and 12 come ahead of these, which hold within README.md's limits:
 
 13. An empty place that the members beside it plainly show is a hole or a notch, whatever the rest
-    of the patch is like, and even if a few stray points are in it. The ordinary space between
+    of the patch is like, and even if a few stray points or a bar or two are in it. The bars may be members
+    or leftovers, so it may be one hole or one for each pane. The ordinary space between
     points or scan lines is neither, however close the points along the lines are.
 14. A boundary runs along a crease where its patch ends at one, and elsewhere follows the outermost
     members. A straight edge takes a few vertices, and a curved one keeps its shape.

@@ -130,7 +130,11 @@ by itself if it's beyond the tolerance. Exactly, going by the distinct points:
 ### Line links
 Roughly, parallel lines are linked if they're within 45 times the distance between their points, and
 the gap between them is no more than 2.25 times the space between the lines on one side of it. So are
-groups of lines, such as several scans give, if there are three side by side. Exactly:
+groups of lines, such as several scans give, if there are three side by side.
+
+**One or two lines beside a dense face are bars, and get no line links.** A line here may be up to five rows wide.
+A face is dense if it has six rows or more that are over 2.25 times as close as the lines are. It takes three
+lines to carry such a face on, or to join it to another. Exactly:
 
 1. A point's **run** is itself and all the neighbors that it has close links to, if those are at least
    six and the run is in a row. Otherwise it's itself and the nearest six of them, if that's in a row.
@@ -178,6 +182,31 @@ doesn't link it to.
     the next part beyond either, unless the row is one of its closely linked neighbors. The gap also
     has to be clear: of the points within four steps along the line, none is under a quarter of the
     gap from its middle, seen along the line.
+
+These drop the links to one or two bars in an opening. They go by the line and the step of the point that has
+the link. Hops, ways and distances from a part's first point are seen along that line, and so is the link's **width.**
+
+11. A **walk** goes outward from each end of the link, and is made of parts. The first part starts at that end, and
+    its way is the link's. A hop that's longer than the part's **limit** starts the next part, and is that one's way.
+    The limit is the length of the way, or the width if that's less, over 2.25. A part of six points is a
+    **dense face,** and ends the walk. It also ends where no point is onward, and has at most eight parts.
+12. A point is *onward* if it's farther from the part's first point than the walk is, by over half the spacing
+    where the walk is, and its direction from the first is under 120 degrees from the way. A hop goes to the nearest
+    onward point of the first of these kinds that has one:
+    - The closely linked neighbors that are no farther along the line from the part's first point than two steps,
+      or 1.5 spacings if that's more. These don't count from a **bare** point, whose run has them all, unless the
+      full distance to one of its first flanks is within the limit.
+    - The first flanks, or for an edge point the rows that rule 10 links it to.
+    - The points that aren't closely linked neighbors, and are within two steps along the line. They have to be
+      within 45 steps, or 2.25 widths if that's more.
+13. Any other part is a **bar** if its first point has close links to six of its neighbors. A dense face counts as
+    one too if its first point is bare, and its first hop is over half as long as the way from there to its last
+    point. The link **crosses a pane** if its two walks have at most two bars between them, and at least one dense
+    face whose last point has no run, or is under 30 degrees from straight on, going from its first.
+14. A link is **in doubt** if its point, or a closely linked neighbor of that, has one that crosses a pane and is at
+    most 1.25 times as long. The points with links in doubt that close links join are a **stretch.** Such a link is
+    dropped, unless it's at most 2.25 times as long as a link that's not in doubt, from a point of its stretch or a
+    closely linked neighbor of one.
 
 ## Creases
 A crease runs along the line where two patches' planes cross, as far as both patches are linked across
@@ -274,10 +303,17 @@ There's no need to thin a dense scan first, or to average its frames. These limi
   twenty tolerances, or is very dense and about a tolerance from a face. A long, dense strip that's
   under two tolerances wide may be taken for a line.
 - **So are three or more groups of up to three lines.** The points can't tell those from the lines of several
-  scans, so slats that are up to three lines or points wide may come back as one solid patch, and two such bars in
-  a wall of scan lines may close the pane between them. Even slats that are four wide stay separate, and so do
+  scans, so slats that are up to three lines or points wide may come back as one solid patch. Even slats that are four wide stay separate, and so do
   those that are six points wide at random. With noise of about half the distance between points, two slats
   of up to eight are now and then joined.
+- **One or two bars or cables leave an opening or a gap open, but these can still close all or part of it:**
+  - Three or more that are side by side. A side of the opening counts as one if it's under six rows of points
+    wide, or about fifteen tolerances where the points are closer than three. So does a narrow post between two windows.
+  - Bars that are no more than 2.25 times as far apart, or as far from the side, as the face's own scan lines are.
+- **Two scan lines look just like two bars.** So they're left over, with the space beside them, if they're all that
+  lies beyond a dense face or between two, unless they run on into a face of lines. A third only counts if it's about
+  six steps or more from the dense face. A dense spot on a face of lines may be the cause, as may three or four scans
+  whose lines cross. Floors from four places had about twice as many small false holes for it.
 - Two scans' lines make one face wherever they fall, but more may still break it up where four or
   more lines bunch together. In a simulated room, 4 layouts of 15 from three places had a wall cut,
   or a crease cut or lost, and so did 3 of 6 from four. Their net areas were still right within 2%.
@@ -398,6 +434,8 @@ and the rest are only tested, on known scenes and generated ones. REVIEWS.md has
   bevel, and a real bevel stays. A lone line gives no patch.
 - A second scan, more readings or finer lines leave a face whole, with its creases and its area,
   within the limits above. A few strays close no window or doorway.
+- Within the limits above, one or two bars or cables close no window or doorway, and join no plates. Three
+  lines beside a dense part are still a face.
 - The fit is the least-squares plane, and each outline is the convex hull of its members.
 - A plane that's within the snap angle comes back exactly level or upright, within the limits above, and
   none is turned by more than that angle. Snapping loses no patch, and cuts no end off a face.
@@ -416,7 +454,7 @@ The stages run in this order, and geometry/ has the mathematics that they use.
 | In stages/ | What it does |
 |-|-|
 | readings | Finds the places that were measured more than once. |
-| clouds, scan_lines, line_groups | Link neighbors and scan lines, estimate the surface direction at each point, and pick the anchors. |
+| clouds, scan_lines, line_groups, bars | Link neighbors and scan lines but not bars, estimate the surface direction at each point, and pick the anchors. |
 | growing | Grows regions from the flattest seeds, and then from pairs of scan lines. |
 | plain_faces, crowds | Grow again, by wide links, where crowded points gave no plain face. |
 | merging, borders, folds, strips | Merge regions that agree, move their borders to where the planes meet, and clear up blurred borders, false bevels and cables. |

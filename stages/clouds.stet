@@ -395,6 +395,8 @@ fn keep_within_reach(
 // Returns a site's neighbors, nearest first.
 pub fn Nearest.of(self, site: Int) -> [Site] { @rows[site * @width..site * @width + @counts[site]] }
 
+pub fn Nearest.spacing_of(self, site: Int) -> F64 { @spacing_squared[site].sqrt() }
+
 fn Nearest.unlinked_of(self, site: Int) -> [Site] {
   @rows[site * @width + @counts[site]..(site + 1) * @width]
 }

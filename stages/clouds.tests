@@ -51,6 +51,32 @@ test "so are the links between groups of lines" (seed: u32) {
   expect_true_line_links(points)
 }
 
+test "so are the links that are left among bars and dense parts" (seed: u32) {
+  var rng = random.new(seed), points = List<Point>(), at = Point.zero()
+  for _ in 0..5 {
+    // A dense part may be short, have its lines farther apart, or turn away.
+    (columns, rows, apart) = if rng.chance(0.35) {
+      (
+        rng.between(8, 12),
+        rng.between(5, 7),
+        [north, north * 4.0, north * 4.0 + up * 4.0][rng.below(3)],
+      )
+    } else {
+      (24, rng.between(1, 1 + rng.below(2)), north)
+    }
+
+    points += shaken(
+      edit rng,
+      grid(at + east * rng.float(), east, columns, apart, rows),
+      0.02 + 0.2 * rng.float(),
+    )
+    at += apart * F64(rows) + north * (3.0 + 20.0 * rng.float())
+  }
+
+  specks = dust(edit rng, 3, 1.0).map(speck => east * (24.0 * speck.x) + at * speck.y)
+  expect_true_line_links(points + specks)
+}
+
 fn expect_true_line_links(points: [Point]) {
   (count, tolerance) = each((16, 0.1), (16, 1.0), (7, 1.0))
   cloud = Cloud(points, count, tolerance)

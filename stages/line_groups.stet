@@ -51,8 +51,8 @@ fn edge_at(positions: [Point], site: Site, neighbors: [Site], surface: Surface?)
 }
 
 // A site on an edge keeps the plane of its neighbors, since those are on several lines.
-fn Lines.edge_site(self, run: Run) -> LineSite? {
-  flanks = @flanks_across_gaps(run)
+fn Lines.edge_site(self, index: Int) -> LineSite? {
+  (run, flanks) = (@edges[index], @edge_flanks[index])
   if flanks.is_empty() { return none }
 
   fit = clouds.fit_around(@positions, run.site, @nearest.of(run.site))
@@ -111,8 +111,13 @@ fn Lines.is_clear(self, run: Run, gap: Point) -> Bool {
 // A line that's level with a site, and the way there.
 data Row { way: Point, is_parallel: Bool }
 
+// Returns a site's run, or what stands in for one on an edge.
+fn Lines.stand_of(self, site: Site) -> Run? {
+  @edge_index_of[site].map(index => @edges[index]) else @run_of(site)
+}
+
 fn Lines.row_at(self, run: Run, site: Site) -> Row {
-  theirs = @edge_index_of[site].map(index => @edges[index]) else @run_of(site)
+  theirs = @stand_of(site)
   Row {
     way: run.across((theirs?.moments.mean else @positions[site]) - run.moments.mean),
     is_parallel: theirs is some(known) and run.is_parallel_to(known),

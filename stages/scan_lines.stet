@@ -3,8 +3,9 @@
 // A site's *run* is the stretch of line that it's on. Its *flanks* are the nearest sites on each
 // side of that line, which are on the next lines if it's part of a face. README.md has the rule.
 
-part line_groups
+part bars, line_groups
 
+import graph { UnionFind }
 import parallel
 import ../geometry/fitting { Fit, LineFit, Moments }
 import ../geometry/kd_tree { Slab, Tree }
@@ -56,7 +57,8 @@ data Outlook { run: Run, sides: [Side; 2] }
 // Why a site looks for flanks, if it does. In most clouds, few do.
 type Stance = in_a_run | on_an_edge | inside
 
-// `index_of` says where each site's outlook is, and `edge_index_of` where its edge is.
+// `index_of` says where each site's outlook is, and `edge_index_of` where its edge and that
+// edge's flanks are.
 type Lines {
   tree: read Tree,
   positions: [Point],
@@ -66,6 +68,7 @@ type Lines {
   outlooks: List<Outlook>,
   edge_index_of: List<u32?>,
   edges: List<Run>,
+  edge_flanks: List<List<Site>> = [],
 }
 
 // A site on a line, the flanks that it's linked to, and the plane that those show.
@@ -97,7 +100,7 @@ pub fn line_sites(
     edge_at(tree.points, site, nearest.of(site), surfaces[site]) else panic("it was on an edge")
   })
 
-  lines = Lines {
+  var lines = Lines {
     tree,
     positions: tree.points,
     nearest,
@@ -109,12 +112,20 @@ pub fn line_sites(
   }
 
   var found = parallel.map(lines.outlooks, outlook => lines.line_site(outlook))
+  lines.edge_flanks = parallel.map(lines.edges, run => if lines.is_backed(run) {
+    []
+  } else {
+    lines.flanks_across_gaps(run)
+  })
+
+  found.append(
+    parallel.filled_by(lines.edges.size, index => lines.edge_site(index)).filter_map(each => each)
+  )
+  lines.keep_panes_open(edit found)
   found.retain(
     each => not each.flanks.is_empty()
       or lines.run_of(each.site)?.size == nearest.of(each.site).size
   )
-  thin_edges = parallel.filter(lines.edges, run => not lines.is_backed(run))
-  found.append(parallel.map(thin_edges, run => lines.edge_site(run)).filter_map(each => each))
   found
 }
 

@@ -3,14 +3,15 @@
 
 import ../geometry/fitting { Moments }
 import ../geometry/planes { Point }
+import ./panes { Known, Line }
 import ./scenes { indexes }
 
 // A length that's within this many steps of a limit may be on either side of it.
 const rounding = 1e-6
 
 // The points that one may have as neighbors with close links, nearest first. The first few are
-// sure, and there's room for `most`.
-pub data Neighbors { possible: List<Int>, sure: Int, most: Int }
+// sure, and there's room for `most`. The spacing is the point's own.
+pub data Neighbors { possible: List<Int>, sure: Int, most: Int, spacing: F64 }
 
 data Run { members: List<Int>, mean: Point, direction: Point, step: F64 }
 
@@ -62,11 +63,26 @@ pub fn possible_line_links(
     for b in scan.possibly_across_gaps(a) { links.add((a, b)) }
   }
 
-  links
+  // A walk may go anywhere, so after any tie it could take a pane for none.
+  if scan.stands.any(stands => stands.size > 1) { return links }
+  Set.of(panes.without_panes(indexes(0, points.size).map(a => scan.known(a)), links.keys()))
+}
+
+fn Scan.known(self, a: Int) -> Known {
+  stand = @stands[a][0]
+  is_edge = stand?.is_edge else false
+  Known {
+    at: @points[a],
+    spacing: @neighbors[a].spacing,
+    neighbors: @neighbors[a].possible,
+    line: stand.map(own => Line { direction: own.run.direction, step: own.run.step }),
+    run_size: if is_edge { 0 } else { stand?.run.members.size else 0 },
+    leads: if is_edge { @possibly_across_gaps(a) } else { @views[a].flat_map(view => view.firsts) },
+  }
 }
 
 fn possible_runs(points: [Point], a: Int, neighbors: Neighbors, tolerance: F64) -> List<Run?> {
-  Neighbors { possible, sure, most } = neighbors
+  Neighbors { possible, sure, most, .. } = neighbors
   if min(possible.size, most) < 6 { return [none] }
 
   all = runs_among(points, a, neighbors, tolerance)
@@ -75,7 +91,13 @@ fn possible_runs(points: [Point], a: Int, neighbors: Neighbors, tolerance: F64) 
   length = (points[possible[5]] - points[a]).length_squared()
   nearest = possible.filter(b => (points[b] - points[a]).length_squared() <= length)
   nearer = nearest.count(b => (points[b] - points[a]).length_squared() < length)
-  six = Neighbors { possible: nearest, sure: if nearest.size == 6 { 6 } else { nearer }, most: 6 }
+  six = Neighbors {
+    ..neighbors,
+    possible: nearest,
+    sure: if nearest.size == 6 { 6 } else { nearer },
+    most: 6,
+  }
+
   var runs = all.filter(run => run is not none) + runs_among(points, a, six, tolerance)
   if sure < 6 { runs.push(none) }
   runs
@@ -83,7 +105,7 @@ fn possible_runs(points: [Point], a: Int, neighbors: Neighbors, tolerance: F64) 
 
 // Tries each choice among the tied neighbors. One that isn't in a row gives none.
 fn runs_among(points: [Point], a: Int, neighbors: Neighbors, tolerance: F64) -> List<Run?> {
-  Neighbors { possible, sure, most } = neighbors
+  Neighbors { possible, sure, most, .. } = neighbors
 
   // No choice helps if the sure ones are already too far from any line.
   reach = (points[possible[possible.size - 1]] - points[a]).length()
@@ -247,7 +269,7 @@ fn possible_stands(points: [Point], a: Int, neighbors: Neighbors, runs: [Run?]) 
 }
 
 fn possible_edges(points: [Point], a: Int, neighbors: Neighbors) -> List<Stand?> {
-  Neighbors { possible, sure, most } = neighbors
+  Neighbors { possible, sure, most, .. } = neighbors
   if min(possible.size, most) < 6 { return [none] }
 
   // No choice helps if the sure ones are already too wide.

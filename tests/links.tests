@@ -133,7 +133,12 @@ fn Links.close_to(self, a: Int) -> List<Int> {
 
 fn Links.close_neighbors(self, a: Int, most: Int) -> Neighbors {
   possible = @close_to(a).filter(b => @reaches(a, b)).sorted_by(b => @length(a, b))
-  Neighbors { possible, sure: possible.count(b => @is_surely_neighbor(a, b)), most }
+  Neighbors {
+    possible,
+    sure: possible.count(b => @is_surely_neighbor(a, b)),
+    most,
+    spacing: @limits[a].spacing.sqrt(),
+  }
 }
 
 // Whether two points have a line link, if the ties go their way.
