@@ -112,6 +112,18 @@ test "a window's panes are no part of its wall, however that's measured" (
   expect net_area(found).is_near(solid + F64(bars.size) * bar_width * height, 0.12 * width * height)
 }
 
+// Such a bar has wide links along itself, and a pane beside every anchor.
+test "a small pane isn't taken for the space between fine lines" {
+  var rng = random.new(each(1..=20))
+  step = [0.005, 0.01][rng.below(2)]
+  bar = 0.2 + 0.01 * F64(rng.between(20, 25))
+  places = even(1.2, 0.9, step).filter(place => {
+    not (0.201 < place.x < 0.999 and 0.201 < place.y < 0.699) or place.x.is_near(bar, 0.001)
+  })
+
+  expect net_area(flatpatches.segment(measured(edit rng, places), options)).is_near(0.69, 0.04)
+}
+
 // A cable may be measured more finely than the plates, and may sag in their plane.
 test "two plates stay separate, with a cable or two anywhere along their gap" (
   seed: u32,
