@@ -249,7 +249,9 @@ A member's **oval** is the ordinary space around it. That's a circle whose radiu
 three times the distance between them. The stride is scaled up where leftovers or another layer are
 mixed in with the members. Among wide links, the radius is at least 1.25 times the gap that the
 points of three quarters of the anchors nearby are beside, up to the member's reach. That takes in
-the space between fine lines or clumps. If the member is linked to a flank, the oval is drawn out to
+the space between fine lines or clumps. But a member with wide links goes by its shortest link alone if its
+anchor is bare in the thinned cloud and is linked to no flank there, as on a bar.
+If the member is linked to a flank, the oval is drawn out to
 2.25 times its line space across its line, and half that space along it. One with wide links and no
 flank goes by the nearest anchor of its patch that it's linked to and that has one. A member takes
 the largest oval that reaches it from a member next to it, if that's larger than its own.
@@ -307,9 +309,18 @@ There's no need to thin a dense scan first, or to average its frames. These limi
   those that are six points wide at random. With noise of about half the distance between points, two slats
   of up to eight are now and then joined.
 - **One or two bars or cables leave an opening or a gap open, but these can still close all or part of it:**
-  - Three or more that are side by side. A side of the opening counts as one if it's under six rows of points
-    wide, or about fifteen tolerances where the points are closer than three. So does a narrow post between two windows.
-  - Bars that are no more than 2.25 times as far apart, or as far from the side, as the face's own scan lines are.
+  - Three or more that are side by side. The opening's own side counts as one if it's under six rows of points
+    wide, or under about fifteen tolerances where the points are under three apart. So does such a narrow post
+    between two windows.
+  - Bars in a face of scan lines, if a pane is no more than 2.25 times as wide as the space between those.
+    The next pane may then close too, if it's up to 2.25 times as wide again.
+  - A bar beside a small pane, which then counts as wall. Small is under about eight times the distance between
+    the bar's points wide, or under 140 squares of that in area. Where the points are under two tolerances apart,
+    it's under about fifteen tolerances wide, or 1,500 square tolerances. So a pane of 20 cm by 1 m needs
+    points 2.5 cm apart or closer.
+  - A densely measured cable that's within about 25 tolerances of the sides, where wide links may reach it.
+- Two bars that cross may come back as a small patch of their own, if they're one or two points wide and measured
+  about once a tolerance or closer. That happened to about 1 in 8 such windows, which stayed open.
 - **Two scan lines look just like two bars.** So they're left over, with the space beside them, if they're all that
   lies beyond a dense face or between two, unless they run on into a face of lines. A third only counts if it's about
   six steps or more from the dense face. A dense spot on a face of lines may be the cause, as may three or four scans
