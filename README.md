@@ -190,9 +190,9 @@ the link. Hops, ways and distances from a part's first point are seen along that
     its way is the link's. A hop that's longer than the part's **limit** starts the next part, and is that one's way.
     The limit is the length of the way, or the width if that's less, over 2.25. A part of six points is a
     **dense face,** and ends the walk. It also ends where no point is onward, and has at most eight parts.
-12. A point is *onward* if it's farther from the part's first point than the walk is, by over half the spacing
-    where the walk is, and its direction from the first is under 120 degrees from the way. A hop goes to the nearest
-    onward point of the first of these kinds that has one:
+12. A point is *onward* if it's farther from the part's first point than the walk is, by over both half a step
+    and half the spacing where the walk is, and its direction from the first is under 120 degrees from the way. A hop
+    goes to the nearest onward point of the first of these kinds that has one:
     - The closely linked neighbors that are no farther along the line from the part's first point than two steps,
       or 1.5 spacings if that's more. These don't count from a **bare** point, whose run has them all, unless the
       full distance to one of its first flanks is within the limit.
@@ -323,8 +323,9 @@ There's no need to thin a dense scan first, or to average its frames. These limi
   about once a tolerance or closer. That happened to about 1 in 8 such windows, which stayed open.
 - **Two scan lines look just like two bars.** So they're left over, with the space beside them, if they're all that
   lies beyond a dense face or between two, unless they run on into a face of lines. A third only counts if it's about
-  six steps or more from the dense face. A dense spot on a face of lines may be the cause, as may three or four scans
-  whose lines cross. Floors from four places had about twice as many small false holes for it.
+  six steps or more from the dense face. A dense spot on a face of lines may be the cause, as may scans whose
+  lines cross. Floors from four places had up to twice as many small false holes for it, and about 1 in 100 faces
+  of two crossing sets lost another percent of their area.
 - Two scans' lines make one face wherever they fall, but more may still break it up where four or
   more lines bunch together. In a simulated room, 4 layouts of 15 from three places had a wall cut,
   or a crease cut or lost, and so did 3 of 6 from four. Their net areas were still right within 2%.

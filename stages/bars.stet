@@ -12,7 +12,8 @@ const max_bars = 2
 // This leaves room for a few strays among the bars.
 const max_parts_each_way = 8
 
-// Noise seldom puts two points of one row this far apart.
+// Noise seldom puts two points of one row this far apart. A spacing counts for at least the link's
+// step, or a lump of repeated readings would pass for a face.
 const least_hop_in_spacings = 0.5
 
 // A walk that could drift farther along would follow a slanting line, and take that for a face.
@@ -185,7 +186,8 @@ fn Walk.is_onward(self, point: Point, least: F64) -> Bool {
 fn Lines.row_after(self, walk: Walk, site: Site) -> Site? {
   Walk { run, origin, .. } = walk
   spacing = @nearest.spacing_of(site)
-  least = run.across(@positions[site] - origin).length() + least_hop_in_spacings * spacing
+  shortest = least_hop_in_spacings * max(spacing, run.step)
+  least = run.across(@positions[site] - origin).length() + shortest
   depth = max_lead_in_steps * run.step
   if not @is_on_a_lone_line(site, walk.widest) {
     drift = max(depth, max_drift_in_spacings * spacing)
@@ -207,12 +209,8 @@ fn Lines.row_after(self, walk: Walk, site: Site) -> Site? {
     }
   }
 
-  @tree.find_in(Slab {
-    center: @positions[site],
-    radius: walk.farthest,
-    axis: run.direction,
-    depth,
-  })
+  slab = Slab { center: @positions[site], radius: walk.farthest, axis: run.direction, depth }
+  @tree.find_in(slab)
     .map(other => Site(other))
     .filter(other => walk.is_onward(@positions[other], least) and not @nearest.of(site).has(other))
     .min_by(other => @distance(site, other))

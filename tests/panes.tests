@@ -131,7 +131,7 @@ fn View.hop(self, rows: [Int], way: Point, limit: F64) -> Int? {
 
   nearest = [near[..], here.leads[..], others[..]].filter_map(choices => {
     onward = choices.filter(b => {
-      @way(first, b).length() - @way(first, last).length() > here.spacing / 2.0
+      @way(first, b).length() - @way(first, last).length() > max(here.spacing, @line.step) / 2.0
         and degrees_between(@way(first, b), way) < 120.0
     })
 
