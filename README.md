@@ -249,9 +249,7 @@ A member's **oval** is the ordinary space around it. That's a circle whose radiu
 three times the distance between them. The stride is scaled up where leftovers or another layer are
 mixed in with the members. Among wide links, the radius is at least 1.25 times the gap that the
 points of three quarters of the anchors nearby are beside, up to the member's reach. That takes in
-the space between fine lines or clumps. But a member with wide links goes by its shortest link alone if its
-anchor is bare in the thinned cloud and is linked to no flank there, as on a bar.
-If the member is linked to a flank, the oval is drawn out to
+the space between fine lines or clumps. If the member is linked to a flank, the oval is drawn out to
 2.25 times its line space across its line, and half that space along it. One with wide links and no
 flank goes by the nearest anchor of its patch that it's linked to and that has one. A member takes
 the largest oval that reaches it from a member next to it, if that's larger than its own.
@@ -314,7 +312,7 @@ There's no need to thin a dense scan first, or to average its frames. These limi
     between two windows.
   - Bars in a face of scan lines, if a pane is no more than 2.25 times as wide as the space between those.
     The next pane may then close too, if it's up to 2.25 times as wide again.
-  - A bar beside a small pane, which then counts as wall. Small is under about eight times the distance between
+  - A bar beside a small pane, which may then count as wall. Small is under about eight times the distance between
     the bar's points wide, or under 140 squares of that in area. Where the points are under two tolerances apart,
     it's under about fifteen tolerances wide, or 1,500 square tolerances. So a pane of 20 cm by 1 m needs
     points 2.5 cm apart or closer.

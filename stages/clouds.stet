@@ -48,7 +48,6 @@ pub type Cloud {
   pub readonly spacings: List<F64>,
   pub readonly is_crowded: List<Bool>,
   pub readonly is_on_line: List<Bool>,  // Whether its own flanks gave the site line links.
-  pub readonly is_on_bar: List<Bool>,   // Whether it has wide links along a lone thinned line.
   pub readonly anchor_of: List<Site>,   // The site itself, unless thinning would remove it.
   link_starts: List<Int>,               // Ends with the size of `links`.
   links: List<Site>,
@@ -85,7 +84,6 @@ pub fn Cloud.new(points: [Point], neighbor_count: Int, distance_tolerance: F64) 
     spacings: nearest.spacing_squared.map(square => square.sqrt()),
     is_crowded,
     is_on_line: List.filled(tree.points.size, false),
-    is_on_bar: List.filled(tree.points.size, false),
     anchor_of,
     link_starts,
     links,
@@ -112,10 +110,6 @@ pub fn Cloud.add_line_links(edit self, bundles: [Bundle]) {
   for bundle in bundles {
     for site in bundle.from { @is_on_line[site] |= not bundle.to.is_empty() }
   }
-}
-
-pub fn Cloud.mark_bar(edit self, sites: [Site]) {
-  for site in sites { @is_on_bar[site] = true }
 }
 
 fn Cloud.link_counts(self) -> List<u32> {

@@ -182,8 +182,6 @@ fn widen(edit cloud: Cloud, tolerance: Tolerance, views: [View], pools: Pools) {
       cloud.set_surface(view.anchor, Surface.of(fit))
     }
 
-    if view.flanks?.size == 0 { cloud.mark_bar(pools[view.anchor]) }
-
     rest = pools[view.anchor].filter(site => site != view.anchor)
     bundles.push(Bundle { from: [view.anchor], to: view.others })
     bundles.push(Bundle { from: rest, to: view.others + [view.anchor] })

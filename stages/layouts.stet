@@ -108,10 +108,7 @@ fn ovals_of(
 
     space = spaces.get(cloud.anchor_of[site]) else 0.0
     spanned = min(least_radius_in_spaces * space, rims.reach_at(site) * frame.scale)
-
-    // A bar's wide links only go along it, and say nothing of the space beside it.
-    linked = if cloud.is_on_bar[site] { 0.0 } else { max(stride * frame.scale, spanned) }
-    radius = max(max(linked, least * frame.scale), frame.slack)
+    radius = max(max(max(stride, least) * frame.scale, spanned), frame.slack)
 
     guide = guide_of(cloud, regions, site)
     flank = openings.telling_flank(cloud, regions, guide) else return Oval.round(radius)

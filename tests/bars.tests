@@ -112,18 +112,6 @@ test "a window's panes are no part of its wall, however that's measured" (
   expect net_area(found).is_near(solid + F64(bars.size) * bar_width * height, 0.12 * width * height)
 }
 
-// Such a bar has wide links along itself, and a pane beside every anchor.
-test "a small pane isn't taken for the space between fine lines" {
-  var rng = random.new(each(1..=20))
-  step = [0.005, 0.01][rng.below(2)]
-  bar = 0.2 + 0.01 * F64(rng.between(20, 25))
-  places = even(1.2, 0.9, step).filter(place => {
-    not (0.201 < place.x < 0.999 and 0.201 < place.y < 0.699) or place.x.is_near(bar, 0.001)
-  })
-
-  expect net_area(flatpatches.segment(measured(edit rng, places), options)).is_near(0.69, 0.04)
-}
-
 // A cable may be measured more finely than the plates, and may sag in their plane.
 test "two plates stay separate, with a cable or two anywhere along their gap" (
   seed: u32,
@@ -189,6 +177,14 @@ test "a closer look at a face of lines costs it nothing, if just two pass beside
   spot =
     moved(even(60.0 * step, 2.0 * apart, step), vec3(30.5 * step, 2.0 * apart + step / 2.0, 0.0))
   expect_solid_face(measured(edit rng, lines + spot), 120.0 * step * 7.0 * apart)
+}
+
+// That line has no line links along the spot, and only its wide links span the space.
+test "nor if one fine line does, close beside it" {
+  var rng = random.new(each(1..=3))
+  lines = level(vec3(1.44, 0.96, 0.0), vec3(0.01, 0.12, 1.0))
+  spot = moved(even(0.8, 0.4, 0.01), vec3(0.305, 0.005 + each(0.12, 0.13), 0.0))
+  expect_solid_face(measured(edit rng, lines + spot), 1.44 * 0.96)
 }
 
 test "a tread of two lines is a face between risers of finer ones" (seed: u32) {
